@@ -1,0 +1,47 @@
+# Notes
+
+## Open questions about the spec
+
+- **Who may open a press that holds too-wet books of two owners?** The spec says "only that owner or the workshop head". We apply that to each book, so neither owner may, and only the head can until one of them lifts their mark. Letting either one open it would disturb the other's wet book.
+- **Who may mark a book as too wet?** The spec says "someone", and then "that owner". We let the book's owner or the head set and lift the mark. Either way, it's the owner who may then open the press.
+- **Should a refused opening appear in the history?** Nothing happened to the books, so we save nothing.
+- **Does a correction change a clock?** We take it to be words only. If someone forgot to record a closing, the books lose that time on the panel, and a note can say so.
+
+## Rules that must always hold
+
+Who may do what:
+
+- A visitor sees nothing but the sign-in form. Nobody joins without an invitation from the workshop head.
+- Every member sees every press, every book and all of the history. Only the head sees email addresses.
+- Any member may open a press, change its blotters, close it, tighten it, put in a book of their own, and add a note.
+- Only a book's owner or the head may move it, change its details, mark it as too wet, lift that mark, or say how its boards came out. A book never changes owner.
+- Only the head sets up presses, names people, and loads the sample.
+
+The presses:
+
+- A book gains pressing time only while its press is closed, and then gains all of it. Nothing that anyone records adds to or takes from the time that a book has had.
+- While a book is marked as too wet, nobody but its owner or the head records an opening of its press.
+- A refused attempt changes nothing, so it leaves every clock alone.
+- Nobody records an opening without having been shown the books that are in the press at that moment.
+- A book goes in or comes out only while the press is open, and is in one press at most.
+- A press never holds more books than it has room for, and a retired one holds none.
+
+The history:
+
+- Every opening, blotter change and tightening appears in the history of every book that was inside, and of no other.
+- Every change to a press or a book is recorded.
+- Every entry has the name of the person who made it, and the server's time.
+- Nobody can change or erase an entry, not even the head. Nor can anyone delete a book or a press.
+
+## Other rules that a user would notice
+
+- A tightening is either the closing of an open press, which starts its clocks, or another turn on a closed one, which leaves them running.
+- Blotters can be changed only while the press is open.
+- A new press starts open and empty.
+- A book enters the register when it's first put in a press. If it's taken out and pressed again, it keeps the time that it has had.
+- A book that has had its time is shown as ready, and goes on gaining time until it's taken out.
+- Taking a book out lifts its too-wet mark. The mark never lapses by itself.
+- A correction is shown under the entry that it corrects, in every history that has that entry. A correction can't itself be corrected, so add another to the same entry.
+- An entry keeps the name that its author had at the time. Members can't rename themselves, so that nobody can sign as someone else.
+- The panel warns of a press that has stood open for 15 minutes with books in it.
+- The sample can be loaded only into an empty register, and can't be erased afterwards. Its people are made up and can't sign in, and its entries are dated over the days before it was loaded. That is the only exception to the rules on names, times and clocks.
