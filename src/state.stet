@@ -4,6 +4,7 @@ import server/members
 import server/saved_state
 import server/store
 import ../share/press_details { PressDetails }
+import ./roles
 import ./roles { Role }
 
 // A form shows the message that follows each `where`.
@@ -28,16 +29,15 @@ pub const store_options: saved_state.Options = saved_state.Options {
   members: members.Options {
     token_transport: :cookie,
     names: :confirmed_emails,
-    // So that an admin who leaves can be removed by another. Any admin can then demote or disable
-    // the rest, so say that in your README.
-    top_role: Role.admin.rank(),
+    // So that a head who leaves can be removed by another.
+    top_role: Role.head.rank(),
   },
 }
 
 pub State is saved_state.Stored {
   keeps_members = true
   keeps_jobs = true
-  staff_role = Role.staff.rank()  // The lowest rank for an export that takes `Staff`.
+  staff_role = Role.head.rank()  // The lowest rank for an export that takes `Staff`.
 
   // This runs after every change, whichever mutation, job or sign-up made it. If a rule is broken,
   // nothing is saved. To add a rule, copy one of these, and test it in state.tests.
@@ -45,10 +45,10 @@ pub State is saved_state.Stored {
     // A new table won't compile until it's listed here. Give it a rule, or write `name: _`.
     State { names, presses: _ } = after
 
-    only_own_name = names.all_changes(before.names, (member_id, _, _) => member_id == tx.user_id)
-    tx.guard_rule(
-      "only staff can set someone else's name",
-      only_own_name or tx.role >= Role.staff.rank(),
+    kept_names = tx.keeps_rule(
+      "only the head names people",
+      roles.is_head(tx.role) or names.all_changes(before.names, (_, _, _) => false),
     )
+    proved require kept_names
   }
 }
