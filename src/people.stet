@@ -20,7 +20,10 @@ pub fn add_first_head() {
     "ADMIN_PASSWORD",
     database,
     Role.head.rank(),
-    (draft, head) => { draft.state.names.insert(head.id, "Workshop head") },
+    (draft, head) => {
+      if not roles.is_head(draft.tx.role) { panic("this change is made as the new head") }
+      draft.state.names.insert(head.id, "Workshop head")
+    },
   )
 }
 

@@ -1,23 +1,26 @@
 // What the server saves, and the rules that it follows. Rows are held in memory, and each change is
 // synced to a log on disk before the reply is sent.
+import calls
 import server/members
 import server/saved_state
 import server/store
-import ../share/press_details { PressDetails }
+import ./records { Entry, EntryIndexes, Press, Signature }
 import ./roles
 import ./roles { Role }
+import ./rules
 
 // A form shows the message that follows each `where`.
 pub type UserName = Text
   where not it.is_blank() and it.char_count() <= 100, "Enter a name of up to 100 characters."
-
-pub data Press { details: PressDetails }
 
 // Every member may see all of these rows, so none is private.
 pub type State {
   // By user id. Show these to others, and not email addresses.
   pub names: store.Table<Text, UserName> = store.Table(),
   pub presses: store.Table<Text, Press> = store.Table(),  // by id
+
+  // By number, which counts from 1.
+  pub entries: store.Table<Int, Entry, store.InMemory, EntryIndexes> = store.Table(),
 }
 
 pub State is store.Tables
@@ -39,16 +42,55 @@ pub State is saved_state.Stored {
   keeps_jobs = true
   staff_role = Role.head.rank()  // The lowest rank for an export that takes `Staff`.
 
-  // This runs after every change, whichever mutation, job or sign-up made it. If a rule is broken,
-  // nothing is saved. To add a rule, copy one of these, and test it in state.tests.
+  // This runs after every change. If a rule is broken, nothing is saved, and `stet prove` shows
+  // that no mutation can break one. state.tests breaks each on purpose.
   fn rules(before: State, after: State, edit tx: saved_state.Tx) {
-    // A new table won't compile until it's listed here. Give it a rule, or write `name: _`.
-    State { names, presses: _ } = after
+    // A new table won't compile until it's listed here. Give it its rules in rules.stet.
+    State { names, presses: _, entries: _ } = after
+    is_head = roles.is_head(tx.role)
 
     kept_names = tx.keeps_rule(
       "only the head names people",
-      roles.is_head(tx.role) or names.all_changes(before.names, (_, _, _) => false),
+      is_head or names.all_changes(before.names, (_, _, _) => false),
     )
     proved require kept_names
+
+    kept_history =
+      tx.keeps_rule("nobody changes or erases an entry", rules.history_is_kept(before, after))
+    proved require kept_history
+
+    kept_rows =
+      tx.keeps_rule("nobody deletes a press or a book", rules.nothing_is_deleted(before, after))
+    proved require kept_rows
+
+    kept_setup = tx.keeps_rule(
+      "only the head sets up presses",
+      is_head or rules.presses_are_as_set_up(before, after),
+    )
+    proved require kept_setup
+
+    kept_signed = tx.keeps_rule(
+      "an entry has its author's name and the server's time",
+      rules.entry_is_signed(before, after, before.signature(tx)),
+    )
+    proved require kept_signed
+
+    kept_recorded =
+      tx.keeps_rule("every change is recorded", rules.changes_are_recorded(before, after))
+    proved require kept_recorded
   }
+}
+
+pub fn State.press(self, id: Str) -> Press {
+  @presses.get(id) else fail calls.not_found("There's no such press.")
+}
+
+pub fn State.next_number(self) -> Int { @entries.size() + 1 }
+
+// What goes on the entry that this change makes.
+pub fn State.signature(self, tx: saved_state.Tx) -> Signature {
+  claim result.member_id == tx.user_id and result.at == tx.now
+  claim if @names.row(tx.user_id) is some(name) { result.name == name }
+
+  Signature { member_id: tx.user_id, name: @names.get(tx.user_id) else "", at: tx.now }
 }

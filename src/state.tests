@@ -1,16 +1,65 @@
 // These tests break each rule in `State.rules` on purpose. The mutations never do, so nothing else
-// would notice if a rule were weakened or removed. The same works for a rule that you add.
+// would notice if a rule were weakened or removed.
+import ../share/press_details { PressDetails }
+import ./changes
 
-// Returns whether the rules let `user_id` make this edit.
-fn is_allowed(user_id: Str, role: Int = 0, make_edit: fn(edit State)) -> Bool {
-  before = State {}
-  var after = copy before, tx = saved_state.fake_tx(user_id, Moment.epoch(), role)
+const morning = Moment.from_seconds(1_800_000_000)
+const noon = morning + 3h
+const oak = PressDetails { name: "Oak", capacity: 3 }
+
+fn signed(name: Str, at: Moment = noon) -> Signature { Signature { member_id: name, name, at } }
+
+// Hilde is the head, and set up the oak press this morning.
+fn workshop() -> State {
+  var db = State {}
+  for name in ["hilde", "ann", "bo"] { db.names.put(name, name) }
+  changes.add_press(edit db, signed("hilde", morning), "oak", oak)
+  db
+}
+
+// Returns the first rule that this edit breaks if that person makes it at noon, or else "".
+fn broken_by(name: Str, make_edit: fn(edit State) fails calls.CallError) -> Text {
+  before = workshop()
+  role: Role = if name == "hilde" { :head } else { :member }
+  var after = copy before, tx = saved_state.fake_tx(name, noon, role.rank())
   make_edit(edit after)
   saved_state.run_rules(before, after, edit tx)
-  tx.broken_rule is none  // It's an Error, whose text() is the rule's message, or else its name.
+  tx.broken_rule.map(error => "{error.text()}") else ""
 }
 
 test "only the head names people" {
-  expect not is_allowed(each("ann", "bo"), current => current.names.put("ann", "Ann"))
-  expect is_allowed("bo", Role.head.rank(), current => current.names.put("ann", "Ann"))
+  expect broken_by("hilde", db => db.names.put("ann", "Ann")) == ""
+  expect broken_by("ann", db => db.names.put("ann", "bo")) == "only the head names people"
+}
+
+test "not even the head changes or erases an entry" {
+  rule = "nobody changes or erases an entry"
+  expect broken_by("hilde", db => db.entries.remove(1)) == rule
+  expect broken_by("hilde", db => {
+    _ = db.entries.update(1, it => { it.note = "No." })
+  }) == rule
+}
+
+test "not even the head deletes a press or a book" {
+  expect broken_by("hilde", db => db.presses.remove("oak")) == "nobody deletes a press or a book"
+}
+
+test "only the head sets up presses" {
+  rule = "only the head sets up presses"
+  expect broken_by("hilde", db => changes.add_press(edit db, signed("hilde"), "elm", oak)) == ""
+  expect broken_by("ann", db => changes.add_press(edit db, signed("ann"), "elm", oak)) == rule
+  expect broken_by("ann", db => changes.set_retired(edit db, signed("ann"), "oak", true)) == rule
+}
+
+test "an entry has its author's name and the server's time" {
+  forged =
+    each(signed("ann"), signed("hilde", morning), Signature { ..signed("hilde"), name: "ann" })
+  expect broken_by("hilde", db => changes.add_press(edit db, forged, "elm", oak))
+    == "an entry has its author's name and the server's time"
+}
+
+test "every change is recorded" {
+  expect broken_by("hilde", db => {
+    _ = db.presses.update("oak", it => { it.is_retired = true })
+  }) == "every change is recorded"
 }

@@ -1,0 +1,46 @@
+// Reading the history.
+import server/backend { User }
+import ../share/events { Event }
+import ./access
+import ./records { Entry }
+import ./state { State }
+
+// A press or a book that an entry names, under the name that it has today.
+pub data Mention { key id: Text, name: Text }
+
+pub data ShownEntry {
+  key number: Int,
+  author: Text,
+  at: Moment,
+  event: Event,
+  press: Mention?,
+  note: Text,
+}
+
+// The newest entries come first. `older` is what to pass as `before` for the following page.
+pub data HistoryPage { entries: List<ShownEntry>, older: Text? }
+
+const page_size = 40
+
+export query of_workshop(user: User, db: State, before: Text?) -> HistoryPage {
+  newest_first = access.entries(db, user).reversed()
+  page = newest_first.page(before else "", page_size, (number, entry) => shown(db, number, entry))
+  HistoryPage { entries: page.items, older: page.next }
+}
+
+export query of_press(user: User, db: State, id: Text, before: Text?) -> HistoryPage {
+  newest_first = access.entries_of_press(db, user, id).reversed()
+  page = newest_first.page(before else "", page_size, (number, entry) => shown(db, number, entry))
+  HistoryPage { entries: page.items, older: page.next }
+}
+
+fn shown(db: State, number: Int, entry: Entry) -> ShownEntry {
+  ShownEntry {
+    number,
+    author: entry.signature.name,
+    at: entry.signature.at,
+    event: entry.event,
+    press: entry.press_id.map(id => Mention { id, name: db.press(id).details.name }),
+    note: entry.note,
+  }
+}

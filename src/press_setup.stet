@@ -1,0 +1,41 @@
+// How the workshop head adds presses, changes them and retires them.
+import calls { Edit }
+import unicode
+import server/backend { Staff, Tx }
+import ../share/press_details { PressDetails }
+import ./changes
+import ./state { State }
+
+export mutation add(_: Staff, edit db: State, edit tx: Tx, details: PressDetails) -> Text {
+  id = tx.new_id()
+  check_name_is_free(db, id, details.name)
+  changes.add_press(edit db, db.signature(tx), id, details)
+  id
+}
+
+export mutation revise(
+  _: Staff,
+  edit db: State,
+  edit tx: Tx,
+  id: Text,
+  change: Edit<PressDetails>,
+) -> PressDetails {
+  details = change.over(db.press(id).details)
+  check_name_is_free(db, id, details.name)
+  changes.revise_press(edit db, db.signature(tx), id, details)
+  details
+}
+
+// A retired press leaves the panel, and keeps its history.
+export mutation set_retired(_: Staff, edit db: State, edit tx: Tx, id: Text, is_retired: Bool) {
+  changes.set_retired(edit db, db.signature(tx), id, is_retired)
+}
+
+// The history names presses, so two of the same name would make it ambiguous.
+fn check_name_is_free(db: State, id: Str, name: Str) {
+  for row in db.presses.all() {
+    if row.key() != id and unicode.name_key(row.value().details.name) == unicode.name_key(name) {
+      fail calls.invalid("Another press already has that name.", field: "name")
+    }
+  }
+}
