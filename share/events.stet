@@ -1,7 +1,23 @@
 // The things that an entry in the history can record.
 import ./press_details { PressDetails }
 
-pub type Event = press_added | press_changed(Revision<PressDetails>) | retired | restored
+pub type Event =
+  | opened(Reason)
+  | blotters_changed
+  | closed     // An open press was tightened.
+  | tightened  // A closed press was given another turn.
+  | press_added
+  | press_changed(Revision<PressDetails>)
+  | retired
+  | restored
+
+// Why a press was opened.
+pub table Reason | label: Str          | purpose: Str {
+  fetch          | "Take a book out"   | "to take a book out"
+  load           | "Put a book in"     | "to put a book in"
+  blotters       | "Change blotters"   | "to change the blotters"
+  inspect        | "Check on the work" | "to check on the work"
+}
 
 pub data Revision<T> { was: T, now: T }
 

@@ -1,5 +1,6 @@
 // Who may see and do what. Queries and mutations get their rows from these functions, and don't
 // test the user themselves.
+import calls
 import server/backend { User }
 import server/store
 import ./records { Entry, Press }
@@ -8,8 +9,8 @@ import ./state { State }
 // ## Reading
 // The register is shared, so these ask only for a member who is signed in.
 
-// They come with their ids, oldest first.
-pub fn presses(db: State, _member: User) -> List<(Text, Press)> { db.presses.all().to_list() }
+// The oldest comes first.
+pub fn press_ids(db: State, _member: User) -> List<Text> { db.presses.all().keys() }
 
 pub type Entries = store.Iter<Int, Entry, store.InMemory, store.ByKey>
 pub type EntriesOf = store.Iter<Int, Entry, store.InMemory, store.ByIndex<Int>>
@@ -26,4 +27,25 @@ pub fn entries_of_press(db: State, _member: User, id: Str) -> EntriesOf {
   claim not result.has_started
 
   db.entries.all_with_key(it => it.press, id)
+}
+
+// ## At a press
+
+pub type PressAction = open | change_blotters | close | tighten
+
+// Returns why this can't be done to the press now, or none if it can.
+pub fn press_refusal(press: Press, action: PressAction) -> Text? {
+  (name, turner) = (press.details.name, press.last_turn.name)
+  if press.is_retired { return "{name} has been retired." }
+  match (action, press.is_closed()) {
+    (:open, false) => "{turner} has already opened {name}."
+    (:tighten, false) => "{turner} has opened {name}, so it needs closing."
+    (:close, true) => "{turner} has already closed {name}."
+    (:change_blotters, true) => "{turner} has closed {name}. Record an opening first."
+    else => none
+  }
+}
+
+pub fn check_press(db: State, id: Str, action: PressAction) {
+  if press_refusal(db.press(id), action) is some(reason) { fail calls.forbidden(reason) }
 }

@@ -2,11 +2,20 @@
 import server/store
 import ../share/events { Event, Note }
 import ../share/press_details { PressDetails }
+import ../share/stopwatch { Stopwatch }
 
 // Who did something and when. It has the name that they had then.
 pub data Signature { member_id: Text, name: Text, at: Moment }
 
-pub data Press { details: PressDetails, is_retired: Bool = false }
+pub data Press {
+  details: PressDetails,
+  last_turn: Signature,  // who last opened or closed it
+  stopwatch: Stopwatch = Stopwatch {},
+  is_retired: Bool = false,
+}
+
+// Being closed and counting time are the same fact, so they can't disagree.
+pub fn Press.is_closed(self) -> Bool { @stopwatch.is_running() }
 
 // One line of the history. It's saved once, however many histories it appears in.
 pub data Entry { signature: Signature, event: Event, press_id: Text? = none, note: Note = "" }

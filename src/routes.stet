@@ -6,6 +6,7 @@ import ./account_mail
 import ./history
 import ./people
 import ./press_setup
+import ./press_work
 import ./presses
 import ./reset
 import ./state { database }
@@ -23,6 +24,7 @@ pub fn add(edit router: backend.Router) {
   history.add_routes(edit router)
   people.add_routes(edit router)
   press_setup.add_routes(edit router)
+  press_work.add_routes(edit router)
   presses.add_routes(edit router)
   reset.add_routes(edit router)
   backend.add_sign_out(edit router, database)

@@ -78,11 +78,24 @@ pub State is saved_state.Stored {
     kept_recorded =
       tx.keeps_rule("every change is recorded", rules.changes_are_recorded(before, after))
     proved require kept_recorded
+
+    kept_turns = tx.keeps_rule(
+      "an entry says what was done to the press",
+      rules.turns_match_entries(before, after),
+    )
+    proved require kept_turns
+
+    kept_clocks = tx.keeps_rule("no clock jumps", rules.no_clock_jumps(before, after, tx.now))
+    proved require kept_clocks
   }
 }
 
 pub fn State.press(self, id: Str) -> Press {
   @presses.get(id) else fail calls.not_found("There's no such press.")
+}
+
+pub fn State.is_closed(self, press_id: Str) -> Bool {
+  @presses.get(press_id) is some(press) and press.is_closed()
 }
 
 pub fn State.next_number(self) -> Int { @entries.size() + 1 }

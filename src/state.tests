@@ -9,11 +9,17 @@ const oak = PressDetails { name: "Oak", capacity: 3 }
 
 fn signed(name: Str, at: Moment = noon) -> Signature { Signature { member_id: name, name, at } }
 
-// Hilde is the head, and set up the oak press this morning.
+// Hilde is the head, and set up two presses this morning. The oak is closed, and the ash is open.
 fn workshop() -> State {
   var db = State {}
   for name in ["hilde", "ann", "bo"] { db.names.put(name, name) }
   changes.add_press(edit db, signed("hilde", morning), "oak", oak)
+  changes.add_press(edit db, signed("hilde", morning), "ash", PressDetails {
+    name: "Ash",
+    capacity: 1,
+  })
+
+  changes.close(edit db, signed("ann", morning), "oak", "")
   db
 }
 
@@ -62,4 +68,29 @@ test "every change is recorded" {
   expect broken_by("hilde", db => {
     _ = db.presses.update("oak", it => { it.is_retired = true })
   }) == "every change is recorded"
+}
+
+test "an entry says what was done to the press" {
+  (rule, ann) = ("an entry says what was done to the press", signed("ann"))
+  expect broken_by("ann", db => changes.open(edit db, ann, "oak", :fetch, "")) == ""
+  expect broken_by("ann", db => changes.open(edit db, ann, "ash", :fetch, "")) == rule
+  expect broken_by("ann", db => changes.change_blotters(edit db, ann, "oak", "")) == rule
+  expect broken_by("ann", db => changes.close(edit db, ann, "oak", "")) == rule
+  expect broken_by("ann", db => changes.tighten(edit db, ann, "ash", "")) == rule
+
+  opened_quietly = broken_by("ann", db => {
+    changes.open(edit db, ann, "oak", :fetch, "")
+    _ = db.entries.update(db.entries.size(), it => { it.event = :press_added })
+  })
+
+  expect opened_quietly == rule
+}
+
+test "a press's clock doesn't jump" {
+  jumped = broken_by("ann", db => {
+    changes.open(edit db, signed("ann"), "oak", :fetch, "")
+    _ = db.presses.update("oak", it => { it.stopwatch.banked += each(1m, -1m) })
+  })
+
+  expect jumped == "no clock jumps"
 }
