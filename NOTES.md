@@ -39,6 +39,7 @@ The history:
 - Blotters can be changed only while the press is open.
 - A new press starts open and empty.
 - A book enters the register when it's first put in a press. If it's taken out and pressed again, it keeps the time that it has had.
+- Putting a book in or taking one out shifts the stack, so it appears in the histories of its neighbors too.
 - A book that has had its time is shown as ready, and goes on gaining time until it's taken out.
 - Taking a book out lifts its too-wet mark. The mark never lapses by itself.
 - A correction is shown under the entry that it corrects, in every history that has that entry. A correction can't itself be corrected, so add another to the same entry.

@@ -1,4 +1,5 @@
 // The things that an entry in the history can record.
+import ./book_details { Finding }
 import ./press_details { PressDetails }
 
 pub type Event =
@@ -6,6 +7,8 @@ pub type Event =
   | blotters_changed
   | closed     // An open press was tightened.
   | tightened  // A closed press was given another turn.
+  | put_in
+  | taken_out(Finding)
   | press_added
   | press_changed(Revision<PressDetails>)
   | retired

@@ -1,7 +1,8 @@
 // Counts pressing time. Each press has a stopwatch that runs while it's closed, and a book's time
 // is worked out from that. The page uses the same code to keep its figures moving.
+import time
 
-pub data Stopwatch { banked: Duration = 0s, running_since: Moment? = none }
+pub data Stopwatch { banked: time.Milliseconds = 0s, running_since: Moment? = none }
 
 pub fn Stopwatch.is_running(self) -> Bool { @running_since is not none }
 

@@ -1,9 +1,10 @@
 // Who may see and do what. Queries and mutations get their rows from these functions, and don't
 // test the user themselves.
 import calls
-import server/backend { User }
+import server/backend { Tx, User }
 import server/store
-import ./records { Entry, Press }
+import ./records { Book, Entry, Press }
+import ./roles
 import ./state { State }
 
 // ## Reading
@@ -11,6 +12,8 @@ import ./state { State }
 
 // The oldest comes first.
 pub fn press_ids(db: State, _member: User) -> List<Text> { db.presses.all().keys() }
+
+pub fn book_ids(db: State, _member: User) -> List<Text> { db.books.all().keys() }
 
 pub type Entries = store.Iter<Int, Entry, store.InMemory, store.ByKey>
 pub type EntriesOf = store.Iter<Int, Entry, store.InMemory, store.ByIndex<Int>>
@@ -29,9 +32,16 @@ pub fn entries_of_press(db: State, _member: User, id: Str) -> EntriesOf {
   db.entries.all_with_key(it => it.press, id)
 }
 
+pub fn entries_of_book(db: State, _member: User, id: Str) -> EntriesOf {
+  from db
+  claim not result.has_started
+
+  db.entries.all_with_key(it => it.book, id)
+}
+
 // ## At a press
 
-pub type PressAction = open | change_blotters | close | tighten
+pub type PressAction = open | change_blotters | close | tighten | move_books
 
 // Returns why this can't be done to the press now, or none if it can.
 pub fn press_refusal(press: Press, action: PressAction) -> Text? {
@@ -41,11 +51,33 @@ pub fn press_refusal(press: Press, action: PressAction) -> Text? {
     (:open, false) => "{turner} has already opened {name}."
     (:tighten, false) => "{turner} has opened {name}, so it needs closing."
     (:close, true) => "{turner} has already closed {name}."
-    (:change_blotters, true) => "{turner} has closed {name}. Record an opening first."
+    (:change_blotters | :move_books, true) => "{turner} has closed {name}. Record an opening first."
     else => none
   }
 }
 
 pub fn check_press(db: State, id: Str, action: PressAction) {
   if press_refusal(db.press(id), action) is some(reason) { fail calls.forbidden(reason) }
+}
+
+pub fn check_has_room(db: State, press_id: Str) {
+  check_press(db, press_id, :move_books)
+  details = db.press(press_id).details
+  if db.book_count(press_id) >= details.capacity { fail calls.invalid("{details.name} is full.") }
+}
+
+// ## A book
+
+pub fn may_change(book: Book, member_id: Str, rank: Int) -> Bool {
+  book.owner_id == member_id or roles.is_head(rank)
+}
+
+// Returns the book if it's the caller's, or if they're the head.
+pub fn own_book(db: State, tx: Tx, id: Str) -> Book {
+  book = db.book(id)
+  if not may_change(book, tx.user_id, tx.role) {
+    fail calls.forbidden("Only a book's owner or the workshop head can do that.")
+  }
+
+  book
 }

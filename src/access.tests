@@ -13,6 +13,7 @@ test "each route keeps users apart" with scenarios {
     :shared("/_calls/reset/*"),
     :shared("/_calls/presses/*"),
     :shared("/_calls/press_work/*"),
+    :shared("/_calls/books/*"),
     :shared("/_calls/history/*"),
   ])
 }

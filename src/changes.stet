@@ -1,8 +1,9 @@
 // Each thing that can be done in the bindery, with the entry that records it. Callers ask
 // access.stet first, and `State.rules` stops one that doesn't.
+import ../share/book_details { BookDetails, Finding }
 import ../share/events { Event, Note, Reason, Revision }
 import ../share/press_details { PressDetails }
-import ./records { Entry, Press, Signature }
+import ./records { Book, Entry, Press, Signature, Stay }
 import ./state { State }
 
 fn record(edit db: State, take entry: Entry) { db.entries.insert(db.next_number(), entry) }
@@ -31,8 +32,41 @@ pub fn tighten(edit db: State, signature: Signature, id: Str, note: Note) {
   record_at_press(edit db, signature, id, :tightened, note)
 }
 
+// The entry goes in the history of every book that's inside.
 fn record_at_press(edit db: State, signature: Signature, id: Str, event: Event, note: Note) {
-  record(edit db, Entry { signature, event, press_id: id, note })
+  record(edit db, Entry { signature, event, press_id: id, book_ids: db.books_in(id), note })
+}
+
+// ## Moving books
+// This shifts the stack, so it goes in the neighbors' histories too.
+
+pub fn put_in_new(
+  edit db: State,
+  signature: Signature,
+  id: Str,
+  details: BookDetails,
+  press_id: Str,
+) {
+  db.books.insert(id, Book { owner_id: signature.member_id, details })
+  put_back(edit db, signature, id, press_id)
+}
+
+pub fn put_back(edit db: State, signature: Signature, id: Str, press_id: Str) {
+  start_reading = db.press(press_id).stopwatch.banked
+  stay = Stay { press_id, start_reading, entry_number: db.next_number() }
+  db.books.put(id, Book { ..db.book(id), stay, finding: none })
+  book_ids = db.books_in(press_id)
+  record(edit db, Entry { signature, event: :put_in, press_id, subject_id: id, book_ids })
+}
+
+pub fn take_out(edit db: State, signature: Signature, id: Str, finding: Finding, note: Note) {
+  book = db.book(id)
+  press_id = book.press_id() else panic("only a book that's in a press can be taken out")
+  book_ids = db.books_in(press_id)
+  banked = db.stopwatch_of(book).reading(signature.at)
+  db.books.put(id, Book { ..book, banked, stay: none, finding })
+  event = Event.taken_out(finding)
+  record(edit db, Entry { signature, event, press_id, subject_id: id, book_ids, note })
 }
 
 // ## Setting up presses

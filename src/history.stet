@@ -14,6 +14,8 @@ pub data ShownEntry {
   at: Moment,
   event: Event,
   press: Mention?,
+  subject: Mention?,
+  books: List<Mention>,
   note: Text,
 }
 
@@ -34,13 +36,30 @@ export query of_press(user: User, db: State, id: Text, before: Text?) -> History
   HistoryPage { entries: page.items, older: page.next }
 }
 
+// A book is pressed for days and not for years, so its history comes whole. The newest is first.
+export query of_book(user: User, db: State, id: Text) -> List<ShownEntry> {
+  access.entries_of_book(db, user, id).reversed().map(row => shown(db, row.key(), row.value()))
+}
+
 fn shown(db: State, number: Int, entry: Entry) -> ShownEntry {
   ShownEntry {
     number,
     author: entry.signature.name,
     at: entry.signature.at,
     event: entry.event,
-    press: entry.press_id.map(id => Mention { id, name: db.press(id).details.name }),
+    press: entry.press_id.map(id => mention_press(db, id)),
+    subject: entry.subject_id.map(id => mention_book(db, id)),
+    books: entry.book_ids.map(id => mention_book(db, id)),
     note: entry.note,
   }
+}
+
+pub fn mention_press(db: State, id: Str) -> Mention {
+  press = db.presses.get(id) else panic("presses are never deleted")
+  Mention { id, name: press.details.name }
+}
+
+fn mention_book(db: State, id: Str) -> Mention {
+  book = db.books.get(id) else panic("books are never deleted")
+  Mention { id, name: book.details.title }
 }

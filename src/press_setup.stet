@@ -22,12 +22,21 @@ export mutation revise(
 ) -> PressDetails {
   details = change.over(db.press(id).details)
   check_name_is_free(db, id, details.name)
+  count = db.book_count(id)
+  if details.capacity < count {
+    fail calls.invalid("It has {count} books in it now.", field: "capacity")
+  }
+
   changes.revise_press(edit db, db.signature(tx), id, details)
   details
 }
 
 // A retired press leaves the panel, and keeps its history.
 export mutation set_retired(_: Staff, edit db: State, edit tx: Tx, id: Text, is_retired: Bool) {
+  if db.book_count(id) > 0 {
+    fail calls.invalid("Take the books out of this press first.")
+  }
+
   changes.set_retired(edit db, db.signature(tx), id, is_retired)
 }
 

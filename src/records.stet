@@ -1,5 +1,6 @@
 // The rows that the server saves.
 import server/store
+import ../share/book_details { BookDetails, Finding }
 import ../share/events { Event, Note }
 import ../share/press_details { PressDetails }
 import ../share/stopwatch { Stopwatch }
@@ -17,13 +18,54 @@ pub data Press {
 // Being closed and counting time are the same fact, so they can't disagree.
 pub fn Press.is_closed(self) -> Bool { @stopwatch.is_running() }
 
-// One line of the history. It's saved once, however many histories it appears in.
-pub data Entry { signature: Signature, event: Event, press_id: Text? = none, note: Note = "" }
+// How many books it may hold.
+pub fn Press.room(self) -> Int {
+  if @is_retired { 0 } else { @details.capacity }
+}
 
-pub data EntryIndexes { press: store.Index<Text> }
+// `banked` is the pressing time from stays that have ended.
+pub data Book {
+  owner_id: Text,
+  details: BookDetails,
+  banked: Duration = 0s,
+  stay: Stay? = none,
+  finding: Finding? = none,
+}
+
+// A book's time in one press. It gains whatever the press's stopwatch counts from `start_reading`
+// on, so opening a press stops every clock in it without touching a book.
+pub data Stay {
+  press_id: Text,
+  start_reading: Duration,
+  entry_number: Int,  // The entry that put it in, which gives the order of the stack.
+}
+
+pub fn Book.press_id(self) -> Text? { @stay?.press_id }
+
+pub data BookIndexes { press: store.Index<Text> }
+
+pub BookIndexes is store.Indexes<Text, Book> {
+  fn add_keys(edit self, _id: Text, book: Book) {
+    if book.stay is some(stay) { @press.add(stay.press_id) }
+  }
+}
+
+// One line of the history. It's saved once, and appears in the history of each of `book_ids`.
+// `subject_id` is the one book that it's about, if there is one.
+pub data Entry {
+  signature: Signature,
+  event: Event,
+  press_id: Text? = none,
+  subject_id: Text? = none,
+  book_ids: List<Text> = [],
+  note: Note = "",
+}
+
+pub data EntryIndexes { press: store.Index<Text>, book: store.Index<Text> }
 
 pub EntryIndexes is store.Indexes<Int, Entry> {
   fn add_keys(edit self, _number: Int, entry: Entry) {
     if entry.press_id is some(id) { @press.add(id) }
+    for book_id in entry.book_ids { @book.add(book_id) }
   }
 }

@@ -3,6 +3,8 @@ import server/backend
 import server/http
 import ./account
 import ./account_mail
+import ./book_work
+import ./books
 import ./history
 import ./people
 import ./press_setup
@@ -21,6 +23,8 @@ pub fn config() -> http.Config {
 // A file's add_routes serves its queries and mutations.
 pub fn add(edit router: backend.Router) {
   account.add_routes(edit router)
+  book_work.add_routes(edit router)
+  books.add_routes(edit router)
   history.add_routes(edit router)
   people.add_routes(edit router)
   press_setup.add_routes(edit router)

@@ -2,7 +2,7 @@
 // with the register after it.
 import ../share/events { Event }
 import ../share/stopwatch { Stopwatch }
-import ./records { Entry, Signature }
+import ./records { Book, Entry, Signature }
 import ./state { State }
 
 // The entry that the change has added, if any.
@@ -26,11 +26,21 @@ pub fn entry_is_signed(before: State, after: State, signature: Signature) -> Boo
 
 pub fn nothing_is_deleted(before: State, after: State) -> Bool {
   after.presses.all_changes(before.presses, (_, _, press) => press is not none)
+    and after.books.all_changes(before.books, (_, _, book) => book is not none)
 }
 
 pub fn changes_are_recorded(before: State, after: State) -> Bool {
   entry = new_entry(before, after)
   after.presses.all_changes(before.presses, (id, _, _) => entry?.press_id == id)
+    and after.books.all_changes(before.books, (id, _, _) => {
+      entry is some(added) and added.subject_id == id and added.book_ids.has(id)
+    })
+}
+
+pub fn entry_reaches_books_inside(before: State, after: State) -> Bool {
+  entry = new_entry(before, after) else return true
+  if entry.event is not (:opened(_) | :blotters_changed | :closed | :tightened) { return true }
+  entry.press_id is some(id) and entry.book_ids == before.books_in(id)
 }
 
 // ## Who may change what
@@ -43,16 +53,68 @@ pub fn presses_are_as_set_up(before: State, after: State) -> Bool {
   )
 }
 
+pub fn owners_are_kept(before: State, after: State) -> Bool {
+  after.books.all_changes(before.books, (_, old_book, new_book) => {
+    old_book is none or old_book?.owner_id == new_book?.owner_id
+  })
+}
+
+pub fn only_own_books_change(before: State, after: State, member_id: Str) -> Bool {
+  after.books.all_changes(before.books, (_, _, book) => book?.owner_id == member_id)
+}
+
+// ## Where books are
+
+pub fn books_move_while_open(before: State, after: State) -> Bool {
+  after.books.all_changes(before.books, (_, old_book, new_book) => {
+    (source, target) = (old_book?.stay?.press_id, new_book?.stay?.press_id)
+    source == target or (is_open_or_none(before, source) and is_open_or_none(before, target))
+  })
+}
+
+fn is_open_or_none(db: State, press_id: Text?) -> Bool {
+  id = press_id else return true
+  not db.is_closed(id)
+}
+
+// A press can be overfilled by adding a book, or by shrinking or retiring the press.
+pub fn books_fit(before: State, after: State) -> Bool {
+  after.books.all_new_values(
+    before.books,
+    book => book.press_id(),
+    press_id => {
+      id = press_id else return true
+      has_room(after, id)
+    },
+  )
+    and after.presses.all_changes(before.presses, (id, old_press, new_press) => {
+      old_press is none or old_press?.room() == new_press?.room() or has_room(after, id)
+    })
+}
+
+fn has_room(db: State, press_id: Str) -> Bool {
+  db.presses.get(press_id) is some(press) and db.book_count(press_id) <= press.room()
+}
+
 // ## Clocks
 
 // A stopwatch may be started or stopped, but its reading never jumps.
 pub fn no_clock_jumps(before: State, after: State, now: Moment) -> Bool {
-  after.presses.all_changes(before.presses, (_, old_press, new_press) => {
+  presses_are_steady = after.presses.all_changes(before.presses, (_, old_press, new_press) => {
     press = new_press else return true
     watch = press.stopwatch
     old_watch = old_press?.stopwatch else Stopwatch {}
     watch == old_watch or watch == old_watch.stopped(now) or watch == old_watch.started(now)
   })
+
+  presses_are_steady and after.books.all_changes(before.books, (_, old_book, new_book) => {
+    time_pressed(after, new_book, now) == time_pressed(before, old_book, now)
+  })
+}
+
+fn time_pressed(db: State, saved: Book?, now: Moment) -> Duration {
+  book = saved else return 0s
+  db.stopwatch_of(book).reading(now)
 }
 
 // A press opens or closes only with an entry that says so, and no entry says what didn't happen.

@@ -4,7 +4,8 @@ import calls
 import server/members
 import server/saved_state
 import server/store
-import ./records { Entry, EntryIndexes, Press, Signature }
+import ../share/stopwatch { Stopwatch }
+import ./records { Book, BookIndexes, Entry, EntryIndexes, Press, Signature }
 import ./roles
 import ./roles { Role }
 import ./rules
@@ -17,7 +18,8 @@ pub type UserName = Text
 pub type State {
   // By user id. Show these to others, and not email addresses.
   pub names: store.Table<Text, UserName> = store.Table(),
-  pub presses: store.Table<Text, Press> = store.Table(),  // by id
+  pub presses: store.Table<Text, Press> = store.Table(),                            // by id
+  pub books: store.Table<Text, Book, store.InMemory, BookIndexes> = store.Table(),  // by id
 
   // By number, which counts from 1.
   pub entries: store.Table<Int, Entry, store.InMemory, EntryIndexes> = store.Table(),
@@ -46,7 +48,7 @@ pub State is saved_state.Stored {
   // that no mutation can break one. state.tests breaks each on purpose.
   fn rules(before: State, after: State, edit tx: saved_state.Tx) {
     // A new table won't compile until it's listed here. Give it its rules in rules.stet.
-    State { names, presses: _, entries: _ } = after
+    State { names, presses: _, books: _, entries: _ } = after
     is_head = roles.is_head(tx.role)
 
     kept_names = tx.keeps_rule(
@@ -69,6 +71,13 @@ pub State is saved_state.Stored {
     )
     proved require kept_setup
 
+    kept_owners = tx.keeps_rule(
+      "only its owner or the head changes a book",
+      rules.owners_are_kept(before, after)
+        and (is_head or rules.only_own_books_change(before, after, tx.user_id)),
+    )
+    proved require kept_owners
+
     kept_signed = tx.keeps_rule(
       "an entry has its author's name and the server's time",
       rules.entry_is_signed(before, after, before.signature(tx)),
@@ -85,6 +94,21 @@ pub State is saved_state.Stored {
     )
     proved require kept_turns
 
+    kept_shared = tx.keeps_rule(
+      "work on a press is in the history of just the books inside",
+      rules.entry_reaches_books_inside(before, after),
+    )
+    proved require kept_shared
+
+    kept_moves = tx.keeps_rule(
+      "books go in and out only while a press is open",
+      rules.books_move_while_open(before, after),
+    )
+    proved require kept_moves
+
+    kept_room = tx.keeps_rule("a press has room for its books", rules.books_fit(before, after))
+    proved require kept_room
+
     kept_clocks = tx.keeps_rule("no clock jumps", rules.no_clock_jumps(before, after, tx.now))
     proved require kept_clocks
   }
@@ -96,6 +120,31 @@ pub fn State.press(self, id: Str) -> Press {
 
 pub fn State.is_closed(self, press_id: Str) -> Bool {
   @presses.get(press_id) is some(press) and press.is_closed()
+}
+
+pub fn State.book(self, id: Str) -> Book {
+  @books.get(id) else fail calls.not_found("There's no such book.")
+}
+
+pub fn State.books_in(self, press_id: Str) -> List<Text> {
+  // The rules and the code both call this, so only this claim would notice a mistake in it.
+  claim every id: Text {
+    result.has(id) == (@books.row(id) is some(book) and book.stay?.press_id == press_id)
+  }
+
+  @books.all_with_key(it => it.press, press_id).keys()
+}
+
+pub fn State.book_count(self, press_id: Str) -> Int { @books.count_by(it => it.press, press_id) }
+
+// A book's own clock, which runs only while the book is in a closed press.
+pub fn State.stopwatch_of(self, book: Book) -> Stopwatch {
+  claim result.is_running() == (book.stay is some(stay) and @is_closed(stay.press_id))
+
+  stay = book.stay else return Stopwatch { banked: book.banked }
+  press = @presses.get(stay.press_id) else panic("presses are never deleted")
+  gained = press.stopwatch.banked - stay.start_reading
+  Stopwatch { ..press.stopwatch, banked: book.banked + gained }
 }
 
 pub fn State.next_number(self) -> Int { @entries.size() + 1 }

@@ -1,15 +1,18 @@
 // These tests break each rule in `State.rules` on purpose. The mutations never do, so nothing else
 // would notice if a rule were weakened or removed.
+import ../share/book_details { BookDetails }
 import ../share/press_details { PressDetails }
 import ./changes
 
 const morning = Moment.from_seconds(1_800_000_000)
 const noon = morning + 3h
 const oak = PressDetails { name: "Oak", capacity: 3 }
+const atlas = BookDetails { title: "Atlas", cloth: :moss, amount: 1, unit: :days }
 
 fn signed(name: Str, at: Moment = noon) -> Signature { Signature { member_id: name, name, at } }
 
-// Hilde is the head, and set up two presses this morning. The oak is closed, and the ash is open.
+// Hilde is the head. Since this morning, Ann's atlas has been in the oak press, which is closed,
+// and Bo's diary has filled the ash press, which is open.
 fn workshop() -> State {
   var db = State {}
   for name in ["hilde", "ann", "bo"] { db.names.put(name, name) }
@@ -19,6 +22,8 @@ fn workshop() -> State {
     capacity: 1,
   })
 
+  changes.put_in_new(edit db, signed("ann", morning), "atlas", atlas, "oak")
+  changes.put_in_new(edit db, signed("bo", morning), "diary", atlas, "ash")
   changes.close(edit db, signed("ann", morning), "oak", "")
   db
 }
@@ -48,6 +53,7 @@ test "not even the head changes or erases an entry" {
 
 test "not even the head deletes a press or a book" {
   expect broken_by("hilde", db => db.presses.remove("oak")) == "nobody deletes a press or a book"
+  expect broken_by("hilde", db => db.books.remove("atlas")) == "nobody deletes a press or a book"
 }
 
 test "only the head sets up presses" {
@@ -67,6 +73,10 @@ test "an entry has its author's name and the server's time" {
 test "every change is recorded" {
   expect broken_by("hilde", db => {
     _ = db.presses.update("oak", it => { it.is_retired = true })
+  }) == "every change is recorded"
+
+  expect broken_by("ann", db => {
+    _ = db.books.update("atlas", it => { it.finding = :flat })
   }) == "every change is recorded"
 }
 
@@ -93,4 +103,46 @@ test "a press's clock doesn't jump" {
   })
 
   expect jumped == "no clock jumps"
+}
+
+test "a book's clock doesn't jump" {
+  jumped = broken_by("bo", db => {
+    changes.take_out(edit db, signed("bo"), "diary", :flat, "")
+    _ = db.books.update("diary", it => { it.banked += each(1m, -1m) })
+  })
+
+  expect jumped == "no clock jumps"
+}
+
+test "only its owner or the head changes a book" {
+  rule = "only its owner or the head changes a book"
+  for name in ["bo", "hilde", "ann"] {
+    taken = broken_by(name, db => changes.take_out(edit db, signed(name), "diary", :flat, ""))
+    expect taken == if name == "ann" { rule } else { "" }
+    expect broken_by(name, db => {
+      _ = db.books.update("diary", it => { it.owner_id = "ann" })
+    }) == rule
+  }
+}
+
+test "work on a press is in the history of just the books inside" {
+  wrong: List<Text> = each([], ["diary"], ["atlas", "diary"])
+  misfiled = broken_by("bo", db => {
+    changes.tighten(edit db, signed("bo"), "oak", "")
+    _ = db.entries.update(db.entries.size(), it => { it.book_ids = wrong })
+  })
+
+  expect misfiled == "work on a press is in the history of just the books inside"
+}
+
+test "books go in and out only while a press is open" {
+  (rule, ann) = ("books go in and out only while a press is open", signed("ann"))
+  expect broken_by("ann", db => changes.take_out(edit db, ann, "atlas", :flat, "")) == rule
+  expect broken_by("ann", db => changes.put_in_new(edit db, ann, "new", atlas, "oak")) == rule
+}
+
+test "a press has room for its books" {
+  (rule, hilde) = ("a press has room for its books", signed("hilde"))
+  expect broken_by("hilde", db => changes.put_in_new(edit db, hilde, "new", atlas, "ash")) == rule
+  expect broken_by("hilde", db => changes.set_retired(edit db, hilde, "ash", true)) == rule
 }

@@ -1,0 +1,50 @@
+// What members do with their books.
+import calls { Seen }
+import server/backend { Tx }
+import ../share/book_details { BookDetails, Finding }
+import ../share/events { Note }
+import ./access
+import ./books { Placement }
+import ./changes
+import ./state { State }
+
+// Registers a book as the caller's, by putting it in a press.
+export mutation put_in_new(
+  edit db: State,
+  edit tx: Tx,
+  press_id: Text,
+  details: BookDetails,
+) -> Text {
+  access.check_has_room(db, press_id)
+  id = tx.new_id()
+  changes.put_in_new(edit db, db.signature(tx), id, details, press_id)
+  id
+}
+
+// Presses a book again, which keeps the time that it has had.
+export mutation put_back(edit db: State, edit tx: Tx, press_id: Text, id: Text) {
+  book = access.own_book(db, tx, id)
+  if book.stay is some(stay) {
+    fail calls.invalid(
+      "“{book.details.title}” is already in {db.press(stay.press_id).details.name}."
+    )
+  }
+
+  access.check_has_room(db, press_id)
+  changes.put_back(edit db, db.signature(tx), id, press_id)
+}
+
+export mutation take_out(
+  edit db: State,
+  edit tx: Tx,
+  seen: Seen<Placement>,
+  finding: Finding,
+  note: Note,
+) {
+  id = seen.value.book_id
+  book = access.own_book(db, tx, id)
+  stay = book.stay else fail calls.invalid("“{book.details.title}” has already been taken out.")
+  access.check_press(db, stay.press_id, :move_books)
+  seen.check_unchanged(books.placement(id, book))
+  changes.take_out(edit db, db.signature(tx), id, finding, note)
+}

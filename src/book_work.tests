@@ -1,0 +1,141 @@
+import calls { Edit }
+import tasks
+import server/scenarios { TestClient, wait }
+import ../share/press_details { PressDetails }
+import ./account { joined, signed_in }
+import ./history
+import ./main { play }
+import ./press_setup { add_press }
+import ./press_work { close_press, look, open_press }
+import ./presses
+
+pub fn details_of(title: Str, hours: Int = 24) -> BookDetails {
+  BookDetails { title, cloth: :moss, amount: hours, unit: :hours }
+}
+
+pub fn put_in(owner: TestClient, press_id: Str, title: Str, hours: Int = 24) -> Text {
+  owner.send(Server.book_work.put_in_new(press_id, details_of(title, hours)))
+}
+
+pub fn placed(member: TestClient, id: Str) -> Seen<Placement> {
+  Seen.of(member.send(Server.books.one(id)).placement)
+}
+
+pub fn fetch(member: TestClient, id: Str, finding: Finding = :flat) {
+  member.send(Server.book_work.take_out(placed(member, id), finding, ""))
+}
+
+// Calls take a few milliseconds, which this rounds away.
+pub fn minutes_pressed(member: TestClient, id: Str) -> Int {
+  watch = member.send(Server.books.one(id)).stopwatch
+  (watch.reading(member.send(Server.presses.server_time())) + 30s) / 1m
+}
+
+test "a book gains time only while it's in a closed press, and keeps it when it moves"
+    with scenarios {
+  play(() => {
+    (ann, bo, oak, iron) = (joined("ann"), joined("bo"), add_press("Oak"), add_press("Iron"))
+    atlas = put_in(ann, oak, "Atlas")
+    wait(7m)
+    close_press(ann, oak)
+    wait(60m)
+    open_press(bo, oak)
+    diary = put_in(bo, oak, "Diary")
+    wait(11m)
+    expect (minutes_pressed(bo, atlas), minutes_pressed(bo, diary)) == (60, 0)
+
+    close_press(bo, oak)
+    wait(20m)
+    bo.send(Server.press_work.tighten(look(bo, oak), ""))
+    wait(10m)
+    expect (minutes_pressed(bo, atlas), minutes_pressed(bo, diary)) == (90, 30)
+
+    open_press(ann, oak)
+    fetch(ann, atlas, :damp)
+    close_press(ann, oak)
+    wait(13m)
+    ann.send(Server.book_work.put_back(iron, atlas))
+    close_press(ann, iron)
+    wait(5m)
+    expect (minutes_pressed(bo, atlas), minutes_pressed(bo, diary)) == (95, 48)
+  })
+}
+
+test "a book's history has what happened while it was inside, and nothing else" with scenarios {
+  play(() => {
+    (ann, bo, oak, iron) = (joined("ann"), joined("bo"), add_press("Oak"), add_press("Iron"))
+    atlas = put_in(ann, oak, "Atlas")
+    close_press(ann, oak)
+    close_press(ann, iron)
+    open_press(bo, oak, :load)
+    diary = put_in(bo, oak, "Diary")
+    bo.send(Server.press_work.change_blotters(look(bo, oak), ""))
+    fetch(ann, atlas)
+    close_press(ann, oak)
+
+    expect bo.send(Server.history.of_book(atlas)).map(entry => entry.event)
+      == [:taken_out(:flat), :blotters_changed, :put_in, :opened(:load), :closed, :put_in]
+    expect bo.send(Server.history.of_book(diary)).map(entry => entry.event)
+      == [:closed, :taken_out(:flat), :blotters_changed, :put_in]
+  })
+}
+
+test "an opening is refused if a book has gone in since its caller looked" with scenarios {
+  play(() => {
+    (ann, bo, oak) = (joined("ann"), joined("bo"), add_press("Oak"))
+    close_press(ann, oak)
+    seen = look(bo, oak)
+    open_press(ann, oak)
+    _ = put_in(ann, oak, "Atlas")
+    close_press(ann, oak)
+    expect bo.send(Server.press_work.open(seen, :fetch, "")) fails e
+      and e.code == "changed_elsewhere"
+
+    unseen = Seen.of(presses.Contents { ..look(bo, oak).value, book_ids: [] })
+    expect bo.send(Server.press_work.open(unseen, :fetch, "")) fails e
+      and e.code == "changed_elsewhere"
+  })
+}
+
+test "a book is moved only by its owner or the head, and only while the press is open"
+    with scenarios {
+  play(() => {
+    (ann, bo, oak, iron) = (joined("ann"), joined("bo"), add_press("Oak"), add_press("Iron"))
+    (atlas, not_yours) =
+      (put_in(ann, oak, "Atlas"), "Only a book's owner or the workshop head can do that.")
+    expect fetch(bo, atlas) fails e and e.message == not_yours
+    expect ann.send(Server.book_work.put_back(iron, atlas)) fails e
+      and e.message == "“Atlas” is already in Oak."
+
+    close_press(bo, oak)
+    expect fetch(ann, atlas) fails e and e.message == "bo has closed Oak. Record an opening first."
+    expect put_in(ann, oak, "Diary") fails e
+      and e.message == "bo has closed Oak. Record an opening first."
+
+    open_press(bo, oak)
+    fetch(signed_in("admin"), atlas)
+    expect fetch(ann, atlas) fails e and e.message == "“Atlas” has already been taken out."
+    expect bo.send(Server.book_work.put_back(iron, atlas)) fails e and e.message == not_yours
+  })
+}
+
+test "three people race for two places, and the press then can't shrink or retire" with scenarios {
+  play(() => {
+    simulate(only: [], () => {
+      (members, oak) = (["ann", "bo", "cy"].map(name => joined(name)), add_press("Oak", 2))
+      putting = Server.book_work.put_in_new(oak, details_of("Atlas"))
+      replies = tasks.map_index(members.size, i => members[i].post_call(putting))
+      expect replies.count(reply => reply.contains("Oak is full.")) == 1
+
+      (head, was) = (signed_in("admin"), PressDetails { name: "Oak", capacity: 2 })
+      expect head.send(Server.presses.one(oak)).books.size == 2
+      expect head.send(Server.press_setup.revise(oak, Edit.of(was, PressDetails {
+        ..was,
+        capacity: 1,
+      }))) fails e and e.message == "It has 2 books in it now."
+
+      expect head.send(Server.press_setup.set_retired(oak, true)) fails e
+        and e.message == "Take the books out of this press first."
+    })
+  })
+}

@@ -1,0 +1,51 @@
+// The books, as the page shows them.
+import server/backend { User }
+import ../share/book_details { BookDetails, Finding }
+import ../share/stopwatch { Stopwatch }
+import ./access
+import ./account
+import ./history { Mention }
+import ./records { Book }
+import ./state { State }
+
+// Where a book was when someone decided what to do with it. `entry_number` is the number of the
+// entry that put it in its press, or none if it's out.
+pub data Placement { book_id: Text, entry_number: Int? }
+
+pub data ShownBook {
+  key id: Text,
+  details: BookDetails,
+  owner: Text,
+  press: Mention?,
+  placement: Placement,
+  stopwatch: Stopwatch,
+  finding: Finding?,
+  is_mine: Bool,
+  may_change: Bool,
+}
+
+// The newest comes first.
+export query list(user: User, db: State) -> List<ShownBook> {
+  access.book_ids(db, user).reversed().map(id => shown(db, user, id))
+}
+
+export query one(user: User, db: State, id: Text) -> ShownBook { shown(db, user, id) }
+
+pub fn shown(db: State, user: User, id: Str) -> ShownBook {
+  book = db.book(id)
+  ShownBook {
+    id,
+    details: book.details,
+    owner: account.name_of(db, book.owner_id),
+    press: book.press_id().map(press_id => history.mention_press(db, press_id)),
+    placement: placement(id, book),
+    stopwatch: db.stopwatch_of(book),
+    finding: book.finding,
+    is_mine: book.owner_id == user.id,
+    may_change: access.may_change(book, user.id, user.role),
+  }
+}
+
+pub fn placement(id: Str, book: Book) -> Placement {
+  Placement { book_id: id, entry_number: book.stay?.entry_number }
+}
