@@ -7,8 +7,10 @@ pub type Event =
   | blotters_changed
   | closed     // An open press was tightened.
   | tightened  // A closed press was given another turn.
-  | put_in
+  | put_in(is_wet: Bool)
   | taken_out(Finding)
+  | marked_wet
+  | mark_lifted
   | press_added
   | press_changed(Revision<PressDetails>)
   | retired

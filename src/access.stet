@@ -3,8 +3,10 @@
 import calls
 import server/backend { Tx, User }
 import server/store
+import ./account
 import ./records { Book, Entry, Press }
 import ./roles
+import ./roles { Role }
 import ./state { State }
 
 // ## Reading
@@ -58,6 +60,44 @@ pub fn press_refusal(press: Press, action: PressAction) -> Text? {
 
 pub fn check_press(db: State, id: Str, action: PressAction) {
   if press_refusal(db.press(id), action) is some(reason) { fail calls.forbidden(reason) }
+}
+
+pub fn check_may_open(db: State, press_id: Str, member_id: Str, rank: Int) {
+  spec can_be_opened = db.presses.row(press_id) is some(press)
+    and press.stopwatch.running_since is not none
+    and not press.is_retired
+  spec owns_every_wet_book = every id: Text {
+    if db.books.row(id) is some(book)
+        and book.stay is some(stay)
+        and stay.press_id == press_id
+        and stay.is_wet {
+      book.owner_id == member_id
+    }
+  }
+
+  // The rules would all hold if every opening were refused, so this says exactly when one isn't.
+  claim succeeds == (can_be_opened and (owns_every_wet_book or rank >= Role.head.rank()))
+
+  // Whatever has been marked, and whoever has left, no book is ever trapped in a press.
+  claim if can_be_opened and rank == Role.head.rank() { succeeds }
+
+  check_press(db, press_id, :open)
+  if wet_refusal(db, press_id, member_id, rank) is some(reason) { fail calls.forbidden(reason) }
+}
+
+// Returns why a too-wet mark keeps this member from opening the press, or none if none does.
+pub fn wet_refusal(db: State, press_id: Str, member_id: Str, rank: Int) -> Text? {
+  if roles.is_head(rank) { return none }
+  wet = db.books_in(press_id).filter_map(id => db.books.get(id)).filter(book => book.is_wet())
+  book = try wet.first_where(it => it.owner_id != member_id)
+  owner = account.name_of(db, book.owner_id)
+  who = if wet.all(it => it.owner_id == book.owner_id) {
+    "Only {owner} or the workshop head may open this press."
+  } else {
+    "More than one person has a wet book here, so only the workshop head may open this press."
+  }
+
+  "{owner}'s “{book.details.title}” is too wet to disturb. {who}"
 }
 
 pub fn check_has_room(db: State, press_id: Str) {

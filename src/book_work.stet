@@ -14,15 +14,17 @@ export mutation put_in_new(
   edit tx: Tx,
   press_id: Text,
   details: BookDetails,
+  is_wet: Bool,
 ) -> Text {
   access.check_has_room(db, press_id)
   id = tx.new_id()
-  changes.put_in_new(edit db, db.signature(tx), id, details, press_id)
+  changes.add_book(edit db, tx.user_id, id, details)
+  changes.put_in(edit db, db.signature(tx), id, press_id, is_wet)
   id
 }
 
 // Presses a book again, which keeps the time that it has had.
-export mutation put_back(edit db: State, edit tx: Tx, press_id: Text, id: Text) {
+export mutation put_back(edit db: State, edit tx: Tx, press_id: Text, id: Text, is_wet: Bool) {
   book = access.own_book(db, tx, id)
   if book.stay is some(stay) {
     fail calls.invalid(
@@ -31,7 +33,7 @@ export mutation put_back(edit db: State, edit tx: Tx, press_id: Text, id: Text) 
   }
 
   access.check_has_room(db, press_id)
-  changes.put_back(edit db, db.signature(tx), id, press_id)
+  changes.put_in(edit db, db.signature(tx), id, press_id, is_wet)
 }
 
 export mutation take_out(
@@ -47,4 +49,16 @@ export mutation take_out(
   access.check_press(db, stay.press_id, :move_books)
   seen.check_unchanged(books.placement(id, book))
   changes.take_out(edit db, db.signature(tx), id, finding, note)
+}
+
+// Marks a book as too wet to disturb, or lifts the mark.
+export mutation set_wet(edit db: State, edit tx: Tx, seen: Seen<Placement>, is_wet: Bool) {
+  id = seen.value.book_id
+  book = access.own_book(db, tx, id)
+  if book.stay is none {
+    fail calls.invalid("“{book.details.title}” isn't in a press.")
+  }
+
+  seen.check_unchanged(books.placement(id, book))
+  changes.set_wet(edit db, db.signature(tx), id, is_wet)
 }

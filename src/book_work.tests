@@ -13,8 +13,14 @@ pub fn details_of(title: Str, hours: Int = 24) -> BookDetails {
   BookDetails { title, cloth: :moss, amount: hours, unit: :hours }
 }
 
-pub fn put_in(owner: TestClient, press_id: Str, title: Str, hours: Int = 24) -> Text {
-  owner.send(Server.book_work.put_in_new(press_id, details_of(title, hours)))
+pub fn put_in(
+  owner: TestClient,
+  press_id: Str,
+  title: Str,
+  hours: Int = 24,
+  is_wet: Bool = false,
+) -> Text {
+  owner.send(Server.book_work.put_in_new(press_id, details_of(title, hours), is_wet))
 }
 
 pub fn placed(member: TestClient, id: Str) -> Seen<Placement> {
@@ -23,6 +29,10 @@ pub fn placed(member: TestClient, id: Str) -> Seen<Placement> {
 
 pub fn fetch(member: TestClient, id: Str, finding: Finding = :flat) {
   member.send(Server.book_work.take_out(placed(member, id), finding, ""))
+}
+
+pub fn mark(member: TestClient, id: Str, is_wet: Bool) {
+  member.send(Server.book_work.set_wet(placed(member, id), is_wet))
 }
 
 // Calls take a few milliseconds, which this rounds away.
@@ -54,7 +64,7 @@ test "a book gains time only while it's in a closed press, and keeps it when it 
     fetch(ann, atlas, :damp)
     close_press(ann, oak)
     wait(13m)
-    ann.send(Server.book_work.put_back(iron, atlas))
+    ann.send(Server.book_work.put_back(iron, atlas, false))
     close_press(ann, iron)
     wait(5m)
     expect (minutes_pressed(bo, atlas), minutes_pressed(bo, diary)) == (95, 48)
@@ -73,10 +83,11 @@ test "a book's history has what happened while it was inside, and nothing else" 
     fetch(ann, atlas)
     close_press(ann, oak)
 
-    expect bo.send(Server.history.of_book(atlas)).map(entry => entry.event)
-      == [:taken_out(:flat), :blotters_changed, :put_in, :opened(:load), :closed, :put_in]
+    expect bo.send(Server.history.of_book(atlas)).map(entry => entry.event) == [
+      :taken_out(:flat), :blotters_changed, :put_in(false), :opened(:load), :closed, :put_in(false),
+    ]
     expect bo.send(Server.history.of_book(diary)).map(entry => entry.event)
-      == [:closed, :taken_out(:flat), :blotters_changed, :put_in]
+      == [:closed, :taken_out(:flat), :blotters_changed, :put_in(false)]
   })
 }
 
@@ -91,7 +102,7 @@ test "an opening is refused if a book has gone in since its caller looked" with 
     expect bo.send(Server.press_work.open(seen, :fetch, "")) fails e
       and e.code == "changed_elsewhere"
 
-    unseen = Seen.of(presses.Contents { ..look(bo, oak).value, book_ids: [] })
+    unseen = Seen.of(presses.Contents { ..look(bo, oak).value, books: [] })
     expect bo.send(Server.press_work.open(unseen, :fetch, "")) fails e
       and e.code == "changed_elsewhere"
   })
@@ -104,7 +115,7 @@ test "a book is moved only by its owner or the head, and only while the press is
     (atlas, not_yours) =
       (put_in(ann, oak, "Atlas"), "Only a book's owner or the workshop head can do that.")
     expect fetch(bo, atlas) fails e and e.message == not_yours
-    expect ann.send(Server.book_work.put_back(iron, atlas)) fails e
+    expect ann.send(Server.book_work.put_back(iron, atlas, false)) fails e
       and e.message == "“Atlas” is already in Oak."
 
     close_press(bo, oak)
@@ -115,7 +126,7 @@ test "a book is moved only by its owner or the head, and only while the press is
     open_press(bo, oak)
     fetch(signed_in("admin"), atlas)
     expect fetch(ann, atlas) fails e and e.message == "“Atlas” has already been taken out."
-    expect bo.send(Server.book_work.put_back(iron, atlas)) fails e and e.message == not_yours
+    expect bo.send(Server.book_work.put_back(iron, atlas, false)) fails e and e.message == not_yours
   })
 }
 
@@ -123,7 +134,7 @@ test "three people race for two places, and the press then can't shrink or retir
   play(() => {
     simulate(only: [], () => {
       (members, oak) = (["ann", "bo", "cy"].map(name => joined(name)), add_press("Oak", 2))
-      putting = Server.book_work.put_in_new(oak, details_of("Atlas"))
+      putting = Server.book_work.put_in_new(oak, details_of("Atlas"), false)
       replies = tasks.map_index(members.size, i => members[i].post_call(putting))
       expect replies.count(reply => reply.contains("Oak is full.")) == 1
 

@@ -10,7 +10,7 @@ import ./state { State }
 
 // Where a book was when someone decided what to do with it. `entry_number` is the number of the
 // entry that put it in its press, or none if it's out.
-pub data Placement { book_id: Text, entry_number: Int? }
+pub data Placement { book_id: Text, entry_number: Int?, is_wet: Bool }
 
 pub data ShownBook {
   key id: Text,
@@ -47,5 +47,5 @@ pub fn shown(db: State, user: User, id: Str) -> ShownBook {
 }
 
 pub fn placement(id: Str, book: Book) -> Placement {
-  Placement { book_id: id, entry_number: book.stay?.entry_number }
+  Placement { book_id: id, entry_number: book.stay?.entry_number, is_wet: book.is_wet() }
 }

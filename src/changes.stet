@@ -40,23 +40,17 @@ fn record_at_press(edit db: State, signature: Signature, id: Str, event: Event, 
 // ## Moving books
 // This shifts the stack, so it goes in the neighbors' histories too.
 
-pub fn put_in_new(
-  edit db: State,
-  signature: Signature,
-  id: Str,
-  details: BookDetails,
-  press_id: Str,
-) {
-  db.books.insert(id, Book { owner_id: signature.member_id, details })
-  put_back(edit db, signature, id, press_id)
+// A book enters the register by being put in a press, so call `put_in` next.
+pub fn add_book(edit db: State, owner_id: Str, id: Str, details: BookDetails) {
+  db.books.insert(id, Book { owner_id, details })
 }
 
-pub fn put_back(edit db: State, signature: Signature, id: Str, press_id: Str) {
+pub fn put_in(edit db: State, signature: Signature, id: Str, press_id: Str, is_wet: Bool) {
   start_reading = db.press(press_id).stopwatch.banked
-  stay = Stay { press_id, start_reading, entry_number: db.next_number() }
+  stay = Stay { press_id, start_reading, entry_number: db.next_number(), is_wet }
   db.books.put(id, Book { ..db.book(id), stay, finding: none })
   book_ids = db.books_in(press_id)
-  record(edit db, Entry { signature, event: :put_in, press_id, subject_id: id, book_ids })
+  record(edit db, Entry { signature, event: :put_in(is_wet), press_id, subject_id: id, book_ids })
 }
 
 pub fn take_out(edit db: State, signature: Signature, id: Str, finding: Finding, note: Note) {
@@ -67,6 +61,22 @@ pub fn take_out(edit db: State, signature: Signature, id: Str, finding: Finding,
   db.books.put(id, Book { ..book, banked, stay: none, finding })
   event = Event.taken_out(finding)
   record(edit db, Entry { signature, event, press_id, subject_id: id, book_ids, note })
+}
+
+// ## One book
+
+pub fn set_wet(edit db: State, signature: Signature, id: Str, is_wet: Bool) {
+  book = db.book(id)
+  stay = book.stay else panic("only a book that's in a press can be marked")
+  if is_wet == stay.is_wet { return }
+  db.books.put(id, Book { ..book, stay: Stay { ..stay, is_wet } })
+  record_for_book(edit db, signature, id, if is_wet { :marked_wet } else { :mark_lifted }, "")
+}
+
+// The press's history has the entry too, if the book is in one.
+fn record_for_book(edit db: State, signature: Signature, id: Str, event: Event, note: Note) {
+  press_id = db.book(id).press_id()
+  record(edit db, Entry { signature, event, press_id, subject_id: id, book_ids: [id], note })
 }
 
 // ## Setting up presses

@@ -16,8 +16,10 @@ export mutation open(
   reason: Reason,
   note: Note,
 ) {
-  check(db, seen, :open)
-  changes.open(edit db, db.signature(tx), seen.value.press_id, reason, note)
+  id = seen.value.press_id
+  access.check_may_open(db, id, tx.user_id, tx.role)
+  check_unchanged(db, seen)
+  changes.open(edit db, db.signature(tx), id, reason, note)
 }
 
 export mutation change_blotters(edit db: State, edit tx: Tx, seen: Seen<Contents>, note: Note) {
@@ -38,10 +40,13 @@ export mutation tighten(edit db: State, edit tx: Tx, seen: Seen<Contents>, note:
 }
 
 fn check(db: State, seen: Seen<Contents>, action: PressAction) {
-  id = seen.value.press_id
-  access.check_press(db, id, action)
+  access.check_press(db, seen.value.press_id, action)
+  check_unchanged(db, seen)
+}
+
+fn check_unchanged(db: State, seen: Seen<Contents>) {
   seen.check_unchanged(
-    presses.contents(db, id),
+    presses.contents(db, seen.value.press_id),
     message: "This press has changed since you saw it. Look again before you record this.",
   )
 }

@@ -2,12 +2,12 @@
 import server/backend { Now, User }
 import ../share/press_details { PressDetails }
 import ./access
-import ./books { ShownBook }
+import ./books { Placement, ShownBook }
 import ./state { State }
 
 // All that someone needs to know before they touch a press. `since` is when it was last opened or
 // closed, so a request that arrives late can't undo what someone has done in the meantime.
-pub data Contents { press_id: Text, is_closed: Bool, since: Moment, book_ids: List<Text> }
+pub data Contents { press_id: Text, is_closed: Bool, since: Moment, books: List<Placement> }
 
 pub data ShownPress {
   key id: Text,
@@ -16,6 +16,7 @@ pub data ShownPress {
   contents: Contents,
   turned_by: Text,
   books: List<ShownBook>,  // from the top of the stack down
+  wet_refusal: Text?,      // why this member couldn't open it, once it's closed
 }
 
 export query list(user: User, db: State) -> List<ShownPress> {
@@ -37,6 +38,7 @@ fn shown(db: State, user: User, id: Str) -> ShownPress {
     contents: contents(db, id),
     turned_by: press.last_turn.name,
     books: stack.sorted_by(book => book.placement.entry_number else 0).reversed(),
+    wet_refusal: access.wet_refusal(db, id, user.id, user.role),
   }
 }
 
@@ -46,6 +48,6 @@ pub fn contents(db: State, id: Str) -> Contents {
     press_id: id,
     is_closed: press.is_closed(),
     since: press.last_turn.at,
-    book_ids: db.books_in(id),
+    books: db.books_in(id).map(book_id => books.placement(book_id, db.book(book_id))),
   }
 }

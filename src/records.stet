@@ -38,9 +38,12 @@ pub data Stay {
   press_id: Text,
   start_reading: Duration,
   entry_number: Int,  // The entry that put it in, which gives the order of the stack.
+  is_wet: Bool,       // It's marked as too wet to disturb.
 }
 
 pub fn Book.press_id(self) -> Text? { @stay?.press_id }
+
+pub fn Book.is_wet(self) -> Bool { @stay?.is_wet == true }
 
 pub data BookIndexes { press: store.Index<Text> }
 

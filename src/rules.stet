@@ -63,6 +63,15 @@ pub fn only_own_books_change(before: State, after: State, member_id: Str) -> Boo
   after.books.all_changes(before.books, (_, _, book) => book?.owner_id == member_id)
 }
 
+pub fn opens_only_own_wet_books(before: State, after: State, member_id: Str) -> Bool {
+  after.presses.all_changes(before.presses, (press_id, _, _) => {
+    is_opening = before.is_closed(press_id) and not after.is_closed(press_id)
+    not is_opening or before.books_in(press_id).all(id => {
+      before.books.get(id) is some(book) and (not book.is_wet() or book.owner_id == member_id)
+    })
+  })
+}
+
 // ## Where books are
 
 pub fn books_move_while_open(before: State, after: State) -> Bool {

@@ -78,6 +78,12 @@ pub State is saved_state.Stored {
     )
     proved require kept_owners
 
+    kept_wet = tx.keeps_rule(
+      "only its owner or the head opens a press on a book that's too wet",
+      is_head or rules.opens_only_own_wet_books(before, after, tx.user_id),
+    )
+    proved require kept_wet
+
     kept_signed = tx.keeps_rule(
       "an entry has its author's name and the server's time",
       rules.entry_is_signed(before, after, before.signature(tx)),

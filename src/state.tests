@@ -11,8 +11,13 @@ const atlas = BookDetails { title: "Atlas", cloth: :moss, amount: 1, unit: :days
 
 fn signed(name: Str, at: Moment = noon) -> Signature { Signature { member_id: name, name, at } }
 
+fn put_in_new(edit db: State, signature: Signature, id: Str, press_id: Str) {
+  changes.add_book(edit db, signature.member_id, id, atlas)
+  changes.put_in(edit db, signature, id, press_id, true)
+}
+
 // Hilde is the head. Since this morning, Ann's atlas has been in the oak press, which is closed,
-// and Bo's diary has filled the ash press, which is open.
+// and Bo's diary has filled the ash press, which is open. Both are marked as too wet.
 fn workshop() -> State {
   var db = State {}
   for name in ["hilde", "ann", "bo"] { db.names.put(name, name) }
@@ -22,8 +27,8 @@ fn workshop() -> State {
     capacity: 1,
   })
 
-  changes.put_in_new(edit db, signed("ann", morning), "atlas", atlas, "oak")
-  changes.put_in_new(edit db, signed("bo", morning), "diary", atlas, "ash")
+  put_in_new(edit db, signed("ann", morning), "atlas", "oak")
+  put_in_new(edit db, signed("bo", morning), "diary", "ash")
   changes.close(edit db, signed("ann", morning), "oak", "")
   db
 }
@@ -138,11 +143,18 @@ test "work on a press is in the history of just the books inside" {
 test "books go in and out only while a press is open" {
   (rule, ann) = ("books go in and out only while a press is open", signed("ann"))
   expect broken_by("ann", db => changes.take_out(edit db, ann, "atlas", :flat, "")) == rule
-  expect broken_by("ann", db => changes.put_in_new(edit db, ann, "new", atlas, "oak")) == rule
+  expect broken_by("ann", db => put_in_new(edit db, ann, "new", "oak")) == rule
 }
 
 test "a press has room for its books" {
   (rule, hilde) = ("a press has room for its books", signed("hilde"))
-  expect broken_by("hilde", db => changes.put_in_new(edit db, hilde, "new", atlas, "ash")) == rule
+  expect broken_by("hilde", db => put_in_new(edit db, hilde, "new", "ash")) == rule
   expect broken_by("hilde", db => changes.set_retired(edit db, hilde, "ash", true)) == rule
+}
+
+test "only its owner or the head opens a press on a book that's too wet" {
+  rule = "only its owner or the head opens a press on a book that's too wet"
+  name = each("ann", "hilde", "bo")
+  opened = broken_by(name, db => changes.open(edit db, signed(name), "oak", :fetch, ""))
+  expect opened == if name == "bo" { rule } else { "" }
 }
