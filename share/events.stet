@@ -1,5 +1,5 @@
 // The things that an entry in the history can record.
-import ./book_details { Finding }
+import ./book_details { BookDetails, Finding }
 import ./press_details { PressDetails }
 
 pub type Event =
@@ -11,6 +11,10 @@ pub type Event =
   | taken_out(Finding)
   | marked_wet
   | mark_lifted
+  | book_changed(Revision<BookDetails>)
+  | inspected(Finding)  // Its boards were looked at again, after it came out.
+  | noted
+  | corrected(number: Int)
   | press_added
   | press_changed(Revision<PressDetails>)
   | retired
@@ -27,3 +31,7 @@ pub table Reason | label: Str          | purpose: Str {
 pub data Revision<T> { was: T, now: T }
 
 pub type Note = Text where it.char_count() <= 500, "Keep the note to 500 characters."
+
+// A note that stands by itself, and so can't be blank.
+pub type Remark = Text
+  where not it.is_blank() and it.char_count() <= 500, "Write a note of up to 500 characters."

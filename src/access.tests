@@ -14,6 +14,7 @@ test "each route keeps users apart" with scenarios {
     :shared("/_calls/presses/*"),
     :shared("/_calls/press_work/*"),
     :shared("/_calls/books/*"),
+    :shared("/_calls/notes/*"),
     :shared("/_calls/history/*"),
   ])
 }

@@ -1,5 +1,5 @@
 // What members do with their books.
-import calls { Seen }
+import calls { Edit, Seen }
 import server/backend { Tx }
 import ../share/book_details { BookDetails, Finding }
 import ../share/events { Note }
@@ -61,4 +61,22 @@ export mutation set_wet(edit db: State, edit tx: Tx, seen: Seen<Placement>, is_w
 
   seen.check_unchanged(books.placement(id, book))
   changes.set_wet(edit db, db.signature(tx), id, is_wet)
+}
+
+export mutation revise(
+  edit db: State,
+  edit tx: Tx,
+  id: Text,
+  change: Edit<BookDetails>,
+) -> BookDetails {
+  details = change.over(access.own_book(db, tx, id).details)
+  changes.revise_book(edit db, db.signature(tx), id, details)
+  details
+}
+
+// A board often warps only after the book has come out.
+export mutation inspect(edit db: State, edit tx: Tx, id: Text, finding: Finding, note: Note) {
+  book = access.own_book(db, tx, id)
+  if book.stay is not none { fail calls.invalid("“{book.details.title}” is in a press.") }
+  changes.inspect(edit db, db.signature(tx), id, finding, note)
 }

@@ -1,4 +1,3 @@
-import calls { Edit }
 import tasks
 import server/scenarios { TestClient, wait }
 import ../share/press_details { PressDetails }
@@ -148,5 +147,38 @@ test "three people race for two places, and the press then can't shrink or retir
       expect head.send(Server.press_setup.set_retired(oak, true)) fails e
         and e.message == "Take the books out of this press first."
     })
+  })
+}
+
+test "changing a book's details is recorded, and leaves its clock alone" with scenarios {
+  play(() => {
+    (ann, bo, oak) = (joined("ann"), joined("bo"), add_press("Oak"))
+    (atlas, was, now) =
+      (put_in(ann, oak, "Atlas"), details_of("Atlas"), details_of("Sea atlas", 48))
+    close_press(ann, oak)
+    wait(10m)
+    revising = Server.book_work.revise(atlas, Edit.of(was, now))
+    expect bo.send(revising) fails e and e.kind is :forbidden
+    _ = ann.send(revising)
+    expect signed_in("admin").send(revising) fails e and e.code == "changed_elsewhere"
+    expect bo.send(Server.history.of_book(atlas))[0].event is :book_changed(it)
+      and it.was == was
+      and it.now == now
+    expect minutes_pressed(bo, atlas) == 10
+  })
+}
+
+test "an owner reports a board that warps after the book has come out" with scenarios {
+  play(() => {
+    (ann, bo, oak) = (joined("ann"), joined("bo"), add_press("Oak"))
+    atlas = put_in(ann, oak, "Atlas")
+    reporting = Server.book_work.inspect(atlas, :warped, "")
+    expect ann.send(reporting) fails e and e.message == "“Atlas” is in a press."
+    fetch(ann, atlas, :flat)
+    expect bo.send(reporting) fails e and e.kind is :forbidden
+    ann.send(reporting)
+    expect bo.send(Server.books.one(atlas)).finding is some(:warped)
+    ann.send(Server.book_work.put_back(oak, atlas, false))
+    expect bo.send(Server.books.one(atlas)).finding is none
   })
 }

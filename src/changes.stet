@@ -73,10 +73,44 @@ pub fn set_wet(edit db: State, signature: Signature, id: Str, is_wet: Bool) {
   record_for_book(edit db, signature, id, if is_wet { :marked_wet } else { :mark_lifted }, "")
 }
 
+pub fn revise_book(edit db: State, signature: Signature, id: Str, details: BookDetails) {
+  book = db.book(id)
+  if details == book.details { return }
+  db.books.put(id, Book { ..book, details })
+  record_for_book(
+    edit db,
+    signature,
+    id,
+    :book_changed(Revision { was: book.details, now: details }),
+    "",
+  )
+}
+
+pub fn inspect(edit db: State, signature: Signature, id: Str, finding: Finding, note: Note) {
+  db.books.put(id, Book { ..db.book(id), finding })
+  record_for_book(edit db, signature, id, :inspected(finding), note)
+}
+
 // The press's history has the entry too, if the book is in one.
 fn record_for_book(edit db: State, signature: Signature, id: Str, event: Event, note: Note) {
   press_id = db.book(id).press_id()
   record(edit db, Entry { signature, event, press_id, subject_id: id, book_ids: [id], note })
+}
+
+// ## Notes
+
+pub fn note_book(edit db: State, signature: Signature, id: Str, note: Note) {
+  record_for_book(edit db, signature, id, :noted, note)
+}
+
+pub fn note_press(edit db: State, signature: Signature, id: Str, note: Note) {
+  record_at_press(edit db, signature, id, :noted, note)
+}
+
+// A correction goes wherever the original went, even to books that have since left the press.
+pub fn correct(edit db: State, signature: Signature, number: Int, note: Note) {
+  original = db.entries.get(number) else panic("only an entry that exists can be corrected")
+  record(edit db, Entry { ..original, signature, event: :corrected(number), note })
 }
 
 // ## Setting up presses

@@ -8,6 +8,8 @@ import ./state { State }
 // A press or a book that an entry names, under the name that it has today.
 pub data Mention { key id: Text, name: Text }
 
+pub data Correction { key number: Int, author: Text, at: Moment, note: Text }
+
 pub data ShownEntry {
   key number: Int,
   author: Text,
@@ -17,6 +19,7 @@ pub data ShownEntry {
   subject: Mention?,
   books: List<Mention>,
   note: Text,
+  corrections: List<Correction>,
 }
 
 // The newest entries come first. `older` is what to pass as `before` for the following page.
@@ -51,7 +54,20 @@ fn shown(db: State, number: Int, entry: Entry) -> ShownEntry {
     subject: entry.subject_id.map(id => mention_book(db, id)),
     books: entry.book_ids.map(id => mention_book(db, id)),
     note: entry.note,
+    corrections: corrections_of(db, number),
   }
+}
+
+fn corrections_of(db: State, number: Int) -> List<Correction> {
+  db.entries.all_with_key(it => it.corrects, number).map(row => {
+    entry = row.value()
+    Correction {
+      number: row.key(),
+      author: entry.signature.name,
+      at: entry.signature.at,
+      note: entry.note,
+    }
+  })
 }
 
 pub fn mention_press(db: State, id: Str) -> Mention {

@@ -64,11 +64,16 @@ pub data Entry {
   note: Note = "",
 }
 
-pub data EntryIndexes { press: store.Index<Text>, book: store.Index<Text> }
+pub data EntryIndexes {
+  press: store.Index<Text>,
+  book: store.Index<Text>,
+  corrects: store.Index<Int>,
+}
 
 pub EntryIndexes is store.Indexes<Int, Entry> {
   fn add_keys(edit self, _number: Int, entry: Entry) {
     if entry.press_id is some(id) { @press.add(id) }
     for book_id in entry.book_ids { @book.add(book_id) }
+    if entry.event is :corrected(number) { @corrects.add(number) }
   }
 }

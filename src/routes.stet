@@ -6,6 +6,7 @@ import ./account_mail
 import ./book_work
 import ./books
 import ./history
+import ./notes
 import ./people
 import ./press_setup
 import ./press_work
@@ -26,6 +27,7 @@ pub fn add(edit router: backend.Router) {
   book_work.add_routes(edit router)
   books.add_routes(edit router)
   history.add_routes(edit router)
+  notes.add_routes(edit router)
   people.add_routes(edit router)
   press_setup.add_routes(edit router)
   press_work.add_routes(edit router)
