@@ -12,7 +12,6 @@ import ./state { State }
 // ## Reading
 // The register is shared, so these ask only for a member who is signed in.
 
-// The oldest comes first.
 pub fn press_ids(db: State, _member: User) -> List<Text> { db.presses.all().keys() }
 
 pub fn book_ids(db: State, _member: User) -> List<Text> { db.books.all().keys() }

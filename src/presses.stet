@@ -1,4 +1,5 @@
 // The presses, as the page shows them.
+import unicode
 import server/backend { Now, User }
 import ../share/press_details { PressDetails }
 import ./access
@@ -20,7 +21,9 @@ pub data ShownPress {
 }
 
 export query list(user: User, db: State) -> List<ShownPress> {
-  access.press_ids(db, user).map(id => shown(db, user, id))
+  access.press_ids(db, user)
+    .map(id => shown(db, user, id))
+    .sorted_by(press => unicode.name_key(press.details.name))
 }
 
 export query one(user: User, db: State, id: Text) -> ShownPress { shown(db, user, id) }

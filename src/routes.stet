@@ -12,6 +12,7 @@ import ./press_setup
 import ./press_work
 import ./presses
 import ./reset
+import ./sample
 import ./state { database }
 
 // To keep one user from filling the server, add `calls_per_tenant` (`stet doc OVERLOAD`).
@@ -33,6 +34,7 @@ pub fn add(edit router: backend.Router) {
   press_work.add_routes(edit router)
   presses.add_routes(edit router)
   reset.add_routes(edit router)
+  sample.add_routes(edit router)
   backend.add_sign_out(edit router, database)
   router.background(() => account_mail.send_links(database))
 }

@@ -23,6 +23,7 @@ pub type State {
 
   // By number, which counts from 1.
   pub entries: store.Table<Int, Entry, store.InMemory, EntryIndexes> = store.Table(),
+  pub has_sample: Bool = false,
 }
 
 pub State is store.Tables
@@ -48,7 +49,7 @@ pub State is saved_state.Stored {
   // that no mutation can break one. state.tests breaks each on purpose.
   fn rules(before: State, after: State, edit tx: saved_state.Tx) {
     // A new table won't compile until it's listed here. Give it its rules in rules.stet.
-    State { names, presses: _, books: _, entries: _ } = after
+    State { names, presses: _, books: _, entries: _, has_sample } = after
     is_head = roles.is_head(tx.role)
 
     kept_names = tx.keeps_rule(
@@ -56,6 +57,10 @@ pub State is saved_state.Stored {
       is_head or names.all_changes(before.names, (_, _, _) => false),
     )
     proved require kept_names
+
+    // The sample is dated in the past, and signed by people who don't exist. It can go only into an
+    // empty register, where there's no clock to upset and no history to falsify.
+    if is_head and before.is_empty() and has_sample { return }
 
     kept_history =
       tx.keeps_rule("nobody changes or erases an entry", rules.history_is_kept(before, after))
@@ -118,6 +123,10 @@ pub State is saved_state.Stored {
     kept_clocks = tx.keeps_rule("no clock jumps", rules.no_clock_jumps(before, after, tx.now))
     proved require kept_clocks
   }
+}
+
+pub fn State.is_empty(self) -> Bool {
+  @entries.size() == 0 and @presses.size() == 0 and @books.size() == 0
 }
 
 pub fn State.press(self, id: Str) -> Press {

@@ -158,3 +158,12 @@ test "only its owner or the head opens a press on a book that's too wet" {
   opened = broken_by(name, db => changes.open(edit db, signed(name), "oak", :fetch, ""))
   expect opened == if name == "bo" { rule } else { "" }
 }
+
+test "claiming to be the sample doesn't let the head rewrite a register that's in use" {
+  erased = broken_by("hilde", db => {
+    db.has_sample = true
+    db.entries.remove(1)
+  })
+
+  expect erased == "nobody changes or erases an entry"
+}
