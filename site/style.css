@@ -26,3 +26,26 @@
 .sign-in-again[open] { display: grid; gap: 1rem }
 .sign-in-again > .row { order: -1 }
 .sign-in-again::backdrop { background: var(--background) }
+
+/* ## Cloths */
+
+.cloth-oxblood { --cloth: #f0616d }
+.cloth-rust { --cloth: #f58a4b }
+.cloth-ochre { --cloth: #e8bd45 }
+.cloth-moss { --cloth: #8cc760 }
+.cloth-teal { --cloth: #3ccbc0 }
+.cloth-indigo { --cloth: #7d93ff }
+.cloth-plum { --cloth: #d27ce6 }
+.cloth-slate { --cloth: #a2b6c8 }
+
+/* ## The panel */
+
+main.panel { max-width: 90rem }
+.presses { display: grid; grid-template-columns: repeat(auto-fill, minmax(min(17.5rem, 100%), 1fr)); gap: 1rem }
+.press-card { display: flex; flex-direction: column; gap: .75rem; min-width: 0; padding: 1rem }
+.press-card.loose { border-color: var(--warning-mark) }
+.press-card > header { display: grid; gap: .15rem }
+.press-card h2 { font-size: 1.2rem; overflow-wrap: anywhere }
+.press-card h2 a { color: inherit; text-decoration: none }
+.press-card h2 a:hover { text-decoration: underline }
+.press-state { color: var(--muted-foreground); font-size: .82rem }

@@ -132,6 +132,9 @@ fn replay(edit db: State, next: Step, signed: Signature) {
 }
 
 fn latest_opening(db: State) -> Int {
-  found = db.entries.all().to_list().last_where(((_, entry)) => entry.event is :opened(_))
-  found?.0 else panic("the sample corrects only an opening that it has made")
+  for row in db.entries.all().reversed() {
+    if row.value().event is :opened(_) { return row.key() }
+  }
+
+  panic("the sample corrects only an opening that it has made")
 }

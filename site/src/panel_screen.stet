@@ -1,13 +1,80 @@
-// The first screen, which shows every press.
-import ../../src/presses
+// The first screen, which shows every press at a glance.
+import icons { Icon }
+import widgets/dialog
+import ../../src/account
+import ../../src/presses { ShownPress }
+import ../../src/sample
+import ./clock
 import ./layout { Shell }
+import ./press_card { PressCard, is_loose }
+import ./press_forms { NewPressDialog }
+import ./progress
+
+// A press that has been open for this long has probably been forgotten.
+const patience = 15m
 
 view PanelScreen() at "/" in Shell {
+  live me = await Server.account.me()
   live all_presses = await Server.presses.list()
+  live in_use = @all_presses.filter(press => not press.is_retired)
+  var is_adding = false
 
-  <main class="flow">
-    <header><h1>"Presses"</h1></header>
-    if @all_presses.is_empty() { <p class="empty">"There are no presses yet."</p> }
-    for press in @all_presses { <h2>{press.details.name}</h2> }
+  <title>"Presses"</title>
+  <main class="flow panel">
+    <header>
+      <hgroup>
+        <h1>"Presses"</h1>
+        if not @in_use.is_empty() { <Tally presses={@in_use}/> }
+      </hgroup>
+      if @me.is_head {
+        <button on.click={@is_adding = true}><Icon name={icons.plus}/>"New press"</button>
+      }
+    </header>
+    for press in @in_use if is_loose(press) { <LeftOpenWarning press={press}/> }
+    if @all_presses.is_empty() { <NoPresses is_head={@me.is_head}/> }
+    <div class="presses">
+      for press in @in_use { <PressCard press={press}/> }
+    </div>
+    if @is_adding { <NewPressDialog on.close={@is_adding = false}/> }
   </main>
+}
+
+view Tally(presses: List<ShownPress>) {
+  live inside = presses.flat_map(press => press.books)
+  live ready_count = @inside.count(book => progress.of(book, clock.now).is_ready())
+  live wet_count = @inside.count(book => book.placement.is_wet)
+
+  <p class="tally">
+    "{@inside.size.with_noun("book", "books")} inside · {@ready_count} ready · {@wet_count} too wet to disturb"
+  </p>
+}
+
+view LeftOpenWarning(press: ShownPress) {
+  live elapsed = clock.now - press.contents.since
+
+  if @elapsed >= patience {
+    <p class="alert warning">
+      <Icon name={icons.triangle_alert}/>
+      "{press.details.name} has stood open for {progress.length(@elapsed)}. Nothing in it gains time until someone closes it."
+    </p>
+  }
+}
+
+view NoPresses(is_head: Bool) {
+  fn load_sample() {
+    detail = "It adds four presses, with made-up people and books. Nothing in the history can be erased, so leave it out of a real workshop's register."
+    if await dialog.confirm("Load the sample?", detail: detail, accept: "Load it") {
+      await Server.sample.load()
+    }
+  }
+
+  <div class="empty">
+    <Icon name={icons.layers}/>
+    if is_head {
+      <p>"There are no presses yet. Add your first, or look around with a sample bindery."</p>
+      <button class="primary" on.click={await load_sample()}>"Load the sample"</button>
+    } else {
+      <p>"There are no presses yet. The workshop head adds them."</p>
+    }
+  </div>
 }

@@ -1,0 +1,38 @@
+// One press, with its state and what can be done at it.
+import ../../src/presses { ShownPress }
+import ./clock
+import ./press_drawing { PressDrawing }
+import ./progress
+
+pub view PressCard(press: ShownPress) {
+  <article class="card press-card" class.loose={is_loose(press)} aria-label={press.details.name}>
+    <header>
+      <h2><a href="/presses/{press.id}">{press.details.name}</a></h2>
+      <PressState press={press}/>
+    </header>
+    <PressDrawing press={press}/>
+  </article>
+}
+
+// An open press is a worry only while there are books in it.
+pub fn is_loose(press: ShownPress) -> Bool {
+  not press.contents.is_closed and not press.books.is_empty()
+}
+
+view PressState(press: ShownPress) {
+  live elapsed = progress.length(max(clock.now - press.contents.since, 1s))
+
+  <p class="press-state">
+    if press.is_retired {
+      <span class="status">"Retired"</span>
+    } else if press.contents.is_closed {
+      <span class="status success">"Closed"</span>
+      " for {@elapsed}, by {press.turned_by}"
+    } else if is_loose(press) {
+      <span class="status warning">"Open"</span>
+      " for {@elapsed}, by {press.turned_by}"
+    } else {
+      <span class="status">"Open and empty"</span>
+    }
+  </p>
+}
