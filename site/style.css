@@ -8,7 +8,8 @@
 }
 
 .brand { font-family: var(--font-heading); font-size: 1.15rem }
-.brand svg { color: var(--primary-text) }
+h2, .book-title { font-family: var(--font-heading) }
+.alert { max-width: none }
 .me { display: flex; align-items: center; gap: .5rem; color: inherit; text-decoration: none }
 
 .doorway { padding-block-start: 12vh }
@@ -38,14 +39,40 @@
 .cloth-plum { --cloth: #d27ce6 }
 .cloth-slate { --cloth: #a2b6c8 }
 
+.swatch {
+  display: inline-block;
+  flex: none;
+  width: .55rem;
+  height: 1.6em;
+  border-radius: .15rem;
+  background: var(--cloth);
+  box-shadow: 0 0 .6rem color-mix(in srgb, var(--cloth) 60%, transparent);
+}
+.book-title { font-size: 1.05em; font-weight: 600; overflow-wrap: anywhere }
+.badge.wet { background: #12324a; color: #bfe6ff }
+.time-left { font-variant-numeric: tabular-nums; white-space: nowrap }
+
+/* ## Dialogs */
+
+dialog:not(.confirm, .sign-in-again) { width: 32rem }
+dialog h2 { font-size: 1.3rem; overflow-wrap: anywhere }
+.choices { display: grid; grid-template-columns: repeat(auto-fit, minmax(min(11rem, 100%), 1fr)); gap: .5rem }
+.choices > label { margin: 0; padding: .55rem .7rem; border: 1px solid var(--border); border-radius: var(--radius); cursor: pointer }
+.choices > label:has(:checked) { border-color: var(--primary); background: var(--selected) }
+.choices > .field-error { grid-column: 1 / -1 }
+
 /* ## The panel */
 
-main.panel { max-width: 90rem }
-.presses { display: grid; grid-template-columns: repeat(auto-fill, minmax(min(17.5rem, 100%), 1fr)); gap: 1rem }
-.press-card { display: flex; flex-direction: column; gap: .75rem; min-width: 0; padding: 1rem }
+.presses { display: grid; grid-template-columns: repeat(auto-fill, minmax(min(16rem, 100%), 1fr)); gap: 1rem }
+
+/* The cards in a row share their tracks, so that the presses stand on one line. */
+.press-card { display: grid; grid-row: span 3; grid-template: subgrid / minmax(0, 1fr); gap: .75rem; padding: .85rem }
 .press-card.loose { border-color: var(--warning-mark) }
-.press-card > header { display: grid; gap: .15rem }
+.press-card > header { display: grid; align-content: start; gap: .15rem; margin: 0 }
 .press-card h2 { font-size: 1.2rem; overflow-wrap: anywhere }
 .press-card h2 a { color: inherit; text-decoration: none }
 .press-card h2 a:hover { text-decoration: underline }
 .press-state { color: var(--muted-foreground); font-size: .82rem }
+.press-controls { display: flex; flex-wrap: wrap; align-content: start; gap: .35rem .1rem }
+.press-controls > button { flex: 1 1 auto }
+.press-controls > .main { flex-basis: 100% }

@@ -62,6 +62,10 @@ pub view Shell(children: view()) in Layout {
 // the div.
 pub view Field(label: Str, ...input) {<div><label>{label} <input .../></label></div>}
 
+pub view NoteField() {
+  <Field label="Note (optional)" name="note" autocomplete="off"/>
+}
+
 // The end of a form in a dialog.
 pub view DialogButtons(accept: Str, on.cancel, is_allowed: Bool = true) {
   <footer>

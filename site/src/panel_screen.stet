@@ -20,7 +20,7 @@ view PanelScreen() at "/" in Shell {
   var is_adding = false
 
   <title>"Presses"</title>
-  <main class="flow panel">
+  <main class="flow">
     <header>
       <hgroup>
         <h1>"Presses"</h1>

@@ -1,6 +1,7 @@
 // One press, with its state and what can be done at it.
 import ../../src/presses { ShownPress }
 import ./clock
+import ./press_controls { PressControls }
 import ./press_drawing { PressDrawing }
 import ./progress
 
@@ -11,6 +12,7 @@ pub view PressCard(press: ShownPress) {
       <PressState press={press}/>
     </header>
     <PressDrawing press={press}/>
+    if not press.is_retired { <PressControls press={press}/> }
   </article>
 }
 

@@ -2,7 +2,6 @@
   --iron: #3b3733;
   --iron-light: #5a544d;
   display: flex;
-  flex: 1;
   flex-direction: column;
 }
 
@@ -76,7 +75,7 @@ li:nth-child(3n) { padding-inline: .15rem .6rem }
   isolation: isolate;
   display: grid;
   grid-template-columns: minmax(0, 1fr) auto;
-  align-items: baseline;
+  align-items: center;
   gap: 0 .5rem;
   padding: .35rem .6rem .45rem;
   overflow: hidden;

@@ -1,0 +1,112 @@
+// The dialogs that record work on a whole press. Each shows whose books it touches, and if those
+// change while it's open, the next press of its button is stopped so that the person looks again.
+import calls
+import icons { Icon }
+import locale
+import widgets/dialog
+import widgets/toasts
+import ../../share/events { Note, Reason }
+import ../../src/press_work
+import ../../src/presses { ShownPress }
+import ./book_parts { BookLine }
+import ./layout { DialogButtons, NoteField }
+
+pub view OpeningDialog(press: ShownPress, on.close) {
+  live decision = calls.deciding_on(press.contents)
+  live name = press.details.name
+
+  <dialog.Dialog aria-label="Open {@name}" on.close={on.close()}>
+    <form
+      on.submit={
+        await Server.press_work.open(@decision.seen, form)
+        toasts.show("{@name} is open. Close it when you're done.")
+        on.close()
+      }
+    >
+      <hgroup><h2>"Open {@name}?"</h2><p>{disturbance(press)}</p></hgroup>
+      <BooksInside press={press}/>
+      if press.wet_refusal is some(refusal) {
+        <p class="alert danger" role="alert"><Icon name={icons.lock}/>{refusal}</p>
+      } else {
+        if press.books.any(book => book.placement.is_wet and not book.is_mine) {
+          <p class="alert warning">
+            <Icon name={icons.droplet}/>
+            "As workshop head, you're overriding someone's too-wet mark."
+          </p>
+        }
+        <ReasonField/>
+        <NoteField/>
+      }
+      <DialogButtons
+        accept="Record the opening"
+        is_allowed={press.wet_refusal is none}
+        on.cancel={on.close()}
+      />
+    </form>
+  </dialog.Dialog>
+}
+
+fn disturbance(press: ShownPress) -> Text {
+  if press.books.is_empty() { return "It's empty, so this disturbs nobody." }
+  others = press.books.filter(book => not book.is_mine)
+  if others.is_empty() {
+    return "This disturbs only your own work, and stops its time."
+  }
+
+  owners = locale.list(Set.of(others.map(book => book.owner)).into_list())
+  "This disturbs the work of {owners}. No book inside gains time until it's closed again."
+}
+
+view ReasonField() {
+  <fieldset name="reason" class="choices">
+    <legend>"Why are you opening it?"</legend>
+    for reason in Reason.all {
+      <label><input type="radio" name="reason" value={reason} required/>{reason.label}</label>
+    }
+  </fieldset>
+}
+
+// The chores that need nothing but an optional note.
+pub table Chore | verb: Str                | effect: Str                                     | accept: Str {
+  close         | "Close and tighten"      | "Every book inside starts gaining time."        | "Record the closing"
+  tighten       | "Tighten"                | "It stays closed, so the clocks keep running."  | "Record the tightening"
+  blotters      | "Change the blotters in" | "This goes in the history of each book inside." | "Record the change"
+}
+
+pub view ChoreDialog(press: ShownPress, chore: Chore, on.close) {
+  live decision = calls.deciding_on(press.contents)
+  live heading = "{chore.verb} {press.details.name}"
+
+  fn record(note: Note) {
+    match chore {
+      :close => await Server.press_work.close(@decision.seen, note)
+      :tighten => await Server.press_work.tighten(@decision.seen, note)
+      :blotters => await Server.press_work.change_blotters(@decision.seen, note)
+    }
+
+    toasts.show("It's in the register.", kind: :success)
+    await on.close()
+  }
+
+  <dialog.Dialog aria-label={@heading} on.close={on.close()}>
+    <form on.submit={await record(form)}>
+      <hgroup><h2>"{@heading}?"</h2><p>{chore.effect}</p></hgroup>
+      <BooksInside press={press}/>
+      if chore is :close and press.wet_refusal is some(refusal) {
+        <p class="alert warning">
+          <Icon name={icons.lock}/>"You won't be able to open it again. {refusal}"
+        </p>
+      }
+      <NoteField/>
+      <DialogButtons accept={chore.accept} on.cancel={on.close()}/>
+    </form>
+  </dialog.Dialog>
+}
+
+view BooksInside(press: ShownPress) {
+  if not press.books.is_empty() {
+    <ul class="list book-lines" aria-label="Books inside">
+      for book in press.books { <li><BookLine book={book}/></li> }
+    </ul>
+  }
+}
