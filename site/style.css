@@ -60,6 +60,14 @@ dialog h2 { font-size: 1.3rem; overflow-wrap: anywhere }
 .choices > label { margin: 0; padding: .55rem .7rem; border: 1px solid var(--border); border-radius: var(--radius); cursor: pointer }
 .choices > label:has(:checked) { border-color: var(--primary); background: var(--selected) }
 .choices > .field-error { grid-column: 1 / -1 }
+.choices.short { grid-template-columns: repeat(auto-fit, minmax(7.5rem, 1fr)) }
+.choices.long { grid-template-columns: minmax(0, 1fr) }
+.choices.long > label { display: flex; align-items: center; gap: .7rem }
+.choices.long > label > div { display: grid; flex: 1 }
+.pair { display: grid; grid-template-columns: 1fr 1fr; align-items: start; gap: .75rem }
+.cloths { display: flex; flex-flow: row wrap; gap: .6rem }
+.cloths input { appearance: none; width: 1.7rem; height: 1.7rem; border: 0; border-radius: .35rem; background: var(--cloth); cursor: pointer }
+.cloths input:checked { box-shadow: 0 0 0 2px var(--popover), 0 0 0 4px var(--foreground) }
 
 /* ## The panel */
 

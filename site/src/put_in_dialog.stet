@@ -1,0 +1,109 @@
+// Putting a book in a press, whether it's new or has been pressed before.
+import editing { Draft }
+import icons { Icon }
+import text_search
+import widgets/combobox
+import widgets/dialog
+import widgets/tabs
+import ../../share/book_details { BookDetails }
+import ../../src/book_work
+import ../../src/books
+import ../../src/presses { ShownPress }
+import ./book_fields { DetailsFields, WetField }
+import ./layout { DialogButtons }
+
+table Source | label: Str {
+  new        | "A new book"
+  again      | "Press one again"
+}
+
+pub view PutInDialog(press: ShownPress, on.close) {
+  var source = Source.new
+
+  <dialog.Dialog aria-label="Put a book in {press.details.name}" on.close={on.close()}>
+    <div class="stack">
+      <h2>"Put a book in {press.details.name}"</h2>
+      if press.wet_refusal is some(refusal) {
+        <p class="alert warning">
+          <Icon name={icons.lock}/>"You won't be able to fetch it once this is closed. {refusal}"
+        </p>
+      }
+      <tabs.Tabs
+        id="source"
+        aria-label="Which book"
+        items={Source.all}
+        selected={@source}
+        on.select={@source = value}
+      >
+        view label(choice) { {choice.label} }
+      </tabs.Tabs>
+      <tabs.Panel id="source">
+        match @source {
+          :new => <NewBookForm press_id={press.id} on.close={on.close()}/>
+          :again => <PutBackForm press_id={press.id} on.close={on.close()}/>
+        }
+      </tabs.Panel>
+    </div>
+  </dialog.Dialog>
+}
+
+fn suggest(edit details: Draft<BookDetails>) {
+  details.cloth.set(:oxblood)
+  details.amount.set(24)
+  details.unit.set(:hours)
+}
+
+view NewBookForm(press_id: Str, on.close) {
+  var draft = Draft<BookDetails>.blank().preset((edit details) => suggest(edit details))
+
+  <form
+    edits={edit @draft}
+    key={press_id}
+    on.submit={
+      _ = await Server.book_work.put_in_new(press_id, form)
+      on.close()
+    }
+  >
+    <DetailsFields details={edit @draft}/>
+    <WetField/>
+    <DialogButtons accept="Put it in" on.cancel={on.close()}/>
+  </form>
+}
+
+view PutBackForm(press_id: Str, on.close) {
+  var search = ""
+  live all_books = Server.books.list()
+  live options = @all_books.map(found => matching_options(found, @search))
+
+  <form
+    on.submit={
+      await Server.book_work.put_back(press_id, form)
+      on.close()
+    }
+  >
+    <label>
+      "Book"
+      <combobox.SearchableSelect
+        name="id"
+        options={@options}
+        no_options="No book that you've taken out matches."
+        required
+        on.search={@search = value}
+      />
+      <small>"It keeps the time that it has had."</small>
+    </label>
+    <WetField/>
+    <DialogButtons accept="Put it in" on.cancel={on.close()}/>
+  </form>
+}
+
+const most_options = 50
+
+fn matching_options(all_books: [books.ShownBook], search: Str) -> List<combobox.Option> {
+  var options = all_books
+    .filter(book => book.may_change and book.press is none)
+    .map(book => combobox.Option { value: book.id, label: "{book.details.title} ({book.owner})" })
+    .filter(option => text_search.contains(option.label, search))
+  options.truncate(most_options)
+  options
+}

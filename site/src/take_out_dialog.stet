@@ -1,0 +1,66 @@
+// Taking a book out of a press that's open.
+import calls
+import icons { Icon }
+import widgets/dialog
+import widgets/toasts
+import ../../src/book_work
+import ../../src/books { ShownBook }
+import ../../src/presses { ShownPress }
+import ./book_fields { FindingField }
+import ./book_parts { BookLine }
+import ./clock
+import ./layout { DialogButtons, NoteField }
+import ./progress
+
+pub view TakeOutDialog(press: ShownPress, on.close) {
+  live choices = press.books.filter(book => book.may_change)
+  var chosen_id = if @choices.size == 1 { @choices[0].id } else { "" }
+
+  <dialog.Dialog aria-label="Take a book out of {press.details.name}" on.close={on.close()}>
+    <div class="stack">
+      <h2>"Take a book out of {press.details.name}"</h2>
+      <fieldset class="choices long" aria-label="Which book">
+        for book in @choices {
+          <label>
+            <input
+              type="radio"
+              name="book"
+              aria-label={book.details.title}
+              checked={book.id == @chosen_id}
+              on.change={@chosen_id = book.id}
+            />
+            <BookLine book={book}/>
+          </label>
+        }
+      </fieldset>
+      if @choices.first_where(book => book.id == @chosen_id) is some(book) {
+        <TakeOutForm key={book.id} book={book} on.close={on.close()}/>
+      } else {
+        <div class="row"><button class="end" on.click={on.close()}>"Cancel"</button></div>
+      }
+    </div>
+  </dialog.Dialog>
+}
+
+view TakeOutForm(book: ShownBook, on.close) {
+  live decision = calls.deciding_on(book.placement)
+  live so_far = progress.of(book, clock.now)
+
+  <form
+    on.submit={
+      await Server.book_work.take_out(@decision.seen, form)
+      toasts.show("It's out. Remember to close the press on anything that's left.")
+      await on.close()
+    }
+  >
+    if not @so_far.is_ready() {
+      <p class="alert warning">
+        <Icon name={icons.hourglass}/>
+        "It has had only {progress.length(@so_far.pressed)} of its {progress.time_asked(book.details)}."
+      </p>
+    }
+    <FindingField/>
+    <NoteField/>
+    <DialogButtons accept="Take it out" on.cancel={on.close()}/>
+  </form>
+}
