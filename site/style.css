@@ -4,6 +4,8 @@
 @palette { color: #e0a94a; gray: warm }
 
 :root {
+  --wet: #bfe6ff;
+  --wet-soft: #12324a;
   --font-heading: "Iowan Old Style", "Palatino Linotype", Palatino, "Book Antiqua", Georgia, serif;
 }
 
@@ -49,7 +51,7 @@ h2, .book-title { font-family: var(--font-heading) }
   box-shadow: 0 0 .6rem color-mix(in srgb, var(--cloth) 60%, transparent);
 }
 .book-title { font-size: 1.05em; font-weight: 600; overflow-wrap: anywhere }
-.badge.wet { background: #12324a; color: #bfe6ff }
+.badge.wet { background: var(--wet-soft); color: var(--wet) }
 .time-left { font-variant-numeric: tabular-nums; white-space: nowrap }
 
 /* ## Dialogs */
@@ -84,3 +86,10 @@ dialog h2 { font-size: 1.3rem; overflow-wrap: anywhere }
 .press-controls { display: flex; flex-wrap: wrap; align-content: start; gap: .35rem .1rem }
 .press-controls > button { flex: 1 1 auto }
 .press-controls > .main { flex-basis: 100% }
+
+/* ## One press */
+
+.press-page { display: grid; align-items: start; gap: 2rem }
+@media (min-width: 52rem) {
+  .press-page { grid-template-columns: 19rem minmax(0, 1fr) }
+}

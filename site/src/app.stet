@@ -4,8 +4,10 @@ import calls { CallError }
 import site
 import ./layout { Doorway }
 import ./account_screen
+import ./history_screen
 import ./panel_screen
 import ./people_screen
+import ./press_screen
 import ./reset_screens
 import ./sign_in { SignInForm }
 

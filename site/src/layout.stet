@@ -38,6 +38,9 @@ pub view Shell(children: view()) in Layout {
         <a href="/" aria-current={if @section == "presses" { "page" }}>
           <Icon name={icons.layers}/>"Presses"
         </a>
+        <a href="/history" aria-current={if @section == "history" { "page" }}>
+          <Icon name={icons.scroll_text}/>"History"
+        </a>
         if @me.is_head {
           <a href="/people" aria-current={if @section == "people" { "page" }}>
             <Icon name={icons.users}/>"People"

@@ -35,6 +35,7 @@ view PanelScreen() at "/" in Shell {
     <div class="presses">
       for press in @in_use { <PressCard press={press}/> }
     </div>
+    <RetiredPresses presses={@all_presses.filter(press => press.is_retired)}/>
     if @is_adding { <NewPressDialog on.close={@is_adding = false}/> }
   </main>
 }
@@ -56,6 +57,15 @@ view LeftOpenWarning(press: ShownPress) {
     <p class="alert warning">
       <Icon name={icons.triangle_alert}/>
       "{press.details.name} has stood open for {progress.length(@elapsed)}. Nothing in it gains time until someone closes it."
+    </p>
+  }
+}
+
+view RetiredPresses(presses: List<ShownPress>) {
+  if not presses.is_empty() {
+    <p class="row muted">
+      "Retired:"
+      for press in presses { <a href="/presses/{press.id}">{press.details.name}</a> }
     </p>
   }
 }

@@ -45,6 +45,9 @@ view OpenButtons(press: ShownPress, on.choose: Job) {
     <button class="main" aria-label="Put a book in {@name}" on.click={on.choose(:put_in)}>
       <Icon name={icons.plus}/>"Put a book in…"
     </button>
+    <button class="ghost small" aria-label="Close {@name}" on.click={on.choose(:chore(:close))}>
+      "Close"
+    </button>
   } else {
     <button class="main primary" aria-label="Close {@name}" on.click={on.choose(:chore(:close))}>
       <Icon name={icons.rotate_cw}/>"Close and tighten…"
@@ -54,21 +57,21 @@ view OpenButtons(press: ShownPress, on.choose: Job) {
         "Put in"
       </button>
     }
-    if press.books.any(book => book.may_change) {
-      <button
-        class="ghost small"
-        aria-label="Take a book out of {@name}"
-        on.click={on.choose(:take_out)}
-      >
-        "Take out"
-      </button>
-    }
+  }
+  if press.books.any(book => book.may_change) {
     <button
       class="ghost small"
-      aria-label="Change blotters in {@name}"
-      on.click={on.choose(:chore(:blotters))}
+      aria-label="Take a book out of {@name}"
+      on.click={on.choose(:take_out)}
     >
-      "Blotters"
+      "Take out"
     </button>
   }
+  <button
+    class="ghost small"
+    aria-label="Change blotters in {@name}"
+    on.click={on.choose(:chore(:blotters))}
+  >
+    "Blotters"
+  </button>
 }

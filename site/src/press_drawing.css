@@ -111,7 +111,7 @@ li:nth-child(3n) { padding-inline: .15rem .6rem }
 .time-left, .wet { display: flex; align-items: center; justify-self: end; gap: .2rem; font-weight: 600 }
 .time-left { font-variant-numeric: tabular-nums }
 .ready .time-left { color: #b9f6c9 }
-.wet { color: #bfe6ff }
+.wet { color: var(--wet) }
 .spine :global(svg) { width: .85rem; height: .85rem }
 
 @media (prefers-reduced-motion: reduce) {

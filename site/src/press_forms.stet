@@ -3,6 +3,7 @@ import editing { Draft }
 import widgets/dialog
 import ../../share/press_details { PressDetails }
 import ../../src/press_setup
+import ../../src/presses { ShownPress }
 import ./layout { DialogButtons, Field }
 
 pub view NewPressDialog(on.close) {
@@ -20,6 +21,25 @@ pub view NewPressDialog(on.close) {
       <h2>"New press"</h2>
       <PressFields details={edit @draft}/>
       <DialogButtons accept="Add the press" on.cancel={on.close()}/>
+    </form>
+  </dialog.Dialog>
+}
+
+pub view EditPressDialog(press: ShownPress, on.close) {
+  var draft = Draft.of(press.details)
+
+  <dialog.Dialog aria-label="Edit the press" on.close={on.close()}>
+    <form
+      edits={edit @draft}
+      key={press.id}
+      on.submit={
+        await Server.press_setup.revise(press.id, form)
+        on.close()
+      }
+    >
+      <h2>"Edit the press"</h2>
+      <PressFields details={edit @draft}/>
+      <DialogButtons accept="Save" on.cancel={on.close()}/>
     </form>
   </dialog.Dialog>
 }

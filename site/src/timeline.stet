@@ -1,0 +1,115 @@
+// A list of entries from the history, newest first, under a heading for each day.
+import icons { Icon }
+import locale
+import ../../share/events { Event }
+import ../../src/history { Correction, HistoryPage, ShownEntry }
+import ../../src/notes
+import ./note_dialog { NoteDialog }
+import ./wording
+
+// `book_id` is the book whose history this is, if any, so that it isn't listed as its own neighbor.
+pub view Timeline(entries: List<ShownEntry>, book_id: Str = "") {
+  live rows = entries.filter(entry => not is_shown_with_original(entry, entries))
+
+  if @rows.is_empty() { <p class="empty">"Nothing has been recorded yet."</p> }
+  <ol class="timeline">
+    for i, entry in @rows {
+      day = locale.moment_date(entry.at, :full)
+      <li>
+        if i == 0 or day != locale.moment_date(@rows[i - 1].at, :full) { <h3>{day}</h3> }
+        <EntryRow entry={entry} book_id={book_id}/>
+      </li>
+    }
+  </ol>
+}
+
+// A correction needs a row of its own only if what it corrects is on another page.
+fn is_shown_with_original(entry: ShownEntry, entries: [ShownEntry]) -> Bool {
+  entry.event is :corrected(number) and entries.any(other => other.number == number)
+}
+
+// One page of a long history. `address` is the screen that it's on.
+pub view PagedTimeline(page: HistoryPage, address: Href, is_first_page: Bool) {
+  <Timeline entries={page.entries}/>
+  <nav class="row" aria-label="Pages of the history">
+    if not is_first_page { <a href={address}>"Newest entries"</a> }
+    if page.older is some(older) {
+      <a class="end" href="{address}?before={older}">"Older entries"</a>
+    }
+  </nav>
+}
+
+view EntryRow(entry: ShownEntry, book_id: Str) {
+  var is_correcting = false
+  live listed = entry.books.filter(book => book.id != book_id)
+
+  <div class="entry">
+    <Marker event={entry.event}/>
+    <div class="body">
+      <p class="deed"><strong>{entry.author}</strong>" {wording.deed(entry)}"</p>
+      if not entry.note.is_blank() { <p class="note">{entry.note}</p> }
+      if not @listed.is_empty() {
+        <p class="reach">
+          if book_id.is_empty() { "In the history of " } else { "Also in the history of " }
+          for i, book in @listed {
+            if i > 0 { " · " }
+            <a href="/books/{book.id}">{book.name}</a>
+          }
+        </p>
+      }
+      for correction in entry.corrections { <CorrectionNote correction={correction}/> }
+    </div>
+    <div class="margin">
+      <time datetime="{entry.at}">{locale.moment_time(entry.at)}</time>
+      <span>"No. {entry.number}"</span>
+      if entry.event is not :corrected(_) {
+        <button
+          class="link"
+          aria-label="Correct entry {entry.number}"
+          on.click={@is_correcting = true}
+        >
+          "Correct"
+        </button>
+      }
+    </div>
+  </div>
+  if @is_correcting {
+    <NoteDialog
+      heading="Correct entry {entry.number}"
+      detail="“{entry.author} {wording.deed(entry)}” stays as it is, and so do the clocks. Your note is shown under it."
+      on.add={await Server.notes.correct(entry.number, value)}
+      on.close={@is_correcting = false}
+    />
+  }
+}
+
+view CorrectionNote(correction: Correction) {
+  <p class="correction">
+    <small>
+      "Correction by {correction.author}, {locale.date_time(correction.at)} · No. {correction.number}"
+    </small>
+    <span>{correction.note}</span>
+  </p>
+}
+
+view Marker(event: Event) {
+  match event {
+    :opened(_) => <span class="marker opening"><Icon name={icons.rotate_ccw}/></span>
+    :closed | :tightened => <span class="marker closing"><Icon name={icons.rotate_cw}/></span>
+    :blotters_changed => <span class="marker"><Icon name={icons.layers_2}/></span>
+    :taken_out(:warped) | :inspected(:warped) => <span class="marker harm">
+      <Icon name={icons.triangle_alert}/>
+    </span>
+    :put_in(true) | :marked_wet => <span class="marker water"><Icon name={icons.droplet}/></span>
+    :mark_lifted => <span class="marker water"><Icon name={icons.droplet_off}/></span>
+    :put_in(_) => <span class="marker"><Icon name={icons.book_down}/></span>
+    :taken_out(_) => <span class="marker"><Icon name={icons.book_up}/></span>
+    :inspected(_) => <span class="marker"><Icon name={icons.eye}/></span>
+    :noted | :corrected(_) | :book_changed(_) => <span class="marker">
+      <Icon name={icons.pen_line}/>
+    </span>
+    :press_added | :press_changed(_) | :retired | :restored => <span class="marker">
+      <Icon name={icons.wrench}/>
+    </span>
+  }
+}

@@ -1,0 +1,97 @@
+import test_tabs { css, open_blank_tab }
+import server/scenarios { becomes_true, wait }
+import ../account { joined, sign_in_by_form, signed_in }
+import ../book_work { fetch, mark, put_in }
+import ../main { play }
+import ../notes
+import ../press_setup { add_press }
+import ../press_work { close_press, look, open_press }
+
+with scenarios, test_tabs
+
+test "a press's history says who did what and when, in the reader's time zone" {
+  play(() => {
+    (ann, bo, oak, _) = (joined("ann"), joined("bo"), add_press("Oak"), add_press("Iron"))
+    atlas = put_in(ann, oak, "Atlas", is_wet: true)
+    close_press(ann, oak)
+    wait(14h + 30m)
+    mark(ann, atlas, false)
+    open_press(bo, oak, :blotters)
+    bo.send(Server.press_work.change_blotters(look(bo, oak), "Soaked."))
+    fetch(ann, atlas, :warped)
+
+    tab = open_blank_tab()
+    tab.set_time_zone("Europe/Berlin")
+    tab.visit("/")
+    sign_in_by_form(tab, "bo", "a-password")
+    tab.click("Oak")
+    expect tab.texts(css(".deed")) == [
+      "ann took “Atlas” out of Oak, and found it warped",
+      "bo changed the blotters in Oak",
+      "bo opened Oak to change the blotters",
+      "ann lifted the too-wet mark from “Atlas”",
+      "ann closed and tightened Oak",
+      "ann put “Atlas” in Oak, too wet to disturb",
+      "Workshop head added Oak",
+    ]
+    expect tab.texts(css(".timeline h3")) == ["Tuesday, March 2, 2027", "Monday, March 1, 2027"]
+    expect tab.texts(css(".timeline time"))[3..5] == ["12:30 AM", "10:00 AM"]
+    expect tab.texts(css(".note")) == ["Soaked."]
+  })
+}
+
+test "a correction appears under its entry, on everyone's screen" {
+  play(() => {
+    (ann, oak) = (joined("ann"), add_press("Oak"))
+    close_press(ann, oak)
+    (writer, reader) = (joined("bo").open_tab("/history"), ann.open_tab("/presses/{oak}"))
+    writer.click("Correct entry 2")
+    writer.type("Your note", "I closed it.")
+    writer.click("Add the note")
+    expect becomes_true(
+      5s,
+      () => reader.texts(css("li:first-child .correction span")) == ["I closed it."],
+    )
+    expect reader.has_text(css(".correction"), "Correction by bo, Mar 1, 2027, 9:00 AM")
+    expect reader.texts(css(".deed")) == ["ann closed and tightened Oak", "Workshop head added Oak"]
+  })
+}
+
+test "a long history comes in pages, and a correction of an old entry is on both" {
+  play(() => {
+    (ann, oak) = (joined("ann"), add_press("Oak"))
+    for number in 2..=41 { ann.send(Server.notes.add_to_press(oak, "Note {number}")) }
+    ann.send(Server.notes.correct(1, "It's beech."))
+    tab = ann.open_tab(each("/history", "/presses/{oak}"))
+    expect tab.count(css(".entry")) == 40 and tab.texts(css(".deed"))[0] == "ann corrected entry 1"
+    expect tab.texts(css(".note"))[39] == "Note 3" and not tab.is_visible("Correct entry 42")
+    tab.click("Older entries")
+    expect tab.texts(css(".note")) == ["Note 2"]
+      and tab.texts(css(".correction span")) == ["It's beech."]
+  })
+}
+
+test "the head renames a press, adds a note, retires it and brings it back" {
+  play(() => {
+    oak = add_press("Oak")
+    member = joined("ann").open_tab("/presses/{oak}")
+    expect not member.is_visible("Edit") and not member.is_visible("Retire")
+
+    tab = signed_in("admin").open_tab("/presses/{oak}")
+    tab.click("Edit")
+    tab.type("Name", "Elm")
+    tab.click("Save")
+    expect tab.texts(css(".deed"))[0] == "Workshop head changed Elm: name from “Oak” to “Elm”"
+    tab.click("Add a note")
+    tab.type("Your note", "The screw has cracked.")
+    tab.click("Add the note")
+    expect tab.texts(css(".note")) == ["The screw has cracked."]
+
+    tab.click("Retire")
+    tab.click("Presses")
+    expect tab.count(css(".press-card")) == 0
+    tab.click("Elm")
+    tab.click("Bring back into use")
+    expect tab.texts(css(".press-state")) == ["Open and empty"]
+  })
+}
