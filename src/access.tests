@@ -15,6 +15,7 @@ test "each route keeps users apart" with scenarios {
     :shared("/_calls/press_work/*"),
     :shared("/_calls/books/*"),
     :shared("/_calls/notes/*"),
+    :shared("/_calls/story/*"),
     :shared("/_calls/history/*"),
   ])
 }

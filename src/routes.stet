@@ -14,6 +14,7 @@ import ./presses
 import ./reset
 import ./sample
 import ./state { database }
+import ./story
 
 // To keep one user from filling the server, add `calls_per_tenant` (`stet doc OVERLOAD`).
 pub fn config() -> http.Config {
@@ -35,6 +36,7 @@ pub fn add(edit router: backend.Router) {
   presses.add_routes(edit router)
   reset.add_routes(edit router)
   sample.add_routes(edit router)
+  story.add_routes(edit router)
   backend.add_sign_out(edit router, database)
   router.background(() => account_mail.send_links(database))
 }

@@ -1,0 +1,65 @@
+// Sums up a book's history, for someone who wants to know why a board has warped.
+import time
+import server/backend { User }
+import ../share/events { Reason }
+import ../share/spans
+import ../share/spans { Condition, Span }
+import ./access
+import ./records { Entry }
+import ./state { State }
+
+// `span_index` is the span that it began, which lasts until the press is closed or the book is out.
+pub data Opening {
+  key number: Int,
+  author: Text,
+  is_by_owner: Bool,
+  reason: Reason,
+  was_wet: Bool,
+  pressed_before: time.Milliseconds,
+  span_index: Int,
+}
+
+pub data Story { spans: List<Span> = [], openings: List<Opening> = [], blotter_changes: Int = 0 }
+
+export query of_book(user: User, db: State, id: Text) -> Story {
+  tell(id, db.book(id).owner_id, access.entries_of_book(db, user, id).to_list())
+}
+
+// The entries come oldest first, with their numbers.
+fn tell(book_id: Str, owner_id: Str, entries: [(Int, Entry)]) -> Story {
+  var story = Story {}, is_wet = false
+  for (number, entry) in entries {
+    (signature, is_subject) = (entry.signature, entry.subject_id == book_id)
+    match entry.event {
+      :put_in(was_marked) if is_subject => {
+        is_wet = was_marked
+        story.begin(:loose, signature.at)
+      }
+      :taken_out(_) if is_subject => story.begin(:out, signature.at)
+      :marked_wet => is_wet = true
+      :mark_lifted => is_wet = false
+      :closed => story.begin(:pressed, signature.at)
+      :blotters_changed => story.blotter_changes += 1
+      :opened(reason) => {
+        story.begin(:loose, signature.at)
+        story.openings.push(Opening {
+          number,
+          author: signature.name,
+          is_by_owner: signature.member_id == owner_id,
+          reason,
+          was_wet: is_wet,
+          pressed_before: spans.total(story.spans, :pressed, signature.at),
+          span_index: story.spans.size - 1,
+        })
+      }
+      else => {}
+    }
+  }
+
+  story
+}
+
+fn Story.begin(edit self, condition: Condition, at: Moment) {
+  if not @spans.is_empty() { @spans[@spans.size - 1].to = at }
+  @spans.push(Span { condition, from: at })
+}
