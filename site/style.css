@@ -93,3 +93,11 @@ dialog h2 { font-size: 1.3rem; overflow-wrap: anywhere }
 @media (min-width: 52rem) {
   .press-page { grid-template-columns: 19rem minmax(0, 1fr) }
 }
+
+/* ## One book */
+
+.book-heading { display: flex; align-items: center; gap: .7rem; overflow-wrap: anywhere }
+.book-heading .swatch { height: 1.1em }
+@media print {
+  .actions { display: none }
+}

@@ -4,6 +4,7 @@ import calls { CallError }
 import site
 import ./layout { Doorway }
 import ./account_screen
+import ./book_screen
 import ./history_screen
 import ./panel_screen
 import ./people_screen

@@ -1,6 +1,6 @@
 // Small pieces that show a book, wherever it's listed.
 import icons { Icon }
-import ../../share/book_details { Cloth }
+import ../../share/book_details { Cloth, Finding }
 import ../../src/books { ShownBook }
 import ./clock
 import ./progress
@@ -9,6 +9,17 @@ pub view Swatch(cloth: Cloth) { <span class="swatch cloth-{cloth.name}"></span> 
 
 pub view WetBadge() {
   <span class="badge wet"><Icon name={icons.droplet}/>"Too wet"</span>
+}
+
+pub view FindingBadge(finding: Finding) {
+  <span
+    class="badge"
+    class.success={finding is :flat}
+    class.warning={finding is :damp}
+    class.danger={finding is :warped}
+  >
+    {finding.label}
+  </span>
 }
 
 // What goes in a row of a list.

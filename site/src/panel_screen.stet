@@ -10,9 +10,6 @@ import ./press_card { PressCard, is_loose }
 import ./press_forms { NewPressDialog }
 import ./progress
 
-// A press that has been open for this long has probably been forgotten.
-const patience = 15m
-
 view PanelScreen() at "/" in Shell {
   live me = await Server.account.me()
   live all_presses = await Server.presses.list()
@@ -53,7 +50,7 @@ view Tally(presses: List<ShownPress>) {
 view LeftOpenWarning(press: ShownPress) {
   live elapsed = clock.now - press.contents.since
 
-  if @elapsed >= patience {
+  if @elapsed >= progress.long_opening {
     <p class="alert warning">
       <Icon name={icons.triangle_alert}/>
       "{press.details.name} has stood open for {progress.length(@elapsed)}. Nothing in it gains time until someone closes it."

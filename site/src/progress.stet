@@ -2,6 +2,9 @@
 import ../../share/book_details { BookDetails }
 import ../../src/books { ShownBook }
 
+// A press that has been open for this long has probably been forgotten.
+pub const long_opening = 15m
+
 pub data Progress { pressed: Duration, needed: Duration }
 
 pub fn of(book: ShownBook, now: Moment) -> Progress {
