@@ -101,3 +101,9 @@ dialog h2 { font-size: 1.3rem; overflow-wrap: anywhere }
 @media print {
   .actions { display: none }
 }
+
+/* ## Lists of books */
+
+.book-link { display: inline-flex; align-items: center; gap: .6rem }
+a.book-title { color: inherit; text-decoration: none }
+a.book-title:hover { text-decoration: underline }

@@ -26,6 +26,14 @@ pub data ShownEntry {
 pub data HistoryPage { entries: List<ShownEntry>, older: Text? }
 
 const page_size = 40
+const latest_count = 5
+
+export query latest(user: User, db: State) -> List<ShownEntry> {
+  access.entries(db, user)
+    .reversed()
+    .limit(latest_count)
+    .map(row => shown(db, row.key(), row.value()))
+}
 
 export query of_workshop(user: User, db: State, before: Text?) -> HistoryPage {
   newest_first = access.entries(db, user).reversed()

@@ -5,6 +5,7 @@ import site
 import ./layout { Doorway }
 import ./account_screen
 import ./book_screen
+import ./books_screen
 import ./history_screen
 import ./panel_screen
 import ./people_screen

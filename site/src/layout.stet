@@ -39,6 +39,9 @@ pub view Shell(children: view()) in Layout {
         <a href="/" aria-current={if @section == "presses" { "page" }}>
           <Icon name={icons.layers}/>"Presses"
         </a>
+        <a href="/books" aria-current={if @section == "books" { "page" }}>
+          <Icon name={icons.book}/>"Books"
+        </a>
         <a href="/history" aria-current={if @section == "history" { "page" }}>
           <Icon name={icons.scroll_text}/>"History"
         </a>

@@ -2,10 +2,12 @@
 import icons { Icon }
 import widgets/dialog
 import ../../src/account
+import ../../src/history
 import ../../src/presses { ShownPress }
 import ../../src/sample
 import ./clock
 import ./layout { Shell }
+import ./panel_sections { Latest, YourBooks }
 import ./press_card { PressCard, is_loose }
 import ./press_forms { NewPressDialog }
 import ./progress
@@ -13,6 +15,7 @@ import ./progress
 view PanelScreen() at "/" in Shell {
   live me = await Server.account.me()
   live all_presses = await Server.presses.list()
+  live latest = await Server.history.latest()
   live in_use = @all_presses.filter(press => not press.is_retired)
   var is_adding = false
 
@@ -33,6 +36,12 @@ view PanelScreen() at "/" in Shell {
       for press in @in_use { <PressCard press={press}/> }
     </div>
     <RetiredPresses presses={@all_presses.filter(press => press.is_retired)}/>
+    if not @in_use.is_empty() {
+      <div class="columns">
+        <YourBooks inside={@in_use.flat_map(press => press.books)}/>
+        <Latest entries={@latest}/>
+      </div>
+    }
     if @is_adding { <NewPressDialog on.close={@is_adding = false}/> }
   </main>
 }

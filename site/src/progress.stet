@@ -13,13 +13,15 @@ pub fn of(book: ShownBook, now: Moment) -> Progress {
 
 pub fn Progress.is_ready(self) -> Bool { @pressed >= @needed }
 
+pub fn Progress.remaining(self) -> Duration { max(@needed - @pressed, 0s) }
+
 pub fn Progress.percent(self) -> Int {
   if @is_ready() { 100 } else { @pressed * 100 / @needed }
 }
 
 // This rounds up, so a book that isn't ready never shows no time left.
 pub fn Progress.time_left(self) -> Text {
-  if @is_ready() { "Ready" } else { "{length((@needed - @pressed).round_up(1m))} left" }
+  if @is_ready() { "Ready" } else { "{length(@remaining().round_up(1m))} left" }
 }
 
 // As in "2d 3h 20m". Seconds are dropped.
