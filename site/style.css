@@ -11,10 +11,14 @@
 
 .brand { font-family: var(--font-heading); font-size: 1.15rem }
 h2, .book-title { font-family: var(--font-heading) }
+main section { border-color: var(--border) }
+main section h2 { font-size: 1.2rem }
 .alert { max-width: none }
 .me { display: flex; align-items: center; gap: .5rem; color: inherit; text-decoration: none }
 
-.doorway { padding-block-start: 12vh }
+main.doorway { padding-block-start: 10vh }
+.sign-in button { width: 100% }
+.sign-in a { justify-self: center }
 .sign-in { width: 100%; max-width: 25rem; margin-inline: auto }
 .sign-in hgroup, .sign-in > small { text-align: center }
 .sign-in hgroup svg {
@@ -77,18 +81,21 @@ dialog h2 { font-size: 1.3rem; overflow-wrap: anywhere }
 
 /* The cards in a row share their tracks, so that the presses stand on one line. */
 .press-card { display: grid; grid-row: span 3; grid-template: subgrid / minmax(0, 1fr); gap: .75rem; padding: .85rem }
+.press-card > :not(dialog) { margin: 0 }
 .press-card.loose { border-color: var(--warning-mark) }
-.press-card > header { display: grid; align-content: start; gap: .15rem; margin: 0 }
+.press-card > header { display: grid; align-content: start; gap: .15rem }
 .press-card h2 { font-size: 1.2rem; overflow-wrap: anywhere }
 .press-card h2 a { color: inherit; text-decoration: none }
 .press-card h2 a:hover { text-decoration: underline }
 .press-state { color: var(--muted-foreground); font-size: .82rem }
+.press-state .status { vertical-align: bottom }
 .press-controls { display: flex; flex-wrap: wrap; align-content: start; gap: .35rem .1rem }
 .press-controls > button { flex: 1 1 auto }
 .press-controls > .main { flex-basis: 100% }
 
 /* ## One press */
 
+.press-page .press-card h2 { display: none }
 .press-page { display: grid; align-items: start; gap: 2rem }
 @media (min-width: 52rem) {
   .press-page { grid-template-columns: 19rem minmax(0, 1fr) }
@@ -104,6 +111,7 @@ dialog h2 { font-size: 1.3rem; overflow-wrap: anywhere }
 
 /* ## Lists of books */
 
-.book-link { display: inline-flex; align-items: center; gap: .6rem }
+.book-link { display: inline-flex; align-items: center; gap: .6rem; vertical-align: middle }
+.your-books { flex-basis: 22rem }
 a.book-title { color: inherit; text-decoration: none }
 a.book-title:hover { text-decoration: underline }

@@ -24,9 +24,12 @@ pub data ShownBook {
   may_change: Bool,
 }
 
-// The newest comes first.
+// Those that are in a press come first, and then the newest.
 export query list(user: User, db: State) -> List<ShownBook> {
-  access.book_ids(db, user).reversed().map(id => shown(db, user, id))
+  access.book_ids(db, user)
+    .reversed()
+    .map(id => shown(db, user, id))
+    .sorted_by(book => book.press is none)
 }
 
 export query one(user: User, db: State, id: Text) -> ShownBook { shown(db, user, id) }

@@ -108,6 +108,6 @@ view StateBadge(book: ShownBook, state: Str) {
   } else if book.placement.is_wet {
     <WetBadge/>
   } else {
-    <span class="badge" class.primary={progress.of(book, clock.now).is_ready()}>{state}</span>
+    <span class="badge" class.success={progress.of(book, clock.now).is_ready()}>{state}</span>
   }
 }

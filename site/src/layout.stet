@@ -10,7 +10,7 @@ import ./clock
 import ./sign_in { SignInAgain }
 
 // Goes around every screen.
-view Layout(children: view()) {
+pub view Layout(children: view()) {
   <title>"Bindery Press Register"</title>
   if Server.session_ended { <SignInAgain/> }
 
@@ -21,7 +21,7 @@ view Layout(children: view()) {
   if Server.session_ended { <title>"Sign in again"</title> }
 }
 
-// Goes around the screens that a visitor may see.
+// Goes around the screens for choosing a password.
 pub view Doorway(children: view()) in Layout { <main class="flow narrow doorway">children()</main> }
 
 // Goes around the screens that need an account.

@@ -89,6 +89,7 @@ pub view ChoreDialog(press: ShownPress, chore: Chore, on.close) {
   }
 
   <dialog.Dialog aria-label={@heading} on.close={on.close()}>
+    // allow(unchecked-edit): The note starts blank, and goes in a new entry.
     <form on.submit={await record(form)}>
       <hgroup><h2>"{@heading}?"</h2><p>{chore.effect}</p></hgroup>
       <BooksInside press={press}/>

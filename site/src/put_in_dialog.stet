@@ -75,6 +75,7 @@ view PutBackForm(press_id: Str, on.close) {
   live all_books = Server.books.list()
   live options = @all_books.map(found => matching_options(found, @search))
 
+  // allow(unchecked-edit): The fields start blank, and the search only narrows the options.
   <form
     on.submit={
       await Server.book_work.put_back(press_id, form)
@@ -90,7 +91,7 @@ view PutBackForm(press_id: Str, on.close) {
         required
         on.search={@search = value}
       />
-      <small>"It keeps the time that it has had."</small>
+      <small>"It keeps the time that it has had. To give it longer, edit its pressing time."</small>
     </label>
     <WetField/>
     <DialogButtons accept="Put it in" on.cancel={on.close()}/>

@@ -21,9 +21,11 @@ li:last-child .entry, li:has(+ li h3) .entry { background: none }
 .water { background: var(--wet-soft); color: var(--wet) }
 
 .body { display: grid; align-content: start; gap: .2rem; padding-block-start: .2rem; overflow-wrap: anywhere }
+.body > p { max-width: none; margin: 0 }
 .note { font-family: var(--font-heading); font-size: 1.05em; font-style: italic; white-space: pre-line }
 .reach, .reach a { color: var(--muted-foreground); font-size: .8rem }
-.correction { display: grid; margin-block-start: .25rem; padding: .4rem .7rem; border-radius: var(--radius); background: var(--selected); white-space: pre-line }
+.reach a:not(:hover) { text-decoration-color: var(--border) }
+.body > .correction { display: grid; justify-self: start; margin-block-start: .25rem; padding: .4rem .7rem; border-radius: var(--radius); background: var(--selected); white-space: pre-line }
 
 .margin { display: flex; align-items: baseline; gap: .7rem; padding-block-start: .25rem; color: var(--muted-foreground); font-size: .8rem; font-variant-numeric: tabular-nums; white-space: nowrap }
 .margin time { color: var(--foreground) }

@@ -68,7 +68,7 @@ view EntryRow(entry: ShownEntry, book_id: Str) {
           aria-label="Correct entry {entry.number}"
           on.click={@is_correcting = true}
         >
-          "Correct"
+          "Correct…"
         </button>
       }
     </div>

@@ -48,7 +48,7 @@ test "a member takes out one of their own books, and is warned that it's early" 
     tab.click("Take a book out of Oak")
     expect tab.texts(css("dialog .book-title")) == ["Hymnal", "Atlas"]
     tab.click(role(:radio, "Atlas"))
-    expect tab.has_text(css("dialog"), "It has had only 1h 30m of its 24 hours.")
+    expect tab.has_text(css("dialog"), "It isn't ready. It has had 1h 30m of its 24 hours.")
     tab.click("Still damp")
     tab.click("Take it out")
     expect tab.texts(css(".spine .title")) == ["Diary", "Hymnal"] and tab.count(css("dialog")) == 0
