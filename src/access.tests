@@ -1,9 +1,16 @@
+import calls { Edit }
 import server/access_test { Customer }
-import server/scenarios { anonymous }
+import server/scenarios { TestClient, anonymous }
 import server/two_worlds
+import ../share/book_details { BookDetails, Cloth, Finding, TimeUnit }
+import ../share/press_details { PressDetails }
 import ./account { joined, signed_in }
+import ./book_work { details_of, fetch, mark, put_in }
 import ./main { play }
-import ./people { invited }
+import ./people { id_of, invited }
+import ./press_setup { add_press }
+import ./sample
+import ./notes
 
 // This fails if a user can see or change what's another's, or use what's only for staff. It finds
 // each export by itself. The register itself is shared by all members.
@@ -17,6 +24,7 @@ test "each route keeps users apart" with scenarios {
     :shared("/_calls/notes/*"),
     :shared("/_calls/story/*"),
     :shared("/_calls/history/*"),
+    :shared_input("/_calls/book_work/*", "press_id"),
   ])
 }
 
@@ -32,20 +40,50 @@ test "only the head can tell what a member's email address is" with scenarios {
       () => admin.post_call(Server.people.invite("Ann", "ann@example.com", :member)),
       () => admin.post_call(Server.people.invite("Ann", "amy@example.com", :member)),
     )
+
+    // The test can't guess the arguments for these by itself.
+    _ = bo.post_call(Server.sample.load())
+    handle_a_book(bo, add_press("Oak"), "Atlas")
+    bo.send(Server.notes.correct(1, "It's beech."))
   })
 }
 
 // This is called for each of two users, on one server. If the test can't make an export work, it
 // prints a line to add here, and a release waits for that.
 fn set_up_users(name: Str) -> Customer {
-  (user, signed_out, admin) = (joined(name), joined("old-{name}"), signed_in("admin"))
+  joined(name).send(Server.account.change_password("a-password", "a-password"))
+  (user, signed_out, admin) = (signed_in(name), joined("old-{name}"), signed_in("admin"))
   expect signed_out.post("/_calls/sign_out", "").status() == 204
   (leaver, leaver_id) = invited("left-{name}")
+  admin.send(Server.people.invite("never-{name}", "never-{name}@example.com", :member))
+  admin.send(Server.people.withdraw(id_of(admin, "never-{name}")))
+  press_id = add_press("Press of {name}", 12)
+  details = PressDetails { name: "Press of {name}", capacity: 12 }
+  _ = admin.send(Server.press_setup.revise(press_id, Edit.of(details, details)))
+  handle_a_book(user, press_id, name)
+  _ = put_in(leaver, press_id, "Left by {name}")
   Customer {
     people: [user],
     staff: [copy admin],  // They may see every user's data.
     staff_only: ["/_calls/people/*", "/_calls/press_setup/*", "/_calls/sample/*"],
     refused: [(signed_out, "/_calls/account/me")],
     leavers: [(leaver, admin.new_call(Server.people.set_disabled(leaver_id, true)))],
+  }
+}
+
+// The test tries each of these calls again as someone else.
+fn handle_a_book(owner: TestClient, press_id: Str, title: Str) {
+  id = put_in(owner, press_id, title)
+  var details = details_of(title)
+  for i, cloth in Cloth.all {
+    revised = BookDetails { ..details, cloth, unit: TimeUnit.all[i % TimeUnit.all.size] }
+    details = owner.send(Server.book_work.revise(id, Edit.of(details, revised)))
+  }
+
+  for is_wet in [true, false] { mark(owner, id, is_wet) }
+  for finding in Finding.all {
+    fetch(owner, id, finding)
+    owner.send(Server.book_work.inspect(id, finding, ""))
+    owner.send(Server.book_work.put_back(press_id, id, finding is :damp))
   }
 }
