@@ -1,5 +1,5 @@
-// Who may see and do what. Queries and mutations get their rows from these functions, and don't
-// test the user themselves.
+// Who may see and do what. Queries and mutations ask these functions, and don't test the member
+// themselves. What's for the head alone takes `Staff` instead.
 import calls
 import server/backend { Tx, User }
 import server/store
@@ -45,7 +45,7 @@ pub fn entries_of_book(db: State, _member: User, id: Str) -> EntriesOf {
 pub type PressAction = open | change_blotters | close | tighten | move_books
 
 // Returns why this can't be done to the press now, or none if it can.
-pub fn press_refusal(press: Press, action: PressAction) -> Text? {
+fn press_refusal(press: Press, action: PressAction) -> Text? {
   (name, turner) = (press.details.name, press.last_turn.name)
   if press.is_retired { return "{name} has been retired." }
   match (action, press.is_closed()) {

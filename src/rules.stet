@@ -43,6 +43,32 @@ pub fn entry_reaches_books_inside(before: State, after: State) -> Bool {
   entry.press_id is some(id) and entry.book_ids == before.books_in(id)
 }
 
+// A press opens or closes only with an entry that says so, and no entry says what didn't happen.
+pub fn turns_match_entries(before: State, after: State) -> Bool {
+  entry = new_entry(before, after)
+  has_entries = after.presses.all_changes(before.presses, (id, _, _) => {
+    match (before.is_closed(id), after.is_closed(id)) {
+      (true, false) => entry?.event is some(:opened(_))
+      (false, true) => entry?.event is some(:closed)
+      else => true
+    }
+  })
+
+  added = entry else return has_entries
+  id = added.press_id else return has_entries
+  has_entries and can_happen(added.event, before.is_closed(id), after.is_closed(id))
+}
+
+fn can_happen(event: Event, was_closed: Bool, is_closed: Bool) -> Bool {
+  match event {
+    :opened(_) => was_closed and not is_closed
+    :blotters_changed => not was_closed and not is_closed
+    :closed => not was_closed and is_closed
+    :tightened => was_closed and is_closed
+    else => true
+  }
+}
+
 // ## Who may change what
 
 pub fn presses_are_as_set_up(before: State, after: State) -> Bool {
@@ -124,29 +150,4 @@ pub fn no_clock_jumps(before: State, after: State, now: Moment) -> Bool {
 fn time_pressed(db: State, saved: Book?, now: Moment) -> Duration {
   book = saved else return 0s
   db.stopwatch_of(book).reading(now)
-}
-
-// A press opens or closes only with an entry that says so, and no entry says what didn't happen.
-pub fn turns_match_entries(before: State, after: State) -> Bool {
-  entry = new_entry(before, after)
-  has_entries = after.presses.all_changes(before.presses, (id, _, _) => {
-    match (before.is_closed(id), after.is_closed(id)) {
-      (true, false) => entry?.event is some(:opened(_))
-      (false, true) => entry?.event is some(:closed)
-      else => true
-    }
-  })
-
-  added = entry else return has_entries
-  id = added.press_id else return has_entries
-  has_entries and can_happen(added.event, before.is_closed(id), after.is_closed(id))
-}
-
-table can_happen(event: Event, was_closed: Bool, is_closed: Bool) -> Bool {
-  :opened(_)        | true                                     | false => true
-  :blotters_changed | false                                    | false => true
-  :closed           | false                                    | true  => true
-  :tightened        | true                                     | true  => true
-  :opened(_) or :blotters_changed or :closed or :tightened | _ | _     => false
-  _                 | _                                        | _     => true
 }

@@ -18,11 +18,14 @@ pub type UserName = Text
 pub type State {
   // By user id. Show these to others, and not email addresses.
   pub names: store.Table<Text, UserName> = store.Table(),
-  pub presses: store.Table<Text, Press> = store.Table(),                            // by id
-  pub books: store.Table<Text, Book, store.InMemory, BookIndexes> = store.Table(),  // by id
+
+  // By id.
+  pub presses: store.Table<Text, Press> = store.Table(),
+  pub books: store.Table<Text, Book, store.InMemory, BookIndexes> = store.Table(),
 
   // By number, which counts from 1.
   pub entries: store.Table<Int, Entry, store.InMemory, EntryIndexes> = store.Table(),
+
   pub has_sample: Bool = false,
 }
 
@@ -126,6 +129,15 @@ pub State is saved_state.Stored {
 }
 
 pub fn State.is_empty(self) -> Bool {
+  // The sample's exception to the rules rests on this.
+  claim if result {
+    every number: Int { @entries.row(number) is none }
+  }
+
+  claim if result {
+    every id: Text { @presses.row(id) is none and @books.row(id) is none }
+  }
+
   @entries.size() == 0 and @presses.size() == 0 and @books.size() == 0
 }
 
@@ -150,7 +162,11 @@ pub fn State.books_in(self, press_id: Str) -> List<Text> {
   @books.all_with_key(it => it.press, press_id).keys()
 }
 
-pub fn State.book_count(self, press_id: Str) -> Int { @books.count_by(it => it.press, press_id) }
+pub fn State.book_count(self, press_id: Str) -> Int {
+  claim result == min(@books_in(press_id).size, 1 << 50)  // The store counts no higher.
+
+  @books.count_by(it => it.press, press_id)
+}
 
 // A book's own clock, which runs only while the book is in a closed press.
 pub fn State.stopwatch_of(self, book: Book) -> Stopwatch {
