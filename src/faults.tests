@@ -55,13 +55,14 @@ test "setting the server's clock back doesn't take away time that a book has ban
   })
 }
 
-test "the panel counts by the server's clock, and not by the device's" with test_tabs {
+test "a panel that's open carries on when the clocks are put right" with test_tabs {
   play(() => {
-    move_clock(each(-5h, 5h))
     (ann, oak) = (joined("ann"), add_press("Oak"))
+    tab = ann.open_tab("/")
+    move_clock(each(-5h, 5h))
     _ = put_in(ann, oak, "Atlas", 2)
     close_press(ann, oak)
     wait(30m + 20s)
-    expect ann.open_tab("/").texts(css(".spine .time-left")) == ["1h 30m left"]
+    expect tab.texts(css(".spine .time-left")) == ["1h 30m left"]
   })
 }

@@ -60,6 +60,27 @@ test "the head finds out what happened to a warped book" {
   })
 }
 
+test "a book that's pressed again shows the time that it spent out, and an opening that goes on" {
+  play(() => {
+    (ann, bo, oak) = (joined("ann"), joined("bo"), add_press("Oak"))
+    atlas = put_in(ann, oak, "Atlas")
+    fetch(ann, atlas, :damp)
+    wait(50m)
+    ann.send(Server.book_work.put_back(oak, atlas, false))
+    close_press(ann, oak)
+    wait(30m)
+    open_press(bo, oak)
+    wait(20m + 10s)
+
+    tab = ann.open_tab("/books/{atlas}")
+    expect tab.attribute(css(".strip > .span-out"), "aria-label")
+      == "Out of the press for 50m, from Mar 1, 2027, 9:00 AM"
+    expect tab.texts(css(".stats dd"))[..5]
+      == ["30m", "of 24 hours · 23h 30m left", "1", "1 by someone else", "20m"]
+    expect tab.texts(css("tbody .warning")) == ["20m so far"]
+  })
+}
+
 test "an owner marks and edits their book, and others can only add a note" {
   play(() => {
     (ann, oak) = (joined("ann"), add_press("Oak"))
