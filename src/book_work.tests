@@ -131,9 +131,9 @@ test "a book is moved only by its owner or the head, and only while the press is
 
 test "three people race for two places, and the press then can't shrink or retire" with scenarios {
   play(() => {
+    (members, oak) = (["ann", "bo", "cy"].map(name => joined(name)), add_press("Oak", 2))
+    putting = Server.book_work.put_in_new(oak, details_of("Atlas"), false)
     simulate(only: [], () => {
-      (members, oak) = (["ann", "bo", "cy"].map(name => joined(name)), add_press("Oak", 2))
-      putting = Server.book_work.put_in_new(oak, details_of("Atlas"), false)
       replies = tasks.map_index(members.size, i => members[i].post_call(putting))
       expect replies.count(reply => reply.contains("Oak is full.")) == 1
 

@@ -69,10 +69,10 @@ test "a closing that arrives late doesn't close someone else's opening" with sce
 
 test "of four people who open a press at once, one is recorded" with scenarios {
   play(() => {
+    (members, oak) = (["ann", "bo", "cy", "di"].map(name => joined(name)), add_press("Oak"))
+    close_press(members[0], oak)
+    opening = Server.press_work.open(look(members[0], oak), :fetch, "")
     simulate(only: [], () => {
-      (members, oak) = (["ann", "bo", "cy", "di"].map(name => joined(name)), add_press("Oak"))
-      close_press(members[0], oak)
-      opening = Server.press_work.open(look(members[0], oak), :fetch, "")
       replies = tasks.map_index(members.size, i => members[i].post_call(opening))
       expect replies.count(reply => reply.status() == 403) == 3
       entries = members[0].send(Server.history.of_press(oak, none)).entries

@@ -85,15 +85,15 @@ test "taking a book out lifts its mark, but not from a screen that didn't show t
 
 test "if a mark and an opening race, the opening never comes after the mark" with scenarios {
   play(() => {
-    simulate(only: [], () => {
-      (ann, bo, oak) = (joined("ann"), joined("bo"), add_press("Oak"))
-      atlas = put_in(ann, oak, "Atlas")
-      close_press(ann, oak)
-      racers = [
-        bo.new_call(Server.press_work.open(look(bo, oak), :fetch, "")),
-        ann.new_call(Server.book_work.set_wet(placed(ann, atlas), true)),
-      ]
+    (ann, bo, oak) = (joined("ann"), joined("bo"), add_press("Oak"))
+    atlas = put_in(ann, oak, "Atlas")
+    close_press(ann, oak)
+    racers = [
+      bo.new_call(Server.press_work.open(look(bo, oak), :fetch, "")),
+      ann.new_call(Server.book_work.set_wet(placed(ann, atlas), true)),
+    ]
 
+    simulate(only: [], () => {
       statuses = tasks.map_index(2, i => racers[i].send().status())
       events = ann.send(Server.history.of_book(atlas)).map(entry => entry.event)
       expect events[0] is :marked_wet
