@@ -62,6 +62,7 @@ main.doorway { padding-block-start: 10vh }
 
 dialog:not(.confirm, .sign-in-again) { width: 32rem }
 dialog h2 { font-size: 1.3rem; overflow-wrap: anywhere }
+#work-inside { outline: none; scroll-margin-block: 2rem }
 .choices { display: grid; grid-template-columns: repeat(auto-fit, minmax(min(11rem, 100%), 1fr)); gap: .5rem }
 .choices > label { margin: 0; padding: .55rem .7rem; border: 1px solid var(--border); border-radius: var(--radius); cursor: pointer }
 .choices > label:has(:checked) { border-color: var(--primary); background: var(--selected) }

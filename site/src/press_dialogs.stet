@@ -23,8 +23,7 @@ pub view OpeningDialog(press: ShownPress, on.close) {
         on.close()
       }
     >
-      <hgroup><h2>"Open {@name}?"</h2><p>{disturbance(press)}</p></hgroup>
-      <BooksInside press={press}/>
+      <WorkInside press={press} question="Open {@name}?" effect={disturbance(press)}/>
       if press.wet_refusal is some(refusal) {
         <p class="alert danger" role="alert"><Icon name={icons.lock}/>{refusal}</p>
       } else {
@@ -91,8 +90,7 @@ pub view ChoreDialog(press: ShownPress, chore: Chore, on.close) {
   <dialog.Dialog aria-label={@heading} on.close={on.close()}>
     // allow(unchecked-edit): The note starts blank, and goes in a new entry.
     <form on.submit={await record(form)}>
-      <hgroup><h2>"{@heading}?"</h2><p>{chore.effect}</p></hgroup>
-      <BooksInside press={press}/>
+      <WorkInside press={press} question="{@heading}?" effect={chore.effect}/>
       if chore is :close and press.wet_refusal is some(refusal) {
         <p class="alert warning">
           <Icon name={icons.lock}/>"You won't be able to open it again. {refusal}"
@@ -104,7 +102,18 @@ pub view ChoreDialog(press: ShownPress, chore: Chore, on.close) {
   </dialog.Dialog>
 }
 
-view BooksInside(press: ShownPress) {
+// The heading takes the focus, since a browser would otherwise scroll past the books to the first
+// field. It comes back into view whenever a book goes in or comes out.
+view WorkInside(press: ShownPress, question: Str, effect: Str) {
+  live book_ids = press.books.map(book => book.id)
+
+  task show_heading {
+    restart on @book_ids
+
+    Window.scroll_into_view("work-inside")
+  }
+
+  <hgroup id="work-inside" tabindex="-1" autofocus><h2>{question}</h2><p>{effect}</p></hgroup>
   if not press.books.is_empty() {
     <ul class="list book-lines" aria-label="Books inside">
       for book in press.books { <li><BookLine book={book}/></li> }
