@@ -2,7 +2,7 @@
 // with the register after it.
 import ../share/events { Event }
 import ../share/stopwatch { Stopwatch }
-import ./records { Book, Entry, Signature }
+import ./records { Book, Entry, Press, Signature, Stay }
 import ./state { State }
 
 // The entry that the change has added, if any.
@@ -66,6 +66,59 @@ fn can_happen(event: Event, was_closed: Bool, is_closed: Bool) -> Bool {
     :closed => not was_closed and is_closed
     :tightened => was_closed and is_closed
     else => true
+  }
+}
+
+// An entry's book has changed in just the way that the entry says. `changes_are_recorded` lets no
+// other book change, and `no_clock_jumps` covers the times that this leaves free.
+pub fn entry_describes_book(before: State, after: State) -> Bool {
+  entry = new_entry(before, after) else return true
+  id = entry.subject_id else return true
+  (old_book, new_book) = (before.books.get(id), after.books.get(id))
+  match entry.event {
+    :put_in(is_wet) => new_book is some(book)
+      and book.stay is some(stay)
+      and (stay.is_wet, stay.entry_number, book.finding) == (is_wet, before.next_number(), none)
+      and (old_book is none or old_book == Book { ..book, stay: none, finding: old_book?.finding })
+    :taken_out(finding) => old_book is some(was)
+      and was.stay is not none
+      and new_book is some(book)
+      and book == Book { ..was, banked: book.banked, stay: none, finding }
+    :marked_wet | :mark_lifted => old_book is some(was)
+      and was.stay is some(stay)
+      and stay.is_wet == (entry.event is :mark_lifted)
+      and new_book == Book { ..was, stay: Stay { ..stay, is_wet: not stay.is_wet } }
+    :book_changed(revision) => old_book is some(was)
+      and revision.was == was.details
+      and revision.now != was.details
+      and new_book == Book { ..was, details: revision.now }
+    :inspected(finding) => old_book is some(was)
+      and was.stay is none
+      and new_book == Book { ..was, finding }
+    else => new_book == old_book
+  }
+}
+
+// The same for an entry's press. `turns_match_entries` covers whether it's open or closed.
+pub fn entry_describes_press(before: State, after: State) -> Bool {
+  entry = new_entry(before, after) else return true
+  id = entry.press_id else return true
+  (old_press, new_press) = (before.presses.get(id), after.presses.get(id))
+  match entry.event {
+    :opened(_) | :closed => old_press is some(was)
+      and new_press is some(press)
+      and press == Press { ..was, stopwatch: press.stopwatch, last_turn: entry.signature }
+    :press_added => old_press is none
+      and new_press is some(press)
+      and press == Press { details: press.details, last_turn: entry.signature }
+    :press_changed(revision) => old_press is some(was)
+      and revision.was == was.details
+      and revision.now != was.details
+      and new_press == Press { ..was, details: revision.now }
+    :retired | :restored => old_press is some(was)
+      and was.is_retired == (entry.event is :restored)
+      and new_press == Press { ..was, is_retired: not was.is_retired }
+    else => new_press == old_press
   }
 }
 

@@ -125,6 +125,12 @@ pub State is saved_state.Stored {
 
     kept_clocks = tx.keeps_rule("no clock jumps", rules.no_clock_jumps(before, after, tx.now))
     proved require kept_clocks
+
+    kept_true = tx.keeps_rule(
+      "an entry says just what changed",
+      rules.entry_describes_book(before, after) and rules.entry_describes_press(before, after),
+    )
+    proved require kept_true
   }
 }
 

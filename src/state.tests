@@ -1,6 +1,7 @@
 // These tests break each rule in `State.rules` on purpose. The mutations never do, so nothing else
 // would notice if a rule were weakened or removed.
 import ../share/book_details { BookDetails }
+import ../share/events { Event, Revision }
 import ../share/press_details { PressDetails }
 import ./changes
 
@@ -8,6 +9,7 @@ const morning = Moment.from_seconds(1_800_000_000)
 const noon = morning + 3h
 const oak = PressDetails { name: "Oak", capacity: 3 }
 const atlas = BookDetails { title: "Atlas", cloth: :moss, amount: 1, unit: :days }
+const hilde = signed("hilde")
 
 fn signed(name: Str, at: Moment = noon) -> Signature { Signature { member_id: name, name, at } }
 
@@ -35,7 +37,10 @@ fn workshop() -> State {
 
 // Returns the first rule that this edit breaks if that person makes it at noon, or else "".
 fn broken_by(name: Str, make_edit: fn(edit State) fails calls.CallError) -> Text {
-  before = workshop()
+  broken_from(workshop(), name, db => make_edit(edit db))
+}
+
+fn broken_from(before: State, name: Str, make_edit: fn(edit State) fails calls.CallError) -> Text {
   role: Role = if name == "hilde" { :head } else { :member }
   var after = copy before, tx = saved_state.fake_tx(name, noon, role.rank())
   make_edit(edit after)
@@ -147,7 +152,7 @@ test "books go in and out only while a press is open" {
 }
 
 test "a press has room for its books" {
-  (rule, hilde) = ("a press has room for its books", signed("hilde"))
+  rule = "a press has room for its books"
   expect broken_by("hilde", db => put_in_new(edit db, hilde, "new", "ash")) == rule
   expect broken_by("hilde", db => changes.set_retired(edit db, hilde, "ash", true)) == rule
 }
@@ -166,4 +171,101 @@ test "claiming to be the sample doesn't let the head rewrite a register that's i
   })
 
   expect erased == "nobody changes or erases an entry"
+}
+
+// Has the head make an edit that's fair, and then alter its entry before the rules see it.
+fn broken_by_altering(
+  make_edit: fn(edit State) fails calls.CallError,
+  alter: fn(edit Entry),
+) -> Text {
+  expect broken_by("hilde", db => make_edit(edit db)) == ""
+  broken_by("hilde", db => {
+    make_edit(edit db)
+    _ = db.entries.update(db.entries.size(), entry => alter(edit entry))
+  })
+}
+
+fn broken_by_calling_it(event: Event, make_edit: fn(edit State) fails calls.CallError) -> Text {
+  broken_by_altering(db => make_edit(edit db), entry => { entry.event = event })
+}
+
+const untrue = "an entry says just what changed"
+const sea_atlas = BookDetails { ..atlas, title: "Sea atlas" }
+const elm = PressDetails { ..oak, name: "Elm" }
+
+test "a change to a book can't be filed as a note, or as another change" {
+  lifted_as: Event = each(:noted, :marked_wet, :taken_out(:flat))
+  expect broken_by_calling_it(lifted_as, db => changes.set_wet(edit db, hilde, "atlas", false))
+    == untrue
+}
+
+test "a book's removal has to say so, and how it was found" {
+  taken_as: Event = each(:noted, :mark_lifted, :inspected(:flat), :taken_out(:warped))
+  expect broken_by_calling_it(taken_as, db => changes.take_out(edit db, hilde, "diary", :flat, ""))
+    == untrue
+}
+
+test "a book's arrival has to say so, and whether it's too wet" {
+  var before = workshop()
+  changes.take_out(edit before, hilde, "diary", :flat, "")
+  for (event, broken) in [
+    (Event.put_in(true), ""),
+    (Event.put_in(false), untrue),
+    (Event.noted, untrue),
+  ] {
+    expect broken_from(before, "hilde", db => {
+      changes.put_in(edit db, hilde, "diary", "ash", true)
+      _ = db.entries.update(db.entries.size(), it => { it.event = event })
+    }) == broken
+  }
+}
+
+test "a revision has what was there before, and what's there now" {
+  (was, now) = each((sea_atlas, sea_atlas), (atlas, BookDetails { ..atlas, amount: 2 }))
+  expect broken_by_calling_it(
+    :book_changed(Revision { was, now }),
+    db => changes.revise_book(edit db, hilde, "atlas", sea_atlas),
+  ) == untrue
+}
+
+test "an entry can't say that something was done to a book when nothing was" {
+  event: Event = each(
+    :put_in(true),
+    :taken_out(:flat),
+    :marked_wet,
+    :mark_lifted,
+    :inspected(:warped),
+    :book_changed(Revision { was: atlas, now: sea_atlas }),
+    :book_changed(Revision { was: atlas, now: atlas }),
+  )
+  expect broken_by_calling_it(event, db => changes.note_book(edit db, hilde, "diary", "Hm."))
+    == untrue
+}
+
+test "one entry can't hide a second change to its book or its press" {
+  expect broken_by("hilde", db => {
+    changes.revise_book(edit db, hilde, "atlas", sea_atlas)
+    _ = db.books.update("atlas", it => {
+      if edit it.stay is some(stay) { stay.is_wet = false }
+    })
+  }) == untrue
+
+  expect broken_by("hilde", db => {
+    changes.open(edit db, hilde, "oak", :fetch, "")
+    _ = db.presses.update("oak", it => { it.last_turn = signed("ann") })
+  }) == untrue
+}
+
+test "a change to a press can't be filed as a note, or as another change" {
+  event: Event =
+    each(:noted, :press_added, :retired, :restored, :press_changed(Revision { was: elm, now: elm }))
+  expect broken_by_calling_it(event, db => changes.revise_press(edit db, hilde, "oak", elm))
+    == untrue
+}
+
+test "an entry can't say that a press was set up when it wasn't" {
+  event: Event =
+    each(:press_added, :retired, :restored, :press_changed(Revision { was: oak, now: elm }))
+  expect broken_by_calling_it(event, db => changes.note_press(edit db, hilde, "oak", "Hm."))
+    == untrue
 }
