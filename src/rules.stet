@@ -37,10 +37,43 @@ pub fn changes_are_recorded(before: State, after: State) -> Bool {
     })
 }
 
-pub fn entry_reaches_books_inside(before: State, after: State) -> Bool {
+// An entry appears in the history of its `press_id`, and of each of its `book_ids`. This has no
+// `else`, so a new kind of event won't compile until it's been given its histories.
+pub fn entry_is_filed(before: State, after: State) -> Bool {
   entry = new_entry(before, after) else return true
-  if entry.event is not (:opened(_) | :blotters_changed | :closed | :tightened) { return true }
-  entry.press_id is some(id) and entry.book_ids == before.books_in(id)
+  match entry.event {
+    :opened(_) | :blotters_changed | :closed | :tightened => is_filed_under_press(before, entry)
+    :put_in(_) => is_filed_under_stack(after, entry)
+    :taken_out(_) => is_filed_under_stack(before, entry)
+    :marked_wet | :mark_lifted | :book_changed(_) | :inspected(_) =>
+      is_filed_under_book(before, entry)
+    :noted => is_filed_under_press(before, entry) or is_filed_under_book(before, entry)
+    :corrected(number) => before.entries.get(number) is some(original)
+      and original.event is not :corrected(_)
+      and entry.press_id == original.press_id
+      and entry.subject_id == original.subject_id
+      and entry.book_ids == original.book_ids
+    :press_added | :press_changed(_) | :retired | :restored =>
+      entry.press_id is not none and entry.subject_id is none and entry.book_ids.is_empty()
+  }
+}
+
+// A press, and every book inside.
+fn is_filed_under_press(db: State, entry: Entry) -> Bool {
+  id = entry.press_id else return false
+  db.presses.has(id) and entry.subject_id is none and entry.book_ids == db.books_in(id)
+}
+
+// A book, the press that it's in, and its neighbors there.
+fn is_filed_under_stack(db: State, entry: Entry) -> Bool {
+  (some(id), some(press_id)) = (entry.subject_id, entry.press_id) else return false
+  db.books.get(id)?.stay?.press_id == press_id and entry.book_ids == db.books_in(press_id)
+}
+
+// A book, and the press that it's in, if any.
+fn is_filed_under_book(db: State, entry: Entry) -> Bool {
+  id = entry.subject_id else return false
+  db.books.get(id) is some(book) and entry.press_id == book.stay?.press_id and entry.book_ids == [id]
 }
 
 // A press opens or closes only with an entry that says so, and no entry says what didn't happen.

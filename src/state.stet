@@ -108,12 +108,6 @@ pub State is saved_state.Stored {
     )
     proved require kept_turns
 
-    kept_shared = tx.keeps_rule(
-      "work on a press is in the history of just the books inside",
-      rules.entry_reaches_books_inside(before, after),
-    )
-    proved require kept_shared
-
     kept_moves = tx.keeps_rule(
       "books go in and out only while a press is open",
       rules.books_move_while_open(before, after),
@@ -131,6 +125,12 @@ pub State is saved_state.Stored {
       rules.entry_describes_book(before, after) and rules.entry_describes_press(before, after),
     )
     proved require kept_true
+
+    kept_filed = tx.keeps_rule(
+      "an entry is in just the histories that it belongs in",
+      rules.entry_is_filed(before, after),
+    )
+    proved require kept_filed
   }
 }
 

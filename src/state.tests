@@ -137,12 +137,12 @@ test "only its owner or the head changes a book" {
 
 test "work on a press is in the history of just the books inside" {
   wrong: List<Text> = each([], ["diary"], ["atlas", "diary"])
-  misfiled = broken_by("bo", db => {
+  broken = broken_by("bo", db => {
     changes.tighten(edit db, signed("bo"), "oak", "")
     _ = db.entries.update(db.entries.size(), it => { it.book_ids = wrong })
   })
 
-  expect misfiled == "work on a press is in the history of just the books inside"
+  expect broken == misfiled
 }
 
 test "books go in and out only while a press is open" {
@@ -190,6 +190,7 @@ fn broken_by_calling_it(event: Event, make_edit: fn(edit State) fails calls.Call
 }
 
 const untrue = "an entry says just what changed"
+const misfiled = "an entry is in just the histories that it belongs in"
 const sea_atlas = BookDetails { ..atlas, title: "Sea atlas" }
 const elm = PressDetails { ..oak, name: "Elm" }
 
@@ -268,4 +269,70 @@ test "an entry can't say that a press was set up when it wasn't" {
     each(:press_added, :retired, :restored, :press_changed(Revision { was: oak, now: elm }))
   expect broken_by_calling_it(event, db => changes.note_press(edit db, hilde, "oak", "Hm."))
     == untrue
+}
+
+// The oak press is open, and Ann's ledger has joined her atlas there.
+fn shared_workshop() -> State {
+  var db = workshop()
+  changes.open(edit db, hilde, "oak", :load, "")
+  put_in_new(edit db, signed("ann"), "ledger", "oak")
+  db
+}
+
+type Deed = put_in | take_out | mark | revise | note_book | note_press | correct | set_up
+type Slip = none_at_all | drops_a_book | adds_a_book | drops_the_press | names_another_press
+
+fn perform(edit db: State, deed: Deed) {
+  match deed {
+    :put_in => put_in_new(edit db, hilde, "new", "oak")
+    :take_out => changes.take_out(edit db, hilde, "ledger", :flat, "")
+    :mark => changes.set_wet(edit db, hilde, "atlas", false)
+    :revise => changes.revise_book(edit db, hilde, "atlas", sea_atlas)
+    :note_book => changes.note_book(edit db, hilde, "atlas", "Hm.")
+    :note_press => changes.note_press(edit db, hilde, "oak", "Hm.")
+    :correct => changes.correct(edit db, hilde, db.entries.size(), "Hm.")
+    :set_up => changes.revise_press(edit db, hilde, "oak", elm)
+  }
+}
+
+test "each kind of entry is refused if it misses a history, or reaches one too many" {
+  for deed in Deed.all {
+    for slip in Slip.all {
+      broken = broken_from(shared_workshop(), "hilde", db => {
+        perform(edit db, deed)
+        _ = db.entries.update(db.entries.size(), entry => match slip {
+          :none_at_all => {}
+          :drops_a_book => entry.book_ids.retain(id => id != "atlas")
+          :adds_a_book => entry.book_ids.push("diary")
+          :drops_the_press => entry.press_id = none
+          :names_another_press => entry.press_id = "ash"
+        })
+      })
+
+      expect broken == match (deed, slip) {
+        (_, :none_at_all) | (:set_up, :drops_a_book) => ""
+        (:mark | :revise, :drops_a_book) => "every change is recorded"
+        (:set_up, :drops_the_press | :names_another_press) => "every change is recorded"
+        else => misfiled
+      }
+    }
+  }
+}
+
+test "a correction is of an entry that exists, and that isn't itself a correction" {
+  var before = workshop()
+  changes.correct(edit before, hilde, 1, "It's beech.")
+  correction = before.entries.size()
+  for (number, broken) in [(1, ""), (2, misfiled), (correction, misfiled), (99, misfiled)] {
+    expect broken_from(before, "hilde", db => {
+      changes.correct(edit db, hilde, 1, "It's elm.")
+      _ = db.entries.update(db.entries.size(), it => { it.event = :corrected(number) })
+    }) == broken
+  }
+}
+
+test "an entry about a book has to name the book" {
+  event: Event = each(:put_in(true), :taken_out(:flat), :marked_wet, :inspected(:flat))
+  expect broken_by_calling_it(event, db => changes.note_press(edit db, hilde, "ash", "Hm."))
+    == misfiled
 }
