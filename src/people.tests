@@ -72,3 +72,14 @@ test "a head can disable another, even the first, but not themselves" with scena
     expect ann.send(Server.people.set_disabled(ann_id, true)) fails e and e.kind is :forbidden
   })
 }
+
+test "withdrawing an invitation that has been accepted doesn't cost a member their name"
+    with scenarios {
+  play(() => {
+    ((ann, ann_id), head) = (invited("ann"), signed_in("admin"))
+    expect head.send(Server.people.withdraw(ann_id)) fails e and e.code == "in_use"
+    expect head.send(Server.people.invite("Amy", "ann@example.com", :member)) fails e
+      and e.code == "taken"
+    expect ann.send(Server.account.me()).name == "ann"
+  })
+}

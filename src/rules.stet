@@ -2,7 +2,7 @@
 // with the register after it.
 import ../share/events { Event }
 import ../share/stopwatch { Stopwatch }
-import ./records { Book, Entry, Press, Signature, Stay }
+import ./records { Book, Entry, Press, Stay }
 import ./state { State }
 
 // The entry that the change has added, if any.
@@ -17,10 +17,16 @@ pub fn history_is_kept(before: State, after: State) -> Bool {
   after.entries.all_old_rows(before.entries, _ => false)
 }
 
-// There's at most one new entry, so the other rules need look only at that.
-pub fn entry_is_signed(before: State, after: State, signature: Signature) -> Bool {
+// There's at most one new entry, so the other rules need look only at that. This doesn't call
+// `State.signature`, or it would share that function's mistakes.
+pub fn entry_is_signed(before: State, after: State, member_id: Str, now: Moment) -> Bool {
   after.entries.all_changes(before.entries, (number, _, entry) => {
-    number == before.next_number() and entry?.signature == signature
+    signed = entry?.signature else return false
+    number == before.next_number()
+      and signed.member_id == member_id
+      and signed.at == now
+      and before.names.get(member_id) == signed.name
+      and not signed.name.is_blank()
   })
 }
 
@@ -73,7 +79,9 @@ fn is_filed_under_stack(db: State, entry: Entry) -> Bool {
 // A book, and the press that it's in, if any.
 fn is_filed_under_book(db: State, entry: Entry) -> Bool {
   id = entry.subject_id else return false
-  db.books.get(id) is some(book) and entry.press_id == book.stay?.press_id and entry.book_ids == [id]
+  db.books.get(id) is some(book)
+    and entry.press_id == book.stay?.press_id
+    and entry.book_ids == [id]
 }
 
 // A press opens or closes only with an entry that says so, and no entry says what didn't happen.

@@ -84,7 +84,7 @@ const steps: List<Step> = [
 ]
 
 export mutation load(_: Staff, edit db: State, edit tx: Tx) {
-  if not db.is_empty() {
+  if db.has_sample or not db.is_empty() {
     fail calls.invalid("The sample can be loaded only into an empty register.")
   }
 

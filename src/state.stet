@@ -63,7 +63,7 @@ pub State is saved_state.Stored {
 
     // The sample is dated in the past, and signed by people who don't exist. It can go only into an
     // empty register, where there's no clock to upset and no history to falsify.
-    if is_head and before.is_empty() and has_sample { return }
+    if is_head and before.is_empty() and has_sample and not before.has_sample { return }
 
     kept_history =
       tx.keeps_rule("nobody changes or erases an entry", rules.history_is_kept(before, after))
@@ -72,6 +72,12 @@ pub State is saved_state.Stored {
     kept_rows =
       tx.keeps_rule("nobody deletes a press or a book", rules.nothing_is_deleted(before, after))
     proved require kept_rows
+
+    kept_sample = tx.keeps_rule(
+      "only the head loads the sample, into an empty register",
+      has_sample == before.has_sample,
+    )
+    proved require kept_sample
 
     kept_setup = tx.keeps_rule(
       "only the head sets up presses",
@@ -94,7 +100,7 @@ pub State is saved_state.Stored {
 
     kept_signed = tx.keeps_rule(
       "an entry has its author's name and the server's time",
-      rules.entry_is_signed(before, after, before.signature(tx)),
+      rules.entry_is_signed(before, after, tx.user_id, tx.now),
     )
     proved require kept_signed
 
@@ -186,10 +192,14 @@ pub fn State.stopwatch_of(self, book: Book) -> Stopwatch {
 
 pub fn State.next_number(self) -> Int { @entries.size() + 1 }
 
-// What goes on the entry that this change makes.
+// What goes on the entry that this change makes. Members are named as they're invited, so only a
+// bug could leave one without a name, and they mustn't then write in the history.
 pub fn State.signature(self, tx: saved_state.Tx) -> Signature {
-  claim result.member_id == tx.user_id and result.at == tx.now
-  claim if @names.row(tx.user_id) is some(name) { result.name == name }
+  claim succeeds == (@names.row(tx.user_id) is not none)
+  claim if succeeds {
+    result.member_id == tx.user_id and result.at == tx.now and @names.row(tx.user_id) == result.name
+  }
 
-  Signature { member_id: tx.user_id, name: @names.get(tx.user_id) else "", at: tx.now }
+  name = @names.get(tx.user_id) else fail calls.forbidden("Your account has no name to sign with.")
+  Signature { member_id: tx.user_id, name, at: tx.now }
 }

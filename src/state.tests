@@ -74,9 +74,21 @@ test "only the head sets up presses" {
 }
 
 test "an entry has its author's name and the server's time" {
-  forged =
-    each(signed("ann"), signed("hilde", morning), Signature { ..signed("hilde"), name: "ann" })
+  forged = each(
+    signed("ann"),
+    signed("hilde", morning),
+    Signature { ..hilde, name: "ann" },
+    Signature { ..hilde, name: "" },
+    Signature { ..hilde, member_id: "ann" },
+  )
   expect broken_by("hilde", db => changes.add_press(edit db, forged, "elm", oak))
+    == "an entry has its author's name and the server's time"
+}
+
+test "someone with no name can't sign, with a blank or with a name that they make up" {
+  expect workshop().signature(saved_state.fake_tx("cy", noon, 0)) fails e and e.kind is :forbidden
+  nameless = Signature { ..signed("cy"), name: each("", "cy") }
+  expect broken_by("cy", db => changes.tighten(edit db, nameless, "oak", ""))
     == "an entry has its author's name and the server's time"
 }
 
@@ -171,6 +183,21 @@ test "claiming to be the sample doesn't let the head rewrite a register that's i
   })
 
   expect erased == "nobody changes or erases an entry"
+}
+
+test "only the head loads the sample, into an empty register" {
+  rule = "only the head loads the sample, into an empty register"
+  expect broken_from(State {}, "hilde", db => { db.has_sample = true }) == ""
+  expect broken_from(State {}, "ann", db => { db.has_sample = true }) == rule
+  expect broken_by("hilde", db => { db.has_sample = true }) == rule
+}
+
+test "the sample's exception to the rules ends with the change that loads it" {
+  backdated = broken_from(State { has_sample: true }, "hilde", db => {
+    changes.add_press(edit db, signed("ingrid", morning), "oak", oak)
+  })
+
+  expect backdated == "an entry has its author's name and the server's time"
 }
 
 // Has the head make an edit that's fair, and then alter its entry before the rules see it.
