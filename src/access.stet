@@ -4,9 +4,9 @@ import calls
 import server/backend { Tx, User }
 import server/store
 import ./account
+import ./promises { is_closed_and_in_use, may_disturb }
 import ./records { Book, Entry, Press }
 import ./roles
-import ./roles { Role }
 import ./state { State }
 
 // ## Reading
@@ -62,23 +62,8 @@ pub fn check_press(db: State, id: Str, action: PressAction) {
 }
 
 pub fn check_may_open(db: State, press_id: Str, member_id: Str, rank: Int) {
-  spec can_be_opened = db.presses.row(press_id) is some(press)
-    and press.stopwatch.running_since is not none
-    and not press.is_retired
-  spec owns_every_wet_book = every id: Text {
-    if db.books.row(id) is some(book)
-        and book.stay is some(stay)
-        and stay.press_id == press_id
-        and stay.is_wet {
-      book.owner_id == member_id
-    }
-  }
-
-  // The rules would all hold if every opening were refused, so this says exactly when one isn't.
-  claim succeeds == (can_be_opened and (owns_every_wet_book or rank >= Role.head.rank()))
-
-  // Whatever has been marked, and whoever has left, no book is ever trapped in a press.
-  claim if can_be_opened and rank == Role.head.rank() { succeeds }
+  claim succeeds
+    == (is_closed_and_in_use(db, press_id) and may_disturb(db, press_id, member_id, rank))
 
   check_press(db, press_id, :open)
   if wet_refusal(db, press_id, member_id, rank) is some(reason) { fail calls.forbidden(reason) }
@@ -86,6 +71,9 @@ pub fn check_may_open(db: State, press_id: Str, member_id: Str, rank: Int) {
 
 // Returns why a too-wet mark keeps this member from opening the press, or none if none does.
 pub fn wet_refusal(db: State, press_id: Str, member_id: Str, rank: Int) -> Text? {
+  // The page disables its button by this, so a mistake here would refuse someone too.
+  claim (result is none) == may_disturb(db, press_id, member_id, rank)
+
   if roles.is_head(rank) { return none }
   wet = db.books_in(press_id).filter_map(id => db.books.get(id)).filter(book => book.is_wet())
   book = try wet.first_where(it => it.owner_id != member_id)

@@ -5,6 +5,7 @@ import ../share/stopwatch { Stopwatch }
 import ./access
 import ./account
 import ./history { Mention }
+import ./promises { is_book_shown_truly }
 import ./records { Book }
 import ./state { State }
 
@@ -35,6 +36,9 @@ export query list(user: User, db: State) -> List<ShownBook> {
 export query one(user: User, db: State, id: Text) -> ShownBook { shown(db, user, id) }
 
 pub fn shown(db: State, user: User, id: Str) -> ShownBook {
+  claim succeeds == (db.books.row(id) is not none)
+  claim if succeeds { result.id == id and is_book_shown_truly(db, user, result) }
+
   book = db.book(id)
   ShownBook {
     id,

@@ -7,6 +7,11 @@ import ./access
 import ./access { PressAction }
 import ./changes
 import ./presses { Contents }
+import ./promises {
+  has_name, is_closed_and_in_use, is_current, is_open_and_in_use, lists_books_inside, may_disturb,
+  records,
+}
+import ./roles { Role }
 import ./state { State }
 
 export mutation open(
@@ -16,6 +21,22 @@ export mutation open(
   reason: Reason,
   note: Note,
 ) {
+  spec shown = seen.value
+  spec member_id = old tx.user_id
+  spec could_open =
+    is_closed_and_in_use(old db, shown.press_id) and is_ready(old db, member_id, shown)
+  claim succeeds == (could_open and may_disturb(old db, shown.press_id, member_id, old tx.role))
+  claim if succeeds { records(old db, db, :opened(reason), shown.press_id, note) }
+
+  // Whatever has been marked, and whoever has left, no book is ever trapped in a press.
+  claim if could_open and old tx.role == Role.head.rank() { succeeds }
+
+  // Nobody disturbs a book, or overrides a mark, that they weren't sent.
+  claim if succeeds { lists_books_inside(old db, shown) }
+
+  // A refused attempt leaves every clock alone.
+  claim if fails { identical(db, old db) }
+
   id = seen.value.press_id
   access.check_may_open(db, id, tx.user_id, tx.role)
   check_unchanged(db, seen)
@@ -23,20 +44,44 @@ export mutation open(
 }
 
 export mutation change_blotters(edit db: State, edit tx: Tx, seen: Seen<Contents>, note: Note) {
+  spec id = seen.value.press_id
+  claim succeeds
+    == (is_open_and_in_use(old db, id) and is_ready(old db, old tx.user_id, seen.value))
+  claim if succeeds {
+    records(old db, db, :blotters_changed, id, note)
+  } else {
+    identical(db, old db)
+  }
+
   check(db, seen, :change_blotters)
   changes.change_blotters(edit db, db.signature(tx), seen.value.press_id, note)
 }
 
 // Tightens an open press, which starts its clocks.
 export mutation close(edit db: State, edit tx: Tx, seen: Seen<Contents>, note: Note) {
+  spec id = seen.value.press_id
+  claim succeeds
+    == (is_open_and_in_use(old db, id) and is_ready(old db, old tx.user_id, seen.value))
+  claim if succeeds { records(old db, db, :closed, id, note) } else { identical(db, old db) }
+
   check(db, seen, :close)
   changes.close(edit db, db.signature(tx), seen.value.press_id, note)
 }
 
 // Gives a closed press another turn, which leaves its clocks running.
 export mutation tighten(edit db: State, edit tx: Tx, seen: Seen<Contents>, note: Note) {
+  spec id = seen.value.press_id
+  claim succeeds
+    == (is_closed_and_in_use(old db, id) and is_ready(old db, old tx.user_id, seen.value))
+  claim if succeeds { records(old db, db, :tightened, id, note) } else { identical(db, old db) }
+
   check(db, seen, :tighten)
   changes.tighten(edit db, db.signature(tx), seen.value.press_id, note)
+}
+
+// They can sign an entry, and nothing has changed since they looked.
+spec fn is_ready(db: State, member_id: Str, shown: Contents) -> Bool {
+  has_name(db, member_id) and is_current(db, shown)
 }
 
 fn check(db: State, seen: Seen<Contents>, action: PressAction) {

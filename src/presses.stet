@@ -4,6 +4,7 @@ import server/backend { Now, User }
 import ../share/press_details { PressDetails }
 import ./access
 import ./books { Placement, ShownBook }
+import ./promises { is_book_shown_truly, is_current, may_disturb }
 import ./state { State }
 
 // All that someone needs to know before they touch a press. `since` is when it was last opened or
@@ -21,31 +22,71 @@ pub data ShownPress {
 }
 
 export query list(user: User, db: State) -> List<ShownPress> {
+  claim succeeds and every press in result { is_shown_truly(db, user, press) }
+
   access.press_ids(db, user)
     .map(id => shown(db, user, id))
     .sorted_by(press => unicode.name_key(press.details.name))
 }
 
-export query one(user: User, db: State, id: Text) -> ShownPress { shown(db, user, id) }
+export query one(user: User, db: State, id: Text) -> ShownPress {
+  claim succeeds == (db.presses.row(id) is not none)
+  claim if succeeds { result.id == id and is_shown_truly(db, user, result) }
+
+  shown(db, user, id)
+}
+
+// The opening dialog draws `books`, disables its button by `wet_refusal`, and sends `contents`
+// back.
+spec fn is_shown_truly(db: State, user: User, press: ShownPress) -> Bool {
+  press.contents.press_id == press.id
+    and is_current(db, press.contents)
+    and (press.wet_refusal is none) == may_disturb(db, press.id, user.id, user.role)
+    and is_stack_shown_truly(db, user, press.id, press.books)
+}
+
+spec fn is_stack_shown_truly(db: State, user: User, press_id: Str, stack: [ShownBook]) -> Bool {
+  is_permutation(stack.map(book => book.id), db.books_in(press_id))
+    and stack.all(book => is_book_shown_truly(db, user, book))
+}
 
 // Stopwatches are read by this clock, since a device's own may be wrong.
 export query server_time(_: User, now: Now) -> Moment { now }
 
 fn shown(db: State, user: User, id: Str) -> ShownPress {
+  claim succeeds == (db.presses.row(id) is not none)
+  claim if succeeds { result.id == id and is_shown_truly(db, user, result) }
+
   press = db.press(id)
-  stack = db.books_in(id).map(book_id => books.shown(db, user, book_id))
   ShownPress {
     id,
     details: press.details,
     is_retired: press.is_retired,
     contents: contents(db, id),
     turned_by: press.last_turn.name,
-    books: stack.sorted_by(book => book.placement.entry_number else 0).reversed(),
+    books: stack_of(db, user, id),
     wet_refusal: access.wet_refusal(db, id, user.id, user.role),
   }
 }
 
+fn stack_of(db: State, user: User, id: Str) -> List<ShownBook> {
+  claim succeeds and is_stack_shown_truly(db, user, id, result)
+
+  inside = db.books_in(id).map(book_id => books.shown(db, user, book_id))
+  prove inside.map(book => book.id) == db.books_in(id)
+  prove inside.all(book => is_book_shown_truly(db, user, book))
+  spec unsorted = inside
+  from_top = inside.sorted_by(book => book.placement.entry_number else 0).reversed()
+  prove is_permutation(from_top, unsorted)
+  proof permutation_map(from_top, unsorted, book => book.id)
+  proof permutation_all(from_top, unsorted, book => is_book_shown_truly(db, user, book))
+  from_top
+}
+
 pub fn contents(db: State, id: Str) -> Contents {
+  claim succeeds == (db.presses.row(id) is not none)
+  claim if succeeds { result.press_id == id and is_current(db, result) }
+
   press = db.press(id)
   Contents {
     press_id: id,

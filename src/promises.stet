@@ -1,0 +1,86 @@
+// The terms in which each call claims when it's accepted, and what it then records. `State.rules`
+// would hold on a server that refused everything, so those claims are the other half. These read
+// the rows for themselves, so that they don't share a mistake with access.stet.
+import server/backend { User }
+import ../share/events { Event }
+import ./books { Placement, ShownBook }
+import ./presses { Contents }
+import ./state { State }
+
+const head_rank = 5
+
+pub spec fn is_closed_and_in_use(db: State, press_id: Str) -> Bool {
+  db.presses.row(press_id) is some(press)
+    and press.stopwatch.running_since is not none
+    and not press.is_retired
+}
+
+pub spec fn is_open_and_in_use(db: State, press_id: Str) -> Bool {
+  db.presses.row(press_id) is some(press)
+    and press.stopwatch.running_since is none
+    and not press.is_retired
+}
+
+pub spec fn is_inside(db: State, book_id: Str, press_id: Str) -> Bool {
+  db.books.row(book_id)?.stay?.press_id == press_id
+}
+
+pub spec fn is_head(rank: Int) -> Bool { rank >= head_rank }
+
+// They're the head, or they own every book inside that's marked as too wet.
+pub spec fn may_disturb(db: State, press_id: Str, member_id: Str, rank: Int) -> Bool {
+  is_head(rank) or every id: Text {
+    if db.books.row(id) is some(book)
+        and is_inside(db, id, press_id)
+        and book.stay?.is_wet == true {
+      book.owner_id == member_id
+    }
+  }
+}
+
+// Every member is named as they're invited.
+pub spec fn has_name(db: State, member_id: Str) -> Bool { db.names.row(member_id) is not none }
+
+// It's the press as it stands now.
+pub spec fn is_current(db: State, contents: Contents) -> Bool {
+  ids = db.books_in(contents.press_id)
+  db.presses.row(contents.press_id) is some(press)
+    and contents.is_closed == (press.stopwatch.running_since is not none)
+    and contents.since == press.last_turn.at
+    and contents.books.size == ids.size
+    and every i, listed in contents.books { listed.book_id == ids[i] and is_placed(db, listed) }
+}
+
+pub spec fn is_placed(db: State, placement: Placement) -> Bool {
+  db.books.row(placement.book_id)?.stay is some(stay)
+    and placement.entry_number == stay.entry_number
+    and placement.is_wet == stay.is_wet
+}
+
+pub spec fn is_book_shown_truly(db: State, user: User, book: ShownBook) -> Bool {
+  db.books.row(book.id) is some(saved)
+    and book.details == saved.details
+    and book.owner == (db.names.row(saved.owner_id) else "")
+    and book.is_mine == (saved.owner_id == user.id)
+    and book.may_change == (saved.owner_id == user.id or is_head(user.role))
+    and book.placement.is_wet == (saved.stay?.is_wet == true)
+    and book.stopwatch == db.stopwatch_of(saved)
+}
+
+// It has every book that's inside and no other, each with its too-wet mark as that stands.
+pub spec fn lists_books_inside(db: State, contents: Contents) -> Bool {
+  (every id: Text {
+    contents.books.any(listed => listed.book_id == id) == is_inside(db, id, contents.press_id)
+  })
+    and every listed in contents.books {
+      db.books.row(listed.book_id)?.stay?.is_wet == listed.is_wet
+    }
+}
+
+// The change added an entry for this event at this press.
+pub spec fn records(before: State, after: State, event: Event, press_id: Str, note: Str) -> Bool {
+  after.entries.row(before.next_number()) is some(entry)
+    and entry.event == event
+    and entry.press_id == press_id
+    and entry.note == note
+}
