@@ -6,6 +6,10 @@ import ../share/events { Note }
 import ./access
 import ./books { Placement }
 import ./changes
+import ./promises {
+  has_name, is_inside, is_open_and_in_use, is_placed, may_handle, records, records_for_book,
+  takes_a_book,
+}
 import ./state { State }
 
 // Registers a book as the caller's, by putting it in a press.
@@ -16,6 +20,14 @@ export mutation put_in_new(
   details: BookDetails,
   is_wet: Bool,
 ) -> Text {
+  claim succeeds == (has_name(old db, old tx.user_id) and takes_a_book(old db, press_id))
+  claim if succeeds { records(old db, db, :put_in(is_wet), press_id, "") }
+  claim if succeeds {
+    db.books.row(result) is some(book)
+      and book.owner_id == old tx.user_id
+      and book.details == details
+  }
+
   access.check_has_room(db, press_id)
   id = tx.new_id()
   changes.add_book(edit db, tx.user_id, id, details)
@@ -25,6 +37,12 @@ export mutation put_in_new(
 
 // Presses a book again, which keeps the time that it has had.
 export mutation put_back(edit db: State, edit tx: Tx, press_id: Text, id: Text, is_wet: Bool) {
+  spec is_out = (old db).books.row(id)?.stay is none
+  claim succeeds == (may_handle(old db, old tx, id) and is_out and takes_a_book(old db, press_id))
+  claim if succeeds {
+    records_for_book(old db, db, :put_in(is_wet), id, "") and is_inside(db, id, press_id)
+  }
+
   book = access.own_book(db, tx, id)
   if book.stay is some(stay) {
     fail calls.invalid(
@@ -43,6 +61,15 @@ export mutation take_out(
   finding: Finding,
   note: Note,
 ) {
+  spec book_id = seen.value.book_id
+  spec is_loose =
+    (old db).books.row(book_id)?.stay is some(place) and is_open_and_in_use(old db, place.press_id)
+  claim succeeds
+    == (may_handle(old db, old tx, book_id) and is_loose and is_placed(old db, seen.value))
+  claim if succeeds {
+    records_for_book(old db, db, :taken_out(finding), book_id, note)
+  }
+
   id = seen.value.book_id
   book = access.own_book(db, tx, id)
   stay = book.stay else fail calls.invalid("“{book.details.title}” has already been taken out.")
@@ -53,6 +80,10 @@ export mutation take_out(
 
 // Marks a book as too wet to disturb, or lifts the mark.
 export mutation set_wet(edit db: State, edit tx: Tx, seen: Seen<Placement>, is_wet: Bool) {
+  spec book_id = seen.value.book_id
+  claim succeeds == (may_handle(old db, old tx, book_id) and is_placed(old db, seen.value))
+  claim if succeeds { db.books.row(book_id)?.stay?.is_wet == is_wet }
+
   id = seen.value.book_id
   book = access.own_book(db, tx, id)
   if book.stay is none {
@@ -76,6 +107,9 @@ export mutation revise(
 
 // A board often warps only after the book has come out.
 export mutation inspect(edit db: State, edit tx: Tx, id: Text, finding: Finding, note: Note) {
+  claim succeeds == (may_handle(old db, old tx, id) and (old db).books.row(id)?.stay is none)
+  claim if succeeds { records_for_book(old db, db, :inspected(finding), id, note) }
+
   book = access.own_book(db, tx, id)
   if book.stay is not none { fail calls.invalid("“{book.details.title}” is in a press.") }
   changes.inspect(edit db, db.signature(tx), id, finding, note)

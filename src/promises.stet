@@ -1,10 +1,11 @@
 // The terms in which each call claims when it's accepted, and what it then records. `State.rules`
 // would hold on a server that refused everything, so those claims are the other half. These read
 // the rows for themselves, so that they don't share a mistake with access.stet.
-import server/backend { User }
+import server/backend { Tx, User }
 import ../share/events { Event }
 import ./books { Placement, ShownBook }
 import ./presses { Contents }
+import ./records { Entry }
 import ./state { State }
 
 const head_rank = 5
@@ -40,6 +41,19 @@ pub spec fn may_disturb(db: State, press_id: Str, member_id: Str, rank: Int) -> 
 
 // Every member is named as they're invited.
 pub spec fn has_name(db: State, member_id: Str) -> Bool { db.names.row(member_id) is not none }
+
+// The caller can sign an entry, and is the book's owner or the head.
+pub spec fn may_handle(db: State, tx: Tx, book_id: Str) -> Bool {
+  has_name(db, tx.user_id)
+    and db.books.row(book_id) is some(book)
+    and (book.owner_id == tx.user_id or is_head(tx.role))
+}
+
+pub spec fn takes_a_book(db: State, press_id: Str) -> Bool {
+  is_open_and_in_use(db, press_id)
+    and db.presses.row(press_id) is some(press)
+    and db.books.rows_with(it => it.press, press_id).size() < press.details.capacity
+}
 
 // It's the press as it stands now.
 pub spec fn is_current(db: State, contents: Contents) -> Bool {
@@ -79,8 +93,27 @@ pub spec fn lists_books_inside(db: State, contents: Contents) -> Bool {
 
 // The change added an entry for this event at this press.
 pub spec fn records(before: State, after: State, event: Event, press_id: Str, note: Str) -> Bool {
-  after.entries.row(before.next_number()) is some(entry)
+  added(before, after) is some(entry)
     and entry.event == event
     and entry.press_id == press_id
     and entry.note == note
+}
+
+// The same, for an event that's about this book.
+pub spec fn records_for_book(
+  before: State,
+  after: State,
+  event: Event,
+  id: Str,
+  note: Str,
+) -> Bool {
+  added(before, after) is some(entry)
+    and entry.event == event
+    and entry.subject_id == id
+    and entry.note == note
+}
+
+pub spec fn added(before: State, after: State) -> Entry? {
+  number = before.next_number()
+  if before.entries.row(number) is none { after.entries.row(number) } else { none }
 }
