@@ -49,10 +49,40 @@ export query of_press(user: User, db: State, id: Text, before: Text?) -> History
 
 // A book is pressed for days and not for years, so its history comes whole. The newest is first.
 export query of_book(user: User, db: State, id: Text) -> List<ShownEntry> {
-  access.entries_of_book(db, user, id).reversed().map(row => shown(db, row.key(), row.value()))
+  claim succeeds and every number: Int {
+    result.any(sent => sent.number == number)
+      == (db.entries.row(number) is some(entry) and entry.book_ids.has(id))
+  }
+
+  claim succeeds and every sent in result {
+    db.entries.row(sent.number) is some(entry) and is_same(db, sent, entry)
+  }
+
+  access.entries_of_book(db, user, id)
+    .reversed()
+    .to_list()
+    .map(((number, entry)) => shown(db, number, entry))
+}
+
+// It's the entry as that was saved, with each of its corrections.
+spec fn is_same(db: State, sent: ShownEntry, entry: Entry) -> Bool {
+  sent.author == entry.signature.name
+    and sent.at == entry.signature.at
+    and sent.event == entry.event
+    and sent.note == entry.note
+    and are_corrections_of(db, sent.number, sent.corrections)
+}
+
+spec fn are_corrections_of(db: State, original: Int, corrections: [Correction]) -> Bool {
+  every number: Int {
+    corrections.any(sent => sent.number == number)
+      == (db.entries.row(number) is some(entry) and entry.event == :corrected(original))
+  }
 }
 
 fn shown(db: State, number: Int, entry: Entry) -> ShownEntry {
+  claim result.number == number and is_same(db, result, entry)
+
   ShownEntry {
     number,
     author: entry.signature.name,
@@ -66,15 +96,11 @@ fn shown(db: State, number: Int, entry: Entry) -> ShownEntry {
   }
 }
 
-fn corrections_of(db: State, number: Int) -> List<Correction> {
-  db.entries.all_with_key(it => it.corrects, number).map(row => {
-    entry = row.value()
-    Correction {
-      number: row.key(),
-      author: entry.signature.name,
-      at: entry.signature.at,
-      note: entry.note,
-    }
+fn corrections_of(db: State, original: Int) -> List<Correction> {
+  claim are_corrections_of(db, original, result)
+
+  db.entries.all_with_key(it => it.corrects, original).to_list().map(((number, entry)) => {
+    Correction { number, author: entry.signature.name, at: entry.signature.at, note: entry.note }
   })
 }
 

@@ -72,6 +72,14 @@ pub data EntryIndexes {
 
 pub EntryIndexes is store.Indexes<Int, Entry> {
   fn add_keys(edit self, _number: Int, entry: Entry) {
+    claim every id: Text {
+      @book.has(id) == (old @book.has(id) or entry.book_ids.has(id))
+    }
+
+    claim every number: Int {
+      @corrects.has(number) == (old @corrects.has(number) or entry.event == :corrected(number))
+    }
+
     if entry.press_id is some(id) { @press.add(id) }
     for book_id in entry.book_ids { @book.add(book_id) }
     if entry.event is :corrected(number) { @corrects.add(number) }
