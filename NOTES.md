@@ -6,6 +6,7 @@
 - **Who may mark a book as too wet?** The spec says "someone", and then "that owner". We let the book's owner or the head set and lift the mark. Either way, it's the owner who may then open the press.
 - **Should a refused opening appear in the history?** Nothing happened to the books, so we save nothing.
 - **Does a correction change a clock?** We take it to be words only. If someone forgot to record a closing, the books lose that time on the panel, and a note can say so.
+- **What if a press is closed while the server's clock is behind its books' histories?** Either the clock is wrong now, or it was fast before, and the server can't tell which. We count from the latest entry of the books inside, since a book that's called ready too soon is worse than one that stays in too long. If the clock was fast before, the books lose that much time, unless someone takes them all out and puts them in again. The panel says so.
 
 ## Rules that must always hold
 
@@ -20,6 +21,7 @@ Who may do what:
 The presses:
 
 - A book gains pressing time only while its press is closed, and then gains all of it. Nothing that anyone records adds to or takes from the time that a book has had.
+- Time goes by the server's clock. If that has been set back, a closing counts from the latest entry that any book inside has had since it went in.
 - While a book is marked as too wet, nobody but its owner or the head records an opening of its press.
 - A refused attempt changes nothing, so it leaves every clock alone.
 - Nobody records an opening without having been shown the books that are in the press at that moment.

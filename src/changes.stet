@@ -3,6 +3,7 @@
 import ../share/book_details { BookDetails, Finding }
 import ../share/events { Event, Note, Reason, Revision }
 import ../share/press_details { PressDetails }
+import ./clocks
 import ./records { Book, Entry, Press, Signature, Stay }
 import ./state { State }
 
@@ -23,7 +24,7 @@ pub fn change_blotters(edit db: State, signature: Signature, id: Str, note: Note
 
 pub fn close(edit db: State, signature: Signature, id: Str, note: Note) {
   press = db.press(id)
-  stopwatch = press.stopwatch.started(signature.at)
+  stopwatch = press.stopwatch.started(clocks.start_of_pressing(db, id, signature.at))
   db.presses.put(id, Press { ..press, stopwatch, last_turn: signature })
   record_at_press(edit db, signature, id, :closed, note)
 }

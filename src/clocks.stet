@@ -6,6 +6,52 @@ import ./state { State }
 // Durations are clamped at 36,000 years, so exact sums need a limit.
 const ages = 24h * 365 * 1_000
 
+// When a press that's being closed starts to count. That's `now`, unless the server's clock has
+// been set back behind something that has happened to a book inside. Counting from `now` would then
+// give every book the difference, as soon as the clock was put right.
+pub fn start_of_pressing(db: State, press_id: Str, now: Moment) -> Moment {
+  spec inside = db.books_in(press_id)
+
+  // No book gains time from before anything that has happened to it in this press.
+  claim result >= now and every id in inside { is_past_stay(db, id, result) }
+
+  // If the clock hasn't gone back, no book loses a moment.
+  claim if (every id in inside { is_past_stay(db, id, now) }) { result == now }
+
+  var start = now
+  ids = db.books_in(press_id)
+  for done, id in ids {
+    invariant start >= now and every i in 0..done { is_past_stay(db, ids[i], start) }
+    invariant if (every i in 0..done { is_past_stay(db, ids[i], now) }) { start == now }
+
+    start = past_stay(db, id, start)
+  }
+
+  start
+}
+
+// The first time, from `time` on, that no entry of the book's present stay is later than.
+fn past_stay(db: State, book_id: Str, time: Moment) -> Moment {
+  claim result >= time and is_past_stay(db, book_id, result)
+  claim if is_past_stay(db, book_id, time) { result == time }
+
+  stay = db.books.get(book_id)?.stay else return time
+  history = db.entries.all_with_key(it => it.book, book_id).to_list()
+  times = history.filter(row => row.0 >= stay.entry_number).map(row => row.1.signature.at)
+  max(time, times.max() else time)
+}
+
+spec fn is_past_stay(db: State, book_id: Str, time: Moment) -> Bool {
+  every number: Int {
+    if db.books.row(book_id)?.stay is some(stay)
+        and number >= stay.entry_number
+        and db.entries.row(number) is some(entry)
+        and entry.book_ids.has(book_id) {
+      entry.signature.at <= time
+    }
+  }
+}
+
 spec fn pressed(db: State, book: Book, now: Moment) -> Duration {
   db.stopwatch_of(book).reading(now)
 }

@@ -1,12 +1,13 @@
 // Crashes, failing disks and clocks that are wrong.
 import test_tabs { css }
-import server/scenarios { kill, move_clock, start, wait }
+import server/scenarios { TestClient, kill, move_clock, start, wait }
 import ./account { joined }
-import ./book_work { minutes_pressed, put_in }
+import ./book_work { fetch, minutes_pressed, put_in }
 import ./history
 import ./main { play }
 import ./press_setup { add_press }
 import ./press_work { close_press, look, open_press }
+import ./story
 
 with scenarios
 
@@ -52,6 +53,78 @@ test "setting the server's clock back doesn't take away time that a book has ban
     move_clock(-3h)
     open_press(ann, oak)
     expect minutes_pressed(ann, atlas) == 30
+  })
+}
+
+// Ann's atlas has had 30 minutes in the oak press, which has just been opened.
+fn half_hour_in_oak(ann: TestClient) -> (Text, Text) {
+  oak = add_press("Oak")
+  atlas = put_in(ann, oak, "Atlas")
+  close_press(ann, oak)
+  wait(30m)
+  open_press(ann, oak)
+  (oak, atlas)
+}
+
+// What the book's screen says that it had by its latest opening.
+fn minutes_in_story(member: TestClient, id: Str) -> Int {
+  openings = member.send(Server.story.of_book(id)).openings
+  (openings[openings.size - 1].pressed_before + 30s) / 1m
+}
+
+test "a closing on a clock that's behind gives a book no extra time when the clock is put right" {
+  play(() => {
+    ann = joined("ann")
+    (oak, atlas) = half_hour_in_oak(ann)
+    move_clock(-3h)
+    close_press(ann, oak)
+    for _ in 0..each(0, 2) {
+      open_press(ann, oak)
+      close_press(ann, oak)
+    }
+
+    move_clock(3h)
+    expect minutes_pressed(ann, atlas) == 30
+    wait(10m)
+    open_press(ann, oak)
+    expect minutes_pressed(ann, atlas) == 40
+    expect minutes_in_story(ann, atlas) == 40
+  })
+}
+
+test "while the clock stays behind, the panel says so, and putting a book in afresh restarts it"
+    with test_tabs {
+  play(() => {
+    ann = joined("ann")
+    (oak, atlas) = half_hour_in_oak(ann)
+    move_clock(-3h)
+    close_press(ann, oak)
+    wait(10m)
+    tab = ann.open_tab("/")
+    expect minutes_pressed(ann, atlas) == 30
+    expect tab.has_text(css(".alert"), "Nothing in Oak gains time until Mar 1, 2027, 9:30 AM")
+
+    open_press(ann, oak)
+    fetch(ann, atlas)
+    ann.send(Server.book_work.put_back(oak, atlas, false))
+    close_press(ann, oak)
+    wait(10m)
+    expect minutes_pressed(ann, atlas) == 40 and tab.count(css(".alert")) == 0
+    open_press(ann, oak)
+    expect minutes_in_story(ann, atlas) == 40
+  })
+}
+
+// README.md gives this as the place where the rules on clocks stop.
+test "a clock that jumps forward can't be told from time passing in a closed press" {
+  play(() => {
+    ann = joined("ann")
+    (oak, atlas) = half_hour_in_oak(ann)
+    move_clock(2h)
+    close_press(ann, oak)
+    expect minutes_pressed(ann, atlas) == 30
+    move_clock(3h)
+    expect minutes_pressed(ann, atlas) == 210
   })
 }
 

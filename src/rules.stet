@@ -2,6 +2,7 @@
 // with the register after it.
 import ../share/events { Event }
 import ../share/stopwatch { Stopwatch }
+import ./clocks
 import ./records { Book, Entry, Press, Stay }
 import ./state { State }
 
@@ -229,11 +230,14 @@ fn has_room(db: State, press_id: Str) -> Bool {
 
 // A stopwatch may be started or stopped, but its reading never jumps.
 pub fn no_clock_jumps(before: State, after: State, now: Moment) -> Bool {
-  presses_are_steady = after.presses.all_changes(before.presses, (_, old_press, new_press) => {
+  presses_are_steady = after.presses.all_changes(before.presses, (id, old_press, new_press) => {
     press = new_press else return true
     watch = press.stopwatch
     old_watch = old_press?.stopwatch else Stopwatch {}
-    watch == old_watch or watch == old_watch.stopped(now) or watch == old_watch.started(now)
+    watch == old_watch
+      or watch == old_watch.stopped(now)
+      or (not old_watch.is_running()
+        and watch == old_watch.started(clocks.start_of_pressing(before, id, now)))
   })
 
   presses_are_steady and after.books.all_changes(before.books, (_, old_book, new_book) => {

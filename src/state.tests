@@ -127,6 +127,21 @@ test "a press's clock doesn't jump" {
   expect jumped == "no clock jumps"
 }
 
+test "a press doesn't count from before the latest thing that happened to a book inside" {
+  var before = workshop()
+  changes.change_blotters(edit before, signed("bo", noon + 1h), "ash", "")
+  for (start, broken) in [
+    (noon, "no clock jumps"),
+    (noon + 1h, ""),
+    (noon + 2h, "no clock jumps"),
+  ] {
+    expect broken_from(before, "bo", db => {
+      changes.close(edit db, signed("bo"), "ash", "")
+      _ = db.presses.update("ash", it => { it.stopwatch.running_since = start })
+    }) == broken
+  }
+}
+
 test "a book's clock doesn't jump" {
   jumped = broken_by("bo", db => {
     changes.take_out(edit db, signed("bo"), "diary", :flat, "")

@@ -28,17 +28,22 @@ export query of_book(user: User, db: State, id: Text) -> Story {
 // The entries come oldest first, with their numbers.
 fn tell(book_id: Str, owner_id: Str, entries: [(Int, Entry)]) -> Story {
   var story = Story {}, is_wet = false
+
+  // A closing counts from the latest time in the book's stay, as in `clocks.start_of_pressing`.
+  var latest = Moment.epoch()
   for (number, entry) in entries {
     (signature, is_subject) = (entry.signature, entry.subject_id == book_id)
+    latest = max(latest, signature.at)
     match entry.event {
       :put_in(was_marked) if is_subject => {
+        latest = signature.at
         is_wet = was_marked
         story.begin(:loose, signature.at)
       }
       :taken_out(_) if is_subject => story.begin(:out, signature.at)
       :marked_wet => is_wet = true
       :mark_lifted => is_wet = false
-      :closed => story.begin(:pressed, signature.at)
+      :closed => story.begin(:pressed, latest)
       :blotters_changed => story.blotter_changes += 1
       :opened(reason) => {
         story.begin(:loose, signature.at)

@@ -1,5 +1,6 @@
 // The first screen, which shows every press at a glance.
 import icons { Icon }
+import locale
 import widgets/dialog
 import ../../src/account
 import ../../src/history
@@ -31,6 +32,7 @@ view PanelScreen() at "/" in Shell {
       }
     </header>
     for press in @in_use if is_loose(press) { <LeftOpenWarning press={press}/> }
+    for press in @in_use { <ClockBehindWarning press={press}/> }
     if @all_presses.is_empty() { <NoPresses is_head={@me.is_head}/> }
     <div class="presses">
       for press in @in_use { <PressCard press={press}/> }
@@ -63,6 +65,16 @@ view LeftOpenWarning(press: ShownPress) {
     <p class="alert warning">
       <Icon name={icons.triangle_alert}/>
       "{press.details.name} has stood open for {progress.length(@elapsed)}. Nothing in it gains time until someone closes it."
+    </p>
+  }
+}
+
+// The page's time is a few seconds old, so a press that has just been closed needs some slack.
+view ClockBehindWarning(press: ShownPress) {
+  if press.books.first()?.stopwatch.running_since is some(start) and start > clock.now + 1m {
+    <p class="alert warning">
+      <Icon name={icons.triangle_alert}/>
+      "Nothing in {press.details.name} gains time until {locale.date_time(start)}, since the server's clock has gone back. If it's right now, take the books out and put them in again."
     </p>
   }
 }
