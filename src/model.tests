@@ -1,163 +1,191 @@
-// Plays random days in a bindery against the real server, beside a slow and obvious model that
-// keeps a clock for each book. They have to agree on every refusal, clock and history.
+// Plays random days in a bindery against the real server, beside the model in plain_bindery.tests.
+// They have to agree on every refusal, clock, stack and history.
+import calls { Edit }
 import random
 import server/scenarios { TestClient, kill, start, wait }
+import ../share/book_details { BookDetails, Finding }
+import ../share/events { Reason }
+import ../share/press_details { PressDetails }
 import ../share/spans
 import ./account { joined, signed_in }
-import ./book_work { fetch, mark, minutes_pressed, put_in }
-import ./history
+import ./book_work { details_of, mark, minutes_pressed, placed }
+import ./history { HistoryPage, ShownEntry }
 import ./main { play }
-import ./press_setup { add_press }
-import ./press_work { close_press, look, open_press }
+import ./notes
+import ./people { invited }
+import ./plain_bindery { Deed, Model, ModelBook, ModelPress, Step, head, one_wait }
+import ./press_setup
+import ./press_work { look }
 import ./presses
 import ./story
+import ./books
 
-type Deed = open | close | blotters | tighten | put_in | put_back | take_out | toggle_wet | wait
+const press_names: List<Text> = ["Oak", "Iron", "Ash", "OAK"]
+const step_count = 500
 
-const head = 2  // The people are 0, 1 and 2.
-const capacity = 3
-
-data ModelBook {
-  id: Text,
-  owner: Int,
-  press: Int?,
-  is_wet: Bool,
-  minutes: Int = 0,
-  felt: List<Deed> = [],
+fn draw(edit rng: random.Rng, model: Model, count: Int) -> Step {
+  Step {
+    deed: Deed.all[rng.below(Deed.all.size)],
+    person: rng.below(3),
+    press: rng.below(max(model.presses.size, 1)),
+    book: rng.below(max(model.books.size, 1)),
+    line: rng.below(max(model.lines.size, 1)),
+    is_wet: rng.below(2) == 0,
+    reason: Reason.all[rng.below(Reason.all.size)],
+    finding: Finding.all[rng.below(Finding.all.size)],
+    words: "Words {count}",
+    book_details: details_of("Book", 1 + rng.below(3)),
+    press_details: PressDetails { name: press_names[rng.below(4)], capacity: 1 + rng.below(4) },
+  }
 }
 
-data Model { is_closed: List<Bool> = [false, false], books: List<ModelBook> = [] }
-data Step { deed: Deed, person: Int, press: Int, book: Int, is_wet: Bool }
+// Most steps that are drawn blindly are refused, so half the time this looks for a way to succeed.
+fn next_step(edit rng: random.Rng, model: Model, count: Int) -> Step {
+  first = draw(edit rng, model, count)
+  if rng.below(2) == 0 { return first }
+  for _ in 0..30 {
+    step = Step { ..draw(edit rng, model, count), deed: first.deed }
+    if model.allows(step) { return step }
+  }
 
-fn Model.allows(self, step: Step) -> Bool {
-  inside = @books.filter(book => book.press == step.press)
-  is_closed = @is_closed[step.press]
-  has_room = not is_closed and inside.size < capacity
+  first
+}
+
+// Does the step on the server, and returns the id of any new book or press.
+fn perform(step: Step, member: TestClient, model: Model, ann_id: Str) -> Text {
+  (press, book, words) = (model.presses[step.press], model.books[step.book], step.words)
   match step.deed {
-    :wait => true
-    :open => is_closed
-      and (step.person == head or inside.all(book => not book.is_wet or book.owner == step.person))
-    :tighten => is_closed
-    :close | :blotters => not is_closed
-    :put_in => has_room
-    :put_back => @may_handle(step) and @books[step.book].press is none and has_room
+    :wait => wait(one_wait)
+    :open => member.send(Server.press_work.open(look(member, press.id), step.reason, words))
+    :close => member.send(Server.press_work.close(look(member, press.id), words))
+    :blotters => member.send(Server.press_work.change_blotters(look(member, press.id), words))
+    :tighten => member.send(Server.press_work.tighten(look(member, press.id), words))
+    :put_in =>
+      return member.send(Server.book_work.put_in_new(press.id, step.book_details, step.is_wet))
+    :put_back => member.send(Server.book_work.put_back(press.id, book.id, step.is_wet))
     :take_out =>
-      @may_handle(step) and @books[step.book].press is some(press) and not @is_closed[press]
-    :toggle_wet => @may_handle(step) and @books[step.book].press is not none
-  }
-}
-
-fn Model.may_handle(self, step: Step) -> Bool {
-  step.person == head or @books[step.book].owner == step.person
-}
-
-fn Model.apply(edit self, step: Step, new_id: Str) {
-  match step.deed {
-    :wait => {
-      for edit book in @books {
-        if book.press is some(press) and @is_closed[press] { book.minutes += 7 }
-      }
-    }
-    :open | :close | :blotters | :tighten => {
-      @is_closed[step.press] = step.deed is :close | :tighten
-      for edit book in @books {
-        if book.press == step.press { book.felt.push(step.deed) }
-      }
-    }
-    :put_in => @books.push(ModelBook {
-      id: new_id,
-      owner: step.person,
-      press: step.press,
-      is_wet: step.is_wet,
-    })
-    :put_back => {
-      @books[step.book].press = step.press
-      @books[step.book].is_wet = step.is_wet
-    }
-    :take_out => @books[step.book].press = none
-    :toggle_wet => @books[step.book].is_wet = not @books[step.book].is_wet
-  }
-}
-
-// Does the step on the server, and returns the id of any new book.
-fn perform(step: Step, member: TestClient, press_id: Str, book: ModelBook) -> Text {
-  match step.deed {
-    :wait => wait(7m)
-    :open => open_press(member, press_id)
-    :close => close_press(member, press_id)
-    :blotters => member.send(Server.press_work.change_blotters(look(member, press_id), ""))
-    :tighten => member.send(Server.press_work.tighten(look(member, press_id), ""))
-    :put_in => return put_in(member, press_id, "Book", is_wet: step.is_wet)
-    :put_back => member.send(Server.book_work.put_back(press_id, book.id, step.is_wet))
-    :take_out => fetch(member, book.id)
+      member.send(Server.book_work.take_out(placed(member, book.id), step.finding, words))
     :toggle_wet => mark(member, book.id, not book.is_wet)
+    :revise_book =>
+      _ = member.send(Server.book_work.revise(book.id, Edit.of(book.details, step.book_details)))
+    :inspect => member.send(Server.book_work.inspect(book.id, step.finding, words))
+    :note_book => member.send(Server.notes.add_to_book(book.id, words))
+    :note_press => member.send(Server.notes.add_to_press(press.id, words))
+    :correct => member.send(Server.notes.correct(step.line + 1, words))
+    :add_press => return member.send(Server.press_setup.add(step.press_details))
+    :revise_press => _ =
+      member.send(Server.press_setup.revise(press.id, Edit.of(press.details, step.press_details)))
+    :toggle_retired => member.send(Server.press_setup.set_retired(press.id, not press.is_retired))
+    :rename_person => _ = member.send(Server.people.rename(ann_id, Edit.of(model.names[0], words)))
   }
 
   ""
 }
 
-fn check_book(member: TestClient, book: ModelBook) {
+// Starts the server and the model off with two presses, and a book of Ann's in the first.
+fn set_up(people: [TestClient], edit rng: random.Rng) -> Model {
+  var model = Model {}
+  any_step = draw(edit rng, model, 0)
+  for name in press_names[..2] {
+    press_details = PressDetails { name, capacity: 3 }
+    id = people[head].send(Server.press_setup.add(press_details))
+    model.apply(Step { ..any_step, deed: :add_press, person: head, press_details }, id)
+  }
+
+  first = Server.book_work.put_in_new(model.presses[0].id, any_step.book_details, any_step.is_wet)
+  model.apply(Step { ..any_step, deed: :put_in, person: 0 }, people[0].send(first))
+  model
+}
+
+fn all_pages(fetch_page: fn(Text?) -> HistoryPage fails calls.CallError) -> List<ShownEntry> {
+  var entries = List<ShownEntry>(), before: Text? = none
+  loop {
+    page = fetch_page(before)
+    entries.extend(page.entries)
+    before = page.older
+    if before is none { return entries }
+  }
+}
+
+// The history has just the entries on the slip, and each reads as the model wrote it.
+fn check_history(model: Model, newest_first: [ShownEntry], slip: [Int], began: Moment) {
+  expect newest_first.reversed().map(entry => entry.number) == slip
+  for entry in newest_first {
+    (number, line) = (entry.number, model.lines[entry.number - 1])
+    expect (entry.author, entry.event, entry.note) == (line.author, line.event, line.note)
+    expect (entry.at - began) / one_wait == line.waits
+    expect entry.subject?.id == line.subject.map(book => model.books[book].id)
+    expect entry.press?.id == model.presses.first_where(press => press.slip.has(number))?.id
+    expect entry.books.map(book => book.id).sorted()
+      == model.books.filter(book => book.slip.has(number)).map(book => book.id).sorted()
+    expect entry.corrections.map(it => (it.author, it.note))
+      == model.lines.filter(it => it.event == :corrected(number)).map(it => (it.author, it.note))
+  }
+}
+
+fn check_book(member: TestClient, model: Model, book: ModelBook, began: Moment) {
+  shown = member.send(Server.books.one(book.id))
+  expect (shown.details, shown.owner) == (book.details, model.names[book.owner])
+  expect (shown.placement.is_wet, shown.finding) == (book.is_wet, book.finding)
+  expect shown.press?.id == book.press.map(press => model.presses[press].id)
   expect minutes_pressed(member, book.id) == book.minutes
-
-  oldest_first = member.send(Server.history.of_book(book.id)).reversed()
-  felt = oldest_first.filter_map(entry => match entry.event {
-    :opened(_) => some(Deed.open)
-    :closed => some(Deed.close)
-    :blotters_changed => some(Deed.blotters)
-    :tightened => some(Deed.tighten)
-    else => none
-  })
-
-  expect felt == book.felt
+  check_history(model, member.send(Server.history.of_book(book.id)), book.slip, began)
 
   // The story is worked out from the history alone, so this shows that the two agree.
   told = member.send(Server.story.of_book(book.id))
   now = member.send(Server.presses.server_time())
   expect (spans.total(told.spans, :pressed, now) + 30s) / 1m == book.minutes
-  expect told.openings.size == book.felt.count(deed => deed is :open)
+  expect (spans.total(told.spans, :loose, now) + 30s) / 1m == book.loose_minutes
+  expect told.openings.map(opening => opening.number)
+    == book.slip.filter(number => model.lines[number - 1].event is :opened(_))
+  expect told.blotter_changes
+    == book.slip.count(number => model.lines[number - 1].event is :blotters_changed)
+}
+
+fn check_press(member: TestClient, model: Model, press: ModelPress, began: Moment) {
+  listed = member.send(Server.presses.list())
+  shown = listed.first_where(it => it.id == press.id) else panic("it isn't on the panel")
+  expect listed.size == model.presses.size and shown.details == press.details
+  expect (shown.contents.is_closed, shown.is_retired) == (press.is_closed, press.is_retired)
+  expect shown.books.reversed().map(book => book.id) == press.stack.map(i => model.books[i].id)
+  entries = all_pages(before => member.send(Server.history.of_press(press.id, before)))
+  check_history(model, entries, press.slip, began)
 }
 
 test "the server agrees with a plain model, through a restart" with scenarios {
-  set_time_limit(3m)
+  set_time_limit(5m)
   seed = each(0..4)
   play(() => {
-    people = [joined("ann"), joined("bo"), signed_in("admin")]
-    press_ids = [add_press("Oak", capacity), add_press("Iron", capacity)]
-    var model = Model {}, rng = random.new(seed)
-    model.books.push(ModelBook {
-      id: put_in(people[0], press_ids[0], "Book"),
-      owner: 0,
-      press: 0,
-      is_wet: false,
-    })
-
-    for count in 0..200 {
-      step = Step {
-        deed: Deed.all[rng.below(Deed.all.size)],
-        person: rng.below(3),
-        press: rng.below(2),
-        book: rng.below(model.books.size),
-        is_wet: rng.below(2) == 0,
-      }
-
-      done: Text? = perform(
-        step,
-        people[step.person],
-        press_ids[step.press],
-        model.books[step.book],
-      ) catch refusal {
+    (ann, ann_id) = invited("ann")
+    people = [ann, joined("bo"), signed_in("admin")]
+    began = people[0].send(Server.presses.server_time())
+    var rng = random.new(seed), accepted = Set<Deed>()
+    var model = set_up(people, edit rng)
+    for count in 0..step_count {
+      step = next_step(edit rng, model, count)
+      done: Text? = perform(step, people[step.person], model, ann_id) catch refusal {
         expect refusal.kind is :forbidden | :invalid
         none
       }
 
       expect (done is not none) == model.allows(step)
-      if done is some(new_id) { model.apply(step, new_id) }
-      if count == 100 {
+      if done is some(new_id) {
+        model.apply(step, new_id)
+        _ = accepted.add(step.deed)
+      }
+
+      if count == step_count / 2 {
         kill()
         start([])
       }
     }
 
-    for book in model.books { check_book(people[1], book) }
+    // A run that never managed a deed would say nothing about it.
+    expect Deed.all.filter(deed => not accepted.has(deed)) == []
+
+    for book in model.books { check_book(people[1], model, book, began) }
+    for press in model.presses { check_press(people[1], model, press, began) }
+    everything = all_pages(before => people[1].send(Server.history.of_workshop(before)))
+    check_history(model, everything, List.filled_by(model.lines.size, i => i + 1), began)
   })
 }

@@ -1,0 +1,203 @@
+// A slow and obvious bindery, written from NOTES.md, for model.tests to compare the server with.
+// Each book has its own clock, and each book and press has a paper slip with its entries' numbers.
+import ../share/book_details { BookDetails, Finding }
+import ../share/events { Event, Reason, Revision }
+import ../share/press_details { PressDetails }
+
+pub const head = 2  // The people are 0, 1 and 2.
+pub const one_wait = 7m
+
+pub type Deed =
+  | open | close | blotters | tighten | put_in | put_back | take_out | toggle_wet | wait
+  | revise_book | inspect | note_book | note_press | correct
+  | add_press | revise_press | toggle_retired | rename_person
+
+// Each deed uses the fields that it needs. `press`, `book` and `line` are positions in the Model.
+pub data Step {
+  deed: Deed,
+  person: Int,
+  press: Int,
+  book: Int,
+  line: Int,
+  is_wet: Bool,
+  reason: Reason,
+  finding: Finding,
+  words: Text,
+  book_details: BookDetails,
+  press_details: PressDetails,
+}
+
+pub data ModelBook {
+  id: Text,
+  owner: Int,
+  details: BookDetails,
+  press: Int? = none,
+  is_wet: Bool = false,
+  finding: Finding? = none,
+  minutes: Int = 0,
+  loose_minutes: Int = 0,
+  slip: List<Int> = [],
+}
+
+pub data ModelPress {
+  id: Text,
+  details: PressDetails,
+  is_closed: Bool = false,
+  is_retired: Bool = false,
+  stack: List<Int> = [],  // from the bottom up
+  slip: List<Int> = [],
+}
+
+// `waits` is how many waits had passed when it was written.
+pub data Line { author: Text, waits: Int, event: Event, note: Text, subject: Int? }
+
+pub data Model {
+  names: List<Text> = ["ann", "bo", "Workshop head"],
+  presses: List<ModelPress> = [],
+  books: List<ModelBook> = [],
+  lines: List<Line> = [],
+  waits: Int = 0,
+}
+
+pub fn Model.allows(self, step: Step) -> Bool {
+  (press, book, is_head) = (@presses[step.press], @books[step.book], step.person == head)
+  is_open = not press.is_closed and not press.is_retired
+  is_closed = press.is_closed and not press.is_retired
+  has_room = is_open and press.stack.size < press.details.capacity
+  may_handle = is_head or book.owner == step.person
+  name = step.press_details.name.lower_ascii()
+  namesake = @presses.find_where(it => it.details.name.lower_ascii() == name)
+  match step.deed {
+    :wait | :note_book | :note_press => true
+    :open => is_closed
+      and (is_head or press.stack.all(i => not @books[i].is_wet or @books[i].owner == step.person))
+    :tighten => is_closed
+    :close | :blotters => is_open
+    :put_in => has_room
+    :put_back => may_handle and book.press is none and has_room
+    :take_out => may_handle and book.press is some(its) and not @presses[its].is_closed
+    :toggle_wet => may_handle and book.press is not none
+    :revise_book => may_handle
+    :inspect => may_handle and book.press is none
+    :correct => @lines[step.line].event is not :corrected(_)
+    :add_press => is_head and namesake is none
+    :revise_press => is_head
+      and (namesake is none or namesake == step.press)
+      and press.stack.size <= step.press_details.capacity
+    :toggle_retired => is_head and press.stack.is_empty()
+    :rename_person => is_head
+  }
+}
+
+// `new_id` is what the server called a new book or press.
+pub fn Model.apply(edit self, step: Step, new_id: Str) {
+  match step.deed {
+    :wait => {
+      @waits += 1
+      for edit book in @books {
+        press = book.press else continue
+        if @presses[press].is_closed { book.minutes += one_wait / 1m } else { book.loose_minutes += one_wait / 1m }
+      }
+    }
+    :open => {
+      @presses[step.press].is_closed = false
+      @write_at_press(step, :opened(step.reason))
+    }
+    :close => {
+      @presses[step.press].is_closed = true
+      @write_at_press(step, :closed)
+    }
+    :blotters => @write_at_press(step, :blotters_changed)
+    :tighten => @write_at_press(step, :tightened)
+    :note_press => @write_at_press(step, :noted)
+    :put_in => {
+      @books.push(ModelBook { id: new_id, owner: step.person, details: step.book_details })
+      @put_in(step, @books.size - 1)
+    }
+    :put_back => @put_in(step, step.book)
+    :take_out => @take_out(step)
+    :toggle_wet => {
+      is_wet = not @books[step.book].is_wet
+      @books[step.book].is_wet = is_wet
+      @write_for_book(step, if is_wet { :marked_wet } else { :mark_lifted }, "")
+    }
+    :revise_book => {
+      (was, now) = (@books[step.book].details, step.book_details)
+      if was != now { @write_for_book(step, :book_changed(Revision { was, now }), "") }
+      @books[step.book].details = now
+    }
+    :inspect => {
+      @books[step.book].finding = step.finding
+      @write_for_book(step, :inspected(step.finding), step.words)
+    }
+    :note_book => @write_for_book(step, :noted, step.words)
+    :correct => @correct(step)
+    :add_press => {
+      number = @write(step, :press_added, "")
+      @presses.push(ModelPress { id: new_id, details: step.press_details, slip: [number] })
+    }
+    :revise_press => {
+      (was, now) = (@presses[step.press].details, step.press_details)
+      if was != now { @write_set_up(step, :press_changed(Revision { was, now })) }
+      @presses[step.press].details = now
+    }
+    :toggle_retired => {
+      is_retired = not @presses[step.press].is_retired
+      @presses[step.press].is_retired = is_retired
+      @write_set_up(step, if is_retired { :retired } else { :restored })
+    }
+    :rename_person => @names[0] = step.words
+  }
+}
+
+fn Model.put_in(edit self, step: Step, book: Int) {
+  @books[book] = ModelBook { ..@books[book], press: step.press, is_wet: step.is_wet, finding: none }
+  @presses[step.press].stack.push(book)
+  @file_in_press(step.press, @write(step, :put_in(step.is_wet), "", subject: book))
+}
+
+fn Model.take_out(edit self, step: Step) {
+  book = copy @books[step.book]
+  press = book.press else panic("it isn't in a press")
+  @books[step.book] = ModelBook { ..book, press: none, is_wet: false, finding: step.finding }
+  @file_in_press(press, @write(step, :taken_out(step.finding), step.words, subject: step.book))
+  @presses[press].stack.retain(other => other != step.book)
+}
+
+fn Model.correct(edit self, step: Step) {
+  original = step.line + 1
+  number = @write(step, :corrected(original), step.words, subject: @lines[step.line].subject)
+  for edit book in @books {
+    if book.slip.has(original) { book.slip.push(number) }
+  }
+
+  for edit press in @presses {
+    if press.slip.has(original) { press.slip.push(number) }
+  }
+}
+
+// Returns the new entry's number.
+fn Model.write(edit self, step: Step, event: Event, note: Str, subject: Int? = none) -> Int {
+  @lines.push(Line { author: @names[step.person], waits: @waits, event, note, subject })
+  @lines.size
+}
+
+fn Model.write_at_press(edit self, step: Step, event: Event) {
+  @file_in_press(step.press, @write(step, event, step.words))
+}
+
+fn Model.write_for_book(edit self, step: Step, event: Event, note: Str) {
+  number = @write(step, event, note, subject: step.book)
+  @books[step.book].slip.push(number)
+  if @books[step.book].press is some(press) { @presses[press].slip.push(number) }
+}
+
+fn Model.write_set_up(edit self, step: Step, event: Event) {
+  number = @write(step, event, "")
+  @presses[step.press].slip.push(number)
+}
+
+fn Model.file_in_press(edit self, press: Int, number: Int) {
+  @presses[press].slip.push(number)
+  for book in @presses[press].stack { @books[book].slip.push(number) }
+}
