@@ -48,6 +48,21 @@ test "only the head can tell what a member's email address is" with scenarios {
   })
 }
 
+// Nor does the first test notice if a `:shared` route is opened to visitors.
+// Signing in is left out, since the test would try the head's password, and so stop being a
+// visitor.
+test "a visitor can't tell that anything is in the register" with scenarios {
+  set_time_limit(5m)
+  two_worlds.run(play, except: ["POST /_calls/account/sign_in"], worlds => {
+    (admin, _) = (signed_in("admin"), invited("bo"))
+    _ = worlds.secretly(
+      owner: admin,
+      outsiders: [anonymous()],
+      () => admin.post_call(Server.sample.load()),
+    )
+  })
+}
+
 // This is called for each of two users, on one server. If the test can't make an export work, it
 // prints a line to add here, and a release waits for that.
 fn set_up_users(name: Str) -> Customer {
