@@ -8,9 +8,24 @@ pub const head = 2  // The people are 0, 1 and 2.
 pub const one_wait = 7m
 
 pub type Deed =
-  | open | close | blotters | tighten | put_in | put_back | take_out | toggle_wet | wait
-  | revise_book | inspect | note_book | note_press | correct
-  | add_press | revise_press | toggle_retired | rename_person
+  | open
+  | close
+  | blotters
+  | tighten
+  | put_in
+  | put_back
+  | take_out
+  | toggle_wet
+  | wait
+  | revise_book
+  | inspect
+  | note_book
+  | note_press
+  | correct
+  | add_press
+  | revise_press
+  | toggle_retired
+  | rename_person
 
 // Each deed uses the fields that it needs. `press`, `book` and `line` are positions in the Model.
 pub data Step {
@@ -96,7 +111,11 @@ pub fn Model.apply(edit self, step: Step, new_id: Str) {
       @waits += 1
       for edit book in @books {
         press = book.press else continue
-        if @presses[press].is_closed { book.minutes += one_wait / 1m } else { book.loose_minutes += one_wait / 1m }
+        if @presses[press].is_closed {
+          book.minutes += one_wait / 1m
+        } else {
+          book.loose_minutes += one_wait / 1m
+        }
       }
     }
     :open => {
@@ -123,7 +142,10 @@ pub fn Model.apply(edit self, step: Step, new_id: Str) {
     }
     :revise_book => {
       (was, now) = (@books[step.book].details, step.book_details)
-      if was != now { @write_for_book(step, :book_changed(Revision { was, now }), "") }
+      if was != now {
+        @write_for_book(step, :book_changed(Revision { was, now }), "")
+      }
+
       @books[step.book].details = now
     }
     :inspect => {

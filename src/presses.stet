@@ -23,6 +23,9 @@ pub data ShownPress {
 
 export query list(user: User, db: State) -> List<ShownPress> {
   claim succeeds and every press in result { is_shown_truly(db, user, press) }
+  claim succeeds and every id: Text {
+    if db.presses.row(id) is not none { result.any(press => press.id == id) }
+  }
 
   access.press_ids(db, user)
     .map(id => shown(db, user, id))
