@@ -31,8 +31,8 @@ The presses:
 The history:
 
 - Every opening, blotter change and tightening appears in the history of every book that was inside, and of no other.
-- Every change to a press or a book is recorded.
-- Every entry has the name of the person who made it, and the server's time.
+- Every change to a press or a book is recorded, by an entry that says just what changed. No entry says that one changed when it didn't.
+- Every entry has the name of the person who made it, which is never blank, and the server's time.
 - Nobody can change or erase an entry, not even the head. Nor can anyone delete a book or a press.
 
 ## Other rules that a user would notice
@@ -42,6 +42,7 @@ The history:
 - A new press starts open and empty.
 - A book enters the register when it's first put in a press. If it's taken out and pressed again, it keeps the time that it has had.
 - Putting a book in or taking one out shifts the stack, so it appears in the histories of its neighbors too.
+- A note on a press appears in the history of every book inside. A note, a mark, an edit or a report on one book appears in its own history and its press's, and not in its neighbors'. Setting up a press appears in no book's.
 - A book that has had its time is shown as ready, and goes on gaining time until it's taken out.
 - Taking a book out lifts its too-wet mark. The mark never lapses by itself.
 - A correction is shown under the entry that it corrects, in every history that has that entry. A correction can't itself be corrected, so add another to the same entry.
@@ -49,5 +50,6 @@ The history:
 - The history shows a book or a press under the name that it has today. Each renaming is an entry, which has the old name.
 - A book is reported as flat, still damp or warped when it's taken out. Its owner or the head can report again later, and pressing it again clears the report.
 - Two presses can't have the same name. A retired press leaves the panel and keeps its history, and nobody can open, close or tighten it or change its blotters. The head can bring it back, open or closed as it was.
+- A dialog for work at a press starts at its top, and goes back there if a book goes in or comes out meanwhile.
 - The panel warns of a press that has stood open for 15 minutes with books in it.
 - The sample can be loaded only into an empty register, and can't be erased afterwards. Its people are made up and can't sign in, and its entries are dated over the days before it was loaded. That is the only exception to the rules on names, times and clocks.
