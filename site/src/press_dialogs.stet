@@ -26,16 +26,15 @@ pub view OpeningDialog(press: ShownPress, on.close) {
       <WorkInside press={press} question="Open {@name}?" effect={disturbance(press)}/>
       if press.wet_refusal is some(refusal) {
         <p class="alert danger" role="alert"><Icon name={icons.lock}/>{refusal}</p>
-      } else {
-        if press.books.any(book => book.placement.is_wet and not book.is_mine) {
-          <p class="alert warning">
-            <Icon name={icons.droplet}/>
-            "As workshop head, you're overriding someone's too-wet mark."
-          </p>
-        }
-        <ReasonField/>
-        <NoteField/>
+      } else if press.books.any(book => book.placement.is_wet and not book.is_mine) {
+        <p class="alert warning">
+          <Icon name={icons.droplet}/>
+          "As workshop head, you're overriding someone's too-wet mark."
+        </p>
       }
+
+      // These are only hidden, so that they keep what's in them if a mark comes and goes.
+      <div class="stack" hidden={press.wet_refusal is not none}><ReasonField/><NoteField/></div>
       <DialogButtons
         accept="Record the opening"
         is_allowed={press.wet_refusal is none}

@@ -38,10 +38,13 @@ pub view PutInDialog(press: ShownPress, on.close) {
         view label(choice) { {choice.label} }
       </tabs.Tabs>
       <tabs.Panel id="source">
-        match @source {
-          :new => <NewBookForm press_id={press.id} on.close={on.close()}/>
-          :again => <PutBackForm press_id={press.id} on.close={on.close()}/>
-        }
+        // The other tab's form is only hidden, so that it keeps what's in it.
+        <div hidden={@source is not :new}>
+          <NewBookForm press_id={press.id} on.close={on.close()}/>
+        </div>
+        <div hidden={@source is not :again}>
+          <PutBackForm press_id={press.id} on.close={on.close()}/>
+        </div>
       </tabs.Panel>
     </div>
   </dialog.Dialog>

@@ -11,16 +11,27 @@ import ./wording
 pub view Timeline(entries: List<ShownEntry>, book_id: Str = "") {
   live rows = entries.filter(entry => not is_shown_with_original(entry, entries))
 
+  // The dialog has its own copy, since newer entries may push the row off the screen meanwhile.
+  var correcting: ShownEntry? = none
+
   if @rows.is_empty() { <p class="empty">"Nothing has been recorded yet."</p> }
   <ol class="timeline">
     for i, entry in @rows {
       day = locale.moment_date(entry.at, :full)
       <li>
         if i == 0 or day != locale.moment_date(@rows[i - 1].at, :full) { <h3>{day}</h3> }
-        <EntryRow entry={entry} book_id={book_id}/>
+        <EntryRow entry={entry} book_id={book_id} on.correct={@correcting = entry}/>
       </li>
     }
   </ol>
+  if @correcting is some(entry) {
+    <NoteDialog
+      heading="Correct entry {entry.number}"
+      detail="“{entry.author} {wording.deed(entry)}” stays as it is, and so do the clocks. Your note is shown under it."
+      on.add={await Server.notes.correct(entry.number, value)}
+      on.close={@correcting = none}
+    />
+  }
 }
 
 // A correction needs a row of its own only if what it corrects is on another page.
@@ -39,8 +50,7 @@ pub view PagedTimeline(page: HistoryPage, address: Href, is_first_page: Bool) {
   </nav>
 }
 
-view EntryRow(entry: ShownEntry, book_id: Str) {
-  var is_correcting = false
+view EntryRow(entry: ShownEntry, book_id: Str, on.correct) {
   live listed = entry.books.filter(book => book.id != book_id)
 
   <div class="entry">
@@ -63,24 +73,12 @@ view EntryRow(entry: ShownEntry, book_id: Str) {
       <time datetime="{entry.at}">{locale.moment_time(entry.at)}</time>
       <span>"No. {entry.number}"</span>
       if entry.event is not :corrected(_) {
-        <button
-          class="link"
-          aria-label="Correct entry {entry.number}"
-          on.click={@is_correcting = true}
-        >
+        <button class="link" aria-label="Correct entry {entry.number}" on.click={on.correct()}>
           "Correct…"
         </button>
       }
     </div>
   </div>
-  if @is_correcting {
-    <NoteDialog
-      heading="Correct entry {entry.number}"
-      detail="“{entry.author} {wording.deed(entry)}” stays as it is, and so do the clocks. Your note is shown under it."
-      on.add={await Server.notes.correct(entry.number, value)}
-      on.close={@is_correcting = false}
-    />
-  }
 }
 
 view CorrectionNote(correction: Correction) {
