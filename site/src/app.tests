@@ -1,17 +1,20 @@
 // In a scene the page and the server share one clock, so this test has a fake server instead.
 import test_server { TestRequest, TestResponse }
-import test_tabs { css, open_tab, wait }
+import test_tabs { css, open_blank_tab, open_tab, wait }
 
-// Its clock says noon, three hours ahead of the device's, and it has a press that was closed at 11.
-data ServerAtNoon {}
+// The device's clock starts at 9 that morning.
+const device_time = Moment.from_seconds(1_803_891_600)
 
-ServerAtNoon is test_server.Server {
+// Its clock is `ahead` of the device's. An hour ago, Bo closed its press on a book that needs two.
+data OtherClock { ahead: Duration }
+
+OtherClock is test_server.Server {
   fn handle(self, request: TestRequest) -> TestResponse? {
     body = match request.path.cut('?').0 {
-      "/_calls/presses/server_time" => `"2027-03-01T12:00:00.000Z"`
+      "/_calls/presses/server_time" => "\"{Clock.now() + @ahead}\""
       "/_calls/account/me" => `{"id": "1", "name": "Ann", "is_head": false}`
       "/_calls/history/latest" => "[]"
-      "/_calls/presses/list" => closed_press
+      "/_calls/presses/list" => closed_press.replace("CLOSED", "{device_time + @ahead - 1h}")
       else => return none
     }
 
@@ -25,14 +28,32 @@ const closed_press = `
     "details": {"name": "Oak", "capacity": 2},
     "is_retired": false,
     "turned_by": "Bo",
-    "books": [],
-    "contents": {"press_id": "oak", "is_closed": true, "since": "2027-03-01T11:00:00Z", "books": []}
+    "books": [{
+      "id": "atlas",
+      "details": {"title": "Atlas", "cloth": "moss", "amount": 2, "unit": "hours"},
+      "owner": "Bo",
+      "placement": {"book_id": "atlas", "entry_number": 2, "is_wet": false},
+      "stopwatch": {"banked": 0, "running_since": "CLOSED"},
+      "is_mine": false,
+      "may_change": false
+    }],
+    "contents": {"press_id": "oak", "is_closed": true, "since": "CLOSED", "books": []}
   }]
   `
 
 test "the panel counts by the server's clock, and not by the device's"
-    with test_tabs, test_server.Server = ServerAtNoon {} {
+    with test_tabs, test_server.Server = OtherClock { ahead: 3h } {
   tab = open_tab("/")
   wait(70s)
   expect tab.texts(css(".press-state")) == ["Closed for 1h 1m, by Bo"]
+}
+
+test "a device whose clock is fast doesn't call a book ready while it waits for the server's time"
+    with test_tabs, test_server.Server = OtherClock { ahead: -3h } {
+  tab = open_blank_tab()
+  tab.set_network(:late_reply(3s), only: "server_time")
+  tab.visit("/")
+  expect not tab.texts(css(".spine .time-left")).has("Ready")
+  wait(10s)
+  expect tab.texts(css(".spine .time-left")) == ["1h left"]
 }
