@@ -139,3 +139,18 @@ test "a panel that's open carries on when the clocks are put right" with test_ta
     expect tab.texts(css(".spine .time-left")) == ["1h 30m left"]
   })
 }
+
+// In a scene the two clocks move together, so the page is kept from hearing about the server's.
+test "setting a device's clock forward doesn't make a book ready" with test_tabs {
+  play(() => {
+    (ann, oak) = (joined("ann"), add_press("Oak"))
+    _ = put_in(ann, oak, "Atlas", 2)
+    close_press(ann, oak)
+    tab = ann.open_tab("/")
+    wait(10s)
+    tab.set_network(:offline)
+    move_clock(5h)
+    wait(20s)
+    expect tab.texts(css(".spine .time-left")) == ["2h left"]
+  })
+}

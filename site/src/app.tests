@@ -1,6 +1,7 @@
 // In a scene the page and the server share one clock, so this test has a fake server instead.
 import test_server { TestRequest, TestResponse }
 import test_tabs { css, open_blank_tab, open_tab, wait }
+import ./progress
 
 // The device's clock starts at 9 that morning.
 const device_time = Moment.from_seconds(1_803_891_600)
@@ -56,4 +57,26 @@ test "a device whose clock is fast doesn't call a book ready while it waits for 
   expect not tab.texts(css(".spine .time-left")).has("Ready")
   wait(10s)
   expect tab.texts(css(".spine .time-left")) == ["1h left"]
+}
+
+test "any time left that the panel shows is right, however wrong the device and the network are"
+    with test_tabs {
+  ahead = each(-30h, -3h, 0s, 3h)
+  network: test_server.NetworkMode =
+    each(:ok, :late_reply(3s), :late_request(8s), :lost_request(3), :lost_reply(12))
+  with test_server.Server = OtherClock { ahead } {
+    tab = open_blank_tab()
+    if network is not :ok { tab.set_network(network, only: "server_time") }
+    tab.visit("/")
+    for _ in 0..36 {
+      // The page's time can be a few seconds old, so its figure can be a minute more.
+      minutes = (1h - (Clock.now() - device_time)).round_up(1m) / 1m
+      allowed = [minutes, minutes + 1].map(it => "{progress.length(1m * it)} left")
+      expect tab.texts(css(".spine .time-left")).all(shown => allowed.has(shown))
+      expect tab.count(css(".alert.warning")) == 0
+      wait(5s)
+    }
+
+    expect tab.count(css(".spine")) == 1
+  }
 }
