@@ -59,7 +59,7 @@ pub view Shell(children: view()) in Layout {
         <button class="ghost small" on.click={Server.sign_out("/")}>"Sign out"</button>
       </div>
     </header>
-    children()
+    if clock.is_set { children() } else { <main class="flow" aria-busy="true"></main> }
   </div>
   <dialog.ConfirmDialog/>
   <toasts.ToastList/>
