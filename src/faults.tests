@@ -2,7 +2,7 @@
 import test_tabs { css }
 import server/scenarios { TestClient, kill, move_clock, start, wait }
 import ./account { joined }
-import ./book_work { fetch, minutes_pressed, put_in }
+import ./book_work { fetch, mark, minutes_pressed, put_in }
 import ./history
 import ./main { play }
 import ./press_setup { add_press }
@@ -89,6 +89,20 @@ test "a closing on a clock that's behind gives a book no extra time when the clo
     open_press(ann, oak)
     expect minutes_pressed(ann, atlas) == 40
     expect minutes_in_story(ann, atlas) == 40
+  })
+}
+
+test "a book's figures agree with its clock when a neighbor's entry has held back the closing" {
+  play(() => {
+    (ann, oak) = (joined("ann"), add_press("Oak"))
+    (atlas, diary) = (put_in(ann, oak, "Atlas"), put_in(ann, oak, "Diary"))
+    wait(2h)
+    mark(ann, diary, true)
+    move_clock(-2h)
+    close_press(ann, oak)
+    wait(3h)
+    open_press(ann, oak)
+    expect (minutes_pressed(ann, atlas), minutes_in_story(ann, atlas)) == (60, 60)
   })
 }
 
