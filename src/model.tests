@@ -2,7 +2,7 @@
 // They have to agree on every refusal, clock, stack and history.
 import calls { Edit }
 import random
-import server/scenarios { TestClient, kill, start, wait }
+import server/scenarios { TestClient, kill, move_clock, start, wait }
 import ../share/book_details { BookDetails, Finding }
 import ../share/events { Reason }
 import ../share/press_details { PressDetails }
@@ -187,5 +187,29 @@ test "the server agrees with a plain model, through a restart" with scenarios {
     for press in model.presses { check_press(people[1], model, press, began) }
     everything = all_pages(before => people[1].send(Server.history.of_workshop(before)))
     check_history(model, everything, List.filled_by(model.lines.size, i => i + 1), began)
+  })
+}
+
+test "each book's strip adds up to its clock, however the server's clock is moved" with scenarios {
+  set_time_limit(5m)
+  seed = each(0..4)
+  play(() => {
+    (ann, ann_id) = invited("ann")
+    people = [ann, joined("bo"), signed_in("admin")]
+    var rng = random.new(seed)
+    var model = set_up(people, edit rng)
+    for count in 0..step_count {
+      if rng.below(10) == 0 { move_clock(1m * (rng.below(241) - 120)) }
+      step = next_step(edit rng, model, count)
+      if model.allows(step) {
+        model.apply(step, perform(step, people[step.person], model, ann_id))
+      }
+    }
+
+    now = people[0].send(Server.presses.server_time())
+    for book in people[0].send(Server.books.list()) {
+      told = people[0].send(Server.story.of_book(book.id))
+      expect spans.total(told.spans, :pressed, now) == book.stopwatch.reading(now)
+    }
   })
 }
