@@ -24,9 +24,11 @@ pub fn change_blotters(edit db: State, signature: Signature, id: Str, note: Note
 
 pub fn close(edit db: State, signature: Signature, id: Str, note: Note) {
   press = db.press(id)
-  stopwatch = press.stopwatch.started(clocks.start_of_pressing(db, id, signature.at))
+  counts_from = clocks.start_of_pressing(db, id, signature.at)
+  stopwatch = press.stopwatch.started(counts_from)
   db.presses.put(id, Press { ..press, stopwatch, last_turn: signature })
-  record_at_press(edit db, signature, id, :closed, note)
+  book_ids = db.books_in(id)
+  record(edit db, Entry { signature, event: :closed, press_id: id, book_ids, note, counts_from })
 }
 
 pub fn tighten(edit db: State, signature: Signature, id: Str, note: Note) {
@@ -111,7 +113,13 @@ pub fn note_press(edit db: State, signature: Signature, id: Str, note: Note) {
 // A correction goes wherever the original went, even to books that have since left the press.
 pub fn correct(edit db: State, signature: Signature, number: Int, note: Note) {
   original = db.entries.get(number) else panic("only an entry that exists can be corrected")
-  record(edit db, Entry { ..original, signature, event: :corrected(number), note })
+  record(edit db, Entry {
+    ..original,
+    signature,
+    event: :corrected(number),
+    note,
+    counts_from: none,
+  })
 }
 
 // ## Setting up presses

@@ -62,6 +62,7 @@ pub data Entry {
   subject_id: Text? = none,
   book_ids: List<Text> = [],
   note: Note = "",
+  counts_from: Moment? = none,  // For a closing, when the press's stopwatch was started.
 }
 
 pub data EntryIndexes {

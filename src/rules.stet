@@ -150,6 +150,7 @@ pub fn entry_describes_press(before: State, after: State) -> Bool {
     :opened(_) | :closed => old_press is some(was)
       and new_press is some(press)
       and press == Press { ..was, stopwatch: press.stopwatch, last_turn: entry.signature }
+      and entry.counts_from == press.stopwatch.running_since
     :press_added => old_press is none
       and new_press is some(press)
       and press == Press { details: press.details, last_turn: entry.signature }

@@ -306,6 +306,14 @@ test "a change to a press can't be filed as a note, or as another change" {
     == untrue
 }
 
+test "a closing has the time that its press counts from" {
+  wrong: Moment? = each(none, morning)
+  expect broken_by_altering(
+    db => changes.close(edit db, hilde, "ash", ""),
+    entry => { entry.counts_from = wrong },
+  ) == untrue
+}
+
 test "an entry can't say that a press was set up when it wasn't" {
   event: Event =
     each(:press_added, :retired, :restored, :press_changed(Revision { was: oak, now: elm }))

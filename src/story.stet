@@ -29,7 +29,8 @@ export query of_book(user: User, db: State, id: Text) -> Story {
 fn tell(book_id: Str, owner_id: Str, entries: [(Int, Entry)]) -> Story {
   var story = Story {}, is_wet = false
 
-  // A closing counts from the latest time in the book's stay, as in `clocks.start_of_pressing`.
+  // A closing that an earlier release saved has no `counts_from`. The nearest that this book's
+  // history has is the latest time in its stay.
   var latest = Moment.epoch()
   for (number, entry) in entries {
     (signature, is_subject) = (entry.signature, entry.subject_id == book_id)
@@ -43,7 +44,7 @@ fn tell(book_id: Str, owner_id: Str, entries: [(Int, Entry)]) -> Story {
       :taken_out(_) if is_subject => story.begin(:out, signature.at)
       :marked_wet => is_wet = true
       :mark_lifted => is_wet = false
-      :closed => story.begin(:pressed, latest)
+      :closed => story.begin(:pressed, entry.counts_from else latest)
       :blotters_changed => story.blotter_changes += 1
       :opened(reason) => {
         story.begin(:loose, signature.at)
