@@ -58,6 +58,15 @@ test "the head adds a press, which isn't a worry while it stands open and empty"
   })
 }
 
+test "putting a book in a press that has stood empty for days raises no alarm" {
+  play(() => {
+    (ann, oak) = (joined("ann"), add_press("Oak"))
+    wait(72h)
+    _ = put_in(ann, oak, "Atlas")
+    expect ann.open_tab("/").texts(css(".alert")) == []
+  })
+}
+
 test "the head loads the sample" {
   play(() => {
     tab = signed_in("admin").open_tab("/")
