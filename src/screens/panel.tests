@@ -1,7 +1,7 @@
 import test_tabs { css }
 import server/scenarios { wait }
 import ../account { joined, signed_in }
-import ../book_work { put_in }
+import ../book_work { fetch, put_in }
 import ../main { play }
 import ../press_setup { add_press }
 import ../press_work { close_press, open_press }
@@ -64,6 +64,46 @@ test "putting a book in a press that has stood empty for days raises no alarm" {
     wait(72h)
     _ = put_in(ann, oak, "Atlas")
     expect ann.open_tab("/").texts(css(".alert")) == []
+  })
+}
+
+type Move = put_in | take_out | close | open | wait
+type Moves = List<Move> where it.size <= 12
+
+test "the panel warns just when a book has lain loose for 15 minutes, and says for how long" (
+  moves: Moves,
+) {
+  set_time_limit(2m)
+  play(() => {
+    (ann, oak) = (joined("ann"), add_press("Oak", 12))
+    tab = ann.open_tab("/")
+
+    // Each book inside, with the minutes for which it has now been loose.
+    var inside = List<(Text, Int)>(), is_closed = false
+    for move in moves + [:wait, :put_in, :wait, :put_in, :wait] {
+      match (move, is_closed) {
+        (:put_in, false) if inside.size < 12 => inside.push((put_in(ann, oak, "Atlas"), 0))
+        (:take_out, false) if not inside.is_empty() => fetch(ann, inside.remove(0).0)
+        (:close, false) => close_press(ann, oak)
+        (:open, true) => open_press(ann, oak)
+        (:wait, _) => wait(10m)
+        else => continue
+      }
+
+      if move is :close | :open { is_closed = move is :close }
+      for edit book in inside {
+        if is_closed { book.1 = 0 } else if move is :wait { book.1 += 10 }
+      }
+    }
+
+    wait(10s)
+    longest = inside.map(book => book.1).max() else 0
+    expect tab.count(css(".alert")) == if longest >= 15 { 1 } else { 0 }
+    if longest >= 15 {
+      (hours, minutes) = (longest / 60, longest % 60)
+      parts = ["{hours}h", "{minutes}m"].filter(part => not part.starts_with("0"))
+      expect tab.has_text(css(".alert"), "Oak has stood open for {parts.join(" ")}")
+    }
   })
 }
 
