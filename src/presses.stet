@@ -5,6 +5,7 @@ import ../share/press_details { PressDetails }
 import ./access
 import ./books { Placement, ShownBook }
 import ./promises { is_book_shown_truly, is_current, may_disturb }
+import ./records { Press }
 import ./state { State }
 
 // All that someone needs to know before they touch a press. `since` is when it was last opened or
@@ -17,6 +18,7 @@ pub data ShownPress {
   is_retired: Bool,
   contents: Contents,
   turned_by: Text,
+  loose_since: Moment?,    // since when it has stood open on a book that's inside
   books: List<ShownBook>,  // from the top of the stack down
   wet_refusal: Text?,      // why this member couldn't open it, once it's closed
 }
@@ -67,9 +69,17 @@ fn shown(db: State, user: User, id: Str) -> ShownPress {
     is_retired: press.is_retired,
     contents: contents(db, id),
     turned_by: press.last_turn.name,
+    loose_since: loose_since(db, id, press),
     books: stack_of(db, user, id),
     wet_refusal: access.wet_refusal(db, id, user.id, user.role),
   }
+}
+
+fn loose_since(db: State, id: Str, press: Press) -> Moment? {
+  if press.is_closed() { return none }
+  arrivals = db.books_in(id).filter_map(book_id => db.books.get(book_id)?.stay?.entry_number)
+  first = db.entries.get(try arrivals.min()) else panic("an entry put each book in")
+  max(press.last_turn.at, first.signature.at)
 }
 
 fn stack_of(db: State, user: User, id: Str) -> List<ShownBook> {

@@ -9,7 +9,7 @@ import ../../src/sample
 import ./clock
 import ./layout { Shell }
 import ./panel_sections { Latest, YourBooks }
-import ./press_card { PressCard, is_loose }
+import ./press_card { PressCard }
 import ./press_forms { NewPressDialog }
 import ./progress
 
@@ -31,7 +31,7 @@ view PanelScreen() at "/" in Shell {
         <button on.click={@is_adding = true}><Icon name={icons.plus}/>"New press"</button>
       }
     </header>
-    for press in @in_use if is_loose(press) { <LeftOpenWarning press={press}/> }
+    for press in @in_use { <LeftOpenWarning press={press}/> }
     for press in @in_use { <ClockBehindWarning press={press}/> }
     if @all_presses.is_empty() { <NoPresses is_head={@me.is_head}/> }
     <div class="presses">
@@ -59,12 +59,12 @@ view Tally(presses: List<ShownPress>) {
 }
 
 view LeftOpenWarning(press: ShownPress) {
-  live elapsed = clock.now - press.contents.since
+  live elapsed = clock.now - (press.loose_since else clock.now)
 
   if @elapsed >= progress.long_opening {
     <p class="alert warning">
       <Icon name={icons.triangle_alert}/>
-      "{press.details.name} has stood open for {progress.length(@elapsed)}. Nothing in it gains time until someone closes it."
+      "{press.details.name} has stood open for {progress.length(@elapsed)} with books in it. They gain no time until someone closes it."
     </p>
   }
 }

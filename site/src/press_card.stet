@@ -17,7 +17,7 @@ pub view PressCard(press: ShownPress) {
 }
 
 // An open press is a worry only while there are books in it.
-pub fn is_loose(press: ShownPress) -> Bool {
+fn is_loose(press: ShownPress) -> Bool {
   not press.contents.is_closed and not press.books.is_empty()
 }
 

@@ -35,7 +35,7 @@ test "the panel shows each stack from the top down, and counts down only while i
     expect tab.texts(css(".press-state")) == ["Open for 14m, by ann"]
     expect tab.count(css(".press.closed")) == 0 and tab.count(css(".alert")) == 0
     wait(1m)
-    expect tab.has_text(css(".alert"), "Oak has stood open for 15m.")
+    expect tab.has_text(css(".alert"), "Oak has stood open for 15m with books in it.")
   })
 }
 
