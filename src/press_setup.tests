@@ -32,6 +32,13 @@ test "two presses can't have the same name" with scenarios {
   })
 }
 
+test "a doubled space doesn't make a name a different one" with scenarios {
+  play(() => {
+    _ = add_press("Big Oak")
+    expect add_press("Big  Oak") fails e and e.message == "Another press already has that name."
+  })
+}
+
 test "a member can't set up presses" with scenarios {
   play(() => {
     (ann, oak, details) =
