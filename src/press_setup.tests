@@ -39,6 +39,25 @@ test "a doubled space doesn't make a name a different one" with scenarios {
   })
 }
 
+test "a name is taken whatever spaces or unseen marks it has, and free if it reads differently"
+    with scenarios {
+  play(() => {
+    (head, _, iron) = (signed_in("admin"), add_press("Big Oak"), add_press("Iron"))
+    was = PressDetails { name: "Iron", capacity: 4 }
+    for space in [" ", "  ", "\t", "\n", "\u{a0}", " \u{2009}"] {
+      for mark in ["", "\u{200b}", "\u{ad}", "\u{200e}", "\u{fe0f}"] {
+        for name in ["Big{space}O{mark}ak", "{mark}{space}big {mark} oak{space}{mark}"] {
+          expect add_press(name) fails e and e.message == "Another press already has that name."
+          renaming = Server.press_setup.revise(iron, Edit.of(was, PressDetails { ..was, name }))
+          expect head.send(renaming) fails e and e.message == "Another press already has that name."
+        }
+      }
+    }
+
+    for name in ["BigOak", "Big Oak 2", "Bíg Oak", "Big-Oak"] { _ = add_press(name) }
+  })
+}
+
 test "a member can't set up presses" with scenarios {
   play(() => {
     (ann, oak, details) =
