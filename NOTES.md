@@ -49,7 +49,7 @@ The history:
 - An entry keeps the name that its author had at the time. Members can't rename themselves, so that nobody can sign as someone else.
 - The history shows a book or a press under the name that it has today. Each renaming is an entry, which has the old name.
 - A book is reported as flat, still damp or warped when it's taken out. Its owner or the head can report again later, and pressing it again clears the report.
-- Two presses can't have the same name. A retired press leaves the panel and keeps its history, and nobody can open, close or tighten it or change its blotters. The head can bring it back, open or closed as it was.
+- Two presses can't have names that differ only in case, spacing or invisible characters. A retired press leaves the panel and keeps its history, and nobody can open, close or tighten it or change its blotters. The head can bring it back, open or closed as it was.
 - A dialog for work at a press starts at its top, and goes back there if a book goes in or comes out meanwhile.
 - The panel warns of a press that has stood open for 15 minutes with books in it.
 - The sample can be loaded only into an empty register, and can't be erased afterwards. Its people are made up and can't sign in, and its entries are dated over the days before it was loaded. That is the only exception to the rules on names, times and clocks.

@@ -43,8 +43,14 @@ export mutation set_retired(_: Staff, edit db: State, edit tx: Tx, id: Text, is_
 // The history names presses, so two of the same name would make it ambiguous.
 fn check_name_is_free(db: State, id: Str, name: Str) {
   for row in db.presses.all() {
-    if row.key() != id and unicode.name_key(row.value().details.name) == unicode.name_key(name) {
+    if row.key() != id and as_read(row.value().details.name) == as_read(name) {
       fail calls.invalid("Another press already has that name.", field: "name")
     }
   }
+}
+
+// A browser draws any run of spaces as one, and some characters not at all.
+fn as_read(name: Str) -> Text {
+  visible = unicode.split_where(name, unicode.is_default_ignorable).join("")
+  unicode.name_key(unicode.words(visible).join(" "))
 }
