@@ -1,0 +1,64 @@
+// flood.sh runs this, with the built server, a port and a count.
+import { spawn } from "node:child_process"
+import { once } from "node:events"
+import { mkdtempSync, rmSync } from "node:fs"
+import { tmpdir } from "node:os"
+import { join } from "node:path"
+import { setTimeout as sleep } from "node:timers/promises"
+
+const [program, port, count] = process.argv.slice(2)
+const head = { email: "head@example.com", password: "a-long-password" }
+const longest = (characters) => "📕".repeat(characters)
+
+const [origin, data] = [`http://127.0.0.1:${port}`, mkdtempSync(join(tmpdir(), "flood-"))]
+const env = { PORT: port, DATA: data, ADMIN_EMAIL: head.email, ADMIN_PASSWORD: head.password }
+const server = spawn(program, { env, stdio: "ignore", timeout: 900_000 })
+const stopped = once(server, "exit")
+let cookie = ""
+
+async function call(name, input = {}) {
+  const headers = { "content-type": "application/json", origin, cookie }
+  const body = JSON.stringify(input)
+  const reply = await fetch(`${origin}/_calls/${name}`, { method: "POST", headers, body })
+  if (!reply.ok) throw new Error(`${name} got ${reply.status}: ${await reply.text()}`)
+  cookie ||= reply.headers.getSetCookie().map((line) => line.split(";")[0]).join("; ")
+  return reply.json()
+}
+
+async function flood(name, input) {
+  let sent = 0
+  const sender = async () => { while (sent++ < Number(count)) await call(name, input) }
+  await Promise.all(Array.from({ length: 32 }, sender))
+}
+
+try {
+  for (let tries = 0; !(await fetch(`${origin}/healthz`).catch(() => null))?.ok; tries++) {
+    if (tries === 600) throw new Error("the server didn't start")
+    await sleep(100)
+  }
+
+  await call("account/sign_in", head)
+  const press = await call("press_setup/add", { details: { name: "Oak", capacity: 12 } })
+  const details = { title: longest(80), cloth: "moss", amount: 1, unit: "days" }
+  const putIn = () => call("book_work/put_in_new", { press_id: press, details, is_wet: false })
+  const book = await putIn()
+  for (let books = 1; books < 12; books++) await putIn()
+
+  await flood("notes/add_to_press", { id: press, note: longest(500) })
+  await call("notes/add_to_book", { id: book, note: "This is the one to correct." })
+  const [{ number }] = await call("history/latest")
+  await flood("notes/correct", { number, note: longest(500) })
+
+  await call("history/latest")
+  await call("history/of_workshop")
+  await call("history/of_press", { id: press })
+  await call("history/of_book", { id: book })
+  await call("story/of_book", { id: book })
+  const look = async () => (await call("presses/one", { id: press })).contents
+  await call("press_work/close", { seen: await look(), note: "" })
+  await call("press_work/open", { seen: await look(), reason: "fetch", note: "" })
+} finally {
+  server.kill()
+  await stopped
+  rmSync(data, { recursive: true })
+}
