@@ -28,6 +28,10 @@ pub data HistoryPage { entries: List<ShownEntry>, older: Text? }
 const page_size = 40
 const latest_count = 5
 
+// Anyone can add to a history and nobody can shorten it, so no reply may grow with one.
+const book_page_size = 200
+const most_corrections = 20
+
 export query latest(user: User, db: State) -> List<ShownEntry> {
   access.entries(db, user)
     .reversed()
@@ -58,6 +62,8 @@ export query of_book(user: User, db: State, id: Text) -> List<ShownEntry> {
     db.entries.row(sent.number) is some(entry) and is_same(db, sent, entry)
   }
 
+  claim succeeds and result.size <= book_page_size
+
   access.entries_of_book(db, user, id)
     .reversed()
     .to_list()
@@ -82,6 +88,7 @@ spec fn are_corrections_of(db: State, original: Int, corrections: [Correction]) 
 
 fn shown(db: State, number: Int, entry: Entry) -> ShownEntry {
   claim result.number == number and is_same(db, result, entry)
+  claim result.corrections.size <= most_corrections
 
   ShownEntry {
     number,
