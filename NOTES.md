@@ -45,7 +45,7 @@ The history:
 - A note on a press appears in the history of every book inside. A note, a mark, an edit or a report on one book appears in its own history and its press's, and not in its neighbors'. Setting up a press appears in no book's.
 - A book that has had its time is shown as ready, and goes on gaining time until it's taken out.
 - Taking a book out lifts its too-wet mark. The mark never lapses by itself.
-- A correction is shown under the entry that it corrects, in every history that has that entry. A correction can't itself be corrected, so add another to the same entry.
+- A correction is shown under the entry that it corrects, in every history that has that entry. If the entry has over 20, only the newest are, and the rest are listed as entries of their own. A correction can't itself be corrected, so add another to the same entry.
 - An entry keeps the name that its author had at the time. Members can't rename themselves, so that nobody can sign as someone else.
 - The history shows a book or a press under the name that it has today. Each renaming is an entry, which has the old name.
 - A book is reported as flat, still damp or warped when it's taken out. Its owner or the head can report again later, and pressing it again clears the report.

@@ -82,10 +82,10 @@ test "a book's history has what happened while it was inside, and nothing else" 
     fetch(ann, atlas)
     close_press(ann, oak)
 
-    expect bo.send(Server.history.of_book(atlas)).map(entry => entry.event) == [
+    expect bo.send(Server.history.of_book(atlas, none)).entries.map(entry => entry.event) == [
       :taken_out(:flat), :blotters_changed, :put_in(false), :opened(:load), :closed, :put_in(false),
     ]
-    expect bo.send(Server.history.of_book(diary)).map(entry => entry.event)
+    expect bo.send(Server.history.of_book(diary, none)).entries.map(entry => entry.event)
       == [:closed, :taken_out(:flat), :blotters_changed, :put_in(false)]
   })
 }
@@ -161,7 +161,7 @@ test "changing a book's details is recorded, and leaves its clock alone" with sc
     expect bo.send(revising) fails e and e.kind is :forbidden
     _ = ann.send(revising)
     expect signed_in("admin").send(revising) fails e and e.code == "changed_elsewhere"
-    expect bo.send(Server.history.of_book(atlas))[0].event is :book_changed(it)
+    expect bo.send(Server.history.of_book(atlas, none)).entries[0].event is :book_changed(it)
       and it.was == was
       and it.now == now
     expect minutes_pressed(bo, atlas) == 10

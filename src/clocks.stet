@@ -36,9 +36,12 @@ fn past_stay(db: State, book_id: Str, time: Moment) -> Moment {
   claim if is_past_stay(db, book_id, time) { result == time }
 
   stay = db.books.get(book_id)?.stay else return time
-  history = db.entries.all_with_key(it => it.book, book_id).to_list()
-  times = history.filter(row => row.0 >= stay.entry_number).map(row => row.1.signature.at)
-  max(time, times.max() else time)
+  var latest = time
+  for row in db.entries.all_with_key(it => it.book, book_id) {
+    if row.key() >= stay.entry_number { latest = max(latest, row.value().signature.at) }
+  }
+
+  latest
 }
 
 spec fn is_past_stay(db: State, book_id: Str, time: Moment) -> Bool {

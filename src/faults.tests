@@ -25,7 +25,9 @@ test "an opening is saved once and for every book, even if the server crashes or
     same_call.send(opening)
     expect not look(ann, oak).value.is_closed
     for id in book_ids {
-      expect ann.send(Server.history.of_book(id)).count(entry => entry.event is :opened(_)) == 1
+      expect ann.send(Server.history.of_book(id, none)).entries
+          .count(entry => entry.event is :opened(_))
+        == 1
     }
   })
 }

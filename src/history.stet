@@ -20,10 +20,12 @@ pub data ShownEntry {
   books: List<Mention>,
   note: Text,
   corrections: List<Correction>,
+  corrections_from: Int?,  // If there are too many to list, the number of the first that is.
 }
 
 // The newest entries come first. `older` is what to pass as `before` for the following page.
 pub data HistoryPage { entries: List<ShownEntry>, older: Text? }
+pub data BookPage { entries: List<ShownEntry>, older: Int? }
 
 const page_size = 40
 const latest_count = 5
@@ -51,45 +53,80 @@ export query of_press(user: User, db: State, id: Text, before: Text?) -> History
   HistoryPage { entries: page.items, older: page.next }
 }
 
-// A book is pressed for days and not for years, so its history comes whole. The newest is first.
-export query of_book(user: User, db: State, id: Text) -> List<ShownEntry> {
+// It has the book's entries from number `older` up to `before`, and none stands for no limit.
+export query of_book(user: User, db: State, id: Text, before: Int?) -> BookPage {
   claim succeeds and every number: Int {
-    result.any(sent => sent.number == number)
-      == (db.entries.row(number) is some(entry) and entry.book_ids.has(id))
+    result.entries.any(sent => sent.number == number)
+      == (db.entries.row(number) is some(entry)
+        and entry.book_ids.has(id)
+        and number >= (result.older else number)
+        and number < (before else number + 1))
   }
 
-  claim succeeds and every sent in result {
+  claim succeeds and every sent in result.entries {
     db.entries.row(sent.number) is some(entry) and is_same(db, sent, entry)
   }
 
-  claim succeeds and result.size <= book_page_size
+  claim succeeds and result.entries.size <= book_page_size
 
-  access.entries_of_book(db, user, id)
-    .reversed()
-    .to_list()
-    .map(((number, entry)) => shown(db, number, entry))
+  // Only a full page has another after it, and that one begins where this one ends.
+  claim succeeds
+    and if result.older is some(older) {
+      result.entries.size == book_page_size and result.entries.any(sent => sent.number == older)
+    }
+
+  all_numbers = access.entries_of_book(db, user, id).keys()
+  wanted = all_numbers.filter(number => before is not some(end) or number < end)
+  (numbers, older) = newest(wanted, book_page_size)
+  entries = numbers.reversed().map(number => shown(db, number, db.entry(number)))
+  BookPage { entries, older }
 }
 
-// It's the entry as that was saved, with each of its corrections.
+// Returns the `count` highest numbers in order, and the lowest of those if any were left out.
+fn newest(numbers: [Int], count: Int) -> (List<Int>, Int?) {
+  proved require count > 0
+  claim every n: Int {
+    result.0.has(n) == (numbers.has(n) and n >= (result.1 else n))
+  }
+
+  claim result.0.size <= count
+  claim if result.1 is some(lowest) { result.0.size == count and result.0.has(lowest) }
+
+  in_order = numbers.sorted()
+  if in_order.size <= count { return (in_order, none) }
+  cut = in_order.size - count
+  (copy in_order[cut..], in_order[cut])
+}
+
+// It's the entry as that was saved, with its corrections.
 spec fn is_same(db: State, sent: ShownEntry, entry: Entry) -> Bool {
   sent.author == entry.signature.name
     and sent.at == entry.signature.at
     and sent.event == entry.event
     and sent.note == entry.note
-    and are_corrections_of(db, sent.number, sent.corrections)
+    and are_corrections_of(db, sent.number, sent.corrections, sent.corrections_from)
 }
 
-spec fn are_corrections_of(db: State, original: Int, corrections: [Correction]) -> Bool {
-  every number: Int {
-    corrections.any(sent => sent.number == number)
-      == (db.entries.row(number) is some(entry) and entry.event == :corrected(original))
-  }
+spec fn are_corrections_of(
+  db: State,
+  original: Int,
+  corrections: [Correction],
+  from: Int?,
+) -> Bool {
+  corrections.size <= most_corrections
+    and (from is none or corrections.size == most_corrections)
+    and every number: Int {
+      corrections.any(sent => sent.number == number)
+        == (db.entries.row(number) is some(entry)
+          and entry.event == :corrected(original)
+          and number >= (from else number))
+    }
 }
 
 fn shown(db: State, number: Int, entry: Entry) -> ShownEntry {
   claim result.number == number and is_same(db, result, entry)
-  claim result.corrections.size <= most_corrections
 
+  (corrections, corrections_from) = corrections_of(db, number)
   ShownEntry {
     number,
     author: entry.signature.name,
@@ -99,16 +136,22 @@ fn shown(db: State, number: Int, entry: Entry) -> ShownEntry {
     subject: entry.subject_id.map(id => mention_book(db, id)),
     books: entry.book_ids.map(id => mention_book(db, id)),
     note: entry.note,
-    corrections: corrections_of(db, number),
+    corrections,
+    corrections_from,
   }
 }
 
-fn corrections_of(db: State, original: Int) -> List<Correction> {
-  claim are_corrections_of(db, original, result)
+fn corrections_of(db: State, original: Int) -> (List<Correction>, Int?) {
+  claim are_corrections_of(db, original, result.0, result.1)
 
-  db.entries.all_with_key(it => it.corrects, original).to_list().map(((number, entry)) => {
+  all_numbers = db.entries.all_with_key(it => it.corrects, original).keys()
+  (numbers, from) = newest(all_numbers, most_corrections)
+  corrections = numbers.map(number => {
+    entry = db.entry(number)
     Correction { number, author: entry.signature.name, at: entry.signature.at, note: entry.note }
   })
+
+  (corrections, from)
 }
 
 pub fn mention_press(db: State, id: Str) -> Mention {

@@ -25,8 +25,16 @@ fn write_two(member: TestClient, flood: Flood, press_id: Str, book_id: Str) {
   }
 }
 
-fn check_is_small(entries: [ShownEntry]) {
-  expect entries.size <= 200 and entries.all(entry => entry.corrections.size <= 20)
+// Reads a book's history a page at a time, and checks that each page is small.
+pub fn whole_history(member: TestClient, book_id: Str) -> List<ShownEntry> {
+  var entries = List<ShownEntry>(), before: Int? = none
+  loop {
+    page = member.send(Server.history.of_book(book_id, before))
+    expect page.entries.size <= 200 and page.entries.all(entry => entry.corrections.size <= 20)
+    entries.extend(page.entries)
+    before = page.older
+    if before is none { return entries }
+  }
 }
 
 test "a long history of any kind comes in small pages, which have every entry once" with scenarios {
@@ -37,8 +45,6 @@ test "a long history of any kind comes in small pages, which have every entry on
     atlas = put_in(ann, oak, "Atlas")
     for _ in 0..105 { write_two(ann, flood, oak, atlas) }
 
-    entries = ann.send(Server.history.of_book(atlas))
-    check_is_small(entries)
-    expect entries.map(entry => entry.number) == List.filled_by(211, i => 212 - i)
+    expect whole_history(ann, atlas).map(entry => entry.number) == List.filled_by(211, i => 212 - i)
   })
 }

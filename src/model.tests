@@ -9,7 +9,7 @@ import ../share/press_details { PressDetails }
 import ../share/spans
 import ./account { joined, signed_in }
 import ./book_work { details_of, mark, minutes_pressed, placed }
-import ./history { HistoryPage, ShownEntry }
+import ./history { HistoryPage, ShownEntry, whole_history }
 import ./main { play }
 import ./notes
 import ./people { invited }
@@ -129,7 +129,7 @@ fn check_book(member: TestClient, model: Model, book: ModelBook, began: Moment) 
   expect (shown.placement.is_wet, shown.finding) == (book.is_wet, book.finding)
   expect shown.press?.id == book.press.map(press => model.presses[press].id)
   expect minutes_pressed(member, book.id) == book.minutes
-  check_history(model, member.send(Server.history.of_book(book.id)), book.slip, began)
+  check_history(model, whole_history(member, book.id), book.slip, began)
 
   // The story is worked out from the history alone, so this shows that the two agree.
   told = member.send(Server.story.of_book(book.id))

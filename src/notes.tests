@@ -16,13 +16,13 @@ test "a correction follows its entry into each history, and changes neither it n
     close_press(ann, oak)
     wait(20m)
     open_press(bo, oak)
-    opening = copy ann.send(Server.history.of_book(atlas))[0]
+    opening = copy ann.send(Server.history.of_book(atlas, none)).entries[0]
     fetch(ann, atlas)
     diary = put_in(bo, oak, "Diary")
     ann.send(Server.notes.correct(opening.number, "It was Cy who opened it."))
 
     for entries in [
-      bo.send(Server.history.of_book(atlas)),
+      bo.send(Server.history.of_book(atlas, none)).entries,
       bo.send(Server.history.of_press(oak, none)).entries,
     ] {
       corrected = entries.first_where(it => it.number == opening.number) else panic("it's gone")
@@ -31,7 +31,7 @@ test "a correction follows its entry into each history, and changes neither it n
         == ["ann: It was Cy who opened it."]
     }
 
-    expect bo.send(Server.history.of_book(diary)).size == 1
+    expect bo.send(Server.history.of_book(diary, none)).entries.size == 1
     expect minutes_pressed(bo, atlas) == 20
   })
 }
@@ -54,9 +54,9 @@ test "a note on a press reaches every book inside, and a note on a book only tha
     (atlas, diary) = (put_in(ann, oak, "Atlas"), put_in(bo, oak, "Diary"))
     bo.send(Server.notes.add_to_press(oak, "The platen isn't level."))
     bo.send(Server.notes.add_to_book(atlas, "Its spine sticks out."))
-    expect bo.send(Server.history.of_book(atlas))[..2].map(it => it.note)
+    expect bo.send(Server.history.of_book(atlas, none)).entries[..2].map(it => it.note)
       == ["Its spine sticks out.", "The platen isn't level."]
-    expect bo.send(Server.history.of_book(diary))[0].note == "The platen isn't level."
+    expect bo.send(Server.history.of_book(diary, none)).entries[0].note == "The platen isn't level."
     expect bo.send(Server.notes.add_to_press("none", "Hello.")) fails e and e.kind is :not_found
     expect bo.send(Server.notes.add_to_book("none", "Hello.")) fails e and e.kind is :not_found
   })

@@ -78,7 +78,7 @@ fn shown(db: State, user: User, id: Str) -> ShownPress {
 fn loose_since(db: State, id: Str, press: Press) -> Moment? {
   if press.is_closed() { return none }
   arrivals = db.books_in(id).filter_map(book_id => db.books.get(book_id)?.stay?.entry_number)
-  first = db.entries.get(try arrivals.min()) else panic("an entry put each book in")
+  first = db.entry(try arrivals.min())
   max(press.last_turn.at, first.signature.at)
 }
 

@@ -165,6 +165,11 @@ pub fn State.book(self, id: Str) -> Book {
   @books.get(id) else fail calls.not_found("There's no such book.")
 }
 
+// For a number that came from the register itself, since entries are never erased.
+pub fn State.entry(self, number: Int) -> Entry {
+  @entries.get(number) else panic("that entry exists")
+}
+
 pub fn State.books_in(self, press_id: Str) -> List<Text> {
   // The rules and the code both call this, so only this claim would notice a mistake in it.
   claim every id: Text {

@@ -2,10 +2,8 @@
 import time
 import server/backend { User }
 import ../share/events { Reason }
-import ../share/spans
 import ../share/spans { Condition, Span }
 import ./access
-import ./records { Entry }
 import ./state { State }
 
 // `span_index` is the span that it began, which lasts until the press is closed or the book is out.
@@ -22,17 +20,18 @@ pub data Opening {
 pub data Story { spans: List<Span> = [], openings: List<Opening> = [], blotter_changes: Int = 0 }
 
 export query of_book(user: User, db: State, id: Text) -> Story {
-  tell(id, db.book(id).owner_id, access.entries_of_book(db, user, id).to_list())
+  tell(id, db.book(id).owner_id, access.entries_of_book(db, user, id))
 }
 
-// The entries come oldest first, with their numbers.
-fn tell(book_id: Str, owner_id: Str, entries: [(Int, Entry)]) -> Story {
-  var story = Story {}, is_wet = false
+// The entries come oldest first, and one at a time, since a long history may not fit in memory.
+fn tell(book_id: Str, owner_id: Str, take entries: access.EntriesOf) -> Story {
+  var story = Story {}, is_wet = false, pressed = 0s
 
   // A closing that an earlier release saved has no `counts_from`. The nearest that this book's
   // history has is the latest time in its stay.
   var latest = Moment.epoch()
-  for (number, entry) in entries {
+  for row in take entries {
+    (number, entry) = (row.key(), row.value())
     (signature, is_subject) = (entry.signature, entry.subject_id == book_id)
     latest = max(latest, signature.at)
     match entry.event {
@@ -47,6 +46,7 @@ fn tell(book_id: Str, owner_id: Str, entries: [(Int, Entry)]) -> Story {
       :closed => story.begin(:pressed, entry.counts_from else latest)
       :blotters_changed => story.blotter_changes += 1
       :opened(reason) => {
+        pressed += story.spans.last()?.length(signature.at) else panic("the press was closed on it")
         story.begin(:loose, signature.at)
         story.openings.push(Opening {
           number,
@@ -54,7 +54,7 @@ fn tell(book_id: Str, owner_id: Str, entries: [(Int, Entry)]) -> Story {
           is_by_owner: signature.member_id == owner_id,
           reason,
           was_wet: is_wet,
-          pressed_before: spans.total(story.spans, :pressed, signature.at),
+          pressed_before: pressed,
           span_index: story.spans.size - 1,
         })
       }

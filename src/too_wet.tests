@@ -95,7 +95,7 @@ test "if a mark and an opening race, the opening never comes after the mark" wit
 
     simulate(only: [], () => {
       statuses = tasks.map_index(2, i => racers[i].send().status())
-      events = ann.send(Server.history.of_book(atlas)).map(entry => entry.event)
+      events = ann.send(Server.history.of_book(atlas, none)).entries.map(entry => entry.event)
       expect events[0] is :marked_wet
       expect events[1] == if statuses[0] == 403 { :closed } else { :opened(:fetch) }
     })

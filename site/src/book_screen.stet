@@ -1,7 +1,7 @@
-// One book: how far along it is, what has disturbed it, and its whole history.
+// One book: how far along it is, what has disturbed it, and its history.
 import ../../share/spans
 import ../../src/books { ShownBook }
-import ../../src/history
+import ../../src/history { HistoryPage }
 import ../../src/story { Story }
 import ./book_actions { BookActions }
 import ./book_parts { FindingBadge, Swatch, WetBadge }
@@ -10,12 +10,12 @@ import ./layout { Shell }
 import ./openings_table { OpeningsTable }
 import ./progress
 import ./time_strip { TimeStrip }
-import ./timeline { Timeline }
+import ./timeline { PagedTimeline }
 
-view BookScreen(id: Text) at "/books/{id}" in Shell {
+view BookScreen(id: Text, before: Int? = none) at "/books/{id}" in Shell {
   live book = await Server.books.one(id)
   live told = await Server.story.of_book(id)
-  live entries = await Server.history.of_book(id)
+  live page = await Server.history.of_book(id, before)
 
   <title>{@book.details.title}</title>
   <main class="flow">
@@ -34,7 +34,12 @@ view BookScreen(id: Text) at "/books/{id}" in Shell {
     </section>
     <section>
       <h2>"History"</h2>
-      <Timeline entries={@entries} book_id={id}/>
+      <PagedTimeline
+        page={HistoryPage { entries: @page.entries, older: @page.older.map(number => "{number}") }}
+        address="/books/{id}"
+        is_first_page={before is none}
+        book_id={id}
+      />
     </section>
   </main>
 }

@@ -34,14 +34,15 @@ pub view Timeline(entries: List<ShownEntry>, book_id: Str = "") {
   }
 }
 
-// A correction needs a row of its own only if what it corrects is on another page.
+// A correction needs a row of its own only if it isn't listed under an entry on this page.
 fn is_shown_with_original(entry: ShownEntry, entries: [ShownEntry]) -> Bool {
-  entry.event is :corrected(number) and entries.any(other => other.number == number)
+  entry.event is :corrected(_)
+    and entries.any(other => other.corrections.any(it => it.number == entry.number))
 }
 
 // One page of a long history. `address` is the screen that it's on.
-pub view PagedTimeline(page: HistoryPage, address: Href, is_first_page: Bool) {
-  <Timeline entries={page.entries}/>
+pub view PagedTimeline(page: HistoryPage, address: Href, is_first_page: Bool, book_id: Str = "") {
+  <Timeline entries={page.entries} book_id={book_id}/>
   <nav class="row" aria-label="Pages of the history">
     if not is_first_page { <a href={address}>"Newest entries"</a> }
     if page.older is some(older) {
@@ -65,6 +66,11 @@ view EntryRow(entry: ShownEntry, book_id: Str, on.correct) {
             if i > 0 { " · " }
             <a href="/books/{book.id}">{book.name}</a>
           }
+        </p>
+      }
+      if entry.corrections_from is some(first) {
+        <p class="reach">
+          "Its corrections before No. {first} are listed as entries of their own."
         </p>
       }
       for correction in entry.corrections { <CorrectionNote correction={correction}/> }

@@ -71,6 +71,30 @@ test "a long history comes in pages, and a correction of an old entry is on both
   })
 }
 
+test "a book's long history comes in pages too" {
+  play(() => {
+    ann = joined("ann")
+    atlas = put_in(ann, add_press("Oak"), "Atlas")
+    for n in 0..=200 { ann.send(Server.notes.add_to_book(atlas, "Note {n}")) }
+    tab = ann.open_tab("/books/{atlas}")
+    expect tab.count(css(".entry")) == 200 and tab.texts(css(".note"))[199] == "Note 1"
+    tab.click("Older entries")
+    expect tab.texts(css(".deed")) == ["ann added a note on “Atlas”", "ann put “Atlas” in Oak"]
+    expect tab.is_visible("Newest entries") and not tab.is_visible("Older entries")
+  })
+}
+
+test "corrections that are too many to list under their entry get rows of their own" {
+  play(() => {
+    (ann, _) = (joined("ann"), add_press("Oak"))
+    for number in 2..=23 { ann.send(Server.notes.correct(1, "Note {number}")) }
+    tab = ann.open_tab("/history")
+    expect tab.texts(css(".correction span")) == List.filled_by(20, i => "Note {i + 4}")
+    expect tab.texts(css(".note")) == ["Note 3", "Note 2"]
+    expect tab.is_visible("Its corrections before No. 4 are listed as entries of their own.")
+  })
+}
+
 test "the head renames a press, adds a note, retires it and brings it back" {
   play(() => {
     oak = add_press("Oak")

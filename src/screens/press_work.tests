@@ -59,7 +59,8 @@ test "a member opens a press, changes its blotters, closes it and tightens it" {
       tab.click(accept)
     }
 
-    entries = ann.send(Server.history.of_book(atlas)).filter(entry => entry.author == "bo")
+    entries =
+      ann.send(Server.history.of_book(atlas, none)).entries.filter(entry => entry.author == "bo")
     expect entries.map(entry => entry.event)
       == [:tightened, :closed, :blotters_changed, :opened(:blotters)]
     expect entries[3].note == "They're due."
@@ -110,6 +111,7 @@ test "a blotter change is recorded once, whatever the network does" {
     tab.set_network(each(:lost_request(1), :lost_reply(1), :repeat(5s)))
     tab.click("Record the change")
     wait(45s)
-    expect ann.send(Server.history.of_book(atlas)).size == 2 and tab.count(css("dialog")) == 0
+    expect ann.send(Server.history.of_book(atlas, none)).entries.size == 2
+      and tab.count(css("dialog")) == 0
   })
 }
