@@ -44,7 +44,11 @@ export query one(user: User, db: State, id: Text) -> ShownPress {
 // The opening dialog draws `books`, disables its button by `wet_refusal`, and sends `contents`
 // back.
 spec fn is_shown_truly(db: State, user: User, press: ShownPress) -> Bool {
-  press.contents.press_id == press.id
+  db.presses.row(press.id) is some(saved)
+    and press.details == saved.details
+    and press.is_retired == saved.is_retired
+    and press.turned_by == saved.last_turn.name
+    and press.contents.press_id == press.id
     and is_current(db, press.contents)
     and (press.wet_refusal is none) == may_disturb(db, press.id, user.id, user.role)
     and is_stack_shown_truly(db, user, press.id, press.books)

@@ -77,6 +77,10 @@ pub spec fn is_book_shown_truly(db: State, user: User, book: ShownBook) -> Bool 
     and book.owner == (db.names.row(saved.owner_id) else "")
     and book.is_mine == (saved.owner_id == user.id)
     and book.may_change == (saved.owner_id == user.id or is_head(user.role))
+    and book.press?.id == saved.stay?.press_id
+    and book.finding == saved.finding
+    and book.placement.book_id == book.id
+    and book.placement.entry_number == saved.stay?.entry_number
     and book.placement.is_wet == (saved.stay?.is_wet == true)
     and book.stopwatch == db.stopwatch_of(saved)
 }
