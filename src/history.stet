@@ -104,6 +104,9 @@ spec fn is_same(db: State, sent: ShownEntry, entry: Entry) -> Bool {
     and sent.at == entry.signature.at
     and sent.event == entry.event
     and sent.note == entry.note
+    and sent.press?.id == entry.press_id
+    and sent.subject?.id == entry.subject_id
+    and sent.books.map(book => book.id) == entry.book_ids
     and are_corrections_of(db, sent.number, sent.corrections, sent.corrections_from)
 }
 
@@ -115,12 +118,20 @@ spec fn are_corrections_of(
 ) -> Bool {
   corrections.size <= most_corrections
     and (from is none or corrections.size == most_corrections)
+    and corrections.all(sent => is_same_correction(db, sent))
     and every number: Int {
       corrections.any(sent => sent.number == number)
         == (db.entries.row(number) is some(entry)
           and entry.event == :corrected(original)
           and number >= (from else number))
     }
+}
+
+spec fn is_same_correction(db: State, sent: Correction) -> Bool {
+  db.entries.row(sent.number) is some(entry)
+    and sent.author == entry.signature.name
+    and sent.at == entry.signature.at
+    and sent.note == entry.note
 }
 
 fn shown(db: State, number: Int, entry: Entry) -> ShownEntry {
