@@ -2,8 +2,14 @@
 
 ## Open questions about the spec
 
+The first three are harms that the rules allow, so settle them before a release.
+
+- **Should a name stand for one person?** Two members can have the same name, and the history can't then tell them apart. A head can also take a member's name, open a press, and change it back. The entry then reads as that member's, and nothing records the renamings. A name or a title can be made of invisible characters too. We trust the head with names. The alternative is to refuse a name that's taken or invisible, and to put each renaming in the history.
+- **Can the server's clock be trusted?** If it's put forward while a press is closed, the books gain the jump. So a book that goes in and is closed on a clock 30 hours slow has 30 hours as soon as that's put right, and is called ready. We trust the clock. The alternative is to refuse work while it's behind the register's latest entry, which catches most slow clocks, but stops the whole workshop after a fast one.
+- **Should there be a limit on how much one member records?** There's none, and nothing can be erased. A member with a script can bury a history under hundreds of pages, slow down each closing of that press, make the list of books or a book's strip too large to draw, or fill the server. Each entry has their name, and the head can disable them. The alternative is a daily limit, which could refuse a real opening.
 - **Who may open a press that holds too-wet books of two owners?** The spec says "only that owner or the workshop head". We apply that to each book, so neither owner may, and only the head can until one of them lifts their mark. Letting either one open it would disturb the other's wet book.
 - **Who may mark a book as too wet?** The spec says "someone", and then "that owner". We let the book's owner or the head set and lift the mark. Either way, it's the owner who may then open the press.
+- **Should the sample be allowed in a real register?** The head is warned first, but once it's loaded, its made-up entries stay for good. The alternative is to offer it only on a server that's started for a trial.
 - **Should a refused opening appear in the history?** Nothing happened to the books, so we save nothing.
 - **Does a correction change a clock?** We take it to be words only. If someone forgot to record a closing, the books lose that time on the panel, and a note can say so.
 - **What if a press is closed while the server's clock is behind its books' histories?** Either the clock is wrong now, or it was fast before, and the server can't tell which. We count from the latest entry of the books inside, since a book that's called ready too soon is worse than one that stays in too long. If the clock was fast before, the books lose that much time, unless someone takes them all out and puts them in again. The panel says so.
@@ -46,10 +52,12 @@ The history:
 - A book that has had its time is shown as ready, and goes on gaining time until it's taken out.
 - Taking a book out lifts its too-wet mark. The mark never lapses by itself.
 - A correction is shown under the entry that it corrects, in every history that has that entry. If the entry has over 20, only the newest are, and the rest are listed as entries of their own. A correction can't itself be corrected, so add another to the same entry.
-- An entry keeps the name that its author had at the time. Members can't rename themselves, so that nobody can sign as someone else.
+- An entry keeps the name that its author had at the time. Members can't rename themselves, so that none of them can sign as someone else.
 - The history shows a book or a press under the name that it has today. Each renaming is an entry, which has the old name.
 - A book is reported as flat, still damp or warped when it's taken out. Its owner or the head can report again later, and pressing it again clears the report.
 - Two presses can't have names that differ only in case, spacing or invisible characters. A retired press leaves the panel and keeps its history, and nobody can open, close or tighten it or change its blotters. The head can bring it back, open or closed as it was.
 - A dialog for work at a press starts at its top, and goes back there if a book goes in or comes out meanwhile.
-- The panel warns of a press that has stood open for 15 minutes with books in it.
+- The panel warns of an open press once a book inside has been loose for 15 minutes. The time for which it stood empty doesn't count.
+- What's typed in a dialog for work or for a note stays while other people work.
+- No screen is drawn until the page has heard the server's time.
 - The sample can be loaded only into an empty register, and can't be erased afterwards. Its people are made up and can't sign in, and its entries are dated over the days before it was loaded. That is the only exception to the rules on names, times and clocks.
