@@ -22,7 +22,10 @@ export mutation put_in_new(
 ) -> Text {
   claim succeeds == (has_name(old db, old tx.user_id) and takes_a_book(old db, press_id))
   claim if succeeds { records(old db, db, :put_in(is_wet), press_id, "") }
-  claim if succeeds { (old db).books.row(result) is none and is_inside(db, result, press_id) }
+  claim if succeeds {
+    (old db).books.row(result) is none and is_inside(db, result, press_id)
+  }
+
   claim if succeeds {
     db.books.row(result) is some(book)
       and book.owner_id == old tx.user_id

@@ -30,7 +30,7 @@ pub data BookPage { entries: List<ShownEntry>, older: Int? }
 const page_size = 40
 const latest_count = 5
 
-// Anyone can add to a history and nobody can shorten it, so no reply may grow with one.
+// Anyone can add to a history and nobody can shorten it, so it's never sent whole.
 const book_page_size = 200
 const most_corrections = 20
 

@@ -76,7 +76,6 @@ test "the panel warns just when a book has lain loose for 15 minutes, and says f
   set_time_limit(2m)
   play(() => {
     (ann, oak) = (joined("ann"), add_press("Oak", 12))
-    tab = ann.open_tab("/")
 
     // Each book inside, with the minutes for which it has now been loose.
     var inside = List<(Text, Int)>(), is_closed = false
@@ -97,6 +96,7 @@ test "the panel warns just when a book has lain loose for 15 minutes, and says f
     }
 
     wait(10s)
+    tab = ann.open_tab("/")
     longest = inside.map(book => book.1).max() else 0
     expect tab.count(css(".alert")) == if longest >= 15 { 1 } else { 0 }
     if longest >= 15 {
