@@ -2,17 +2,7 @@
 
 ## Open questions about the spec
 
-The first three are harms that the rules allow, so settle them before a release.
-
-- **Should a name stand for one person?** Two members can have the same name, and the history can't then tell them apart. A head can also take a member's name, open a press, and change it back. The entry then reads as that member's, and nothing records the renamings. A name or a title can be made of invisible characters too. We trust the head with names. The alternative is to refuse a name that's taken or invisible, and to put each renaming in the history.
-- **Can the server's clock be trusted?** If it's put forward while a press is closed, the books gain the jump. So a book that goes in and is closed on a clock 30 hours slow has 30 hours as soon as that's put right, and is called ready. We trust the clock. The alternative is to refuse work while it's behind the register's latest entry, which catches most slow clocks, but stops the whole workshop after a fast one.
-- **Should there be a limit on how much one member records?** There's none, and nothing can be erased. A member with a script can bury a history under hundreds of pages, slow down each closing of that press, make the list of books or a book's strip too large to draw, or fill the server. Each entry has their name, and the head can disable them. The alternative is a daily limit, which could refuse a real opening.
-- **Who may open a press that holds too-wet books of two owners?** The spec says "only that owner or the workshop head". We apply that to each book, so neither owner may, and only the head can until one of them lifts their mark. Letting either one open it would disturb the other's wet book.
-- **Who may mark a book as too wet?** The spec says "someone", and then "that owner". We let the book's owner or the head set and lift the mark. Either way, it's the owner who may then open the press.
-- **Should the sample be allowed in a real register?** The head is warned first, but once it's loaded, its made-up entries stay for good. The alternative is to offer it only on a server that's started for a trial.
-- **Should a refused opening appear in the history?** Nothing happened to the books, so we save nothing.
-- **Does a correction change a clock?** We take it to be words only. If someone forgot to record a closing, the books lose that time on the panel, and a note can say so.
-- **What if a press is closed while the server's clock is behind its books' histories?** Either the clock is wrong now, or it was fast before, and the server can't tell which. We count from the latest entry of the books inside, since a book that's called ready too soon is worse than one that stays in too long. If the clock was fast before, the books lose that much time, unless someone takes them all out and puts them in again. The panel says so.
+None.
 
 ## Rules that must always hold
 
@@ -27,9 +17,9 @@ Who may do what:
 The presses:
 
 - A book gains pressing time only while its press is closed, and then gains all of it. Nothing that anyone records adds to or takes from the time that a book has had.
-- Time goes by the server's clock. If that has been set back, a closing counts from the latest entry that any book inside has had since it went in.
-- While a book is marked as too wet, nobody but its owner or the head records an opening of its press.
-- A refused attempt changes nothing, so it leaves every clock alone.
+- Time goes by the server's clock, which is trusted. If that has been set back, a closing counts from the latest entry that any book inside has had since it went in.
+- While a book is marked as too wet, nobody but its owner or the head records an opening of its press. So only the head opens a press that has two owners' wet books.
+- A refused attempt changes nothing, so it isn't recorded, and it leaves every clock alone.
 - Nobody records an opening without having been shown the books that are in the press at that moment.
 - A book goes in or comes out only while the press is open, and is in one press at most.
 - A press never holds more books than it has room for, and a retired one holds none.
@@ -40,6 +30,7 @@ The history:
 - Every change to a press or a book is recorded, by an entry that says just what changed. No entry says that one changed when it didn't.
 - Every entry has the name of the person who made it, which is never blank, and the server's time.
 - Nobody can change or erase an entry, not even the head. Nor can anyone delete a book or a press.
+- A correction is words only, and changes no clock.
 
 ## Other rules that a user would notice
 
@@ -50,6 +41,7 @@ The history:
 - Putting a book in or taking one out shifts the stack, so it appears in the histories of its neighbors too.
 - A note on a press appears in the history of every book inside. A note, a mark, an edit or a report on one book appears in its own history and its press's, and not in its neighbors'. Setting up a press appears in no book's.
 - A book that has had its time is shown as ready, and goes on gaining time until it's taken out.
+- After a closing on a clock that's behind, the panel says when the books will start to gain time. Taking them all out and putting them in again starts it at once.
 - Taking a book out lifts its too-wet mark. The mark never lapses by itself.
 - A correction is shown under the entry that it corrects, in every history that has that entry. If the entry has over 20, only the newest are, and the rest are listed as entries of their own. A correction can't itself be corrected, so add another to the same entry.
 - An entry keeps the name that its author had at the time. Members can't rename themselves, so that none of them can sign as someone else.
@@ -60,4 +52,5 @@ The history:
 - The panel warns of an open press once a book inside has been loose for 15 minutes. The time for which it stood empty doesn't count.
 - What's typed in a dialog for work or for a note stays while other people work.
 - No screen is drawn until the page has heard the server's time.
-- The sample can be loaded only into an empty register, and can't be erased afterwards. Its people are made up and can't sign in, and its entries are dated over the days before it was loaded. That is the only exception to the rules on names, times and clocks.
+- There's no limit on how much a member records.
+- The sample can be loaded into any empty register, after a warning, and into no other. It can't be erased afterwards. Its people are made up and can't sign in, and its entries are dated over the days before it was loaded. That is the only exception to the rules on names, times and clocks.
