@@ -7,17 +7,34 @@ import ./people
 import ./reset
 import ./roles { Role }
 
-// Returns someone whom the head has invited, and their account's id.
+// Returns someone whom the head has invited, and their account's id. Their `address`, which is the
+// part of their email address before the @, is their name in lower case.
 pub fn invited(name: Str, role: Role = :member) -> (TestClient, Text) {
-  (admin, since) = (signed_in("admin"), checkpoint())
-  admin.send(Server.people.invite(name, "{name}@example.com", role))
-  anonymous().send(Server.reset.set_password(mailed_code(name, since), "a-password"))
-  (signed_in(name), id_of(admin, name))
+  (address, since) = (name.lower_ascii(), checkpoint())
+  invite_as(address, name, role)
+  anonymous().send(Server.reset.set_password(mailed_code(address, since), "a-password"))
+  (signed_in(address), id_of(signed_in("admin"), address))
 }
 
-pub fn id_of(staff: TestClient, name: Str) -> Text {
+pub fn invite_as(address: Str, name: Str, role: Role = :member) {
+  signed_in("admin").send(Server.people.invite(name, "{address}@example.com", role))
+}
+
+pub fn rename_to(address: Str, name: Str) {
+  head = signed_in("admin")
+  person = listed(head, address)
+  _ = head.send(Server.people.rename(person.id, Edit.of(person.name, name)))
+}
+
+pub fn names_listed() -> List<Text> {
+  signed_in("admin").send(Server.people.list()).map(person => Text(person.name)).sorted()
+}
+
+pub fn id_of(staff: TestClient, address: Str) -> Text { listed(staff, address).id }
+
+fn listed(staff: TestClient, address: Str) -> Person {
   everyone = staff.send(Server.people.list())
-  copy (everyone.first_where(it => it.email == "{name}@example.com") else panic("not listed")).id
+  copy (everyone.first_where(it => it.email == "{address}@example.com") else panic("not listed"))
 }
 
 test "the head invites another head, demotes them, and disables them" with scenarios, test_tabs {
@@ -81,5 +98,25 @@ test "withdrawing an invitation that has been accepted doesn't cost a member the
     expect head.send(Server.people.invite("Amy", "ann@example.com", :member)) fails e
       and e.code == "taken"
     expect ann.send(Server.account.me()).name == "ann"
+  })
+}
+
+test "the head is told at the field that a name is taken" with scenarios, test_tabs {
+  play(() => {
+    _ = invited("Ann")
+    office = signed_in("admin").open_tab("/people")
+    office.type("Their name", "Ann")
+    office.type("Their email", "cy@example.com")
+    office.click("Invite")
+    expect office.is_visible("That name belongs to someone else.")
+    expect office.attribute("Their name", "aria-invalid") == "true"
+
+    office.reload()
+    office.click("Change Workshop head")
+    office.click("Rename")
+    office.type("Name", "Ann")
+    office.click("Save")
+    expect office.is_visible("That name belongs to someone else.")
+    expect office.is_visible("Account of Workshop head")
   })
 }
