@@ -12,7 +12,7 @@ import ./book_work { details_of, mark, minutes_pressed, placed }
 import ./history { HistoryPage, ShownEntry, whole_history }
 import ./main { play }
 import ./notes
-import ./people { invited }
+import ./people
 import ./plain_bindery { Deed, Model, ModelBook, ModelPress, Step, head, one_wait }
 import ./press_setup
 import ./press_work { look }
@@ -21,12 +21,15 @@ import ./story
 import ./books
 
 const press_names: List<Text> = ["Oak", "Iron", "Ash", "OAK"]
+const person_names: List<Text> = ["ann", "ANN", "bo", "Cy", "Di", "Ed", "Flo", "Workshop head"]
 const step_count = 500
 
 fn draw(edit rng: random.Rng, model: Model, count: Int) -> Step {
   Step {
     deed: Deed.all[rng.below(Deed.all.size)],
     person: rng.below(3),
+    renamed: rng.below(3),
+    name: person_names[rng.below(person_names.size)],
     press: rng.below(max(model.presses.size, 1)),
     book: rng.below(max(model.books.size, 1)),
     line: rng.below(max(model.lines.size, 1)),
@@ -52,7 +55,7 @@ fn next_step(edit rng: random.Rng, model: Model, count: Int) -> Step {
 }
 
 // Does the step on the server, and returns the id of any new book or press.
-fn perform(step: Step, member: TestClient, model: Model, ann_id: Str) -> Text {
+fn perform(step: Step, member: TestClient, model: Model, ids: [Text]) -> Text {
   (press, book, words) = (model.presses[step.press], model.books[step.book], step.words)
   match step.deed {
     :wait => wait(one_wait)
@@ -76,7 +79,10 @@ fn perform(step: Step, member: TestClient, model: Model, ann_id: Str) -> Text {
     :revise_press => _ =
       member.send(Server.press_setup.revise(press.id, Edit.of(press.details, step.press_details)))
     :toggle_retired => member.send(Server.press_setup.set_retired(press.id, not press.is_retired))
-    :rename_person => _ = member.send(Server.people.rename(ann_id, Edit.of(model.names[0], words)))
+    :rename_person => {
+      (id, was) = (ids[step.renamed], model.names[step.renamed])
+      _ = member.send(Server.people.rename(id, Edit.of(was, step.name)))
+    }
   }
 
   ""
@@ -156,14 +162,14 @@ test "the server agrees with a plain model, through a restart" with scenarios {
   set_time_limit(5m)
   seed = each(0..4)
   play(() => {
-    (ann, ann_id) = invited("ann")
-    people = [ann, joined("bo"), signed_in("admin")]
+    people = [joined("ann"), joined("bo"), signed_in("admin")]
+    ids = people.map(person => person.send(Server.account.me()).id)
     began = people[0].send(Server.presses.server_time())
     var rng = random.new(seed), accepted = Set<Deed>()
     var model = set_up(people, edit rng)
     for count in 0..step_count {
       step = next_step(edit rng, model, count)
-      done: Text? = perform(step, people[step.person], model, ann_id) catch refusal {
+      done: Text? = perform(step, people[step.person], model, ids) catch refusal {
         expect refusal.kind is :forbidden | :invalid
         none
       }
@@ -194,15 +200,15 @@ test "each book's strip adds up to its clock, however the server's clock is move
   set_time_limit(5m)
   seed = each(0..4)
   play(() => {
-    (ann, ann_id) = invited("ann")
-    people = [ann, joined("bo"), signed_in("admin")]
+    people = [joined("ann"), joined("bo"), signed_in("admin")]
+    ids = people.map(person => person.send(Server.account.me()).id)
     var rng = random.new(seed)
     var model = set_up(people, edit rng)
     for count in 0..step_count {
       if rng.below(10) == 0 { move_clock(1m * (rng.below(241) - 120)) }
       step = next_step(edit rng, model, count)
       if model.allows(step) {
-        model.apply(step, perform(step, people[step.person], model, ann_id))
+        model.apply(step, perform(step, people[step.person], model, ids))
       }
     }
 

@@ -27,10 +27,13 @@ pub type Deed =
   | toggle_retired
   | rename_person
 
-// Each deed uses the fields that it needs. `press`, `book` and `line` are positions in the Model.
+// Each deed uses the fields that it needs. `renamed`, `press`, `book` and `line` are positions in
+// the Model.
 pub data Step {
   deed: Deed,
   person: Int,
+  renamed: Int,
+  name: Text,
   press: Int,
   book: Int,
   line: Int,
@@ -64,7 +67,7 @@ pub data ModelPress {
 }
 
 // `waits` is how many waits had passed when it was written.
-pub data Line { author: Text, waits: Int, event: Event, note: Text, subject: Int? }
+pub data Line { person: Int, author: Text, waits: Int, event: Event, note: Text, subject: Int? }
 
 pub data Model {
   names: List<Text> = ["ann", "bo", "Workshop head"],
@@ -100,8 +103,15 @@ pub fn Model.allows(self, step: Step) -> Bool {
       and (namesake is none or namesake == step.press)
       and press.stack.size <= step.press_details.capacity
     :toggle_retired => is_head and press.stack.is_empty()
-    :rename_person => is_head
+    :rename_person => is_head and @owners_of(step.name).all(owner => owner == step.renamed)
   }
+}
+
+// Everyone who has this name or has written under it.
+fn Model.owners_of(self, name: Str) -> List<Int> {
+  today = List.filled_by(@names.size, person => (person, copy @names[person]))
+  earlier = @lines.map(line => (line.person, copy line.author))
+  (today + earlier).filter(it => it.1.equals_no_case_ascii(name)).map(it => it.0)
 }
 
 // `new_id` is what the server called a new book or press.
@@ -168,7 +178,7 @@ pub fn Model.apply(edit self, step: Step, new_id: Str) {
       @presses[step.press].is_retired = is_retired
       @write_set_up(step, if is_retired { :retired } else { :restored })
     }
-    :rename_person => @names[0] = step.words
+    :rename_person => @names[step.renamed] = step.name
   }
 }
 
@@ -200,7 +210,8 @@ fn Model.correct(edit self, step: Step) {
 
 // Returns the new entry's number.
 fn Model.write(edit self, step: Step, event: Event, note: Str, subject: Int? = none) -> Int {
-  @lines.push(Line { author: @names[step.person], waits: @waits, event, note, subject })
+  person = step.person
+  @lines.push(Line { person, author: @names[person], waits: @waits, event, note, subject })
   @lines.size
 }
 

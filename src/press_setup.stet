@@ -1,9 +1,9 @@
 // How the workshop head adds presses, changes them and retires them.
 import calls { Edit }
-import unicode
 import server/backend { Staff, Tx }
 import ../share/press_details { PressDetails }
 import ./changes
+import ./names { as_read }
 import ./state { State }
 
 export mutation add(_: Staff, edit db: State, edit tx: Tx, details: PressDetails) -> Text {
@@ -47,10 +47,4 @@ fn check_name_is_free(db: State, id: Str, name: Str) {
       fail calls.invalid("Another press already has that name.", field: "name")
     }
   }
-}
-
-// A browser draws any run of spaces as one, and some characters not at all.
-fn as_read(name: Str) -> Text {
-  visible = unicode.split_where(name, unicode.is_default_ignorable).join("")
-  unicode.name_key(unicode.words(visible).join(" "))
 }

@@ -4,8 +4,9 @@
 import server/backend { Tx, User }
 import ../share/events { Event }
 import ./books { Placement, ShownBook }
+import ./names { as_read }
 import ./presses { Contents }
-import ./records { Entry }
+import ./records { Entry, is_made_up }
 import ./state { State }
 
 const head_rank = 5
@@ -41,6 +42,21 @@ pub spec fn may_disturb(db: State, press_id: Str, member_id: Str, rank: Int) -> 
 
 // Every member is named as they're invited.
 pub spec fn has_name(db: State, member_id: Str) -> Bool { db.names.row(member_id) is not none }
+
+// Another account has this name, or has made an entry under it.
+pub spec fn is_someone_elses(db: State, name: Str, member_id: Str) -> Bool {
+  (any id: Text {
+    db.names.row(id) is some(theirs) and is_namesake(id, theirs, member_id, name)
+  })
+    or any number: Int {
+      db.entries.row(number)?.signature is some(it)
+        and is_namesake(it.member_id, it.name, member_id, name)
+    }
+}
+
+spec fn is_namesake(id: Str, theirs: Str, member_id: Str, name: Str) -> Bool {
+  id != member_id and not is_made_up(id) and as_read(theirs) == as_read(name)
+}
 
 // The caller can sign an entry, and is the book's owner or the head.
 pub spec fn may_handle(db: State, tx: Tx, book_id: Str) -> Bool {

@@ -4,9 +4,13 @@ import ../share/book_details { BookDetails, Finding }
 import ../share/events { Event, Note }
 import ../share/press_details { PressDetails }
 import ../share/stopwatch { Stopwatch }
+import ./names { as_read }
 
 // Who did something and when. It has the name that they had then.
 pub data Signature { member_id: Text, name: Text, at: Moment }
+
+// The sample's people have rows in `names` and sign entries, but have no accounts.
+pub fn is_made_up(member_id: Str) -> Bool { member_id.starts_with("sample-") }
 
 pub data Press {
   details: PressDetails,
@@ -69,6 +73,7 @@ pub data EntryIndexes {
   press: store.Index<Text>,
   book: store.Index<Text>,
   corrects: store.Index<Int>,
+  signed_as: store.Index<Text>,
 }
 
 pub EntryIndexes is store.Indexes<Int, Entry> {
@@ -81,6 +86,11 @@ pub EntryIndexes is store.Indexes<Int, Entry> {
       @corrects.has(number) == (old @corrects.has(number) or entry.event == :corrected(number))
     }
 
+    claim every name: Text {
+      @signed_as.has(name) == (old @signed_as.has(name) or name == as_read(entry.signature.name))
+    }
+
+    @signed_as.add(as_read(entry.signature.name))
     if entry.press_id is some(id) { @press.add(id) }
     for book_id in entry.book_ids { @book.add(book_id) }
     if entry.event is :corrected(number) { @corrects.add(number) }

@@ -3,7 +3,7 @@
 import ../share/events { Event }
 import ../share/stopwatch { Stopwatch }
 import ./clocks
-import ./records { Book, Entry, Press, Stay }
+import ./records { Book, Entry, Press, Stay, is_made_up }
 import ./state { State }
 
 // The entry that the change has added, if any.
@@ -163,6 +163,16 @@ pub fn entry_describes_press(before: State, after: State) -> Bool {
       and new_press == Press { ..was, is_retired: not was.is_retired }
     else => new_press == old_press
   }
+}
+
+// ## Names
+// These look only at names that change, so a row that an earlier release saved goes on working.
+
+pub fn new_names_are_free(before: State, after: State) -> Bool {
+  after.names.all_changes(before.names, (id, _, new_name) => {
+    name = new_name else return true
+    is_made_up(id) or not after.is_name_taken(name, id)
+  })
 }
 
 // ## Who may change what

@@ -5,7 +5,9 @@ import server/members
 import server/saved_state
 import server/store
 import ../share/stopwatch { Stopwatch }
-import ./records { Book, BookIndexes, Entry, EntryIndexes, Press, Signature }
+import ./names { as_read }
+import ./promises
+import ./records { Book, BookIndexes, Entry, EntryIndexes, Press, Signature, is_made_up }
 import ./roles
 import ./roles { Role }
 import ./rules
@@ -52,14 +54,20 @@ pub State is saved_state.Stored {
   // that no mutation can break one. state.tests breaks each on purpose.
   fn rules(before: State, after: State, edit tx: saved_state.Tx) {
     // A new table won't compile until it's listed here. Give it its rules in rules.stet.
-    State { names, presses: _, books: _, entries: _, has_sample } = after
+    State { names: _, presses: _, books: _, entries: _, has_sample } = after
     is_head = roles.is_head(tx.role)
 
     kept_names = tx.keeps_rule(
       "only the head names people",
-      is_head or names.all_changes(before.names, (_, _, _) => false),
+      is_head or after.names.all_changes(before.names, (_, _, _) => false),
     )
     proved require kept_names
+
+    kept_apart = tx.keeps_rule(
+      "nobody comes by a name that belongs to someone else",
+      rules.new_names_are_free(before, after),
+    )
+    proved require kept_apart
 
     // The sample is dated in the past, and signed by people who don't exist. It can go only into an
     // empty register, where there's no clock to upset and no history to falsify.
@@ -193,6 +201,26 @@ pub fn State.stopwatch_of(self, book: Book) -> Stopwatch {
   press = @presses.get(stay.press_id) else panic("presses are never deleted")
   gained = press.stopwatch.banked - stay.start_reading
   Stopwatch { ..press.stopwatch, banked: book.banked + gained }
+}
+
+// Whether the name belongs to an account other than this one.
+pub fn State.is_name_taken(self, name: Str, member_id: Str) -> Bool {
+  // The rules and the code both call this, so only this claim would notice a mistake in it.
+  claim result == promises.is_someone_elses(self, name, member_id)
+
+  wanted = as_read(name)
+  for row in @names.all() {
+    id = row.key()
+    prove @names.row(id) == row.value()
+    if id != member_id and not is_made_up(id) and as_read(row.value()) == wanted { return true }
+  }
+
+  for row in @entries.all_with_key(it => it.signed_as, wanted) {
+    id = row.value().signature.member_id
+    if id != member_id and not is_made_up(id) { return true }
+  }
+
+  false
 }
 
 pub fn State.next_number(self) -> Int { @entries.size() + 1 }

@@ -53,6 +53,24 @@ test "only the head names people" {
   expect broken_by("ann", db => db.names.put("ann", "bo")) == "only the head names people"
 }
 
+test "nobody comes by a name that belongs to someone else" {
+  rule = "nobody comes by a name that belongs to someone else"
+  var before = workshop()
+  before.names.put("ann", "Ann Holm")
+  for id in ["hilde", "bo", "cy"] {
+    for name in ["Ann Holm", "ann", " ANN\u{200b}"] {
+      expect broken_from(before, "hilde", db => db.names.put(id, name)) == rule
+      expect broken_from(before, "hilde", db => db.names.put("ann", name)) == ""
+    }
+  }
+
+  given_twice = broken_by("hilde", db => {
+    for id in ["ann", "bo"] { db.names.put(id, "Di") }
+  })
+
+  expect given_twice == rule
+}
+
 test "not even the head changes or erases an entry" {
   rule = "nobody changes or erases an entry"
   expect broken_by("hilde", db => db.entries.remove(1)) == rule
