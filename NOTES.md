@@ -32,6 +32,11 @@ The history:
 - Nobody can change or erase an entry, not even the head. Nor can anyone delete a book or a press.
 - A correction is words only, and changes no clock.
 
+Names:
+
+- Nobody, not even the head, can come by a name that another account has, or has made an entry under. Invited and disabled accounts count.
+- No renaming changes a saved entry.
+
 ## Other rules that a user would notice
 
 - A tightening is either the closing of an open press, which starts its clocks, or another turn on a closed one, which leaves them running.
@@ -45,6 +50,9 @@ The history:
 - Taking a book out lifts its too-wet mark. The mark never lapses by itself.
 - A correction is shown under the entry that it corrects, in every history that has that entry. If the entry has over 20, only the newest are, and the rest are listed as entries of their own. A correction can't itself be corrected, so add another to the same entry.
 - An entry keeps the name that its author had at the time. Members can't rename themselves, so that none of them can sign as someone else.
+- Inviting or renaming with a taken name is refused with "That name belongs to someone else." Nothing changes, and no mail goes out. People's names are compared as presses' are. A person's own entries don't keep them from a name, and one that has no entry is free once it's given up or its invitation is withdrawn.
+- A head who's added at start-up gets the first free name of "Workshop head", "Workshop head 2" and so on.
+- Two people whom an earlier release gave the same name can both keep it just as it's written, and be invited again under it. Either can be given a free name.
 - The history shows a book or a press under the name that it has today. Each renaming is an entry, which has the old name.
 - A book is reported as flat, still damp or warped when it's taken out. Its owner or the head can report again later, and pressing it again clears the report.
 - Two presses can't have names that differ only in case, spacing or invisible characters. A retired press leaves the panel and keeps its history, and nobody can open, close or tighten it or change its blotters. The head can bring it back, open or closed as it was.
@@ -53,4 +61,4 @@ The history:
 - What's typed in a dialog for work or for a note stays while other people work.
 - No screen is drawn until the page has heard the server's time.
 - There's no limit on how much a member records.
-- The sample can be loaded into any empty register, after a warning, and into no other. It can't be erased afterwards. Its people are made up and can't sign in, and its entries are dated over the days before it was loaded. That is the only exception to the rules on names, times and clocks.
+- The sample can be loaded into any empty register, after a warning, and into no other. It can't be erased afterwards. Its people are made up, take no names, and can't sign in or be renamed, and its entries are dated over the days before it was loaded. That is the only exception to the rules on names, times and clocks.

@@ -9,6 +9,8 @@ import server/members
 import server/password_reset
 import ./account { UserName }
 import ./account_mail
+import ./promises { is_someone_elses }
+import ./records { is_made_up }
 import ./roles
 import ./roles { Role }
 import ./state { database, State }
@@ -22,9 +24,21 @@ pub fn add_first_head() {
     Role.head.rank(),
     (draft, head) => {
       if not roles.is_head(draft.tx.role) { panic("this change is made as the new head") }
-      draft.state.names.insert(head.id, "Workshop head")
+      draft.state.names.insert(head.id, name_for_head(draft.state, head.id))
     },
   )
+}
+
+fn name_for_head(db: State, id: Str) -> UserName {
+  claim not is_someone_elses(db, result, id)
+
+  var name = "Workshop head", number = 1
+  while db.is_name_taken(name, id) {
+    number += 1
+    name = "Workshop head {number}"
+  }
+
+  name
 }
 
 pub data Person {
@@ -63,7 +77,7 @@ Invitation is backend.Change {
   fn save(self, staff: Staff, edit db: State, edit tx: Tx) {
     member = password_reset.invite(edit tx, @email, members.as_staff(staff), database)
     members.set_role(edit tx, member.id, @role.rank(), members.as_staff(staff), database)
-    db.names.put(member.id, @name)
+    give_name(edit db, member.id, @name)
   }
 }
 
@@ -75,10 +89,30 @@ export mutation withdraw(staff: Staff, edit db: State, edit tx: Tx, id: Text) {
 
 // Entries that they've already made keep the old name.
 export mutation rename(_: Staff, edit db: State, id: Text, name: Edit<UserName>) -> UserName {
+  claim identical(db.entries, (old db).entries)
+
+  // Any name is free to the sample's people, so their work could be passed off as a member's.
+  if is_made_up(id) {
+    fail calls.not_found("The sample's people have no accounts.")
+  }
+
   saved = db.names.get(id) else fail calls.not_found("That person has been removed.")
   new_name = name.over(saved)
-  db.names.put(id, new_name)
+  give_name(edit db, id, new_name)
   new_name
+}
+
+// Anyone may keep the name that they have, since an earlier release let two people share one.
+fn give_name(edit db: State, id: Str, name: UserName) {
+  claim succeeds == ((old db).names.row(id) == name or not is_someone_elses(old db, name, id))
+  claim if succeeds { db.names.row(id) == name } else { identical(db, old db) }
+
+  if db.names.get(id) == name { return }
+  if db.is_name_taken(name, id) {
+    fail calls.invalid("That name belongs to someone else.", field: "name")
+  }
+
+  db.names.put(id, name)
 }
 
 export mutation set_role(staff: Staff, edit _db: State, edit tx: Tx, id: Text, role: Role) {
