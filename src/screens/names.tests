@@ -1,0 +1,63 @@
+// Wherever the page says who did something, it gives their name then and their name today.
+import test_tabs { css }
+import server/scenarios { start, wait }
+import ../account { joined, signed_in }
+import ../book_work { put_in }
+import ../main { play }
+import ../notes
+import ../people { invite_as, rename_to }
+import ../press_setup { add_press }
+import ../press_work { close_press, look, open_press }
+
+with scenarios, test_tabs
+
+test "a press's card and every history follow a member's renamings, through a restart" {
+  set_time_limit(2m)
+  play(() => {
+    (ann, bo, oak) = (joined("Ann"), joined("Bo"), add_press("Oak"))
+    atlas = put_in(ann, oak, "Atlas")
+    close_press(ann, oak)
+    wait(5m)
+    panel = bo.open_tab("/")
+    rename_to("ann", "Ann Holm")
+    ann.send(Server.press_work.tighten(look(ann, oak), ""))
+    wait(3s)
+    expect panel.texts(css(".press-state")) == ["Closed for 5m, by Ann (now Ann Holm)"]
+    histories = ["/", "/books/{atlas}", "/presses/{oak}", "/history"]
+    for address in histories {
+      expect bo.open_tab(address).texts(css(".deed"))[..3] == [
+        "Ann Holm tightened Oak further",
+        "Ann (now Ann Holm) closed and tightened Oak",
+        "Ann (now Ann Holm) put “Atlas” in Oak",
+      ]
+    }
+
+    rename_to("ann", "Ann")
+    for is_restarted in [false, true] {
+      if is_restarted { start([]) }
+      expect bo.open_tab("/").texts(css(".press-state")) == ["Closed for 5m, by Ann"]
+      for address in histories {
+        expect bo.open_tab(address).texts(css(".deed strong"))[..3]
+          == ["Ann Holm (now Ann)", "Ann", "Ann"]
+      }
+    }
+  })
+}
+
+test "a head who opens a press under a passing name is named on the book's screen" {
+  play(() => {
+    (head, bo, oak) = (signed_in("admin"), joined("Bo"), add_press("Oak"))
+    atlas = put_in(bo, oak, "Atlas", is_wet: true)
+    close_press(bo, oak)
+    rename_to("admin", "Zed")
+    open_press(head, oak)
+    head.send(Server.notes.correct(4, "Only for a moment."))
+    rename_to("admin", "Workshop head")
+
+    tab = bo.open_tab("/books/{atlas}")
+    expect tab.texts(css(".deed"))[0] == "Zed (now Workshop head) opened Oak to check on the work"
+    expect tab.has_text(css(".correction"), "Correction by Zed (now Workshop head), ")
+    expect tab.texts(css("tbody td"))[1] == "Zed (now Workshop head)"
+    expect invite_as("zed", "Zed") fails e and e.message == "That name belongs to someone else."
+  })
+}
