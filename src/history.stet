@@ -2,6 +2,7 @@
 import server/backend { User }
 import ../share/events { Event }
 import ./access
+import ./promises { credits }
 import ./records { Entry }
 import ./state { State }
 
@@ -100,7 +101,7 @@ fn newest(numbers: [Int], count: Int) -> (List<Int>, Int?) {
 
 // It's the entry as that was saved, with its corrections.
 spec fn is_same(db: State, sent: ShownEntry, entry: Entry) -> Bool {
-  sent.author == entry.signature.name
+  credits(db, sent.author, entry.signature)
     and sent.at == entry.signature.at
     and sent.event == entry.event
     and sent.note == entry.note
@@ -129,7 +130,7 @@ spec fn are_corrections_of(
 
 spec fn is_same_correction(db: State, sent: Correction) -> Bool {
   db.entries.row(sent.number) is some(entry)
-    and sent.author == entry.signature.name
+    and credits(db, sent.author, entry.signature)
     and sent.at == entry.signature.at
     and sent.note == entry.note
 }

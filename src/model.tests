@@ -118,14 +118,16 @@ fn check_history(model: Model, newest_first: [ShownEntry], slip: [Int], began: M
   expect newest_first.reversed().map(entry => entry.number) == slip
   for entry in newest_first {
     (number, line) = (entry.number, model.lines[entry.number - 1])
-    expect (entry.author, entry.event, entry.note) == (line.author, line.event, line.note)
+    expect (entry.author, entry.event, entry.note) == (model.credit(line), line.event, line.note)
     expect (entry.at - began) / one_wait == line.waits
     expect entry.subject?.id == line.subject.map(book => model.books[book].id)
     expect entry.press?.id == model.presses.first_where(press => press.slip.has(number))?.id
     expect entry.books.map(book => book.id).sorted()
       == model.books.filter(book => book.slip.has(number)).map(book => book.id).sorted()
     expect entry.corrections.map(it => (it.author, it.note))
-      == model.lines.filter(it => it.event == :corrected(number)).map(it => (it.author, it.note))
+      == model.lines
+        .filter(it => it.event == :corrected(number))
+        .map(it => (model.credit(it), it.note))
   }
 }
 
@@ -144,6 +146,7 @@ fn check_book(member: TestClient, model: Model, book: ModelBook, began: Moment) 
   expect (spans.total(told.spans, :loose, now) + 30s) / 1m == book.loose_minutes
   expect told.openings.map(opening => opening.number)
     == book.slip.filter(number => model.lines[number - 1].event is :opened(_))
+  expect told.openings.all(it => it.author == model.credit(model.lines[it.number - 1]))
   expect told.blotter_changes
     == book.slip.count(number => model.lines[number - 1].event is :blotters_changed)
 }

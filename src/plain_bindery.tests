@@ -114,6 +114,12 @@ fn Model.owners_of(self, name: Str) -> List<Int> {
   (today + earlier).filter(it => it.1.equals_no_case_ascii(name)).map(it => it.0)
 }
 
+// Who the register says wrote the line.
+pub fn Model.credit(self, line: Line) -> Text {
+  today = @names[line.person]
+  if today == line.author { today } else { "{line.author} (now {today})" }
+}
+
 // `new_id` is what the server called a new book or press.
 pub fn Model.apply(edit self, step: Step, new_id: Str) {
   match step.deed {

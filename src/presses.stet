@@ -4,7 +4,7 @@ import server/backend { Now, User }
 import ../share/press_details { PressDetails }
 import ./access
 import ./books { Placement, ShownBook }
-import ./promises { is_book_shown_truly, is_current, may_disturb }
+import ./promises { credits, is_book_shown_truly, is_current, may_disturb }
 import ./records { Press }
 import ./state { State }
 
@@ -47,7 +47,7 @@ spec fn is_shown_truly(db: State, user: User, press: ShownPress) -> Bool {
   db.presses.row(press.id) is some(saved)
     and press.details == saved.details
     and press.is_retired == saved.is_retired
-    and press.turned_by == saved.last_turn.name
+    and credits(db, press.turned_by, saved.last_turn)
     and press.contents.press_id == press.id
     and is_current(db, press.contents)
     and (press.wet_refusal is none) == may_disturb(db, press.id, user.id, user.role)

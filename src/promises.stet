@@ -6,7 +6,7 @@ import ../share/events { Event }
 import ./books { Placement, ShownBook }
 import ./names { as_read }
 import ./presses { Contents }
-import ./records { Entry, is_made_up }
+import ./records { Entry, Signature, is_made_up }
 import ./state { State }
 
 const head_rank = 5
@@ -56,6 +56,12 @@ pub spec fn is_someone_elses(db: State, name: Str, member_id: Str) -> Bool {
 
 spec fn is_namesake(id: Str, theirs: Str, member_id: Str, name: Str) -> Bool {
   id != member_id and not is_made_up(id) and as_read(theirs) == as_read(name)
+}
+
+// It's the name that they signed with, followed by today's if that's different.
+pub spec fn credits(db: State, shown: Str, signed: Signature) -> Bool {
+  today = db.names.row(signed.member_id) else signed.name
+  if today == signed.name { shown == signed.name } else { shown == "{signed.name} (now {today})" }
 }
 
 // The caller can sign an entry, and is the book's owner or the head.

@@ -2,10 +2,10 @@
 import test_tabs { css }
 import server/scenarios { start, wait }
 import ../account { joined, signed_in }
-import ../book_work { put_in }
+import ../book_work { mark, put_in }
 import ../main { play }
 import ../notes
-import ../people { invite_as, rename_to }
+import ../people { invite_as, invited, rename_to }
 import ../press_setup { add_press }
 import ../press_work { close_press, look, open_press }
 
@@ -59,5 +59,39 @@ test "a head who opens a press under a passing name is named on the book's scree
     expect tab.has_text(css(".correction"), "Correction by Zed (now Workshop head), ")
     expect tab.texts(css("tbody td"))[1] == "Zed (now Workshop head)"
     expect invite_as("zed", "Zed") fails e and e.message == "That name belongs to someone else."
+  })
+}
+
+// It says "Zed", and never without "(now Ann)" after it.
+fn gives_both_names(text: Str) -> Bool {
+  text.contains("Zed") and not text.replace("Zed (now Ann)", "").contains("Zed")
+}
+
+test "no screen, dialog or refusal gives an old name by itself" {
+  set_time_limit(2m)
+  play(() => {
+    (zed, bo) = (invited("Zed", :head).0, joined("Bo"))
+    (oak, iron) = (add_press("Oak"), add_press("Iron"))
+    (atlas, diary) = (put_in(zed, oak, "Atlas"), put_in(zed, iron, "Diary"))
+    for id in [oak, iron] { close_press(zed, id) }
+    open_press(zed, oak)
+    zed.send(Server.press_work.change_blotters(look(zed, oak), ""))
+    mark(zed, diary, true)
+    zed.send(Server.notes.correct(7, "Sorry."))
+    correcting = bo.open_tab("/history")
+    correcting.click("Correct entry 7")
+    rename_to("zed", "Ann")
+    wait(3s)
+
+    expect gives_both_names(correcting.texts(css("dialog"))[0])
+    for address in ["/", "/history", "/presses/{oak}", "/presses/{iron}", "/books/{atlas}"] {
+      expect gives_both_names(bo.open_tab(address).screen())
+    }
+
+    expect open_press(bo, oak) fails e and gives_both_names(e.message)
+    expect bo.send(Server.press_work.tighten(look(bo, oak), "")) fails e
+      and gives_both_names(e.message)
+    expect close_press(bo, iron) fails e and gives_both_names(e.message)
+    expect put_in(bo, iron, "Ledger") fails e and gives_both_names(e.message)
   })
 }
