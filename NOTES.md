@@ -35,6 +35,7 @@ The history:
 Names:
 
 - Nobody, not even the head, can come by a name that another account has, or has made an entry under. Invited and disabled accounts count.
+- Whenever the register says who did something, it shows the name that they had then and the name that they have today.
 - No renaming changes a saved entry.
 
 ## Other rules that a user would notice
@@ -49,7 +50,8 @@ Names:
 - After a closing on a clock that's behind, the panel says when the books will start to gain time. Taking them all out and putting them in again starts it at once.
 - Taking a book out lifts its too-wet mark. The mark never lapses by itself.
 - A correction is shown under the entry that it corrects, in every history that has that entry. If the entry has over 20, only the newest are, and the rest are listed as entries of their own. A correction can't itself be corrected, so add another to the same entry.
-- An entry keeps the name that its author had at the time. Members can't rename themselves, so that none of them can sign as someone else.
+- An entry keeps the name that its author had at the time. If today's differs at all, even in case, both are shown, as "Ann (now Ann Holm)". That goes for corrections, a book's openings, a press's card and a refusal at a press too.
+- Members can't rename themselves, and renaming a person isn't an entry.
 - Inviting or renaming with a taken name is refused with "That name belongs to someone else." Nothing changes, and no mail goes out. People's names are compared as presses' are. A person's own entries don't keep them from a name, and one that has no entry is free once it's given up or its invitation is withdrawn.
 - A head who's added at start-up gets the first free name of "Workshop head", "Workshop head 2" and so on.
 - Two people whom an earlier release gave the same name can both keep it just as it's written, and be invited again under it. Either can be given a free name.

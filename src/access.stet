@@ -45,8 +45,8 @@ pub fn entries_of_book(db: State, _member: User, id: Str) -> EntriesOf {
 pub type PressAction = open | change_blotters | close | tighten | move_books
 
 // Returns why this can't be done to the press now, or none if it can.
-fn press_refusal(press: Press, action: PressAction) -> Text? {
-  (name, turner) = (press.details.name, press.last_turn.name)
+fn press_refusal(db: State, press: Press, action: PressAction) -> Text? {
+  (name, turner) = (press.details.name, db.credit(press.last_turn))
   if press.is_retired { return "{name} has been retired." }
   match (action, press.is_closed()) {
     (:open, false) => "{turner} has already opened {name}."
@@ -58,7 +58,7 @@ fn press_refusal(press: Press, action: PressAction) -> Text? {
 }
 
 pub fn check_press(db: State, id: Str, action: PressAction) {
-  if press_refusal(db.press(id), action) is some(reason) { fail calls.forbidden(reason) }
+  if press_refusal(db, db.press(id), action) is some(reason) { fail calls.forbidden(reason) }
 }
 
 pub fn check_may_open(db: State, press_id: Str, member_id: Str, rank: Int) {

@@ -141,7 +141,7 @@ fn shown(db: State, number: Int, entry: Entry) -> ShownEntry {
   (corrections, corrections_from) = corrections_of(db, number)
   ShownEntry {
     number,
-    author: entry.signature.name,
+    author: db.credit(entry.signature),
     at: entry.signature.at,
     event: entry.event,
     press: entry.press_id.map(id => mention_press(db, id)),
@@ -160,7 +160,12 @@ fn corrections_of(db: State, original: Int) -> (List<Correction>, Int?) {
   (numbers, from) = newest(all_numbers, most_corrections)
   corrections = numbers.map(number => {
     entry = db.entry(number)
-    Correction { number, author: entry.signature.name, at: entry.signature.at, note: entry.note }
+    Correction {
+      number,
+      author: db.credit(entry.signature),
+      at: entry.signature.at,
+      note: entry.note,
+    }
   })
 
   (corrections, from)

@@ -68,6 +68,6 @@ test "an entry keeps its author's name after they're renamed and have left" with
     close_press(ann, oak)
     _ = head.send(Server.people.rename(ann_id, Edit.of("ann", "Nobody")))
     head.send(Server.people.set_disabled(ann_id, true))
-    expect head.send(Server.history.of_workshop(none)).entries[0].author == "ann"
+    expect head.send(Server.history.of_workshop(none)).entries[0].author == "ann (now Nobody)"
   })
 }

@@ -72,7 +72,7 @@ fn shown(db: State, user: User, id: Str) -> ShownPress {
     details: press.details,
     is_retired: press.is_retired,
     contents: contents(db, id),
-    turned_by: press.last_turn.name,
+    turned_by: db.credit(press.last_turn),
     loose_since: loose_since(db, id, press),
     books: stack_of(db, user, id),
     wet_refusal: access.wet_refusal(db, id, user.id, user.role),

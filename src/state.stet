@@ -236,3 +236,12 @@ pub fn State.signature(self, tx: saved_state.Tx) -> Signature {
   name = @names.get(tx.user_id) else fail calls.forbidden("Your account has no name to sign with.")
   Signature { member_id: tx.user_id, name, at: tx.now }
 }
+
+// How to say who signed something. Never show a signature's name by itself, since it may be one
+// that nobody knows them by.
+pub fn State.credit(self, signed: Signature) -> Text {
+  match @names.get(signed.member_id) {
+    some(today) if today != signed.name => "{signed.name} (now {today})"
+    else => signed.name
+  }
+}

@@ -4,6 +4,7 @@ import server/backend { User }
 import ../share/events { Reason }
 import ../share/spans { Condition, Span }
 import ./access
+import ./promises { credits }
 import ./state { State }
 
 // `span_index` is the span that it began, which lasts until the press is closed or the book is out.
@@ -20,11 +21,17 @@ pub data Opening {
 pub data Story { spans: List<Span> = [], openings: List<Opening> = [], blotter_changes: Int = 0 }
 
 export query of_book(user: User, db: State, id: Text) -> Story {
-  tell(id, db.book(id).owner_id, access.entries_of_book(db, user, id))
+  claim if succeeds {
+    every opening in result.openings {
+      db.entries.row(opening.number) is some(entry) and credits(db, opening.author, entry.signature)
+    }
+  }
+
+  tell(db, id, db.book(id).owner_id, access.entries_of_book(db, user, id))
 }
 
 // The entries come oldest first, and one at a time, since a long history may not fit in memory.
-fn tell(book_id: Str, owner_id: Str, take entries: access.EntriesOf) -> Story {
+fn tell(db: State, book_id: Str, owner_id: Str, take entries: access.EntriesOf) -> Story {
   var story = Story {}, is_wet = false, pressed = 0s
 
   // A closing that an earlier release saved has no `counts_from`. The nearest that this book's
@@ -50,7 +57,7 @@ fn tell(book_id: Str, owner_id: Str, take entries: access.EntriesOf) -> Story {
         story.begin(:loose, signature.at)
         story.openings.push(Opening {
           number,
-          author: signature.name,
+          author: db.credit(signature),
           is_by_owner: signature.member_id == owner_id,
           reason,
           was_wet: is_wet,

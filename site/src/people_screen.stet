@@ -100,7 +100,9 @@ view RenameDialog(person: Person, on.close) {
     >
       <h2>"Rename {person.name}"</h2>
       <Field label="Name" value={edit @draft} required autofocus/>
-      <p class="muted">"Entries that are already in the history keep the old name."</p>
+      <p class="muted">
+        "Entries that are already in the history keep the old name, and show the new one beside it."
+      </p>
       <DialogButtons accept="Save" on.cancel={on.close()}/>
     </form>
   </dialog.Dialog>

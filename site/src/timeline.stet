@@ -25,9 +25,11 @@ pub view Timeline(entries: List<ShownEntry>, book_id: Str = "") {
     }
   </ol>
   if @correcting is some(entry) {
+    // The copy wouldn't follow a renaming, so the author is named only while the row is there.
+    author = entries.first_where(it => it.number == entry.number)?.author else "…"
     <NoteDialog
       heading="Correct entry {entry.number}"
-      detail="“{entry.author} {wording.deed(entry)}” stays as it is, and so do the clocks. Your note is shown under it."
+      detail="“{author} {wording.deed(entry)}” stays as it is, and so do the clocks. Your note is shown under it."
       on.add={await Server.notes.correct(entry.number, value)}
       on.close={@correcting = none}
     />
