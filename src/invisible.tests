@@ -1,12 +1,13 @@
 // A name or a title has to show as something.
 import calls { CallError, Edit }
+import random
 import test_tabs
 import server/scenarios
 import ../share/press_details { PressDetails }
 import ./account { joined, signed_in }
 import ./book_work { details_of, put_in }
 import ./main { play }
-import ./people { invite_as, names_listed, rename_to }
+import ./people { invite_as, rename_to }
 import ./press_setup { add_press }
 
 with scenarios
@@ -53,6 +54,32 @@ test "a name that shows as nothing is refused as a blank one is, in adding and i
 
     give(:rename, "李", oak, atlas)
     give(:edit_book, "📕", oak, atlas)
+  })
+}
+
+// Spaces, fillers, joiners, direction marks, selectors, tags, annotations and control characters.
+const unseen: List<Text> = [
+  " ", "\t", "\u{a0}", "\u{2003}", "\u{3000}", "\u{2800}", "\u{115f}", "\u{1160}", "\u{3164}",
+  "\u{ffa0}", "\u{ad}", "\u{34f}", "\u{180e}", "\u{200d}", "\u{2060}", "\u{2063}", "\u{feff}",
+  "\u{61c}", "\u{200e}", "\u{202e}", "\u{2066}", "\u{fe0f}", "\u{e0100}", "\u{e0041}", "\u{fff9}",
+  "\u{fffb}", "\u{fffc}", "\u{1}", "\u{7f}", "\u{9f}",
+]
+
+test "no mix of unseen characters is a name, or makes a taken name free, but one letter does" {
+  set_time_limit(3m)
+  naming = each(Naming.all)
+  play_with_atlas((oak, atlas) => {
+    _ = add_press("Workshop head")
+    var rng = random.new(1)
+    for first in unseen {
+      name = "\u{ad}{first}{unseen[rng.below(unseen.size)]}"
+      expect give(naming, name, oak, atlas) fails e and e.message == naming.refusal
+      if naming is not :add_book | :edit_book {
+        expect give(naming, "Workshop head{name}", oak, atlas) fails e and e.kind is :invalid
+      }
+    }
+
+    give(naming, "{unseen.join("")}x", oak, atlas)
   })
 }
 

@@ -3,6 +3,7 @@
 import ../share/events { Event }
 import ../share/stopwatch { Stopwatch }
 import ./clocks
+import ./names { is_visible }
 import ./records { Book, Entry, Press, Stay, is_made_up }
 import ./state { State }
 
@@ -173,6 +174,16 @@ pub fn new_names_are_free(before: State, after: State) -> Bool {
     name = new_name else return true
     is_made_up(id) or not after.is_name_taken(name, id)
   })
+}
+
+pub fn new_names_are_visible(before: State, after: State) -> Bool {
+  after.names.all_new_values(before.names, name => name, name => is_visible(name))
+    and after.presses.all_new_values(
+      before.presses,
+      it => it.details.name,
+      name => is_visible(name),
+    )
+    and after.books.all_new_values(before.books, it => it.details.title, title => is_visible(title))
 }
 
 // ## Who may change what

@@ -87,6 +87,12 @@ pub State is saved_state.Stored {
     )
     proved require kept_sample
 
+    kept_visible = tx.keeps_rule(
+      "a new name or title shows as something",
+      rules.new_names_are_visible(before, after),
+    )
+    proved require kept_visible
+
     kept_setup = tx.keeps_rule(
       "only the head sets up presses",
       is_head or rules.presses_are_as_set_up(before, after),

@@ -71,6 +71,15 @@ test "nobody comes by a name that belongs to someone else" {
   expect given_twice == rule
 }
 
+test "a new name or title shows as something" {
+  (rule, name) = ("a new name or title shows as something", "\u{3164}")
+  (press, book) = (PressDetails { ..oak, name }, BookDetails { ..atlas, title: name })
+  expect broken_by("hilde", db => db.names.put(each("ann", "cy"), name)) == rule
+  expect broken_by("hilde", db => changes.add_press(edit db, hilde, "elm", press)) == rule
+  expect broken_by("hilde", db => changes.revise_press(edit db, hilde, "oak", press)) == rule
+  expect broken_by("hilde", db => changes.revise_book(edit db, hilde, "atlas", book)) == rule
+}
+
 test "not even the head changes or erases an entry" {
   rule = "nobody changes or erases an entry"
   expect broken_by("hilde", db => db.entries.remove(1)) == rule
