@@ -6,6 +6,7 @@ import ../share/events { Note }
 import ./access
 import ./books { Placement }
 import ./changes
+import ./names { is_visible }
 import ./promises {
   has_name, is_inside, is_open_and_in_use, is_placed, may_handle, records, records_for_book,
   takes_a_book,
@@ -20,7 +21,10 @@ export mutation put_in_new(
   details: BookDetails,
   is_wet: Bool,
 ) -> Text {
-  claim succeeds == (has_name(old db, old tx.user_id) and takes_a_book(old db, press_id))
+  claim succeeds
+    == (has_name(old db, old tx.user_id)
+      and takes_a_book(old db, press_id)
+      and is_visible(details.title))
   claim if succeeds { records(old db, db, :put_in(is_wet), press_id, "") }
   claim if succeeds {
     (old db).books.row(result) is none and is_inside(db, result, press_id)
@@ -32,6 +36,7 @@ export mutation put_in_new(
       and book.details == details
   }
 
+  check_new_title(details.title)
   access.check_has_room(db, press_id)
   id = tx.new_id()
   changes.add_book(edit db, tx.user_id, id, details)
@@ -104,9 +109,17 @@ export mutation revise(
   id: Text,
   change: Edit<BookDetails>,
 ) -> BookDetails {
-  details = change.over(access.own_book(db, tx, id).details)
+  saved = access.own_book(db, tx, id).details
+  details = change.over(saved)
+  if details.title != saved.title { check_new_title(details.title) }
   changes.revise_book(edit db, db.signature(tx), id, details)
   details
+}
+
+fn check_new_title(title: Str) {
+  if not is_visible(title) {
+    fail calls.invalid("Enter a title of up to 80 characters.", field: "title")
+  }
 }
 
 // A board often warps only after the book has come out.

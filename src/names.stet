@@ -1,10 +1,18 @@
 // How a name reads on the screen, whether it's a person's, a press's or a book's.
 import unicode
 
-// A browser draws any run of spaces as one, and some characters not at all.
+// A browser draws any run of spaces as one, and some characters not at all. U+2800 is Braille's
+// space.
 pub fn as_read(name: Str) -> Text {
-  visible = unicode.split_where(name, unicode.is_default_ignorable).join("")
+  visible = unicode.split_where(name, is_unseen).join("").replace("\u{2800}", " ")
   unicode.name_key(unicode.words(visible).join(" "))
+}
+
+// Controls and U+FFF9 to U+FFFC have no shape, though Unicode doesn't call them ignorable.
+fn is_unseen(c: Char) -> Bool {
+  unicode.is_default_ignorable(c)
+    or c is '\u{fff9}'..='\u{fffc}'
+    or (unicode.category(c) is :control and not c.is_space())
 }
 
 // The saved types can't ask for this, since an earlier release saved names that aren't.

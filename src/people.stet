@@ -9,6 +9,7 @@ import server/members
 import server/password_reset
 import ./account { UserName }
 import ./account_mail
+import ./names { is_visible }
 import ./promises { is_someone_elses }
 import ./records { is_made_up }
 import ./roles
@@ -24,7 +25,8 @@ pub fn add_first_head() {
     Role.head.rank(),
     (draft, head) => {
       if not roles.is_head(draft.tx.role) { panic("this change is made as the new head") }
-      draft.state.names.insert(head.id, name_for_head(draft.state, head.id))
+      name = name_for_head(draft.state, head.id)
+      give_name(edit draft.state, head.id, name) catch _ { panic("that name is free") }
     },
   )
 }
@@ -102,12 +104,17 @@ export mutation rename(_: Staff, edit db: State, id: Text, name: Edit<UserName>)
   new_name
 }
 
-// Anyone may keep the name that they have, since an earlier release let two people share one.
+// Anyone may keep the name that they have, since an earlier release allowed any.
 fn give_name(edit db: State, id: Str, name: UserName) {
-  claim succeeds == ((old db).names.row(id) == name or not is_someone_elses(old db, name, id))
+  spec is_available = is_visible(name) and not is_someone_elses(old db, name, id)
+  claim succeeds == (is_available or (old db).names.row(id) == name)
   claim if succeeds { db.names.row(id) == name } else { identical(db, old db) }
 
   if db.names.get(id) == name { return }
+  if not is_visible(name) {
+    fail calls.invalid("Enter a name of up to 100 characters.", field: "name")
+  }
+
   if db.is_name_taken(name, id) {
     fail calls.invalid("That name belongs to someone else.", field: "name")
   }

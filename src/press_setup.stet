@@ -3,12 +3,12 @@ import calls { Edit }
 import server/backend { Staff, Tx }
 import ../share/press_details { PressDetails }
 import ./changes
-import ./names { as_read }
+import ./names { as_read, is_visible }
 import ./state { State }
 
 export mutation add(_: Staff, edit db: State, edit tx: Tx, details: PressDetails) -> Text {
   id = tx.new_id()
-  check_name_is_free(db, id, details.name)
+  check_new_name(db, id, details.name)
   changes.add_press(edit db, db.signature(tx), id, details)
   id
 }
@@ -20,8 +20,9 @@ export mutation revise(
   id: Text,
   change: Edit<PressDetails>,
 ) -> PressDetails {
-  details = change.over(db.press(id).details)
-  check_name_is_free(db, id, details.name)
+  saved = db.press(id).details
+  details = change.over(saved)
+  if details.name != saved.name { check_new_name(db, id, details.name) }
   count = db.book_count(id)
   if details.capacity < count {
     fail calls.invalid("It has {count} books in it now.", field: "capacity")
@@ -40,8 +41,14 @@ export mutation set_retired(_: Staff, edit db: State, edit tx: Tx, id: Text, is_
   changes.set_retired(edit db, db.signature(tx), id, is_retired)
 }
 
-// The history names presses, so two of the same name would make it ambiguous.
-fn check_name_is_free(db: State, id: Str, name: Str) {
+fn check_new_name(db: State, id: Str, name: Str) {
+  claim if succeeds { is_visible(name) }
+
+  if not is_visible(name) {
+    fail calls.invalid("Enter a name of up to 40 characters.", field: "name")
+  }
+
+  // The history names presses, so two of the same name would make it ambiguous.
   for row in db.presses.all() {
     if row.key() != id and as_read(row.value().details.name) == as_read(name) {
       fail calls.invalid("Another press already has that name.", field: "name")
