@@ -56,6 +56,15 @@ test "what doesn't fit the press's state is refused, with the reason" with scena
   })
 }
 
+test "a refusal at a press that has never been closed blames nobody" with scenarios {
+  play(() => {
+    (ann, oak) = (joined("ann"), add_press("Oak"))
+    expect open_press(ann, oak) fails e and e.message == "Oak hasn't been closed yet."
+    expect ann.send(Server.press_work.tighten(look(ann, oak), "")) fails e
+      and e.message == "Oak hasn't been closed yet."
+  })
+}
+
 test "a closing that arrives late doesn't close someone else's opening" with scenarios {
   play(() => {
     (ann, bo, oak) = (joined("ann"), joined("bo"), add_press("Oak"))

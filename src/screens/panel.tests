@@ -67,6 +67,25 @@ test "putting a book in a press that has stood empty for days raises no alarm" {
   })
 }
 
+test "a press that has never been closed doesn't say that whoever added it opened it" {
+  play(() => {
+    (ann, bo, oak) = (joined("Ann"), joined("Bo"), add_press("Oak"))
+    wait(72h)
+    _ = put_in(ann, oak, "Atlas")
+    wait(20m)
+    tab = ann.open_tab("/")
+    expect tab.texts(css(".press-state")) == ["Not yet closed"]
+    expect tab.has_text(css(".alert"), "Oak has stood open for 20m with books in it.")
+    tab.close()
+
+    close_press(ann, oak)
+    wait(1h)
+    open_press(bo, oak)
+    wait(5m)
+    expect ann.open_tab("/").texts(css(".press-state")) == ["Open for 5m, by Bo"]
+  })
+}
+
 type Move = put_in | take_out | close | open | wait
 type Moves = List<Move> where it.size <= 12
 
