@@ -183,6 +183,9 @@ test "the server agrees with a plain model, through a restart" with scenarios {
         _ = accepted.add(step.deed)
       }
 
+      press = model.presses[step.press]
+      expect people[1].send(Server.presses.one(press.id)).turned_by == model.turned_by(press)
+
       if count == step_count / 2 {
         kill()
         start([])

@@ -120,6 +120,12 @@ pub fn Model.credit(self, line: Line) -> Text {
   if today == line.author { today } else { "{line.author} (now {today})" }
 }
 
+// Who last closed or opened the press, if anyone has.
+pub fn Model.turned_by(self, press: ModelPress) -> Text? {
+  number = try press.slip.last_where(number => @lines[number - 1].event is :closed | :opened(_))
+  @credit(@lines[number - 1])
+}
+
 // `new_id` is what the server called a new book or press.
 pub fn Model.apply(edit self, step: Step, new_id: Str) {
   match step.deed {

@@ -4,7 +4,7 @@ import server/backend { Now, User }
 import ../share/press_details { PressDetails }
 import ./access
 import ./books { Placement, ShownBook }
-import ./promises { credits, is_book_shown_truly, is_current, may_disturb }
+import ./promises { credits, is_book_shown_truly, is_current, may_disturb, was_never_closed }
 import ./records { Press }
 import ./state { State }
 
@@ -17,7 +17,7 @@ pub data ShownPress {
   details: PressDetails,
   is_retired: Bool,
   contents: Contents,
-  turned_by: Text,
+  turned_by: Text?,        // who last closed or opened it, or none if it has never been closed
   loose_since: Moment?,    // since when it has stood open on a book that's inside
   books: List<ShownBook>,  // from the top of the stack down
   wet_refusal: Text?,      // why this member couldn't open it, once it's closed
@@ -47,7 +47,8 @@ spec fn is_shown_truly(db: State, user: User, press: ShownPress) -> Bool {
   db.presses.row(press.id) is some(saved)
     and press.details == saved.details
     and press.is_retired == saved.is_retired
-    and credits(db, press.turned_by, saved.last_turn)
+    and (press.turned_by is none) == was_never_closed(db, press.id)
+    and (press.turned_by is not some(name) or credits(db, name, saved.last_turn))
     and press.contents.press_id == press.id
     and is_current(db, press.contents)
     and (press.wet_refusal is none) == may_disturb(db, press.id, user.id, user.role)

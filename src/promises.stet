@@ -23,6 +23,14 @@ pub spec fn is_open_and_in_use(db: State, press_id: Str) -> Bool {
     and not press.is_retired
 }
 
+pub spec fn was_never_closed(db: State, press_id: Str) -> Bool {
+  every number: Int {
+    if db.entries.row(number) is some(entry) and entry.event == :closed {
+      entry.press_id != press_id
+    }
+  }
+}
+
 pub spec fn is_inside(db: State, book_id: Str, press_id: Str) -> Bool {
   db.books.row(book_id)?.stay?.press_id == press_id
 }

@@ -27,14 +27,17 @@ view PressState(press: ShownPress) {
   <p class="press-state">
     if press.is_retired {
       <span class="status">"Retired"</span>
-    } else if press.contents.is_closed {
-      <span class="status success">"Closed"</span>
-      " for {@elapsed}, by {press.turned_by}"
-    } else if is_loose(press) {
-      <span class="status warning">"Open"</span>
-      " for {@elapsed}, by {press.turned_by}"
-    } else {
+    } else if not press.contents.is_closed and press.books.is_empty() {
       <span class="status">"Open and empty"</span>
+    } else if press.turned_by is some(name) {
+      if press.contents.is_closed {
+        <span class="status success">"Closed"</span>
+      } else {
+        <span class="status warning">"Open"</span>
+      }
+      " for {@elapsed}, by {name}"
+    } else {
+      <span class="status warning">"Not yet closed"</span>
     }
   </p>
 }
