@@ -43,7 +43,7 @@ Names:
 
 - A tightening is either the closing of an open press, which starts its clocks, or another turn on a closed one, which leaves them running.
 - Blotters can be changed only while the press is open.
-- A new press starts open and empty.
+- A new press starts open and empty. Once it holds books, its card says "Not yet closed", with no time and no name, until it's first closed. A refusal to open or tighten it names nobody either.
 - A book enters the register when it's first put in a press. If it's taken out and pressed again, it keeps the time that it has had.
 - Putting a book in or taking one out shifts the stack, so it appears in the histories of its neighbors too.
 - A note on a press appears in the history of every book inside. A note, a mark, an edit or a report on one book appears in its own history and its press's, and not in its neighbors'. Setting up a press appears in no book's.

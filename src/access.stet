@@ -45,20 +45,23 @@ pub fn entries_of_book(db: State, _member: User, id: Str) -> EntriesOf {
 pub type PressAction = open | change_blotters | close | tighten | move_books
 
 // Returns why this can't be done to the press now, or none if it can.
-fn press_refusal(db: State, press: Press, action: PressAction) -> Text? {
-  (name, turner) = (press.details.name, db.credit(press.last_turn))
+fn press_refusal(press: Press, turned_by: Text?, action: PressAction) -> Text? {
+  name = press.details.name
   if press.is_retired { return "{name} has been retired." }
-  match (action, press.is_closed()) {
-    (:open, false) => "{turner} has already opened {name}."
-    (:tighten, false) => "{turner} has opened {name}, so it needs closing."
-    (:close, true) => "{turner} has already closed {name}."
-    (:change_blotters | :move_books, true) => "{turner} has closed {name}. Record an opening first."
-    else => none
+  needs_closed = action is :open | :tighten
+  if press.is_closed() == needs_closed { return none }
+  turner = turned_by else return "{name} hasn't been closed yet."
+  match action {
+    :open => "{turner} has already opened {name}."
+    :tighten => "{turner} has opened {name}, so it needs closing."
+    :close => "{turner} has already closed {name}."
+    :change_blotters | :move_books => "{turner} has closed {name}. Record an opening first."
   }
 }
 
 pub fn check_press(db: State, id: Str, action: PressAction) {
-  if press_refusal(db, db.press(id), action) is some(reason) { fail calls.forbidden(reason) }
+  refusal = press_refusal(db.press(id), db.turned_by(id), action)
+  if refusal is some(reason) { fail calls.forbidden(reason) }
 }
 
 pub fn check_may_open(db: State, press_id: Str, member_id: Str, rank: Int) {

@@ -73,7 +73,7 @@ fn shown(db: State, user: User, id: Str) -> ShownPress {
     details: press.details,
     is_retired: press.is_retired,
     contents: contents(db, id),
-    turned_by: db.credit(press.last_turn),
+    turned_by: db.turned_by(id),
     loose_since: loose_since(db, id, press),
     books: stack_of(db, user, id),
     wet_refusal: access.wet_refusal(db, id, user.id, user.role),

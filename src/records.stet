@@ -14,7 +14,7 @@ pub fn is_made_up(member_id: Str) -> Bool { member_id.starts_with("sample-") }
 
 pub data Press {
   details: PressDetails,
-  last_turn: Signature,  // who last opened or closed it
+  last_turn: Signature,  // who last opened or closed it, or who added it if nobody has
   stopwatch: Stopwatch = Stopwatch {},
   is_retired: Bool = false,
 }
@@ -73,6 +73,7 @@ pub data EntryIndexes {
   press: store.Index<Text>,
   book: store.Index<Text>,
   corrects: store.Index<Int>,
+  closes: store.Index<Text>,
   signed_as: store.Index<Text>,
 }
 
@@ -86,13 +87,18 @@ pub EntryIndexes is store.Indexes<Int, Entry> {
       @corrects.has(number) == (old @corrects.has(number) or entry.event == :corrected(number))
     }
 
+    claim every id: Text {
+      @closes.has(id) == (old @closes.has(id) or (entry.event == :closed and entry.press_id == id))
+    }
+
     claim every name: Text {
       @signed_as.has(name) == (old @signed_as.has(name) or name == as_read(entry.signature.name))
     }
 
-    @signed_as.add(as_read(entry.signature.name))
     if entry.press_id is some(id) { @press.add(id) }
     for book_id in entry.book_ids { @book.add(book_id) }
     if entry.event is :corrected(number) { @corrects.add(number) }
+    if entry.event is :closed and entry.press_id is some(id) { @closes.add(id) }
+    @signed_as.add(as_read(entry.signature.name))
   }
 }

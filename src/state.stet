@@ -251,3 +251,10 @@ pub fn State.credit(self, signed: Signature) -> Text {
     else => signed.name
   }
 }
+
+// Who last closed or opened the press, or none if it has never been closed.
+pub fn State.turned_by(self, press_id: Str) -> Text? {
+  press = @press(press_id)
+  if @entries.count_by(it => it.closes, press_id) == 0 { return none }
+  @credit(press.last_turn)
+}
