@@ -1,0 +1,2 @@
+
+1621729037 15112 31 2 5553
