@@ -11,7 +11,7 @@ import ../share/press_details { PressDetails }
 import ./account { mailed_code, signed_in }
 import ./book_work { details_of }
 import ./history
-import ./main { play }
+import ./main { play_on }
 import ./notes
 import ./people { invite_as, names_listed, rename_to }
 import ./press_setup
@@ -32,7 +32,7 @@ fn play_earlier(scene: fn() fails CallError) {
     ("data/state.1", journal),
     ("data/state.end", journal_end),
   ]
-  play(files: files, () => {
+  play_on(files, () => {
     for address in ["admin", "ann", "lee"] {
       since = checkpoint()
       anonymous().send(Server.reset.send_link("{address}@example.com"))
