@@ -114,3 +114,13 @@ test "a saved press names someone only if it has been closed" with test_tabs {
     expect press_named("Oak\u{2800}").turned_by == "Ann"
   })
 }
+
+test "a press with an invisible name has a link that can be hit, even once it's retired"
+    with test_tabs {
+  play_earlier(() => {
+    (head, id) = (signed_in("admin"), press_named("\u{3164}").id)
+    head.send(Server.press_setup.set_retired(id, each(false, true)))
+    link = head.open_tab("/").bounding_box(css("a[href='/presses/{id}']"))
+    expect link.width >= 24.0 and link.height >= 12.0
+  })
+}

@@ -117,6 +117,6 @@ test "the head is told at the field that a name is taken" with scenarios, test_t
     office.type("Name", "Ann")
     office.click("Save")
     expect office.is_visible("That name belongs to someone else.")
-    expect office.is_visible("Account of Workshop head")
+    expect office.attribute("Name", "aria-invalid") == "true"
   })
 }

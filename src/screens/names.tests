@@ -95,3 +95,14 @@ test "no screen, dialog or refusal gives an old name by itself" {
     expect put_in(bo, iron, "Ledger") fails e and gives_both_names(e.message)
   })
 }
+
+test "the longest names stay on a press's card" {
+  play(() => {
+    (ann, oak) = (joined("ann"), add_press("Oak"))
+    rename_to("ann", "W".repeat(100))
+    close_press(ann, oak)
+    rename_to("ann", "M".repeat(100))
+    tab = ann.open_tab("/")
+    expect tab.bounding_box(css(".press-state")).width <= tab.bounding_box(css(".press-card")).width
+  })
+}
