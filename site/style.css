@@ -86,9 +86,11 @@ dialog h2 { font-size: 1.3rem; overflow-wrap: anywhere }
 .press-card.loose { border-color: var(--warning-mark) }
 .press-card > header { display: grid; align-content: start; gap: .15rem }
 .press-card h2 { font-size: 1.2rem; overflow-wrap: anywhere }
+/* A press that an earlier release saved can have a name with no width. */
+.press-link { display: inline-block; min-width: 1.5rem }
 .press-card h2 a { color: inherit; text-decoration: none }
 .press-card h2 a:hover { text-decoration: underline }
-.press-state { color: var(--muted-foreground); font-size: .82rem }
+.press-state { color: var(--muted-foreground); font-size: .82rem; overflow-wrap: anywhere }
 .press-state .status { vertical-align: bottom }
 .press-controls { display: flex; flex-wrap: wrap; align-content: start; gap: .35rem .1rem }
 .press-controls > button { flex: 1 1 auto }

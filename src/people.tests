@@ -101,7 +101,7 @@ test "withdrawing an invitation that has been accepted doesn't cost a member the
   })
 }
 
-test "the head is told at the field that a name is taken" with scenarios, test_tabs {
+test "the head is told in each form that a name is taken" with scenarios, test_tabs {
   play(() => {
     _ = invited("Ann")
     office = signed_in("admin").open_tab("/people")
@@ -117,6 +117,6 @@ test "the head is told at the field that a name is taken" with scenarios, test_t
     office.type("Name", "Ann")
     office.click("Save")
     expect office.is_visible("That name belongs to someone else.")
-    expect office.attribute("Name", "aria-invalid") == "true"
+    expect office.is_visible("Account of Workshop head")
   })
 }

@@ -8,7 +8,7 @@ import ./progress
 pub view PressCard(press: ShownPress) {
   <article class="card press-card" class.loose={is_loose(press)} aria-label={press.details.name}>
     <header>
-      <h2><a href="/presses/{press.id}">{press.details.name}</a></h2>
+      <h2><a class="press-link" href="/presses/{press.id}">{press.details.name}</a></h2>
       <PressState press={press}/>
     </header>
     <PressDrawing press={press}/>
