@@ -49,6 +49,12 @@ try {
   const [{ number }] = await call("history/latest")
   await flood("notes/correct", { number, note: longest(500) })
 
+  // Going back to a name reads every entry that was made under it.
+  const { id, name } = await call("account/me")
+  await call("people/rename", { id, name: { was: name, now: longest(100) } })
+  await call("people/rename", { id, name: { was: longest(100), now: name } })
+  await call("people/rename", { id, name: { was: name, now: longest(100) } })
+
   await call("history/latest")
   await call("history/of_workshop")
   await call("history/of_press", { id: press })
