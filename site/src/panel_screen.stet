@@ -83,7 +83,9 @@ view RetiredPresses(presses: List<ShownPress>) {
   if not presses.is_empty() {
     <p class="row muted">
       "Retired:"
-      for press in presses { <a class="press-link" href="/presses/{press.id}">{press.details.name}</a> }
+      for press in presses {
+        <a class="press-link" href="/presses/{press.id}">{press.details.name}</a>
+      }
     </p>
   }
 }
