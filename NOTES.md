@@ -56,7 +56,7 @@ Names:
 - Inviting or renaming with a taken name is refused with "That name belongs to someone else." Nothing changes, and no mail goes out. People's names are compared as presses' are. A person's own entries don't keep them from a name, and one that has no entry is free once it's given up or its invitation is withdrawn.
 - A head who's added at start-up gets the first free name of "Workshop head", "Workshop head 2" and so on.
 - A name or title that shows as nothing is refused as a blank one is. U+2800 counts as a space. The invisible characters are Unicode's default ignorable ones, U+FFF9 to U+FFFC, and the control characters that aren't spaces.
-- A name or title is checked only when it changes, even if that's just in case. So a person, press or book that an earlier release gave a shared or invisible one can keep it, be edited or invited again under it, and be given a free one.
+- A name or title is checked whenever it changes at all, and only then. So a person, press or book that an earlier release gave a shared or invisible one can keep it, be edited or invited again under it, and be given a free one.
 - The history shows a book or a press under the name that it has today. Each renaming is an entry, which has the old name.
 - A book is reported as flat, still damp or warped when it's taken out. Its owner or the head can report again later, and pressing it again clears the report.
 - Two presses can't have names that differ only in case, spacing or invisible characters. A retired press leaves the panel and keeps its history, and nobody can open, close or tighten it or change its blotters. The head can bring it back, open or closed as it was.
