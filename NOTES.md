@@ -24,6 +24,14 @@ The presses:
 - A book goes in or comes out only while the press is open, and is in one press at most.
 - A press never holds more books than it has room for, and a retired one holds none.
 
+Pressings:
+
+- Once a new pressing has started, nothing changes an earlier one's stage, time needed, time had or report.
+- All the time that a book gains goes to its latest pressing, so its pressings always add up to its total.
+- No book is called ready on time from an earlier pressing.
+- A book that stands reported as warped can't carry on.
+- An edit or a report is about the latest pressing, and is refused if it was begun before that started.
+
 The history:
 
 - Every opening, blotter change and tightening appears in the history of every book that was inside, and of no other.
@@ -44,7 +52,16 @@ Names:
 - A tightening is either the closing of an open press, which starts its clocks, or another turn on a closed one, which leaves them running.
 - Blotters can be changed only while the press is open.
 - A new press starts open and empty. Once it holds books, its card says "Not yet closed", with no time and no name, until it's first closed. A refusal to open or tighten it names nobody either.
-- A book enters the register when it's first put in a press. If it's taken out and pressed again, it keeps the time that it has had.
+- A book enters the register when it's first put in a press, which starts its pressing 1. Pressings are numbered from 1, and each has its own stage, time needed, time had and report. The stages are Nipping, Lining, Covering, Casing in, Flattening and Other, and a form starts on Other.
+- Whoever puts a book back chooses, and neither choice is made for them. "Carry on" keeps the latest pressing and its time. "Start a new pressing" takes a stage and a time needed, and counts from zero.
+- Starting a pressing and going in are one entry, which gives the number, stage and time needed. That goes for pressing 1 too.
+- Time left, "Ready" and the list of books go by the latest pressing. That list and the dialogs that list a press's books give its stage.
+- If a new pressing starts, an edit or a report that's under way says so and can't be sent, even if it changes only the title. A form for taking the book out starts over.
+- A book's screen gives its total time and lists its pressings. Its figures, strip and openings are those of the chosen pressing, at first the latest, and its history is whole. An earlier pressing shows neither time left nor "Ready".
+- A book that an earlier release saved has one pressing, of stage Other, with its time and report as they stood.
+- Warping gives each press, retired or not, its warped pressings out of its reported ones. A pressing counts once for each press that was closed on it, however briefly, by its report as that stands.
+- Warping lists every pressing that stands reported as warped, newest report first. Reporting it as warped again moves it to the top.
+- An opening lasts until the press is closed or the book is taken out. The wait between going in and the first closing isn't one. Lengths are compared exactly, and not as they're rounded on the screen, and the earlier wins a tie.
 - Putting a book in or taking one out shifts the stack, so it appears in the histories of its neighbors too.
 - A note on a press appears in the history of every book inside. A note, a mark, an edit or a report on one book appears in its own history and its press's, and not in its neighbors'. Setting up a press appears in no book's.
 - A book that has had its time is shown as ready, and goes on gaining time until it's taken out.
@@ -57,10 +74,13 @@ Names:
 - A head who's added at start-up gets the first free name of "Workshop head", "Workshop head 2" and so on.
 - A name or title that shows as nothing is refused as a blank one is. U+2800 counts as a space. The invisible characters are Unicode's default ignorable ones, U+FFF9 to U+FFFC, and the control characters that aren't spaces.
 - A name or title is checked whenever it changes at all, and only then. So a person, press or book that an earlier release gave a shared or invisible one can keep it, be edited or invited again under it, and be given a free one.
+- An entry names at most three of the books whose history it's in, and then "and 9 more", which opens to show the rest.
 - The history shows a book or a press under the name that it has today. Each renaming is an entry, which has the old name.
-- A book is reported as flat, still damp or warped when it's taken out. Its owner or the head can report again later, and pressing it again clears the report.
+- A book is reported as flat, still damp or warped when it's taken out. Its owner or the head can report again later, and carrying on clears the report.
 - Two presses can't have names that differ only in case, spacing or invisible characters. A retired press leaves the panel and keeps its history, and nobody can open, close or tighten it or change its blotters. The head can bring it back, open or closed as it was.
 - A dialog for work at a press starts at its top, and goes back there if a book goes in or comes out meanwhile.
+- A dialog whose buttons are out of view says "More below".
+- A press is drawn only as tall as it needs to be, whatever stands beside it.
 - The panel warns of an open press once a book inside has been loose for 15 minutes. The time for which it stood empty doesn't count.
 - What's typed in a dialog for work or for a note stays while other people work.
 - No screen is drawn until the page has heard the server's time.
