@@ -14,10 +14,32 @@ pub table TimeUnit | length: Duration | singular: Str {
 
 pub type Amount = Int where 1 <= it <= 999, "Enter a whole number from 1 to 999."
 
-// `amount` and `unit` are how long the book should be pressed.
-pub data BookDetails { title: Title, cloth: Cloth, amount: Amount, unit: TimeUnit }
+// The part of the binding that a pressing is for.
+pub table Stage | label: Str {
+  nipping       | "Nipping"
+  lining        | "Lining"
+  covering      | "Covering"
+  casing_in     | "Casing in"
+  flattening    | "Flattening"
+  other         | "Other"
+}
 
-pub fn BookDetails.time_needed(self) -> Duration { @unit.length * @amount }
+// What a pressing is for, and how long it should last.
+pub data Plan { stage: Stage, amount: Amount, unit: TimeUnit }
+
+pub fn Plan.time_needed(self) -> Duration { @unit.length * @amount }
+
+// `amount`, `unit` and `stage` are the plan of the book's latest pressing. A book that was saved
+// before there were stages has the default.
+pub data BookDetails {
+  title: Title,
+  cloth: Cloth,
+  amount: Amount,
+  unit: TimeUnit,
+  stage: Stage = :other,
+}
+
+pub fn BookDetails.plan(self) -> Plan { Plan { stage: @stage, amount: @amount, unit: @unit } }
 
 // How a book's boards came out.
 pub table Finding | label: Str {

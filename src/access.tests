@@ -2,7 +2,7 @@ import calls { Edit }
 import server/access_test { Customer }
 import server/scenarios { TestClient, anonymous }
 import server/two_worlds
-import ../share/book_details { BookDetails, Cloth, Finding, TimeUnit }
+import ../share/book_details { BookDetails, Cloth, Finding, Stage, TimeUnit }
 import ../share/press_details { PressDetails }
 import ./account { joined, signed_in }
 import ./book_work { details_of, fetch, mark, put_in }
@@ -88,6 +88,7 @@ fn set_up_users(name: Str) -> Customer {
 
 // The test tries each of these calls again as someone else.
 fn handle_a_book(owner: TestClient, press_id: Str, title: Str) {
+  for stage in Stage.all { fetch(owner, put_in(owner, press_id, title, stage: stage)) }
   id = put_in(owner, press_id, title)
   var details = details_of(title)
   for i, cloth in Cloth.all {

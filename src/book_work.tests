@@ -1,5 +1,6 @@
 import tasks
 import server/scenarios { TestClient, wait }
+import ../share/book_details { Stage }
 import ../share/press_details { PressDetails }
 import ./account { joined, signed_in }
 import ./history
@@ -8,8 +9,8 @@ import ./press_setup { add_press }
 import ./press_work { close_press, look, open_press }
 import ./presses
 
-pub fn details_of(title: Str, hours: Int = 24) -> BookDetails {
-  BookDetails { title, cloth: :moss, amount: hours, unit: :hours }
+pub fn details_of(title: Str, hours: Int = 24, stage: Stage = :other) -> BookDetails {
+  BookDetails { title, cloth: :moss, amount: hours, unit: :hours, stage }
 }
 
 pub fn put_in(
@@ -18,8 +19,9 @@ pub fn put_in(
   title: Str,
   hours: Int = 24,
   is_wet: Bool = false,
+  stage: Stage = :other,
 ) -> Text {
-  owner.send(Server.book_work.put_in_new(press_id, details_of(title, hours), is_wet))
+  owner.send(Server.book_work.put_in_new(press_id, details_of(title, hours, stage: stage), is_wet))
 }
 
 pub fn placed(member: TestClient, id: Str) -> Seen<Placement> {

@@ -3,7 +3,7 @@
 import calls { Edit }
 import random
 import server/scenarios { TestClient, kill, move_clock, start, wait }
-import ../share/book_details { BookDetails, Finding }
+import ../share/book_details { BookDetails, Finding, Stage }
 import ../share/events { Reason }
 import ../share/press_details { PressDetails }
 import ../share/spans
@@ -37,7 +37,7 @@ fn draw(edit rng: random.Rng, model: Model, count: Int) -> Step {
     reason: Reason.all[rng.below(Reason.all.size)],
     finding: Finding.all[rng.below(Finding.all.size)],
     words: "Words {count}",
-    book_details: details_of("Book", 1 + rng.below(3)),
+    book_details: details_of("Book", 1 + rng.below(3), stage: Stage.all[rng.below(Stage.all.size)]),
     press_details: PressDetails { name: press_names[rng.below(4)], capacity: 1 + rng.below(4) },
   }
 }

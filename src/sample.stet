@@ -2,7 +2,7 @@
 // warped board to look into, a book that's too wet, and a press that has been left open.
 import calls
 import server/backend { Staff, Tx }
-import ../share/book_details { BookDetails, Cloth, Finding, TimeUnit }
+import ../share/book_details { BookDetails, Cloth, Finding, Stage, TimeUnit }
 import ../share/events { Reason }
 import ../share/press_details { PressDetails }
 import ./changes
@@ -23,16 +23,16 @@ table Press | title: Str           | capacity: Int {
   window    | "Window Press"       | 3
 }
 
-table Book | title: Str                   | cloth: Cloth | amount: Int | unit: TimeUnit {
-  flora    | "Flora of the Fens"          | :moss        | 3           | :days
-  ledger   | "Harbor Ledger, 1911"        | :oxblood     | 4           | :days
-  album    | "Wedding Album"              | :plum        | 6           | :days
-  sonnets  | "Sonnets in Quarter Leather" | :indigo      | 2           | :days
-  recipes  | "Nan's Recipes"              | :ochre       | 36          | :hours
-  atlas    | "Atlas of Tides"             | :teal        | 24          | :hours
-  sketches | "Coptic Sketchbook"          | :rust        | 8           | :hours
-  thesis   | "Thesis on Lichens"          | :slate       | 2           | :days
-  psalter  | "Pocket Psalter"             | :oxblood     | 12          | :hours
+table Book | title: Str                   | cloth: Cloth | amount: Int | unit: TimeUnit | stage: Stage {
+  flora    | "Flora of the Fens"          | :moss        | 3           | :days          | :casing_in
+  ledger   | "Harbor Ledger, 1911"        | :oxblood     | 4           | :days          | :flattening
+  album    | "Wedding Album"              | :plum        | 6           | :days          | :covering
+  sonnets  | "Sonnets in Quarter Leather" | :indigo      | 2           | :days          | :covering
+  recipes  | "Nan's Recipes"              | :ochre       | 36          | :hours         | :lining
+  atlas    | "Atlas of Tides"             | :teal        | 24          | :hours         | :casing_in
+  sketches | "Coptic Sketchbook"          | :rust        | 8           | :hours         | :nipping
+  thesis   | "Thesis on Lichens"          | :slate       | 2           | :days          | :casing_in
+  psalter  | "Pocket Psalter"             | :oxblood     | 12          | :hours         | :lining
 }
 
 type Deed =
@@ -116,6 +116,7 @@ fn replay(edit db: State, next: Step, signed: Signature) {
         cloth: book.cloth,
         amount: book.amount,
         unit: book.unit,
+        stage: book.stage,
       }
 
       changes.add_book(edit db, signed.member_id, id_of(book.name), details)

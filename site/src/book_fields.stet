@@ -1,19 +1,11 @@
 // The fields that the forms about a book share.
 import editing { Draft }
-import ../../share/book_details { BookDetails, Cloth, Finding, TimeUnit }
+import ../../share/book_details { Amount, BookDetails, Cloth, Finding, Stage, TimeUnit }
 import ./layout { Field }
 
 pub view DetailsFields(edit details: Draft<BookDetails>) {
   <Field label="Title" value={edit @details.title} required autofocus autocomplete="off"/>
-  <div class="pair">
-    <Field label="Pressing time" type="number" value={edit @details.amount} required/>
-    <label>
-      "Unit"
-      <select value={edit @details.unit}>
-        for unit in TimeUnit.all { <option value={unit}>{unit.name}</option> }
-      </select>
-    </label>
-  </div>
+  <PlanFields stage={edit @details.stage} amount={edit @details.amount} unit={edit @details.unit}/>
   <fieldset class="cloths">
     <legend>"Cloth"</legend>
     for cloth in Cloth.all {
@@ -27,6 +19,28 @@ pub view DetailsFields(edit details: Draft<BookDetails>) {
       />
     }
   </fieldset>
+}
+
+pub view PlanFields(
+  edit stage: Draft<Stage>,
+  edit amount: Draft<Amount>,
+  edit unit: Draft<TimeUnit>,
+) {
+  <label>
+    "Stage"
+    <select value={edit @stage}>
+      for choice in Stage.all { <option value={choice}>{choice.label}</option> }
+    </select>
+  </label>
+  <div class="pair">
+    <Field label="Pressing time" type="number" value={edit @amount} required/>
+    <label>
+      "Unit"
+      <select value={edit @unit}>
+        for choice in TimeUnit.all { <option value={choice}>{choice.name}</option> }
+      </select>
+    </label>
+  </div>
 }
 
 pub view WetField() {

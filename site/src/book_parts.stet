@@ -29,6 +29,7 @@ pub view BookLine(book: ShownBook) {
     <span class="book-title">{book.details.title}</span>
     <small>
       if book.is_mine { "Yours" } else { {book.owner} }
+      " · {book.details.stage.label}"
     </small>
   </div>
   if book.placement.is_wet { <WetBadge/> }

@@ -74,7 +74,7 @@ view Figures(book: ShownBook, told: Story) {
     <div>
       <dt>"Pressed"</dt>
       <dd>{progress.length(@so_far.pressed)}</dd>
-      <dd>"of {progress.time_asked(book.details)} · {@so_far.time_left()}"</dd>
+      <dd>"of {progress.time_asked(book.details.plan())} · {@so_far.time_left()}"</dd>
     </div>
     <div>
       <dt>"Openings"</dt>

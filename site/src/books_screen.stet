@@ -12,6 +12,7 @@ data BookRow {
   title: Text,
   owner: Text,
   place: Text,
+  stage: Text,
   state: Text,
   pressed: Duration,
   needed: Duration,
@@ -26,6 +27,7 @@ fn row_of(book: ShownBook, now: Moment) -> BookRow {
     title: book.details.title,
     owner: book.owner,
     place: book.press?.name else "Out of the press",
+    stage: book.details.stage.label,
     state: state_of(book, so_far.is_ready()),
     pressed: so_far.pressed,
     needed: so_far.needed,
@@ -60,6 +62,7 @@ view BooksScreen(
     data_table.column("title", "Book", cell_class: "wrap"),
     data_table.column("owner", "Owner", filter: true),
     data_table.column("place", "Where", filter: true),
+    data_table.column("stage", "Stage", filter: true),
     data_table.column("state", "State", filter: true),
     data_table.column("pressed", "Pressed", numeric: true),
     data_table.column("needed", "Needs", numeric: true),
@@ -94,7 +97,7 @@ view BooksScreen(
           </a>
           "state" => <StateBadge book={book} state={row.state}/>
           "pressed" => "{progress.length(row.pressed)}"
-          "needed" => "{progress.time_asked(book.details)}"
+          "needed" => "{progress.time_asked(book.details.plan())}"
           else => "{@table.cell_text(row, field)}"
         }
       }

@@ -1,5 +1,5 @@
 // How far along a book is, and how to say it.
-import ../../share/book_details { BookDetails }
+import ../../share/book_details { Plan }
 import ../../src/books { ShownBook }
 
 // A press that has been open for this long has probably been forgotten.
@@ -8,7 +8,7 @@ pub const long_opening = 15m
 pub data Progress { pressed: Duration, needed: Duration }
 
 pub fn of(book: ShownBook, now: Moment) -> Progress {
-  Progress { pressed: book.stopwatch.reading(now), needed: book.details.time_needed() }
+  Progress { pressed: book.stopwatch.reading(now), needed: book.details.plan().time_needed() }
 }
 
 pub fn Progress.is_ready(self) -> Bool { @pressed >= @needed }
@@ -36,9 +36,7 @@ pub fn length(time: Duration) -> Text {
 }
 
 // As its owner gave it, such as "36 hours".
-pub fn time_asked(details: BookDetails) -> Text {
-  details.amount.with_noun(details.unit.singular, details.unit.name)
-}
+pub fn time_asked(plan: Plan) -> Text { plan.amount.with_noun(plan.unit.singular, plan.unit.name) }
 
 expect length(51h + 20m + 59s) == "2d 3h 20m" and length(24h + 5m) == "1d 5m"
 expect length(0s) == "0m" and length(59s) == "under 1m"

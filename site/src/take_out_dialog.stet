@@ -56,7 +56,7 @@ view TakeOutForm(book: ShownBook, on.close) {
     if not @so_far.is_ready() {
       <p class="alert warning">
         <Icon name={icons.hourglass}/>
-        "It isn't ready. It has had {progress.length(@so_far.pressed)} of its {progress.time_asked(book.details)}."
+        "It isn't ready. It has had {progress.length(@so_far.pressed)} of its {progress.time_asked(book.details.plan())}."
       </p>
     }
     <FindingField/>

@@ -33,7 +33,8 @@ fn book_changes(revision: Revision<BookDetails>) -> Text {
   Revision { was, now } = revision
   differences([
     ("title", "“{was.title}”", "“{now.title}”"),
-    ("pressing time", progress.time_asked(was), progress.time_asked(now)),
+    ("stage", Text(was.stage.label), Text(now.stage.label)),
+    ("pressing time", progress.time_asked(was.plan()), progress.time_asked(now.plan())),
     ("cloth", Text(was.cloth.name), Text(now.cloth.name)),
   ])
 }

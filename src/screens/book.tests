@@ -91,6 +91,7 @@ test "an owner marks and edits their book, and others can only add a note" {
     expect tab.texts(css(".whereabouts > span")) == ["ann's book, in Oak, which is open", "Too wet"]
     tab.click("Lift the mark from Atlas")
     tab.click("Edit")
+    tab.type("Stage", "Lining")
     tab.type("Pressing time", "1")
     tab.type("Unit", "days")
     tab.click("Save")
@@ -102,7 +103,7 @@ test "an owner marks and edits their book, and others can only add a note" {
     other.click("Add the note")
     expect other.texts(css(".deed"))[..4] == [
       "bo added a note on “Atlas”",
-      "ann changed “Atlas”: pressing time from 24 hours to 1 day",
+      "ann changed “Atlas”: stage from Other to Lining, pressing time from 24 hours to 1 day",
       "ann lifted the too-wet mark from “Atlas”",
       "ann marked “Atlas” as too wet to disturb",
     ]

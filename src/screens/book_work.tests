@@ -16,6 +16,7 @@ test "a member puts in a wet book, after a mistake that's explained" {
     tab = ann.open_tab("/")
     tab.click("Put a book in Oak")
     tab.type("Title", "Atlas")
+    tab.type("Stage", "Casing in")
     tab.type("Pressing time", "0")
     tab.type("Unit", "days")
     tab.click("teal")
@@ -27,7 +28,7 @@ test "a member puts in a wet book, after a mistake that's explained" {
 
     saved = ann.send(Server.books.list())
     expect saved.map(book => book.details)
-      == [BookDetails { title: "Atlas", cloth: :teal, amount: 3, unit: :days }]
+      == [BookDetails { title: "Atlas", cloth: :teal, amount: 3, unit: :days, stage: :casing_in }]
     expect tab.texts(css(".spine .wet")) == ["Too wet"]
       and tab.texts(css(".spine .time-left")) == ["3d left"]
     expect not tab.is_visible("Put a book in Oak")

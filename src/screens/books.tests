@@ -22,8 +22,10 @@ test "the list of books has each one's place, state and time, and finds the warp
 
     tab.type(css("input[type=search]"), "warped")
     expect becomes_true(2s, () => tab.count(css("tbody .badge")) == 1)
-    expect tab.texts(css("tbody td"))
-      == ["Flora of the Fens", "Marta Okafor", "Out of the press", "Warped", "3d 4h 50m", "3 days"]
+    expect tab.texts(css("tbody td")) == [
+      "Flora of the Fens", "Marta Okafor", "Out of the press", "Casing in", "Warped", "3d 4h 50m",
+      "3 days",
+    ]
     tab.click("Flora of the Fens")
     expect tab.address() == "/books/sample-flora"
   })

@@ -24,7 +24,7 @@ test "before an opening, a member sees whose work it will disturb" {
     _ = [
       put_in(ann, oak, "Atlas"),
       put_in(bo, oak, "Diary", 2),
-      put_in(bo, oak, "Hymnal"),
+      put_in(bo, oak, "Hymnal", stage: :lining),
       put_in(cy, oak, "Ledger"),
     ]
     _ = put_in(cy, add_press("Iron"), "Elsewhere")
@@ -33,7 +33,8 @@ test "before an opening, a member sees whose work it will disturb" {
     tab.click("Open Oak")
     expect tab.has_text(css("dialog"), "This disturbs the work of cy and bo.")
     expect tab.texts(css("dialog .book-title")) == ["Ledger", "Hymnal", "Diary", "Atlas"]
-    expect tab.texts(css("dialog li small")) == ["cy", "bo", "bo", "Yours"]
+    expect tab.texts(css("dialog li small"))
+      == ["cy · Other", "bo · Lining", "bo · Other", "Yours · Other"]
     expect tab.texts(css("dialog .time-left")) == ["1d left", "1d left", "2h left", "1d left"]
     tab.click("Cancel")
     expect count_openings(ann) == 0
