@@ -41,6 +41,10 @@ pub data BookDetails {
 
 pub fn BookDetails.plan(self) -> Plan { Plan { stage: @stage, amount: @amount, unit: @unit } }
 
+pub fn BookDetails.with_plan(self, plan: Plan) -> BookDetails {
+  BookDetails { ..self, stage: plan.stage, amount: plan.amount, unit: plan.unit }
+}
+
 // How a book's boards came out.
 pub table Finding | label: Str {
   flat            | "Flat"

@@ -1,13 +1,13 @@
 // The things that an entry in the history can record.
-import ./book_details { BookDetails, Finding }
+import ./book_details { BookDetails, Finding, Plan }
 import ./press_details { PressDetails }
 
 pub type Event =
   | opened(Reason)
   | blotters_changed
-  | closed     // An open press was tightened.
-  | tightened  // A closed press was given another turn.
-  | put_in(is_wet: Bool)
+  | closed                // An open press was tightened.
+  | tightened             // A closed press was given another turn.
+  | put_in(is_wet: Bool)  // It carried on, or else it went in before there were pressings.
   | taken_out(Finding)
   | marked_wet
   | mark_lifted
@@ -19,6 +19,9 @@ pub type Event =
   | press_changed(Revision<PressDetails>)
   | retired
   | restored
+  | started(Start)  // A book went in for a new pressing.
+
+pub data Start { number: Int, plan: Plan, is_wet: Bool }
 
 // Why a press was opened.
 pub table Reason | label: Str          | purpose: Str {

@@ -2,7 +2,7 @@ import calls { Edit }
 import server/access_test { Customer }
 import server/scenarios { TestClient, anonymous }
 import server/two_worlds
-import ../share/book_details { BookDetails, Cloth, Finding, Stage, TimeUnit }
+import ../share/book_details { BookDetails, Cloth, Finding, Plan, Stage, TimeUnit }
 import ../share/press_details { PressDetails }
 import ./account { joined, signed_in }
 import ./book_work { details_of, fetch, mark, put_in }
@@ -94,6 +94,12 @@ fn handle_a_book(owner: TestClient, press_id: Str, title: Str) {
   for i, cloth in Cloth.all {
     revised = BookDetails { ..details, cloth, unit: TimeUnit.all[i % TimeUnit.all.size] }
     details = owner.send(Server.book_work.revise(id, Edit.of(details, revised)))
+  }
+
+  for i, stage in Stage.all {
+    fetch(owner, id)
+    plan = Plan { stage, amount: 1, unit: TimeUnit.all[i % TimeUnit.all.size] }
+    owner.send(Server.book_work.start_pressing(press_id, id, plan, i == 0))
   }
 
   for is_wet in [true, false] { mark(owner, id, is_wet) }

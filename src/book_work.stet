@@ -1,8 +1,8 @@
 // What members do with their books.
 import calls { Edit, Seen }
 import server/backend { Tx }
-import ../share/book_details { BookDetails, Finding }
-import ../share/events { Note }
+import ../share/book_details { BookDetails, Finding, Plan }
+import ../share/events { Note, Start }
 import ./access
 import ./books { Placement }
 import ./changes
@@ -25,7 +25,8 @@ export mutation put_in_new(
     == (has_name(old db, old tx.user_id)
       and takes_a_book(old db, press_id)
       and is_visible(details.title))
-  claim if succeeds { records(old db, db, :put_in(is_wet), press_id, "") }
+  spec start = Start { number: 1, plan: details.plan(), is_wet }
+  claim if succeeds { records(old db, db, :started(start), press_id, "") }
   claim if succeeds {
     (old db).books.row(result) is none and is_inside(db, result, press_id)
   }
@@ -39,12 +40,11 @@ export mutation put_in_new(
   check_new_title(details.title)
   access.check_has_room(db, press_id)
   id = tx.new_id()
-  changes.add_book(edit db, tx.user_id, id, details)
-  changes.put_in(edit db, db.signature(tx), id, press_id, is_wet)
+  changes.put_in_new(edit db, db.signature(tx), id, details, press_id, is_wet)
   id
 }
 
-// Presses a book again, which keeps the time that it has had.
+// Carries on with a book's latest pressing, which keeps the time that it has had.
 export mutation put_back(edit db: State, edit tx: Tx, press_id: Text, id: Text, is_wet: Bool) {
   spec is_out = (old db).books.row(id)?.stay is none
   claim succeeds == (may_handle(old db, old tx, id) and is_out and takes_a_book(old db, press_id))
@@ -52,6 +52,40 @@ export mutation put_back(edit db: State, edit tx: Tx, press_id: Text, id: Text, 
     records_for_book(old db, db, :put_in(is_wet), id, "") and is_inside(db, id, press_id)
   }
 
+  check_may_go_back(db, tx, id, press_id)
+  changes.carry_on(edit db, db.signature(tx), id, press_id, is_wet)
+}
+
+// Puts a book back for its next pressing, which counts from zero.
+export mutation start_pressing(
+  edit db: State,
+  edit tx: Tx,
+  press_id: Text,
+  id: Text,
+  plan: Plan,
+  is_wet: Bool,
+) {
+  spec is_out = (old db).books.row(id)?.stay is none
+  claim succeeds == (may_handle(old db, old tx, id) and is_out and takes_a_book(old db, press_id))
+  claim if succeeds {
+    db.books.row(id) is some(book)
+      and records_for_book(
+        old db,
+        db,
+        :started(Start { number: book.pressing, plan, is_wet }),
+        id,
+        "",
+      )
+      and is_inside(db, id, press_id)
+  } else {
+    identical(db, old db)
+  }
+
+  check_may_go_back(db, tx, id, press_id)
+  changes.start_pressing(edit db, db.signature(tx), id, plan, press_id, is_wet)
+}
+
+fn check_may_go_back(db: State, tx: Tx, id: Str, press_id: Str) {
   book = access.own_book(db, tx, id)
   if book.stay is some(stay) {
     fail calls.invalid(
@@ -60,7 +94,6 @@ export mutation put_back(edit db: State, edit tx: Tx, press_id: Text, id: Text, 
   }
 
   access.check_has_room(db, press_id)
-  changes.put_in(edit db, db.signature(tx), id, press_id, is_wet)
 }
 
 export mutation take_out(

@@ -1,6 +1,7 @@
 import tasks
 import server/scenarios { TestClient, wait }
 import ../share/book_details { Stage }
+import ../share/events { Event }
 import ../share/press_details { PressDetails }
 import ./account { joined, signed_in }
 import ./history
@@ -84,11 +85,11 @@ test "a book's history has what happened while it was inside, and nothing else" 
     fetch(ann, atlas)
     close_press(ann, oak)
 
-    expect bo.send(Server.history.of_book(atlas, none)).entries.map(entry => entry.event) == [
-      :taken_out(:flat), :blotters_changed, :put_in(false), :opened(:load), :closed, :put_in(false),
-    ]
+    went_in = Event.started(Start { number: 1, plan: details_of("Atlas").plan(), is_wet: false })
+    expect bo.send(Server.history.of_book(atlas, none)).entries.map(entry => entry.event)
+      == [:taken_out(:flat), :blotters_changed, went_in, :opened(:load), :closed, went_in]
     expect bo.send(Server.history.of_book(diary, none)).entries.map(entry => entry.event)
-      == [:closed, :taken_out(:flat), :blotters_changed, :put_in(false)]
+      == [:closed, :taken_out(:flat), :blotters_changed, went_in]
   })
 }
 

@@ -13,12 +13,14 @@ import ./state { State }
 // entry that put it in its press, or none if it's out.
 pub data Placement { book_id: Text, entry_number: Int?, is_wet: Bool }
 
+// Its details, stopwatch and finding are those of its latest pressing, which is number `pressing`.
 pub data ShownBook {
   key id: Text,
   details: BookDetails,
   owner: Text,
   press: Mention?,
   placement: Placement,
+  pressing: Int,
   stopwatch: Stopwatch,
   finding: Finding?,
   is_mine: Bool,
@@ -46,6 +48,7 @@ pub fn shown(db: State, user: User, id: Str) -> ShownBook {
     owner: account.name_of(db, book.owner_id),
     press: book.press_id().map(press_id => history.mention_press(db, press_id)),
     placement: placement(id, book),
+    pressing: book.pressing,
     stopwatch: db.stopwatch_of(book),
     finding: book.finding,
     is_mine: book.owner_id == user.id,

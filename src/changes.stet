@@ -1,10 +1,10 @@
 // Each thing that can be done in the bindery, with the entry that records it. Callers ask
 // access.stet first, and `State.rules` stops one that doesn't.
-import ../share/book_details { BookDetails, Finding }
-import ../share/events { Event, Note, Reason, Revision }
+import ../share/book_details { BookDetails, Finding, Plan }
+import ../share/events { Event, Note, Reason, Revision, Start }
 import ../share/press_details { PressDetails }
 import ./clocks
-import ./records { Book, Entry, Press, Signature, Stay }
+import ./records { Book, EarlierPressing, Entry, Press, Signature, Stay }
 import ./state { State }
 
 fn record(edit db: State, take entry: Entry) { db.entries.insert(db.next_number(), entry) }
@@ -43,17 +43,64 @@ fn record_at_press(edit db: State, signature: Signature, id: Str, event: Event, 
 // ## Moving books
 // This shifts the stack, so it goes in the neighbors' histories too.
 
-// A book enters the register by being put in a press, so call `put_in` next.
-pub fn add_book(edit db: State, owner_id: Str, id: Str, details: BookDetails) {
-  db.books.insert(id, Book { owner_id, details })
+// A book enters the register by being put in a press, for its first pressing.
+pub fn put_in_new(
+  edit db: State,
+  signature: Signature,
+  id: Str,
+  details: BookDetails,
+  press_id: Str,
+  is_wet: Bool,
+) {
+  db.books.insert(id, Book { owner_id: signature.member_id, details })
+  start = Start { number: 1, plan: details.plan(), is_wet }
+  put_in(edit db, signature, id, press_id, is_wet, :started(start))
 }
 
-pub fn put_in(edit db: State, signature: Signature, id: Str, press_id: Str, is_wet: Bool) {
+pub fn carry_on(edit db: State, signature: Signature, id: Str, press_id: Str, is_wet: Bool) {
+  put_in(edit db, signature, id, press_id, is_wet, :put_in(is_wet))
+}
+
+pub fn start_pressing(
+  edit db: State,
+  signature: Signature,
+  id: Str,
+  plan: Plan,
+  press_id: Str,
+  is_wet: Bool,
+) {
+  book = db.book(id)
+  ended = EarlierPressing {
+    plan: book.details.plan(),
+    time_had: book.banked,
+    finding: book.finding,
+  }
+
+  db.earlier_pressings.insert((id, book.pressing), ended)
+  number = book.pressing + 1
+  db.books.put(id, Book {
+    ..book,
+    details: book.details.with_plan(plan),
+    banked: 0s,
+    pressing: number,
+  })
+
+  put_in(edit db, signature, id, press_id, is_wet, :started(Start { number, plan, is_wet }))
+}
+
+fn put_in(
+  edit db: State,
+  signature: Signature,
+  id: Str,
+  press_id: Str,
+  is_wet: Bool,
+  event: Event,
+) {
   start_reading = db.press(press_id).stopwatch.banked
   stay = Stay { press_id, start_reading, entry_number: db.next_number(), is_wet }
   db.books.put(id, Book { ..db.book(id), stay, finding: none })
   book_ids = db.books_in(press_id)
-  record(edit db, Entry { signature, event: :put_in(is_wet), press_id, subject_id: id, book_ids })
+  record(edit db, Entry { signature, event, press_id, subject_id: id, book_ids })
 }
 
 pub fn take_out(edit db: State, signature: Signature, id: Str, finding: Finding, note: Note) {

@@ -22,11 +22,15 @@ import ./books
 
 const press_names: List<Text> = ["Oak", "Iron", "Ash", "OAK"]
 const person_names: List<Text> = ["ann", "ANN", "bo", "Cy", "Di", "Ed", "Flo", "Workshop head"]
-const step_count = 500
+const step_count = 800
+
+// Books have to come out often, or few would be pressed twice.
+const moves: List<Deed> = [:open, :take_out, :take_out, :put_back, :start_pressing, :close, :wait]
 
 fn draw(edit rng: random.Rng, model: Model, count: Int) -> Step {
+  deeds: [Deed] = if rng.below(3) == 0 { moves } else { Deed.all }
   Step {
-    deed: Deed.all[rng.below(Deed.all.size)],
+    deed: deeds[rng.below(deeds.size)],
     person: rng.below(3),
     renamed: rng.below(3),
     name: person_names[rng.below(person_names.size)],
@@ -66,6 +70,10 @@ fn perform(step: Step, member: TestClient, model: Model, ids: [Text]) -> Text {
     :put_in =>
       return member.send(Server.book_work.put_in_new(press.id, step.book_details, step.is_wet))
     :put_back => member.send(Server.book_work.put_back(press.id, book.id, step.is_wet))
+    :start_pressing => {
+      plan = step.book_details.plan()
+      member.send(Server.book_work.start_pressing(press.id, book.id, plan, step.is_wet))
+    }
     :take_out =>
       member.send(Server.book_work.take_out(placed(member, book.id), step.finding, words))
     :toggle_wet => mark(member, book.id, not book.is_wet)
@@ -134,21 +142,20 @@ fn check_history(model: Model, newest_first: [ShownEntry], slip: [Int], began: M
 fn check_book(member: TestClient, model: Model, book: ModelBook, began: Moment) {
   shown = member.send(Server.books.one(book.id))
   expect (shown.details, shown.owner) == (book.details, model.names[book.owner])
-  expect (shown.placement.is_wet, shown.finding) == (book.is_wet, book.finding)
+  expect (shown.placement.is_wet, shown.finding) == (book.is_wet, book.latest().finding)
+  expect shown.pressing == book.pressings.size
   expect shown.press?.id == book.press.map(press => model.presses[press].id)
-  expect minutes_pressed(member, book.id) == book.minutes
+  expect minutes_pressed(member, book.id) == book.latest().minutes
   check_history(model, whole_history(member, book.id), book.slip, began)
 
   // The story is worked out from the history alone, so this shows that the two agree.
   told = member.send(Server.story.of_book(book.id))
   now = member.send(Server.presses.server_time())
-  expect (spans.total(told.spans, :pressed, now) + 30s) / 1m == book.minutes
-  expect (spans.total(told.spans, :loose, now) + 30s) / 1m == book.loose_minutes
-  expect told.openings.map(opening => opening.number)
-    == book.slip.filter(number => model.lines[number - 1].event is :opened(_))
+  expect (spans.total(told.spans, :pressed, now) + 30s) / 1m == book.latest().minutes
+  expect (spans.total(told.spans, :loose, now) + 30s) / 1m == book.latest().loose_minutes
+  expect told.openings.map(opening => opening.number) == book.latest().openings
   expect told.openings.all(it => it.author == model.credit(model.lines[it.number - 1]))
-  expect told.blotter_changes
-    == book.slip.count(number => model.lines[number - 1].event is :blotters_changed)
+  expect told.blotter_changes == book.latest().blotter_changes
 }
 
 fn check_press(member: TestClient, model: Model, press: ModelPress, began: Moment) {

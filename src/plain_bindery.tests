@@ -1,7 +1,7 @@
 // A slow and obvious bindery, written from NOTES.md, for model.tests to compare the server with.
 // Each book has its own clock, and each book and press has a paper slip with its entries' numbers.
-import ../share/book_details { BookDetails, Finding }
-import ../share/events { Event, Reason, Revision }
+import ../share/book_details { BookDetails, Finding, Plan }
+import ../share/events { Event, Reason, Revision, Start }
 import ../share/press_details { PressDetails }
 
 pub const head = 2  // The people are 0, 1 and 2.
@@ -14,6 +14,7 @@ pub type Deed =
   | tighten
   | put_in
   | put_back
+  | start_pressing
   | take_out
   | toggle_wet
   | wait
@@ -45,16 +46,32 @@ pub data Step {
   press_details: PressDetails,
 }
 
+// `minutes` is the time that it has had, and `openings` are numbers of entries.
+pub data ModelPressing {
+  plan: Plan,
+  finding: Finding? = none,
+  minutes: Int = 0,
+  loose_minutes: Int = 0,
+  openings: List<Int> = [],
+  blotter_changes: Int = 0,
+}
+
+// `minutes` is its total, which is counted apart from its pressings' times.
 pub data ModelBook {
   id: Text,
   owner: Int,
   details: BookDetails,
   press: Int? = none,
   is_wet: Bool = false,
-  finding: Finding? = none,
+  pressings: List<ModelPressing> = [],
   minutes: Int = 0,
-  loose_minutes: Int = 0,
   slip: List<Int> = [],
+}
+
+pub fn ModelBook.latest(self) -> edit ModelPressing { @pressings[@pressings.size - 1] }
+
+fn plan_in(details: BookDetails) -> Plan {
+  Plan { stage: details.stage, amount: details.amount, unit: details.unit }
 }
 
 pub data ModelPress {
@@ -92,7 +109,7 @@ pub fn Model.allows(self, step: Step) -> Bool {
     :tighten => is_closed
     :close | :blotters => is_open
     :put_in => has_room
-    :put_back => may_handle and book.press is none and has_room
+    :put_back | :start_pressing => may_handle and book.press is none and has_room
     :take_out => may_handle and book.press is some(its) and not @presses[its].is_closed
     :toggle_wet => may_handle and book.press is not none
     :revise_book => may_handle
@@ -135,27 +152,34 @@ pub fn Model.apply(edit self, step: Step, new_id: Str) {
         press = book.press else continue
         if @presses[press].is_closed {
           book.minutes += one_wait / 1m
+          book.latest().minutes += one_wait / 1m
         } else {
-          book.loose_minutes += one_wait / 1m
+          book.latest().loose_minutes += one_wait / 1m
         }
       }
     }
     :open => {
       @presses[step.press].is_closed = false
       @write_at_press(step, :opened(step.reason))
+      number = @lines.size
+      for book in @presses[step.press].stack { @books[book].latest().openings.push(number) }
     }
     :close => {
       @presses[step.press].is_closed = true
       @write_at_press(step, :closed)
     }
-    :blotters => @write_at_press(step, :blotters_changed)
+    :blotters => {
+      @write_at_press(step, :blotters_changed)
+      for book in @presses[step.press].stack { @books[book].latest().blotter_changes += 1 }
+    }
     :tighten => @write_at_press(step, :tightened)
     :note_press => @write_at_press(step, :noted)
     :put_in => {
       @books.push(ModelBook { id: new_id, owner: step.person, details: step.book_details })
-      @put_in(step, @books.size - 1)
+      @start_pressing(step, @books.size - 1)
     }
-    :put_back => @put_in(step, step.book)
+    :put_back => @put_in(step, step.book, :put_in(step.is_wet))
+    :start_pressing => @start_pressing(step, step.book)
     :take_out => @take_out(step)
     :toggle_wet => {
       is_wet = not @books[step.book].is_wet
@@ -169,9 +193,10 @@ pub fn Model.apply(edit self, step: Step, new_id: Str) {
       }
 
       @books[step.book].details = now
+      @books[step.book].latest().plan = plan_in(now)
     }
     :inspect => {
-      @books[step.book].finding = step.finding
+      @books[step.book].latest().finding = step.finding
       @write_for_book(step, :inspected(step.finding), step.words)
     }
     :note_book => @write_for_book(step, :noted, step.words)
@@ -194,16 +219,27 @@ pub fn Model.apply(edit self, step: Step, new_id: Str) {
   }
 }
 
-fn Model.put_in(edit self, step: Step, book: Int) {
-  @books[book] = ModelBook { ..@books[book], press: step.press, is_wet: step.is_wet, finding: none }
+fn Model.start_pressing(edit self, step: Step, book: Int) {
+  (title, cloth) = (copy @books[book].details.title, @books[book].details.cloth)
+  @books[book].details = BookDetails { ..step.book_details, title, cloth }
+  plan = plan_in(step.book_details)
+  @books[book].pressings.push(ModelPressing { plan })
+  start = Start { number: @books[book].pressings.size, plan, is_wet: step.is_wet }
+  @put_in(step, book, :started(start))
+}
+
+fn Model.put_in(edit self, step: Step, book: Int, event: Event) {
+  @books[book] = ModelBook { ..@books[book], press: step.press, is_wet: step.is_wet }
+  @books[book].latest().finding = none
   @presses[step.press].stack.push(book)
-  @file_in_press(step.press, @write(step, :put_in(step.is_wet), "", subject: book))
+  @file_in_press(step.press, @write(step, event, "", subject: book))
 }
 
 fn Model.take_out(edit self, step: Step) {
   book = copy @books[step.book]
   press = book.press else panic("it isn't in a press")
-  @books[step.book] = ModelBook { ..book, press: none, is_wet: false, finding: step.finding }
+  @books[step.book] = ModelBook { ..book, press: none, is_wet: false }
+  @books[step.book].latest().finding = step.finding
   @file_in_press(press, @write(step, :taken_out(step.finding), step.words, subject: step.book))
   @presses[press].stack.retain(other => other != step.book)
 }

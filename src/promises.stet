@@ -108,6 +108,7 @@ pub spec fn is_book_shown_truly(db: State, user: User, book: ShownBook) -> Bool 
     and book.is_mine == (saved.owner_id == user.id)
     and book.may_change == (saved.owner_id == user.id or is_head(user.role))
     and book.press?.id == saved.stay?.press_id
+    and book.pressing == saved.pressing
     and book.finding == saved.finding
     and book.placement.book_id == book.id
     and book.placement.entry_number == saved.stay?.entry_number

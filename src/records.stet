@@ -1,6 +1,6 @@
 // The rows that the server saves.
 import server/store
-import ../share/book_details { BookDetails, Finding }
+import ../share/book_details { BookDetails, Finding, Plan }
 import ../share/events { Event, Note }
 import ../share/press_details { PressDetails }
 import ../share/stopwatch { Stopwatch }
@@ -27,14 +27,19 @@ pub fn Press.room(self) -> Int {
   if @is_retired { 0 } else { @details.capacity }
 }
 
-// `banked` is the pressing time from stays that have ended.
+// `pressing` is the number of its latest pressing, and the other fields describe that one alone.
+// `banked` is its time from stays that have ended.
 pub data Book {
   owner_id: Text,
   details: BookDetails,
   banked: Duration = 0s,
   stay: Stay? = none,
   finding: Finding? = none,
+  pressing: Int = 1,
 }
+
+// A pressing as it stood when the book's next one started.
+pub data EarlierPressing { plan: Plan, time_had: Duration, finding: Finding? }
 
 // A book's time in one press. It gains whatever the press's stopwatch counts from `start_reading`
 // on, so opening a press stops every clock in it without touching a book.

@@ -4,7 +4,7 @@ import ../share/events { Event }
 import ../share/stopwatch { Stopwatch }
 import ./clocks
 import ./names { is_visible }
-import ./records { Book, Entry, Press, Stay, is_made_up }
+import ./records { Book, EarlierPressing, Entry, Press, Stay, is_made_up }
 import ./state { State }
 
 // The entry that the change has added, if any.
@@ -51,7 +51,7 @@ pub fn entry_is_filed(before: State, after: State) -> Bool {
   entry = new_entry(before, after) else return true
   match entry.event {
     :opened(_) | :blotters_changed | :closed | :tightened => is_filed_under_press(before, entry)
-    :put_in(_) => is_filed_under_stack(after, entry)
+    :put_in(_) | :started(_) => is_filed_under_stack(after, entry)
     :taken_out(_) => is_filed_under_stack(before, entry)
     :marked_wet | :mark_lifted | :book_changed(_) | :inspected(_) =>
       is_filed_under_book(before, entry)
@@ -119,10 +119,16 @@ pub fn entry_describes_book(before: State, after: State) -> Bool {
   id = entry.subject_id else return true
   (old_book, new_book) = (before.books.get(id), after.books.get(id))
   match entry.event {
-    :put_in(is_wet) => new_book is some(book)
-      and book.stay is some(stay)
-      and (stay.is_wet, stay.entry_number, book.finding) == (is_wet, before.next_number(), none)
-      and (old_book is none or old_book == Book { ..book, stay: none, finding: old_book?.finding })
+    :put_in(is_wet) => old_book is some(was)
+      and new_book is some(book)
+      and has_just_gone_in(before, book, is_wet)
+      and was == Book { ..book, stay: none, finding: was.finding }
+    :started(start) => new_book is some(book)
+      and has_just_gone_in(before, book, start.is_wet)
+      and (book.pressing, book.details.plan()) == (start.number, start.plan)
+      and book.pressing - 1 == (old_book?.pressing else 0)
+      and (old_book is not some(was)
+        or (was.stay is none and book.details == was.details.with_plan(start.plan)))
     :taken_out(finding) => old_book is some(was)
       and was.stay is not none
       and new_book is some(book)
@@ -140,6 +146,11 @@ pub fn entry_describes_book(before: State, after: State) -> Bool {
       and new_book == Book { ..was, finding }
     else => new_book == old_book
   }
+}
+
+fn has_just_gone_in(before: State, book: Book, is_wet: Bool) -> Bool {
+  book.stay is some(stay)
+    and (stay.is_wet, stay.entry_number, book.finding) == (is_wet, before.next_number(), none)
 }
 
 // The same for an entry's press. `turns_match_entries` covers whether it's open or closed.
@@ -164,6 +175,27 @@ pub fn entry_describes_press(before: State, after: State) -> Bool {
       and new_press == Press { ..was, is_retired: not was.is_retired }
     else => new_press == old_press
   }
+}
+
+// ## Pressings
+
+pub fn earlier_pressings_are_kept(before: State, after: State) -> Bool {
+  after.earlier_pressings.all_old_rows(before.earlier_pressings, _ => false)
+}
+
+// With `no_clock_jumps`, which starts the next from zero, this keeps a book's total as it was.
+pub fn pressings_end_as_they_stood(before: State, after: State) -> Bool {
+  none_is_lost = after.books.all_changes(before.books, (id, old_book, new_book) => {
+    was = old_book else return true
+    new_book?.pressing == was.pressing
+      or after.earlier_pressings.get((id, was.pressing))
+        == EarlierPressing { plan: was.details.plan(), time_had: was.banked, finding: was.finding }
+  })
+
+  none_is_lost and after.earlier_pressings.all_changes(before.earlier_pressings, (key, _, _) => {
+    (id, number) = key
+    before.books.get(id)?.pressing == number and after.books.get(id)?.pressing != number
+  })
 }
 
 // ## Names
@@ -250,7 +282,8 @@ fn has_room(db: State, press_id: Str) -> Bool {
 
 // ## Clocks
 
-// A stopwatch may be started or stopped, but its reading never jumps.
+// A stopwatch may be started or stopped, but its reading never jumps. A new pressing has a clock of
+// its own, which starts from zero.
 pub fn no_clock_jumps(before: State, after: State, now: Moment) -> Bool {
   presses_are_steady = after.presses.all_changes(before.presses, (id, old_press, new_press) => {
     press = new_press else return true
@@ -263,7 +296,9 @@ pub fn no_clock_jumps(before: State, after: State, now: Moment) -> Bool {
   })
 
   presses_are_steady and after.books.all_changes(before.books, (_, old_book, new_book) => {
-    time_pressed(after, new_book, now) == time_pressed(before, old_book, now)
+    is_same_pressing = old_book?.pressing == new_book?.pressing
+    had = if is_same_pressing { time_pressed(before, old_book, now) } else { 0s }
+    time_pressed(after, new_book, now) == had
   })
 }
 

@@ -119,8 +119,8 @@ fn replay(edit db: State, next: Step, signed: Signature) {
         stage: book.stage,
       }
 
-      changes.add_book(edit db, signed.member_id, id_of(book.name), details)
-      changes.put_in(edit db, signed, id_of(book.name), press_id, next.deed is :put_in_wet(_))
+      is_wet = next.deed is :put_in_wet(_)
+      changes.put_in_new(edit db, signed, id_of(book.name), details, press_id, is_wet)
     }
     :take_out(book, finding) => changes.take_out(edit db, signed, id_of(book.name), finding, note)
     :lift_mark(book) => changes.set_wet(edit db, signed, id_of(book.name), false)

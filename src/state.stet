@@ -7,7 +7,9 @@ import server/store
 import ../share/stopwatch { Stopwatch }
 import ./names { as_read }
 import ./promises
-import ./records { Book, BookIndexes, Entry, EntryIndexes, Press, Signature, is_made_up }
+import ./records {
+  Book, BookIndexes, EarlierPressing, Entry, EntryIndexes, Press, Signature, is_made_up,
+}
 import ./roles
 import ./roles { Role }
 import ./rules
@@ -24,6 +26,9 @@ pub type State {
   // By id.
   pub presses: store.Table<Text, Press> = store.Table(),
   pub books: store.Table<Text, Book, store.InMemory, BookIndexes> = store.Table(),
+
+  // By book id and number. A book's latest pressing is in the book's own row.
+  pub earlier_pressings: store.Table<(Text, Int), EarlierPressing> = store.Table(),
 
   // By number, which counts from 1.
   pub entries: store.Table<Int, Entry, store.InMemory, EntryIndexes> = store.Table(),
@@ -54,7 +59,7 @@ pub State is saved_state.Stored {
   // that no mutation can break one. state.tests breaks each on purpose.
   fn rules(before: State, after: State, edit tx: saved_state.Tx) {
     // A new table won't compile until it's listed here. Give it its rules in rules.stet.
-    State { names: _, presses: _, books: _, entries: _, has_sample } = after
+    State { names: _, presses: _, books: _, earlier_pressings: _, entries: _, has_sample } = after
     is_head = roles.is_head(tx.role)
 
     kept_names = tx.keeps_rule(
@@ -68,6 +73,12 @@ pub State is saved_state.Stored {
       rules.new_names_are_free(before, after),
     )
     proved require kept_apart
+
+    kept_earlier = tx.keeps_rule(
+      "nothing changes an earlier pressing",
+      rules.earlier_pressings_are_kept(before, after),
+    )
+    proved require kept_earlier
 
     // The sample is dated in the past, and signed by people who don't exist. It can go only into an
     // empty register, where there's no clock to upset and no history to falsify.
@@ -146,6 +157,12 @@ pub State is saved_state.Stored {
     )
     proved require kept_true
 
+    kept_ended = tx.keeps_rule(
+      "a pressing ends only as the next starts, and is kept as it stood",
+      rules.pressings_end_as_they_stood(before, after),
+    )
+    proved require kept_ended
+
     kept_filed = tx.keeps_rule(
       "an entry is in just the histories that it belongs in",
       rules.entry_is_filed(before, after),
@@ -199,7 +216,7 @@ pub fn State.book_count(self, press_id: Str) -> Int {
   @books.count_by(it => it.press, press_id)
 }
 
-// A book's own clock, which runs only while the book is in a closed press.
+// The clock of a book's latest pressing, which runs only while the book is in a closed press.
 pub fn State.stopwatch_of(self, book: Book) -> Stopwatch {
   claim result.is_running() == (book.stay is some(stay) and @is_closed(stay.press_id))
 

@@ -1,7 +1,7 @@
 // These tests break each rule in `State.rules` on purpose. The mutations never do, so nothing else
 // would notice if a rule were weakened or removed.
-import ../share/book_details { BookDetails }
-import ../share/events { Event, Revision }
+import ../share/book_details { BookDetails, Plan }
+import ../share/events { Event, Revision, Start }
 import ../share/press_details { PressDetails }
 import ./changes
 
@@ -14,8 +14,7 @@ const hilde = signed("hilde")
 fn signed(name: Str, at: Moment = noon) -> Signature { Signature { member_id: name, name, at } }
 
 fn put_in_new(edit db: State, signature: Signature, id: Str, press_id: Str) {
-  changes.add_book(edit db, signature.member_id, id, atlas)
-  changes.put_in(edit db, signature, id, press_id, true)
+  changes.put_in_new(edit db, signature, id, atlas, press_id, true)
 }
 
 // Hilde is the head. Since this morning, Ann's atlas has been in the oak press, which is closed,
@@ -282,9 +281,11 @@ test "a book's arrival has to say so, and whether it's too wet" {
     (Event.put_in(true), ""),
     (Event.put_in(false), untrue),
     (Event.noted, untrue),
+    (Event.started(Start { number: 1, plan: atlas.plan(), is_wet: true }), untrue),
+    (Event.started(Start { number: 2, plan: atlas.plan(), is_wet: true }), untrue),
   ] {
     expect broken_from(before, "hilde", db => {
-      changes.put_in(edit db, hilde, "diary", "ash", true)
+      changes.carry_on(edit db, hilde, "diary", "ash", true)
       _ = db.entries.update(db.entries.size(), it => { it.event = event })
     }) == broken
   }
@@ -412,4 +413,73 @@ test "an entry about a book has to name the book" {
   event: Event = each(:put_in(true), :taken_out(:flat), :marked_wet, :inspected(:flat))
   expect broken_by_calling_it(event, db => changes.note_press(edit db, hilde, "ash", "Hm."))
     == misfiled
+}
+
+const lining = Plan { stage: :lining, amount: 2, unit: :hours }
+
+// Ann's atlas has come out damp, after three hours in the oak press.
+fn atlas_is_out() -> State {
+  var db = workshop()
+  changes.open(edit db, hilde, "oak", :fetch, "")
+  changes.take_out(edit db, hilde, "atlas", :damp, "")
+  db
+}
+
+// Has the head start the atlas's next pressing, and then tamper before the rules see it.
+fn broken_by_starting(tamper: fn(edit State)) -> Text {
+  broken_from(atlas_is_out(), "hilde", db => {
+    changes.start_pressing(edit db, hilde, "atlas", lining, "oak", false)
+    tamper(edit db)
+  })
+}
+
+test "not even the head changes or erases an earlier pressing" {
+  rule = "nothing changes an earlier pressing"
+  var before = atlas_is_out()
+  changes.start_pressing(edit before, hilde, "atlas", lining, "oak", false)
+  expect broken_from(before, "hilde", db => db.earlier_pressings.remove(("atlas", 1))) == rule
+  expect broken_from(before, "hilde", db => {
+    _ = db.earlier_pressings.update(("atlas", 1), it => { it.finding = :flat })
+  }) == rule
+}
+
+test "a pressing ends only as the next starts, and is kept as it stood" {
+  rule = "a pressing ends only as the next starts, and is kept as it stood"
+  kept = EarlierPressing { plan: atlas.plan(), time_had: 3h, finding: :damp }
+  expect broken_by_starting(db => db.earlier_pressings.put(("atlas", 1), kept)) == ""
+  expect broken_by_starting(db => db.earlier_pressings.remove(("atlas", 1))) == rule
+  expect broken_by_starting(db => db.earlier_pressings.put(("atlas", 2), kept)) == rule
+  expect broken_by("hilde", db => db.earlier_pressings.put(("atlas", 1), kept)) == rule
+  for altered in [
+    EarlierPressing { ..kept, plan: lining },
+    EarlierPressing { ..kept, time_had: 2h },
+    EarlierPressing { ..kept, finding: :flat },
+  ] {
+    expect broken_by_starting(db => db.earlier_pressings.put(("atlas", 1), altered)) == rule
+  }
+}
+
+test "a new pressing counts from zero" {
+  expect broken_by_starting(db => {
+    _ = db.books.update("atlas", it => { it.banked = 3h })
+  }) == "no clock jumps"
+}
+
+test "a new pressing's entry has its number, its plan and its mark, and hides no other change" {
+  start = Start { number: 2, plan: lining, is_wet: false }
+  for (event, broken) in [
+    (Event.started(start), ""),
+    (Event.started(Start { ..start, number: 3 }), untrue),
+    (Event.started(Start { ..start, plan: atlas.plan() }), untrue),
+    (Event.started(Start { ..start, is_wet: true }), untrue),
+    (Event.put_in(false), untrue),
+  ] {
+    expect broken_by_starting(db => {
+      _ = db.entries.update(db.entries.size(), it => { it.event = event })
+    }) == broken
+  }
+
+  expect broken_by_starting(db => {
+    _ = db.books.update("atlas", it => { it.details.title = "Sea atlas" })
+  }) == untrue
 }

@@ -1,7 +1,7 @@
-// Sums up a book's history, for someone who wants to know why a board has warped.
+// Sums up a book's latest pressing, for someone who wants to know why a board has warped.
 import time
 import server/backend { User }
-import ../share/events { Reason }
+import ../share/events { Reason, Start }
 import ../share/spans { Condition, Span }
 import ./access
 import ./promises { credits }
@@ -41,8 +41,9 @@ fn tell(db: State, book_id: Str, owner_id: Str, take entries: access.EntriesOf) 
     (number, entry) = (row.key(), row.value())
     (signature, is_subject) = (entry.signature, entry.subject_id == book_id)
     latest = max(latest, signature.at)
+    if is_subject and entry.event is :started(_) { (story, pressed) = (Story {}, 0s) }
     match entry.event {
-      :put_in(was_marked) if is_subject => {
+      :put_in(was_marked) | :started(Start { is_wet: was_marked, .. }) if is_subject => {
         latest = signature.at
         is_wet = was_marked
         story.begin(:loose, signature.at)

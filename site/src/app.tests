@@ -34,6 +34,7 @@ const closed_press = `
       "details": {"title": "Atlas", "cloth": "moss", "amount": 2, "unit": "hours"},
       "owner": "Bo",
       "placement": {"book_id": "atlas", "entry_number": 2, "is_wet": false},
+      "pressing": 1,
       "stopwatch": {"banked": 0, "running_since": "CLOSED"},
       "is_mine": false,
       "may_change": false

@@ -1,7 +1,7 @@
 // A list of entries from the history, newest first, under a heading for each day.
 import icons { Icon }
 import locale
-import ../../share/events { Event }
+import ../../share/events { Event, Start }
 import ../../src/history { Correction, HistoryPage, ShownEntry }
 import ../../src/notes
 import ./note_dialog { NoteDialog }
@@ -106,9 +106,11 @@ view Marker(event: Event) {
     :taken_out(:warped) | :inspected(:warped) => <span class="marker harm">
       <Icon name={icons.triangle_alert}/>
     </span>
-    :put_in(true) | :marked_wet => <span class="marker water"><Icon name={icons.droplet}/></span>
+    :put_in(true)
+      | :started(Start { is_wet: true, .. })
+      | :marked_wet => <span class="marker water"><Icon name={icons.droplet}/></span>
     :mark_lifted => <span class="marker water"><Icon name={icons.droplet_off}/></span>
-    :put_in(_) => <span class="marker"><Icon name={icons.book_down}/></span>
+    :put_in(_) | :started(_) => <span class="marker"><Icon name={icons.book_down}/></span>
     :taken_out(_) => <span class="marker"><Icon name={icons.book_up}/></span>
     :inspected(_) => <span class="marker"><Icon name={icons.eye}/></span>
     :noted | :corrected(_) | :book_changed(_) => <span class="marker">

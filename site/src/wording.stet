@@ -1,6 +1,6 @@
 // How an entry in the history is put into words.
 import ../../share/book_details { BookDetails }
-import ../../share/events { Revision }
+import ../../share/events { Revision, Start }
 import ../../share/press_details { PressDetails }
 import ../../src/history { ShownEntry }
 import ./progress
@@ -14,7 +14,8 @@ pub fn deed(entry: ShownEntry) -> Text {
     :blotters_changed => "changed the blotters in {press}"
     :closed => "closed and tightened {press}"
     :tightened => "tightened {press} further"
-    :put_in(is_wet) => "put {book} in {press}{if is_wet { ", too wet to disturb" } else { "" }}"
+    :put_in(is_wet) => "put {book} in {press}{wetness(is_wet)}"
+    :started(start) => "put {book} in {press} for {pressing(start)}{wetness(start.is_wet)}"
     :taken_out(finding) => "took {book} out of {press}, and found it {finding.label.lower_ascii()}"
     :marked_wet => "marked {book} as too wet to disturb"
     :mark_lifted => "lifted the too-wet mark from {book}"
@@ -27,6 +28,14 @@ pub fn deed(entry: ShownEntry) -> Text {
     :retired => "retired {press}"
     :restored => "brought {press} back into use"
   }
+}
+
+fn wetness(is_wet: Bool) -> Str {
+  if is_wet { ", too wet to disturb" } else { "" }
+}
+
+fn pressing(start: Start) -> Text {
+  "pressing {start.number} ({start.plan.stage.label}, {progress.time_asked(start.plan)})"
 }
 
 fn book_changes(revision: Revision<BookDetails>) -> Text {

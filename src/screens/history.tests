@@ -31,7 +31,7 @@ test "a press's history says who did what and when, in the reader's time zone" {
       "bo opened Oak to change the blotters",
       "ann lifted the too-wet mark from “Atlas”",
       "ann closed and tightened Oak",
-      "ann put “Atlas” in Oak, too wet to disturb",
+      "ann put “Atlas” in Oak for pressing 1 (Other, 24 hours), too wet to disturb",
       "Workshop head added Oak",
     ]
     expect tab.texts(css(".timeline h3")) == ["Tuesday, March 2, 2027", "Monday, March 1, 2027"]
@@ -79,7 +79,8 @@ test "a book's long history comes in pages too" {
     tab = ann.open_tab("/books/{atlas}")
     expect tab.count(css(".entry")) == 200 and tab.texts(css(".note"))[199] == "Note 1"
     tab.click("Older entries")
-    expect tab.texts(css(".deed")) == ["ann added a note on “Atlas”", "ann put “Atlas” in Oak"]
+    expect tab.texts(css(".deed"))
+      == ["ann added a note on “Atlas”", "ann put “Atlas” in Oak for pressing 1 (Other, 24 hours)"]
     expect tab.is_visible("Newest entries") and not tab.is_visible("Older entries")
   })
 }

@@ -28,7 +28,7 @@ test "a press's card and every history follow a member's renamings, through a re
       expect bo.open_tab(address).texts(css(".deed"))[..3] == [
         "Ann Holm tightened Oak further",
         "Ann (now Ann Holm) closed and tightened Oak",
-        "Ann (now Ann Holm) put “Atlas” in Oak",
+        "Ann (now Ann Holm) put “Atlas” in Oak for pressing 1 (Other, 24 hours)",
       ]
     }
 
