@@ -5,7 +5,7 @@ import server/two_worlds
 import ../share/book_details { BookDetails, Cloth, Finding, Plan, Stage, TimeUnit }
 import ../share/press_details { PressDetails }
 import ./account { joined, signed_in }
-import ./book_work { details_of, fetch, mark, put_in }
+import ./book_work { details_of, fetch, mark, press_again, put_in }
 import ./main { play }
 import ./people { id_of, invited }
 import ./press_setup { add_press }
@@ -76,6 +76,14 @@ fn set_up_users(name: Str) -> Customer {
   details = PressDetails { name: "Press of {name}", capacity: 12 }
   _ = admin.send(Server.press_setup.revise(press_id, Edit.of(details, details)))
   handle_a_book(user, press_id, name)
+  for i, stage in Stage.all {
+    id = put_in(user, press_id, name, stage: stage)
+    fetch(user, id)
+    plan = Plan { stage, amount: 1, unit: TimeUnit.all[i % TimeUnit.all.size] }
+    user.send(Server.book_work.start_pressing(press_id, id, plan, i == 0))
+    fetch(user, id)
+  }
+
   _ = put_in(leaver, press_id, "Left by {name}")
   Customer {
     people: [user],
@@ -88,7 +96,6 @@ fn set_up_users(name: Str) -> Customer {
 
 // The test tries each of these calls again as someone else.
 fn handle_a_book(owner: TestClient, press_id: Str, title: Str) {
-  for stage in Stage.all { fetch(owner, put_in(owner, press_id, title, stage: stage)) }
   id = put_in(owner, press_id, title)
   var details = details_of(title)
   for i, cloth in Cloth.all {
@@ -96,11 +103,8 @@ fn handle_a_book(owner: TestClient, press_id: Str, title: Str) {
     details = owner.send(Server.book_work.revise(id, Edit.of(details, revised)))
   }
 
-  for i, stage in Stage.all {
-    fetch(owner, id)
-    plan = Plan { stage, amount: 1, unit: TimeUnit.all[i % TimeUnit.all.size] }
-    owner.send(Server.book_work.start_pressing(press_id, id, plan, i == 0))
-  }
+  fetch(owner, id)
+  press_again(owner, press_id, id)
 
   for is_wet in [true, false] { mark(owner, id, is_wet) }
   for finding in Finding.all {

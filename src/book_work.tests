@@ -25,6 +25,17 @@ pub fn put_in(
   owner.send(Server.book_work.put_in_new(press_id, details_of(title, hours, stage: stage), is_wet))
 }
 
+pub fn press_again(
+  owner: TestClient,
+  press_id: Str,
+  id: Str,
+  stage: Stage = :other,
+  hours: Int = 24,
+) {
+  plan = Plan { stage, amount: hours, unit: :hours }
+  owner.send(Server.book_work.start_pressing(press_id, id, plan, false))
+}
+
 pub fn placed(member: TestClient, id: Str) -> Seen<Placement> {
   Seen.of(member.send(Server.books.one(id)).placement)
 }

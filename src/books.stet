@@ -1,11 +1,11 @@
 // The books, as the page shows them.
 import server/backend { User }
-import ../share/book_details { BookDetails, Finding }
+import ../share/book_details { BookDetails, Finding, Plan }
 import ../share/stopwatch { Stopwatch }
 import ./access
 import ./account
 import ./history { Mention }
-import ./promises { is_book_shown_truly }
+import ./promises { is_book_shown_truly, is_pressing_shown_truly }
 import ./records { Book }
 import ./state { State }
 
@@ -27,6 +27,15 @@ pub data ShownBook {
   may_change: Bool,
 }
 
+// Only the latest pressing's stopwatch ever runs.
+pub data ShownPressing {
+  key number: Int,
+  plan: Plan,
+  stopwatch: Stopwatch,
+  finding: Finding?,
+  is_latest: Bool,
+}
+
 // Those that are in a press come first, and then the newest.
 export query list(user: User, db: State) -> List<ShownBook> {
   access.book_ids(db, user)
@@ -36,6 +45,37 @@ export query list(user: User, db: State) -> List<ShownBook> {
 }
 
 export query one(user: User, db: State, id: Text) -> ShownBook { shown(db, user, id) }
+
+// The first comes first.
+export query pressings(_: User, db: State, id: Text) -> List<ShownPressing> {
+  claim succeeds == (db.books.row(id) is not none)
+  claim if succeeds {
+    result.size == max(db.books.row(id)?.pressing else 0, 0) and every i, sent in result {
+      sent.number == i + 1 and is_pressing_shown_truly(db, id, sent)
+    }
+  }
+
+  book = db.book(id)
+  List.filled_by(book.pressing, i => pressing(db, id, book, i + 1))
+}
+
+// For a number that the book has.
+pub fn pressing(db: State, id: Str, book: Book, number: Int) -> ShownPressing {
+  if number == book.pressing {
+    (plan, stopwatch) = (book.details.plan(), db.stopwatch_of(book))
+    return ShownPressing { number, plan, stopwatch, finding: book.finding, is_latest: true }
+  }
+
+  earlier = db.earlier_pressings.get((id, number)) else panic("pressings are never deleted")
+  stopwatch = Stopwatch { banked: earlier.time_had }
+  ShownPressing {
+    number,
+    plan: earlier.plan,
+    stopwatch,
+    finding: earlier.finding,
+    is_latest: false,
+  }
+}
 
 pub fn shown(db: State, user: User, id: Str) -> ShownBook {
   claim succeeds == (db.books.row(id) is not none)

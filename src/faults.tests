@@ -70,7 +70,7 @@ fn half_hour_in_oak(ann: TestClient) -> (Text, Text) {
 
 // What the book's screen says that it had by its latest opening.
 fn minutes_in_story(member: TestClient, id: Str) -> Int {
-  openings = member.send(Server.story.of_book(id)).openings
+  openings = member.send(Server.story.of_book(id, none)).openings
   (openings[openings.size - 1].pressed_before + 30s) / 1m
 }
 

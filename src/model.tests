@@ -149,14 +149,24 @@ fn check_book(member: TestClient, model: Model, book: ModelBook, began: Moment) 
   check_history(model, whole_history(member, book.id), book.slip, began)
 
   // The story is worked out from the history alone, so this shows that the two agree.
-  told = member.send(Server.story.of_book(book.id))
   now = member.send(Server.presses.server_time())
-  expect (spans.total(told.spans, :pressed, now) + 30s) / 1m == book.latest().minutes
-  expect (spans.total(told.spans, :loose, now) + 30s) / 1m == book.latest().loose_minutes
-  expect told.openings.map(opening => opening.number) == book.latest().openings
-  expect told.openings.all(it => it.author == model.credit(model.lines[it.number - 1]))
-  expect told.blotter_changes == book.latest().blotter_changes
+  listed = member.send(Server.books.pressings(book.id))
+  expect listed.map(it => (it.plan, it.finding, in_minutes(it.stopwatch.reading(now))))
+    == book.pressings.map(it => (it.plan, it.finding, it.minutes))
+  expect listed.sum(it => in_minutes(it.stopwatch.reading(now))) == book.minutes
+  for i, pressing in book.pressings {
+    told = member.send(Server.story.of_book(book.id, i + 1))
+    expect told.pressing == listed[i]
+    expect in_minutes(spans.total(told.spans, :pressed, now)) == pressing.minutes
+    expect in_minutes(spans.total(told.spans, :loose, now)) == pressing.loose_minutes
+    expect told.openings.map(opening => opening.number) == pressing.openings
+    expect told.openings.all(it => it.author == model.credit(model.lines[it.number - 1]))
+    expect told.blotter_changes == pressing.blotter_changes
+  }
 }
+
+// Calls take a few milliseconds, which this rounds away.
+fn in_minutes(time: Duration) -> Int { (time + 30s) / 1m }
 
 fn check_press(member: TestClient, model: Model, press: ModelPress, began: Moment) {
   listed = member.send(Server.presses.list())
@@ -209,7 +219,8 @@ test "the server agrees with a plain model, through a restart" with scenarios {
   })
 }
 
-test "each book's strip adds up to its clock, however the server's clock is moved" with scenarios {
+test "each pressing's strip adds up to its clock, however the server's clock is moved"
+    with scenarios {
   set_time_limit(5m)
   seed = each(0..4)
   play(() => {
@@ -227,8 +238,12 @@ test "each book's strip adds up to its clock, however the server's clock is move
 
     now = people[0].send(Server.presses.server_time())
     for book in people[0].send(Server.books.list()) {
-      told = people[0].send(Server.story.of_book(book.id))
+      told = people[0].send(Server.story.of_book(book.id, none))
       expect spans.total(told.spans, :pressed, now) == book.stopwatch.reading(now)
+      for pressing in people[0].send(Server.books.pressings(book.id)) {
+        its_spans = people[0].send(Server.story.of_book(book.id, pressing.number)).spans
+        expect spans.total(its_spans, :pressed, now) == pressing.stopwatch.reading(now)
+      }
     }
   })
 }

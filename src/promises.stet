@@ -3,7 +3,7 @@
 // the rows for themselves, so that they don't share a mistake with access.stet.
 import server/backend { Tx, User }
 import ../share/events { Event }
-import ./books { Placement, ShownBook }
+import ./books { Placement, ShownBook, ShownPressing }
 import ./names { as_read }
 import ./presses { Contents }
 import ./records { Entry, Signature, is_made_up }
@@ -114,6 +114,23 @@ pub spec fn is_book_shown_truly(db: State, user: User, book: ShownBook) -> Bool 
     and book.placement.entry_number == saved.stay?.entry_number
     and book.placement.is_wet == (saved.stay?.is_wet == true)
     and book.stopwatch == db.stopwatch_of(saved)
+}
+
+pub spec fn is_pressing_shown_truly(db: State, book_id: Str, sent: ShownPressing) -> Bool {
+  db.books.row(book_id) is some(book)
+    and sent.is_latest == (sent.number == book.pressing)
+    and if sent.is_latest {
+      (sent.plan.stage, sent.plan.amount, sent.plan.unit)
+          == (book.details.stage, book.details.amount, book.details.unit)
+        and sent.stopwatch == db.stopwatch_of(book)
+        and sent.finding == book.finding
+    } else {
+      db.earlier_pressings.row((book_id, sent.number)) is some(saved)
+        and sent.plan == saved.plan
+        and sent.stopwatch.banked == saved.time_had
+        and sent.stopwatch.running_since is none
+        and sent.finding == saved.finding
+    }
 }
 
 // It has every book that's inside and no other, each with its too-wet mark as that stands.

@@ -1,9 +1,12 @@
-// Sums up a book's latest pressing, for someone who wants to know why a board has warped.
+// Sums up each of a book's pressings from its history, for someone who wants to know why a board
+// has warped.
+import calls
 import time
 import server/backend { User }
 import ../share/events { Reason, Start }
 import ../share/spans { Condition, Span }
 import ./access
+import ./books { ShownPressing }
 import ./promises { credits }
 import ./state { State }
 
@@ -18,30 +21,46 @@ pub data Opening {
   span_index: Int,
 }
 
-pub data Story { spans: List<Span> = [], openings: List<Opening> = [], blotter_changes: Int = 0 }
+pub data Story {
+  pressing: ShownPressing,
+  spans: List<Span> = [],
+  openings: List<Opening> = [],
+  blotter_changes: Int = 0,
+}
 
-export query of_book(user: User, db: State, id: Text) -> Story {
+// With no number, it's of the latest pressing.
+export query of_book(user: User, db: State, id: Text, pressing: Int?) -> Story {
   claim if succeeds {
     every opening in result.openings {
       db.entries.row(opening.number) is some(entry) and credits(db, opening.author, entry.signature)
     }
   }
 
-  tell(db, id, db.book(id).owner_id, access.entries_of_book(db, user, id))
+  stories = of_each_pressing(db, user, id)
+  number = pressing else stories.size
+  if not (1 <= number <= stories.size) { fail calls.not_found("There's no such pressing.") }
+  stories[number - 1]
 }
 
 // The entries come oldest first, and one at a time, since a long history may not fit in memory.
-fn tell(db: State, book_id: Str, owner_id: Str, take entries: access.EntriesOf) -> Story {
-  var story = Story {}, is_wet = false, pressed = 0s
+pub fn of_each_pressing(db: State, user: User, book_id: Str) -> List<Story> {
+  book = db.book(book_id)
+  var stories = List<Story>(), story = Story { pressing: books.pressing(db, book_id, book, 1) }
+  var is_wet = false, pressed = 0s
 
   // A closing that an earlier release saved has no `counts_from`. The nearest that this book's
   // history has is the latest time in its stay.
   var latest = Moment.epoch()
-  for row in take entries {
+  for row in access.entries_of_book(db, user, book_id) {
     (number, entry) = (row.key(), row.value())
     (signature, is_subject) = (entry.signature, entry.subject_id == book_id)
     latest = max(latest, signature.at)
-    if is_subject and entry.event is :started(_) { (story, pressed) = (Story {}, 0s) }
+    if is_subject and entry.event is :started(start) and start.number > 1 {
+      next = Story { pressing: books.pressing(db, book_id, book, start.number) }
+      stories.push(replace(edit story, next))
+      pressed = 0s
+    }
+
     match entry.event {
       :put_in(was_marked) | :started(Start { is_wet: was_marked, .. }) if is_subject => {
         latest = signature.at
@@ -59,7 +78,7 @@ fn tell(db: State, book_id: Str, owner_id: Str, take entries: access.EntriesOf) 
         story.openings.push(Opening {
           number,
           author: db.credit(signature),
-          is_by_owner: signature.member_id == owner_id,
+          is_by_owner: signature.member_id == book.owner_id,
           reason,
           was_wet: is_wet,
           pressed_before: pressed,
@@ -70,7 +89,8 @@ fn tell(db: State, book_id: Str, owner_id: Str, take entries: access.EntriesOf) 
     }
   }
 
-  story
+  stories.push(story)
+  stories
 }
 
 fn Story.begin(edit self, condition: Condition, at: Moment) {

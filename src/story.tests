@@ -21,7 +21,7 @@ test "a story has each opening, and isn't confused by a neighbor's moves or mark
     open_press(ann, oak, :fetch)
     fetch(ann, atlas)
 
-    story = bo.send(Server.story.of_book(atlas))
+    story = bo.send(Server.story.of_book(atlas, none))
     expect story.spans.map(span => span.condition)
       == [:loose, :pressed, :loose, :pressed, :loose, :out]
     expect story.openings.map(

@@ -1,4 +1,4 @@
-// One book: how far along it is, what has disturbed it, and its history.
+// One book: its pressings, what disturbed the one that's chosen, and its history.
 import ../../share/spans
 import ../../src/books { ShownBook }
 import ../../src/history { HistoryPage }
@@ -8,14 +8,17 @@ import ./book_parts { FindingBadge, Swatch, WetBadge }
 import ./clock
 import ./layout { Shell }
 import ./openings_table { OpeningsTable }
+import ./pressings_table { PressingsTable }
 import ./progress
 import ./time_strip { TimeStrip }
 import ./timeline { PagedTimeline }
 
-view BookScreen(id: Text, before: Int? = none) at "/books/{id}" in Shell {
+view BookScreen(id: Text, pressing: Int? = none, before: Int? = none) at "/books/{id}" in Shell {
   live book = await Server.books.one(id)
-  live told = await Server.story.of_book(id)
+  live pressings = await Server.books.pressings(id)
+  live told = await Server.story.of_book(id, pressing)
   live page = await Server.history.of_book(id, before)
+  live total = Duration.from_ms(@pressings.sum(it => it.stopwatch.reading(clock.now).ms()))
 
   <title>{@book.details.title}</title>
   <main class="flow">
@@ -26,9 +29,19 @@ view BookScreen(id: Text, before: Int? = none) at "/books/{id}" in Shell {
       </hgroup>
       <BookActions key={id} book={@book}/>
     </header>
-    <Figures book={@book} told={@told}/>
-    <section>
-      <h2>"Under pressure"</h2>
+    <section class="pressings">
+      <header>
+        <hgroup>
+          <h2>"Pressings"</h2>
+          if @pressings.size > 1 { <p>"Choose one to see how it went."</p> }
+        </hgroup>
+        <strong>"Total: {progress.length(@total)}"</strong>
+      </header>
+      <PressingsTable book_id={id} pressings={@pressings} chosen={@told.pressing.number}/>
+    </section>
+    <section class="chosen">
+      <h2>"Pressing {@told.pressing.number}: {@told.pressing.plan.stage.label}"</h2>
+      <Figures told={@told}/>
       <TimeStrip told={@told} cloth={@book.details.cloth}/>
       if not @told.openings.is_empty() { <OpeningsTable told={@told}/> }
     </section>
@@ -39,6 +52,7 @@ view BookScreen(id: Text, before: Int? = none) at "/books/{id}" in Shell {
         address="/books/{id}"
         is_first_page={before is none}
         book_id={id}
+        pressing={pressing}
       />
     </section>
   </main>
@@ -61,8 +75,12 @@ view Whereabouts(book: ShownBook) {
   </p>
 }
 
-view Figures(book: ShownBook, told: Story) {
-  live so_far = progress.of(book, clock.now)
+view Figures(told: Story) {
+  live so_far = progress.Progress {
+    pressed: told.pressing.stopwatch.reading(clock.now),
+    needed: told.pressing.plan.time_needed(),
+  }
+
   live by_others = told.openings.count(opening => not opening.is_by_owner)
   live longest = told.spans
       .filter(span => span.condition is :loose)
@@ -74,7 +92,12 @@ view Figures(book: ShownBook, told: Story) {
     <div>
       <dt>"Pressed"</dt>
       <dd>{progress.length(@so_far.pressed)}</dd>
-      <dd>"of {progress.time_asked(book.details.plan())} · {@so_far.time_left()}"</dd>
+      <dd>
+        "of {progress.time_asked(told.pressing.plan)}"
+
+        // A book is never called ready on an earlier pressing's time.
+        if told.pressing.is_latest { " · {@so_far.time_left()}" }
+      </dd>
     </div>
     <div>
       <dt>"Openings"</dt>

@@ -1,4 +1,4 @@
-// A book's time in the bindery, from left to right, with a gap wherever the pressure was off.
+// One pressing of a book, from left to right, with a gap wherever the pressure was off.
 import locale
 import ../../share/book_details { Cloth }
 import ../../share/spans { Condition, Span }

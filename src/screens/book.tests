@@ -39,11 +39,11 @@ test "the head finds out what happened to a warped book" {
       "40m at the longest",
       "1",
     ]
-    expect tab.texts(css("tbody td")) == [
+    expect tab.texts(css(".chosen tbody td")) == [
       "Mar 1, 2027, 9:25 AM Too wet", "Workshop head", "Change blotters", "20m", "40m",
       "Mar 1, 2027, 12:10 PM", "ann", "Take a book out", "2h 25m", "10m",
     ]
-    expect tab.texts(css("tbody .warning")) == ["40m"]
+    expect tab.texts(css(".chosen tbody .warning")) == ["40m"]
 
     // The strip covers 200 minutes.
     expect tab.count(css(".strip > span")) == 5
@@ -77,7 +77,7 @@ test "a book that's pressed again shows the time that it spent out, and an openi
       == "Out of the press for 50m, from Mar 1, 2027, 9:00 AM"
     expect tab.texts(css(".stats dd"))[..5]
       == ["30m", "of 24 hours · 23h 30m left", "1", "1 by someone else", "20m"]
-    expect tab.texts(css("tbody .warning")) == ["20m so far"]
+    expect tab.texts(css(".chosen tbody .warning")) == ["20m so far"]
   })
 }
 

@@ -57,7 +57,7 @@ test "a head who opens a press under a passing name is named on the book's scree
     tab = bo.open_tab("/books/{atlas}")
     expect tab.texts(css(".deed"))[0] == "Zed (now Workshop head) opened Oak to check on the work"
     expect tab.has_text(css(".correction"), "Correction by Zed (now Workshop head), ")
-    expect tab.texts(css("tbody td"))[1] == "Zed (now Workshop head)"
+    expect tab.texts(css(".chosen tbody td"))[1] == "Zed (now Workshop head)"
     expect invite_as("zed", "Zed") fails e and e.message == "That name belongs to someone else."
   })
 }
