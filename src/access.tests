@@ -103,13 +103,14 @@ fn handle_a_book(owner: TestClient, press_id: Str, title: Str) {
     details = owner.send(Server.book_work.revise(id, Edit.of(details, revised)))
   }
 
-  fetch(owner, id)
-  press_again(owner, press_id, id)
-
   for is_wet in [true, false] { mark(owner, id, is_wet) }
   for finding in Finding.all {
     fetch(owner, id, finding)
     owner.send(Server.book_work.inspect(id, finding, ""))
-    owner.send(Server.book_work.put_back(press_id, id, finding is :damp))
+    if finding is not :warped {
+      owner.send(Server.book_work.put_back(press_id, id, finding is :damp))
+    } else {
+      press_again(owner, press_id, id)
+    }
   }
 }

@@ -47,12 +47,21 @@ export mutation put_in_new(
 // Carries on with a book's latest pressing, which keeps the time that it has had.
 export mutation put_back(edit db: State, edit tx: Tx, press_id: Text, id: Text, is_wet: Bool) {
   spec is_out = (old db).books.row(id)?.stay is none
-  claim succeeds == (may_handle(old db, old tx, id) and is_out and takes_a_book(old db, press_id))
+  spec is_warped = (old db).books.row(id)?.finding == :warped
+  claim succeeds
+    == (may_handle(old db, old tx, id)
+      and is_out
+      and not is_warped
+      and takes_a_book(old db, press_id))
   claim if succeeds {
     records_for_book(old db, db, :put_in(is_wet), id, "") and is_inside(db, id, press_id)
   }
 
   check_may_go_back(db, tx, id, press_id)
+  if db.book(id).finding is some(:warped) {
+    fail calls.invalid("It came out warped, so start a new pressing.")
+  }
+
   changes.carry_on(edit db, db.signature(tx), id, press_id, is_wet)
 }
 

@@ -192,7 +192,11 @@ test "an owner reports a board that warps after the book has come out" with scen
     expect bo.send(reporting) fails e and e.kind is :forbidden
     ann.send(reporting)
     expect bo.send(Server.books.one(atlas)).finding is some(:warped)
-    ann.send(Server.book_work.put_back(oak, atlas, false))
+    carrying_on = Server.book_work.put_back(oak, atlas, false)
+    expect ann.send(carrying_on) fails e
+      and e.message == "It came out warped, so start a new pressing."
+    ann.send(Server.book_work.inspect(atlas, :damp, ""))
+    ann.send(carrying_on)
     expect bo.send(Server.books.one(atlas)).finding is none
   })
 }

@@ -109,7 +109,8 @@ pub fn Model.allows(self, step: Step) -> Bool {
     :tighten => is_closed
     :close | :blotters => is_open
     :put_in => has_room
-    :put_back | :start_pressing => may_handle and book.press is none and has_room
+    :put_back => may_handle and book.press is none and has_room and book.latest().finding != :warped
+    :start_pressing => may_handle and book.press is none and has_room
     :take_out => may_handle and book.press is some(its) and not @presses[its].is_closed
     :toggle_wet => may_handle and book.press is not none
     :revise_book => may_handle

@@ -198,6 +198,14 @@ pub fn pressings_end_as_they_stood(before: State, after: State) -> Bool {
   })
 }
 
+pub fn no_warped_book_carries_on(before: State, after: State) -> Bool {
+  after.books.all_changes(before.books, (_, old_book, new_book) => {
+    (some(was), some(book)) = (old_book, new_book) else return true
+    goes_in = was.stay is none and book.stay is not none
+    not (goes_in and was.finding is some(:warped) and book.pressing == was.pressing)
+  })
+}
+
 // ## Names
 // These look only at names that change, so a row that an earlier release saved goes on working.
 

@@ -163,6 +163,12 @@ pub State is saved_state.Stored {
     )
     proved require kept_ended
 
+    kept_warped = tx.keeps_rule(
+      "a book that came out warped doesn't carry on",
+      rules.no_warped_book_carries_on(before, after),
+    )
+    proved require kept_warped
+
     kept_filed = tx.keeps_rule(
       "an entry is in just the histories that it belongs in",
       rules.entry_is_filed(before, after),

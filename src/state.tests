@@ -483,3 +483,13 @@ test "a new pressing's entry has its number, its plan and its mark, and hides no
     _ = db.books.update("atlas", it => { it.details.title = "Sea atlas" })
   }) == untrue
 }
+
+test "a book that came out warped doesn't carry on" {
+  var before = atlas_is_out()
+  changes.inspect(edit before, hilde, "atlas", :warped, "")
+  expect broken_from(before, "hilde", db => changes.carry_on(edit db, hilde, "atlas", "oak", false))
+    == "a book that came out warped doesn't carry on"
+  expect broken_from(before, "hilde", db => {
+    changes.start_pressing(edit db, hilde, "atlas", lining, "oak", false)
+  }) == ""
+}

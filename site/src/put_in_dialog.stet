@@ -5,11 +5,11 @@ import text_search
 import widgets/combobox
 import widgets/dialog
 import widgets/tabs
-import ../../share/book_details { BookDetails }
+import ../../share/book_details { BookDetails, Plan }
 import ../../src/book_work
 import ../../src/books
 import ../../src/presses { ShownPress }
-import ./book_fields { DetailsFields, WetField }
+import ./book_fields { DetailsFields, PlanFields, WetField }
 import ./layout { DialogButtons }
 
 table Source | label: Str {
@@ -73,18 +73,31 @@ view NewBookForm(press_id: Str, on.close) {
   </form>
 }
 
+type Choice = carry_on | start(Plan)
+
+// Only the plan is suggested, since the choice is the person's to make.
+fn suggest_plan(edit choice: Draft<Choice>) {
+  choice.start.stage.set(:other)
+  choice.start.amount.set(24)
+  choice.start.unit.set(:hours)
+}
+
 view PutBackForm(press_id: Str, on.close) {
+  var draft = Draft<Choice>.blank().preset((edit choice) => suggest_plan(edit choice))
   var search = ""
   live all_books = Server.books.list()
   live options = @all_books.map(found => matching_options(found, @search))
 
-  // allow(unchecked-edit): The fields start blank, and the search only narrows the options.
-  <form
-    on.submit={
-      await Server.book_work.put_back(press_id, form)
-      on.close()
+  fn put_back(choice: Choice, id: Text, is_wet: Bool) {
+    match choice {
+      :carry_on => await Server.book_work.put_back(press_id, id, is_wet)
+      :start(plan) => await Server.book_work.start_pressing(press_id, id, plan, is_wet)
     }
-  >
+
+    await on.close()
+  }
+
+  <form edits={edit @draft} key={press_id} on.submit={await put_back(form)}>
     <label>
       "Book"
       <combobox.SearchableSelect
@@ -94,8 +107,27 @@ view PutBackForm(press_id: Str, on.close) {
         required
         on.search={@search = value}
       />
-      <small>"It keeps the time that it has had. To give it longer, edit its pressing time."</small>
     </label>
+    <fieldset name="pressing" class="choices">
+      <legend>"Which pressing is this?"</legend>
+      <label>
+        <input type="radio" name="pressing" value="carry_on" checked={edit @draft} required/>
+        "Carry on"
+        <small>"Keeps its latest pressing and that time, and clears the report."</small>
+      </label>
+      <label>
+        <input type="radio" name="pressing" value="start" checked={edit @draft} required/>
+        "Start a new pressing"
+        <small>"Counts from zero, and can't be undone."</small>
+      </label>
+    </fieldset>
+    if @draft.start.is_on() {
+      <PlanFields
+        stage={edit @draft.start.stage}
+        amount={edit @draft.start.amount}
+        unit={edit @draft.start.unit}
+      />
+    }
     <WetField/>
     <DialogButtons accept="Put it in" on.cancel={on.close()}/>
   </form>

@@ -71,6 +71,9 @@ test "a member presses a book again, and is warned of someone else's wet book" {
     expect tab.texts(css("[role=option]")) == ["Atlas (ann)"]
     tab.click("Atlas (ann)")
     tab.click("Put it in")
+    expect tab.count(css("dialog .field-error")) == 1 and tab.count(css(".spine")) == 2
+    tab.click(css("input[value=carry_on]"))
+    tab.click("Put it in")
     expect tab.texts(css(".spine .title")) == ["Atlas", "Diary", "Annals"]
   })
 }

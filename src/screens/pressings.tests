@@ -1,7 +1,8 @@
 import test_tabs { BrowserTab, css }
-import server/scenarios { wait }
+import server/scenarios { kill, start, wait }
+import ../../share/book_details { BookDetails }
 import ../account { joined }
-import ../book_work { fetch, press_again, put_in }
+import ../book_work { details_of, fetch, press_again, put_in }
 import ../main { play }
 import ../notes
 import ../press_setup { add_press }
@@ -11,6 +12,94 @@ with scenarios, test_tabs
 
 pub fn pressings_on(tab: BrowserTab) -> List<Text> {
   tab.texts(css(".pressings tbody td")).chunks(4).map(cells => cells.join(" | "))
+}
+
+// Opens the dialog, and chooses Ann's atlas.
+pub fn choose_atlas(tab: BrowserTab, press: Str) {
+  tab.click("Put a book in {press}")
+  tab.click("Press one again")
+  tab.type(css("[role=combobox]"), "Atlas")
+  tab.click("Atlas (Ann)")
+}
+
+pub fn plan_new_pressing(tab: BrowserTab, stage: Str, amount: Str, unit: Str) {
+  tab.click(css("input[value=start]"))
+  tab.type("Stage", stage)
+  tab.type("Pressing time", amount)
+  tab.type("Unit", unit)
+}
+
+test "a book that's cased in after its nipping starts from zero, and stays so through a restart" {
+  set_time_limit(2m)
+  play(() => {
+    (ann, bo, oak, elm) = (joined("Ann"), joined("Bo"), add_press("Oak"), add_press("Elm"))
+    nipping = BookDetails { ..details_of("Atlas"), stage: :nipping, amount: 30, unit: :minutes }
+    atlas = ann.send(Server.book_work.put_in_new(oak, nipping, false))
+    close_press(ann, oak)
+    wait(45m)
+    open_press(ann, oak)
+    fetch(ann, atlas, :flat)
+    wait(24h)
+
+    tab = ann.open_tab("/")
+    choose_atlas(tab, "Elm")
+    plan_new_pressing(tab, "Casing in", "24", "hours")
+    tab.click(css("div:not([hidden]) > form input[name=is_wet]"))
+    tab.click("Put it in")
+    tab.close()
+    close_press(ann, elm)
+    wait(1h)
+
+    for _ in 0..2 {
+      expect open_press(bo, elm) fails e and e.message.contains("too wet to disturb")
+      screen = bo.open_tab("/")
+      expect screen.texts(css(".spine .time-left")) == ["23h left"]
+      expect screen.is_visible("1 book inside · 0 ready · 1 too wet to disturb")
+      screen.click("Open Elm")
+      expect screen.texts(css("dialog li small")) == ["Ann · Casing in"]
+
+      screen.visit("/books")
+      expect screen.texts(css("tbody td"))
+        == ["Atlas", "Ann", "Elm", "Casing in", "Too wet", "1h", "24 hours"]
+      screen.visit("/presses/{elm}")
+      expect screen.texts(css(".deed")) == [
+        "Ann closed and tightened Elm",
+        "Ann put “Atlas” in Elm for pressing 2 (Casing in, 24 hours), too wet to disturb",
+        "Workshop head added Elm",
+      ]
+      screen.visit("/books/{atlas}")
+      expect pressings_on(screen) == [
+        "Pressing 1 | Nipping | 45m of 30 minutes | Flat",
+        "Pressing 2 | Casing in | 1h of 24 hours | No report",
+      ]
+      expect screen.is_visible("Total: 1h 45m")
+      screen.close()
+      kill()
+      start([])
+    }
+  })
+}
+
+test "a warped book can't carry on, and the same dialog then starts a new pressing" {
+  play(() => {
+    (ann, oak) = (joined("Ann"), add_press("Oak"))
+    fetch(ann, put_in(ann, oak, "Atlas"), :warped)
+    tab = ann.open_tab("/")
+    choose_atlas(tab, "Oak")
+
+    // A plan that has been given up on doesn't stop the form.
+    plan_new_pressing(tab, "Flattening", "0", "days")
+    tab.click(css("input[value=carry_on]"))
+    tab.click("Put it in")
+    expect tab.is_visible("It came out warped, so start a new pressing.")
+
+    tab.click(css("input[value=start]"))
+    tab.click("Put it in")
+    expect tab.is_visible("Enter a whole number from 1 to 999.")
+    tab.type("Pressing time", "2")
+    tab.click("Put it in")
+    expect tab.texts(css(".spine .time-left")) == ["2d left"] and tab.count(css("dialog")) == 0
+  })
 }
 
 test "a book's screen shows the chosen pressing alone, and never calls an earlier one ready" {
