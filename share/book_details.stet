@@ -51,3 +51,7 @@ pub table Finding | label: Str {
   damp            | "Still damp"
   warped          | "Warped"
 }
+
+// Why an edit or a report that was begun on an earlier pressing is refused.
+pub const overtaken =
+  "A new pressing has started since you began this. Cancel, and look at the book again."

@@ -2,7 +2,7 @@ import calls { Edit }
 import server/access_test { Customer }
 import server/scenarios { TestClient, anonymous }
 import server/two_worlds
-import ../share/book_details { BookDetails, Cloth, Finding, Plan, Stage, TimeUnit }
+import ../share/book_details { BookDetails, Cloth, Finding, Stage, TimeUnit }
 import ../share/press_details { PressDetails }
 import ./account { joined, signed_in }
 import ./book_work { details_of, fetch, mark, press_again, put_in }
@@ -76,11 +76,12 @@ fn set_up_users(name: Str) -> Customer {
   details = PressDetails { name: "Press of {name}", capacity: 12 }
   _ = admin.send(Server.press_setup.revise(press_id, Edit.of(details, details)))
   handle_a_book(user, press_id, name)
-  for i, stage in Stage.all {
-    id = put_in(user, press_id, name, stage: stage)
+  for i, cloth in Cloth.all {
+    (stage, unit) = (Stage.all[i % Stage.all.size], TimeUnit.all[i % TimeUnit.all.size])
+    book = BookDetails { title: name, cloth, amount: 1, unit, stage }
+    id = user.send(Server.book_work.put_in_new(press_id, book, i == 0))
     fetch(user, id)
-    plan = Plan { stage, amount: 1, unit: TimeUnit.all[i % TimeUnit.all.size] }
-    user.send(Server.book_work.start_pressing(press_id, id, plan, i == 0))
+    user.send(Server.book_work.start_pressing(press_id, id, book.plan(), i == 0))
     fetch(user, id)
   }
 
@@ -100,13 +101,13 @@ fn handle_a_book(owner: TestClient, press_id: Str, title: Str) {
   var details = details_of(title)
   for i, cloth in Cloth.all {
     revised = BookDetails { ..details, cloth, unit: TimeUnit.all[i % TimeUnit.all.size] }
-    details = owner.send(Server.book_work.revise(id, Edit.of(details, revised)))
+    details = owner.send(Server.book_work.revise(id, 1, Edit.of(details, revised)))
   }
 
   for is_wet in [true, false] { mark(owner, id, is_wet) }
   for finding in Finding.all {
     fetch(owner, id, finding)
-    owner.send(Server.book_work.inspect(id, finding, ""))
+    owner.send(Server.book_work.inspect(id, 1, finding, ""))
     if finding is not :warped {
       owner.send(Server.book_work.put_back(press_id, id, finding is :damp))
     } else {

@@ -1,7 +1,7 @@
 // What members do with their books.
 import calls { Edit, Seen }
 import server/backend { Tx }
-import ../share/book_details { BookDetails, Finding, Plan }
+import ../share/book_details { BookDetails, Finding, Plan, overtaken }
 import ../share/events { Note, Start }
 import ./access
 import ./books { Placement }
@@ -145,17 +145,29 @@ export mutation set_wet(edit db: State, edit tx: Tx, seen: Seen<Placement>, is_w
   changes.set_wet(edit db, db.signature(tx), id, is_wet)
 }
 
+// `pressing` is the one that was the latest when the edit was begun.
 export mutation revise(
   edit db: State,
   edit tx: Tx,
   id: Text,
+  pressing: Int,
   change: Edit<BookDetails>,
 ) -> BookDetails {
-  saved = access.own_book(db, tx, id).details
+  claim if succeeds {
+    (old db).books.row(id)?.pressing == pressing and db.books.row(id)?.details == result
+  }
+
+  book = access.own_book(db, tx, id)
+  check_is_latest(pressing, book.pressing)
+  saved = book.details
   details = change.over(saved)
   if details.title != saved.title { check_new_title(details.title) }
   changes.revise_book(edit db, db.signature(tx), id, details)
   details
+}
+
+fn check_is_latest(pressing: Int, latest: Int) {
+  if pressing != latest { fail calls.invalid(overtaken) }
 }
 
 fn check_new_title(title: Str) {
@@ -164,12 +176,23 @@ fn check_new_title(title: Str) {
   }
 }
 
-// A board often warps only after the book has come out.
-export mutation inspect(edit db: State, edit tx: Tx, id: Text, finding: Finding, note: Note) {
-  claim succeeds == (may_handle(old db, old tx, id) and (old db).books.row(id)?.stay is none)
+// A board often warps only after the book has come out. `pressing` is the one that was the latest
+// when the report was begun.
+export mutation inspect(
+  edit db: State,
+  edit tx: Tx,
+  id: Text,
+  pressing: Int,
+  finding: Finding,
+  note: Note,
+) {
+  spec was = (old db).books.row(id)
+  claim succeeds
+    == (may_handle(old db, old tx, id) and was?.stay is none and was?.pressing == pressing)
   claim if succeeds { records_for_book(old db, db, :inspected(finding), id, note) }
 
   book = access.own_book(db, tx, id)
+  check_is_latest(pressing, book.pressing)
   if book.stay is not none { fail calls.invalid("“{book.details.title}” is in a press.") }
   changes.inspect(edit db, db.signature(tx), id, finding, note)
 }

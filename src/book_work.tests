@@ -44,6 +44,11 @@ pub fn fetch(member: TestClient, id: Str, finding: Finding = :flat) {
   member.send(Server.book_work.take_out(placed(member, id), finding, ""))
 }
 
+pub fn report(member: TestClient, id: Str, finding: Finding) {
+  pressing = member.send(Server.books.one(id)).pressing
+  member.send(Server.book_work.inspect(id, pressing, finding, ""))
+}
+
 pub fn mark(member: TestClient, id: Str, is_wet: Bool) {
   member.send(Server.book_work.set_wet(placed(member, id), is_wet))
 }
@@ -171,7 +176,7 @@ test "changing a book's details is recorded, and leaves its clock alone" with sc
       (put_in(ann, oak, "Atlas"), details_of("Atlas"), details_of("Sea atlas", 48))
     close_press(ann, oak)
     wait(10m)
-    revising = Server.book_work.revise(atlas, Edit.of(was, now))
+    revising = Server.book_work.revise(atlas, 1, Edit.of(was, now))
     expect bo.send(revising) fails e and e.kind is :forbidden
     _ = ann.send(revising)
     expect signed_in("admin").send(revising) fails e and e.code == "changed_elsewhere"
@@ -186,7 +191,7 @@ test "an owner reports a board that warps after the book has come out" with scen
   play(() => {
     (ann, bo, oak) = (joined("ann"), joined("bo"), add_press("Oak"))
     atlas = put_in(ann, oak, "Atlas")
-    reporting = Server.book_work.inspect(atlas, :warped, "")
+    reporting = Server.book_work.inspect(atlas, 1, :warped, "")
     expect ann.send(reporting) fails e and e.message == "“Atlas” is in a press."
     fetch(ann, atlas, :flat)
     expect bo.send(reporting) fails e and e.kind is :forbidden
@@ -195,8 +200,56 @@ test "an owner reports a board that warps after the book has come out" with scen
     carrying_on = Server.book_work.put_back(oak, atlas, false)
     expect ann.send(carrying_on) fails e
       and e.message == "It came out warped, so start a new pressing."
-    ann.send(Server.book_work.inspect(atlas, :damp, ""))
+    ann.send(Server.book_work.inspect(atlas, 1, :damp, ""))
     ann.send(carrying_on)
     expect bo.send(Server.books.one(atlas)).finding is none
+  })
+}
+
+// Ann's atlas is out and flat after pressing 1, and the head has then had it in Oak for pressing 2.
+fn pressed_twice(ann: TestClient, oak: Str) -> Text {
+  (atlas, head) = (put_in(ann, oak, "Atlas"), signed_in("admin"))
+  fetch(ann, atlas, :flat)
+  press_again(head, oak, atlas)
+  fetch(head, atlas, :damp)
+  atlas
+}
+
+test "a late edit, a late report and a refused pressing all change nothing" with scenarios {
+  play(() => {
+    (ann, bo, oak, elm) = (joined("ann"), joined("bo"), add_press("Oak"), add_press("Elm", 1))
+    (atlas, _) = (pressed_twice(ann, oak), put_in(bo, elm, "Diary"))
+    (pressings, latest) = (Server.books.pressings(atlas), Server.history.latest())
+    expect press_again(bo, oak, atlas) fails e and e.kind is :forbidden
+    close_press(bo, oak)
+    (pressings_before, entries_before) = (ann.send(pressings), ann.send(latest))
+
+    // The two pressings have the same details, so only the number tells them apart.
+    longer = Edit.of(details_of("Atlas"), details_of("Atlas", 48))
+    expect ann.send(Server.book_work.revise(atlas, 1, longer)) fails e and e.message == overtaken
+    expect ann.send(Server.book_work.inspect(atlas, 1, :warped, "")) fails e
+      and e.message == overtaken
+    expect press_again(ann, oak, atlas) fails e
+      and e.message == "bo has closed Oak. Record an opening first."
+    expect press_again(ann, elm, atlas) fails e and e.message == "Elm is full."
+
+    expect ann.send(pressings) == pressings_before and ann.send(latest) == entries_before
+    expect pressings_before.map(it => it.finding) == [:flat, :damp]
+  })
+}
+
+test "of two people who start a book's next pressing at once, one succeeds" with scenarios {
+  play(() => {
+    (people, places) = ([joined("ann"), signed_in("admin")], [add_press("Oak"), add_press("Elm")])
+    (atlas, plan) = (pressed_twice(people[0], places[0]), details_of("Atlas").plan())
+    simulate(only: [], () => {
+      replies = tasks.map_index(2, i => {
+        people[i].post_call(Server.book_work.start_pressing(places[i], atlas, plan, false))
+      })
+
+      expect replies.count(reply => reply.status() == 200) == 1
+      expect people[0].send(Server.books.pressings(atlas)).map(it => it.finding)
+        == [:flat, :damp, none]
+    })
   })
 }

@@ -90,8 +90,8 @@ test "a book with an invisible title can be edited, and retitled" {
   play_earlier(() => {
     (ann, book) = (signed_in("ann"), copy press_named("Oak").books[0])
     (longer, atlas) = (details_of("\u{3164}", 48), details_of("Atlas", 48))
-    _ = ann.send(Server.book_work.revise(book.id, Edit.of(book.details, longer)))
-    _ = ann.send(Server.book_work.revise(book.id, Edit.of(longer, atlas)))
+    _ = ann.send(Server.book_work.revise(book.id, 1, Edit.of(book.details, longer)))
+    _ = ann.send(Server.book_work.revise(book.id, 1, Edit.of(longer, atlas)))
     expect press_named("Oak").books[0].details == atlas
   })
 }

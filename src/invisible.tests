@@ -39,8 +39,8 @@ fn give(naming: Naming, name: Str, oak: Str, atlas: Str) {
     :edit_press =>
       _ = head.send(Server.press_setup.revise(oak, Edit.of(was, PressDetails { ..was, name })))
     :add_book => _ = put_in(head, oak, name)
-    :edit_book =>
-      _ = head.send(Server.book_work.revise(atlas, Edit.of(details_of("Atlas"), details_of(name))))
+    :edit_book => _ =
+      head.send(Server.book_work.revise(atlas, 1, Edit.of(details_of("Atlas"), details_of(name))))
   }
 }
 

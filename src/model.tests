@@ -38,6 +38,7 @@ fn draw(edit rng: random.Rng, model: Model, count: Int) -> Step {
     book: rng.below(max(model.books.size, 1)),
     line: rng.below(max(model.lines.size, 1)),
     is_wet: rng.below(2) == 0,
+    is_stale: rng.below(4) == 0,
     reason: Reason.all[rng.below(Reason.all.size)],
     finding: Finding.all[rng.below(Finding.all.size)],
     words: "Words {count}",
@@ -61,6 +62,7 @@ fn next_step(edit rng: random.Rng, model: Model, count: Int) -> Step {
 // Does the step on the server, and returns the id of any new book or press.
 fn perform(step: Step, member: TestClient, model: Model, ids: [Text]) -> Text {
   (press, book, words) = (model.presses[step.press], model.books[step.book], step.words)
+  begun_on = book.pressings.size - if step.is_stale { 1 } else { 0 }
   match step.deed {
     :wait => wait(one_wait)
     :open => member.send(Server.press_work.open(look(member, press.id), step.reason, words))
@@ -77,9 +79,10 @@ fn perform(step: Step, member: TestClient, model: Model, ids: [Text]) -> Text {
     :take_out =>
       member.send(Server.book_work.take_out(placed(member, book.id), step.finding, words))
     :toggle_wet => mark(member, book.id, not book.is_wet)
-    :revise_book =>
-      _ = member.send(Server.book_work.revise(book.id, Edit.of(book.details, step.book_details)))
-    :inspect => member.send(Server.book_work.inspect(book.id, step.finding, words))
+    :revise_book => _ = member.send(
+      Server.book_work.revise(book.id, begun_on, Edit.of(book.details, step.book_details))
+    )
+    :inspect => member.send(Server.book_work.inspect(book.id, begun_on, step.finding, words))
     :note_book => member.send(Server.notes.add_to_book(book.id, words))
     :note_press => member.send(Server.notes.add_to_press(press.id, words))
     :correct => member.send(Server.notes.correct(step.line + 1, words))

@@ -39,6 +39,7 @@ pub data Step {
   book: Int,
   line: Int,
   is_wet: Bool,
+  is_stale: Bool,  // It was begun before the book's latest pressing started.
   reason: Reason,
   finding: Finding,
   words: Text,
@@ -113,8 +114,8 @@ pub fn Model.allows(self, step: Step) -> Bool {
     :start_pressing => may_handle and book.press is none and has_room
     :take_out => may_handle and book.press is some(its) and not @presses[its].is_closed
     :toggle_wet => may_handle and book.press is not none
-    :revise_book => may_handle
-    :inspect => may_handle and book.press is none
+    :revise_book => may_handle and not step.is_stale
+    :inspect => may_handle and not step.is_stale and book.press is none
     :correct => @lines[step.line].event is not :corrected(_)
     :add_press => is_head and namesake is none
     :revise_press => is_head

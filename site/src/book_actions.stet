@@ -3,6 +3,7 @@ import calls
 import editing { Draft }
 import icons { Icon }
 import widgets/dialog
+import ../../share/book_details { overtaken }
 import ../../src/book_work
 import ../../src/books { ShownBook }
 import ../../src/notes
@@ -54,37 +55,63 @@ pub view WetButton(book: ShownBook, ...button) {
   </button>
 }
 
+// This and the next dialog stay with the pressing that was the latest when they opened. It's in
+// their forms' keys too, so that typing which the page has kept never goes back on a later one.
 view EditDialog(book: ShownBook, on.close) {
   var draft = Draft.of(book.details)
+  var begun_on = book.pressing
 
   <dialog.Dialog aria-label="Edit the book" on.close={on.close()}>
     <form
       edits={edit @draft}
-      key={book.id}
+      key="{book.id} {@begun_on}"
       on.submit={
-        await Server.book_work.revise(book.id, form)
+        await Server.book_work.revise(book.id, @begun_on, form)
         on.close()
       }
     >
-      <hgroup><h2>"Edit the book"</h2><p>"The history will show what you changed."</p></hgroup>
+      <hgroup>
+        <h2>"Edit the book"</h2>
+        <p>
+          "The stage and time are those of pressing {@begun_on}. The history will show what you changed."
+        </p>
+      </hgroup>
       <DetailsFields details={edit @draft}/>
-      <DialogButtons accept="Save" on.cancel={on.close()}/>
+      <PressingButtons
+        accept="Save"
+        is_overtaken={book.pressing != @begun_on}
+        on.cancel={on.close()}
+      />
     </form>
   </dialog.Dialog>
 }
 
 view InspectDialog(book: ShownBook, on.close) {
+  var begun_on = book.pressing
+
   <dialog.Dialog aria-label="Report on {book.details.title}" on.close={on.close()}>
     <form
+      key="{book.id} {@begun_on}"
       on.submit={
-        await Server.book_work.inspect(book.id, form)
+        await Server.book_work.inspect(book.id, @begun_on, form)
         on.close()
       }
     >
-      <h2>"Report on {book.details.title}"</h2>
+      <hgroup>
+        <h2>"Report on {book.details.title}"</h2><p>"This is about pressing {@begun_on}."</p>
+      </hgroup>
       <FindingField/>
       <NoteField/>
-      <DialogButtons accept="Record it" on.cancel={on.close()}/>
+      <PressingButtons
+        accept="Record it"
+        is_overtaken={book.pressing != @begun_on}
+        on.cancel={on.close()}
+      />
     </form>
   </dialog.Dialog>
+}
+
+view PressingButtons(accept: Str, is_overtaken: Bool, on.cancel) {
+  if is_overtaken { <p class="alert danger" role="alert">{overtaken}</p> }
+  <DialogButtons accept={accept} is_allowed={not is_overtaken} on.cancel={on.cancel()}/>
 }

@@ -34,7 +34,8 @@ pub view TakeOutDialog(press: ShownPress, on.close) {
         }
       </fieldset>
       if @choices.first_where(book => book.id == @chosen_id) is some(book) {
-        <TakeOutForm key={book.id} book={book} on.close={on.close()}/>
+        // A report that was begun on one pressing mustn't be sent for the next.
+        <TakeOutForm key="{book.id} {book.pressing}" book={book} on.close={on.close()}/>
       } else {
         <div class="row"><button class="end" on.click={on.close()}>"Cancel"</button></div>
       }

@@ -1,7 +1,7 @@
 import test_tabs { BrowserTab, css }
 import server/scenarios { kill, start, wait }
 import ../../share/book_details { BookDetails }
-import ../account { joined }
+import ../account { joined, signed_in }
 import ../book_work { details_of, fetch, press_again, put_in }
 import ../main { play }
 import ../notes
@@ -164,5 +164,63 @@ test "the chosen pressing stays chosen through the pages of the history" {
       expect tab.count(css(".entry")) == entry_count
       expect tab.texts(css(".chosen h2")) == ["Pressing 1: Other"]
     }
+  })
+}
+
+test "an edit and a report that were begun before a new pressing are refused" {
+  set_time_limit(2m)
+  hears_in_time = each(true, false)
+  play(() => {
+    (ann, head, oak) = (joined("Ann"), signed_in("admin"), add_press("Oak"))
+    atlas = put_in(ann, oak, "Atlas")
+    fetch(ann, atlas, :flat)
+    (editor, reporter) = (ann.open_tab("/books/{atlas}"), ann.open_tab("/books/{atlas}"))
+    editor.click("Edit")
+    editor.type("Pressing time", "48")
+    reporter.click("Report on its boards")
+    reporter.click("Warped")
+    forms = [(editor, "Save"), (reporter, "Record it")]
+    if not hears_in_time {
+      for (tab, button) in forms {
+        tab.set_network(:late_request(5s))
+        tab.click(button)
+      }
+    }
+
+    press_again(head, oak, atlas)
+    fetch(head, atlas, :damp)
+    wait(20s)
+    for (tab, button) in forms {
+      expect tab.has_text(css("dialog"), "A new pressing has started since you began this.")
+      expect tab.is_disabled(button)
+    }
+
+    // Nor does a reload carry the typing over to the new pressing.
+    editor.set_network(:ok)
+    editor.reload()
+    editor.click("Edit")
+    expect editor.value("Pressing time") == "24"
+    expect pressings_on(editor) == [
+      "Pressing 1 | Other | 0m of 24 hours | Flat",
+      "Pressing 2 | Other | 0m of 24 hours | Still damp",
+    ]
+  })
+}
+
+test "a form for taking a book out starts over if the book has started a new pressing" {
+  play(() => {
+    (ann, head, oak) = (joined("Ann"), signed_in("admin"), add_press("Oak"))
+    atlas = put_in(ann, oak, "Atlas")
+    tab = ann.open_tab("/")
+    tab.click("Take a book out of Oak")
+    tab.click("Warped")
+
+    // The page never sees the book out of the press.
+    tab.set_network(:offline)
+    fetch(head, atlas)
+    press_again(head, oak, atlas)
+    tab.set_network(:ok)
+    wait(1m)
+    expect not tab.is_checked("Warped")
   })
 }
