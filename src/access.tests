@@ -24,6 +24,7 @@ test "each route keeps users apart" with scenarios {
     :shared("/_calls/notes/*"),
     :shared("/_calls/story/*"),
     :shared("/_calls/history/*"),
+    :shared("/_calls/warping/*"),
     :shared_input("/_calls/book_work/*", "press_id"),
   ])
 }

@@ -5,7 +5,7 @@ import ../share/stopwatch { Stopwatch }
 import ./access
 import ./account
 import ./history { Mention }
-import ./promises { is_book_shown_truly, is_pressing_shown_truly }
+import ./promises { is_book_shown_truly, lists_pressings }
 import ./records { Book }
 import ./state { State }
 
@@ -49,18 +49,20 @@ export query one(user: User, db: State, id: Text) -> ShownBook { shown(db, user,
 // The first comes first.
 export query pressings(_: User, db: State, id: Text) -> List<ShownPressing> {
   claim succeeds == (db.books.row(id) is not none)
-  claim if succeeds {
-    result.size == max(db.books.row(id)?.pressing else 0, 0) and every i, sent in result {
-      sent.number == i + 1 and is_pressing_shown_truly(db, id, sent)
-    }
-  }
+  claim if succeeds { lists_pressings(db, id, result) }
 
-  book = db.book(id)
-  List.filled_by(book.pressing, i => pressing(db, id, book, i + 1))
+  pressings_of(db, id)
 }
 
-// For a number that the book has.
-pub fn pressing(db: State, id: Str, book: Book, number: Int) -> ShownPressing {
+pub fn pressings_of(db: State, id: Str) -> List<ShownPressing> {
+  claim succeeds == (db.books.row(id) is not none)
+  claim if succeeds { lists_pressings(db, id, result) }
+
+  book = db.book(id)
+  List.filled_by(book.pressing, i => shown_pressing(db, id, book, i + 1))
+}
+
+fn shown_pressing(db: State, id: Str, book: Book, number: Int) -> ShownPressing {
   if number == book.pressing {
     (plan, stopwatch) = (book.details.plan(), db.stopwatch_of(book))
     return ShownPressing { number, plan, stopwatch, finding: book.finding, is_latest: true }

@@ -19,6 +19,7 @@ import ./press_work { look }
 import ./presses
 import ./story
 import ./books
+import ./warping
 
 const press_names: List<Text> = ["Oak", "Iron", "Ash", "OAK"]
 const person_names: List<Text> = ["ann", "ANN", "bo", "Cy", "Di", "Ed", "Flo", "Workshop head"]
@@ -181,6 +182,41 @@ fn check_press(member: TestClient, model: Model, press: ModelPress, began: Momen
   check_history(model, entries, press.slip, began)
 }
 
+// Returns how many warped pressings had an opening, since a run with none would say little.
+fn check_warping(member: TestClient, model: Model) -> Int {
+  shown = member.send(Server.warping.summary())
+  pressings = model.books.flat_map(book => book.pressings)
+  expect shown.presses.size == model.presses.size
+  for i, press in model.presses {
+    reports = pressings.filter(it => it.presses.has(i)).filter_map(it => it.finding)
+    tally = shown.presses.first_where(it => it.id == press.id) else panic("it isn't listed")
+    expect (tally.name, tally.is_retired) == (press.details.name, press.is_retired)
+    expect (tally.warped, tally.reported) == (reports.count(it => it is :warped), reports.size)
+  }
+
+  warped = pressings.filter(it => it.finding == :warped).sorted_by(it => -it.reported_at)
+  expect shown.pressings.size == warped.size
+  for i, row in shown.pressings {
+    book = model.books.first_where(it => it.id == row.book.id) else panic("there's no such book")
+    pressing = book.pressings[row.pressing.number - 1]
+    expect pressing == warped[i] and row.pressing.plan == pressing.plan
+    expect in_minutes(row.pressing.stopwatch.banked) == pressing.minutes
+    expect row.presses.map(it => it.id)
+      == Set.of(pressing.presses.map(press => model.presses[press].id)).into_list()
+    expect row.longest_opening.map(it => in_minutes(it.length)) == pressing.opening_minutes.max()
+
+    // The model can't break a tie, since calls take a few milliseconds.
+    if row.longest_opening is some(longest) {
+      expect any n in 0..pressing.openings.size {
+        pressing.opening_minutes[n] == in_minutes(longest.length)
+          and model.credit(model.lines[pressing.openings[n] - 1]) == longest.author
+      }
+    }
+  }
+
+  shown.pressings.count(row => row.longest_opening is not none)
+}
+
 test "the server agrees with a plain model, through a restart" with scenarios {
   set_time_limit(5m)
   seed = each(0..4)
@@ -189,7 +225,7 @@ test "the server agrees with a plain model, through a restart" with scenarios {
     ids = people.map(person => person.send(Server.account.me()).id)
     began = people[0].send(Server.presses.server_time())
     var rng = random.new(seed), accepted = Set<Deed>()
-    var model = set_up(people, edit rng)
+    var model = set_up(people, edit rng), warped_after_opening = 0
     for count in 0..step_count {
       step = next_step(edit rng, model, count)
       done: Text? = perform(step, people[step.person], model, ids) catch refusal {
@@ -206,6 +242,7 @@ test "the server agrees with a plain model, through a restart" with scenarios {
       press = model.presses[step.press]
       expect people[1].send(Server.presses.one(press.id)).turned_by == model.turned_by(press)
 
+      if count % 20 == 19 { warped_after_opening += check_warping(people[1], model) }
       if count == step_count / 2 {
         kill()
         start([])
@@ -213,7 +250,7 @@ test "the server agrees with a plain model, through a restart" with scenarios {
     }
 
     // A run that never managed a deed would say nothing about it.
-    expect Deed.all.filter(deed => not accepted.has(deed)) == []
+    expect Deed.all.filter(deed => not accepted.has(deed)) == [] and warped_after_opening > 0
 
     for book in model.books { check_book(people[1], model, book, began) }
     for press in model.presses { check_press(people[1], model, press, began) }

@@ -55,6 +55,10 @@ pub data ModelPressing {
   loose_minutes: Int = 0,
   openings: List<Int> = [],
   blotter_changes: Int = 0,
+  presses: List<Int> = [],  // one for each closing
+  opening_minutes: List<Int> = [],  // how long each opening lasted
+  is_opened: Bool = false,  // The last of its openings is still going on.
+  reported_at: Int = 0,  // how many lines there were before its report
 }
 
 // `minutes` is its total, which is counted apart from its pressings' times.
@@ -156,7 +160,9 @@ pub fn Model.apply(edit self, step: Step, new_id: Str) {
           book.minutes += one_wait / 1m
           book.latest().minutes += one_wait / 1m
         } else {
-          book.latest().loose_minutes += one_wait / 1m
+          edit pressing = book.latest()
+          pressing.loose_minutes += one_wait / 1m
+          if pressing.is_opened { pressing.opening_minutes[pressing.openings.size - 1] += one_wait / 1m }
         }
       }
     }
@@ -164,11 +170,20 @@ pub fn Model.apply(edit self, step: Step, new_id: Str) {
       @presses[step.press].is_closed = false
       @write_at_press(step, :opened(step.reason))
       number = @lines.size
-      for book in @presses[step.press].stack { @books[book].latest().openings.push(number) }
+      for book in @presses[step.press].stack {
+        edit pressing = @books[book].latest()
+        pressing.openings.push(number)
+        pressing.opening_minutes.push(0)
+        pressing.is_opened = true
+      }
     }
     :close => {
       @presses[step.press].is_closed = true
       @write_at_press(step, :closed)
+      for book in @presses[step.press].stack {
+        @books[book].latest().presses.push(step.press)
+        @books[book].latest().is_opened = false
+      }
     }
     :blotters => {
       @write_at_press(step, :blotters_changed)
@@ -198,7 +213,7 @@ pub fn Model.apply(edit self, step: Step, new_id: Str) {
       @books[step.book].latest().plan = plan_in(now)
     }
     :inspect => {
-      @books[step.book].latest().finding = step.finding
+      @report(step)
       @write_for_book(step, :inspected(step.finding), step.words)
     }
     :note_book => @write_for_book(step, :noted, step.words)
@@ -241,9 +256,15 @@ fn Model.take_out(edit self, step: Step) {
   book = copy @books[step.book]
   press = book.press else panic("it isn't in a press")
   @books[step.book] = ModelBook { ..book, press: none, is_wet: false }
-  @books[step.book].latest().finding = step.finding
+  @books[step.book].latest().is_opened = false
+  @report(step)
   @file_in_press(press, @write(step, :taken_out(step.finding), step.words, subject: step.book))
   @presses[press].stack.retain(other => other != step.book)
+}
+
+fn Model.report(edit self, step: Step) {
+  @books[step.book].latest().finding = step.finding
+  @books[step.book].latest().reported_at = @lines.size
 }
 
 fn Model.correct(edit self, step: Step) {

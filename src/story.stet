@@ -26,6 +26,8 @@ pub data Story {
   spans: List<Span> = [],
   openings: List<Opening> = [],
   blotter_changes: Int = 0,
+  press_ids: List<Text> = [],  // those that were closed on it
+  report_number: Int? = none,  // the entry that last reported on it
 }
 
 // With no number, it's of the latest pressing.
@@ -44,9 +46,9 @@ export query of_book(user: User, db: State, id: Text, pressing: Int?) -> Story {
 
 // The entries come oldest first, and one at a time, since a long history may not fit in memory.
 pub fn of_each_pressing(db: State, user: User, book_id: Str) -> List<Story> {
-  book = db.book(book_id)
-  var stories = List<Story>(), story = Story { pressing: books.pressing(db, book_id, book, 1) }
-  var is_wet = false, pressed = 0s
+  owner_id = db.book(book_id).owner_id
+  var stories = books.pressings_of(db, book_id).map(pressing => Story { pressing })
+  var index = 0, is_wet = false, pressed = 0s
 
   // A closing that an earlier release saved has no `counts_from`. The nearest that this book's
   // history has is the latest time in its stay.
@@ -55,22 +57,25 @@ pub fn of_each_pressing(db: State, user: User, book_id: Str) -> List<Story> {
     (number, entry) = (row.key(), row.value())
     (signature, is_subject) = (entry.signature, entry.subject_id == book_id)
     latest = max(latest, signature.at)
-    if is_subject and entry.event is :started(start) and start.number > 1 {
-      next = Story { pressing: books.pressing(db, book_id, book, start.number) }
-      stories.push(replace(edit story, next))
-      pressed = 0s
-    }
-
+    if is_subject and entry.event is :started(start) { (index, pressed) = (start.number - 1, 0s) }
+    edit story = stories[index]
     match entry.event {
       :put_in(was_marked) | :started(Start { is_wet: was_marked, .. }) if is_subject => {
         latest = signature.at
         is_wet = was_marked
         story.begin(:loose, signature.at)
       }
-      :taken_out(_) if is_subject => story.begin(:out, signature.at)
+      :taken_out(_) if is_subject => {
+        story.begin(:out, signature.at)
+        story.report_number = number
+      }
+      :inspected(_) => story.report_number = number
       :marked_wet => is_wet = true
       :mark_lifted => is_wet = false
-      :closed => story.begin(:pressed, entry.counts_from else latest)
+      :closed => {
+        story.begin(:pressed, entry.counts_from else latest)
+        if entry.press_id is some(id) and not story.press_ids.has(id) { story.press_ids.push(id) }
+      }
       :blotters_changed => story.blotter_changes += 1
       :opened(reason) => {
         pressed += story.spans.last()?.length(signature.at) else panic("the press was closed on it")
@@ -78,7 +83,7 @@ pub fn of_each_pressing(db: State, user: User, book_id: Str) -> List<Story> {
         story.openings.push(Opening {
           number,
           author: db.credit(signature),
-          is_by_owner: signature.member_id == book.owner_id,
+          is_by_owner: signature.member_id == owner_id,
           reason,
           was_wet: is_wet,
           pressed_before: pressed,
@@ -89,7 +94,6 @@ pub fn of_each_pressing(db: State, user: User, book_id: Str) -> List<Story> {
     }
   }
 
-  stories.push(story)
   stories
 }
 
