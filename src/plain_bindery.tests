@@ -55,10 +55,10 @@ pub data ModelPressing {
   loose_minutes: Int = 0,
   openings: List<Int> = [],
   blotter_changes: Int = 0,
-  presses: List<Int> = [],  // one for each closing
+  presses: List<Int> = [],          // one for each closing
   opening_minutes: List<Int> = [],  // how long each opening lasted
-  is_opened: Bool = false,  // The last of its openings is still going on.
-  reported_at: Int = 0,  // how many lines there were before its report
+  is_opened: Bool = false,          // The last of its openings is still going on.
+  reported_at: Int = 0,             // how many lines there were before its report
 }
 
 // `minutes` is its total, which is counted apart from its pressings' times.
@@ -162,7 +162,9 @@ pub fn Model.apply(edit self, step: Step, new_id: Str) {
         } else {
           edit pressing = book.latest()
           pressing.loose_minutes += one_wait / 1m
-          if pressing.is_opened { pressing.opening_minutes[pressing.openings.size - 1] += one_wait / 1m }
+          if pressing.is_opened {
+            pressing.opening_minutes[pressing.openings.size - 1] += one_wait / 1m
+          }
         }
       }
     }

@@ -118,8 +118,9 @@ pub spec fn is_book_shown_truly(db: State, user: User, book: ShownBook) -> Bool 
 
 // It has each of the book's pressings in order, as that stands.
 pub spec fn lists_pressings(db: State, book_id: Str, listed: [ShownPressing]) -> Bool {
-  listed.size == db.books.row(book_id)?.pressing
-    and every i, sent in listed { sent.number == i + 1 and is_pressing_shown_truly(db, book_id, sent) }
+  listed.size == db.books.row(book_id)?.pressing and every i, sent in listed {
+    sent.number == i + 1 and is_pressing_shown_truly(db, book_id, sent)
+  }
 }
 
 pub spec fn is_pressing_shown_truly(db: State, book_id: Str, sent: ShownPressing) -> Bool {

@@ -1,4 +1,5 @@
 // What the warped pressings have in common, for finding out if a press or an opening is to blame.
+import fields
 import time
 import unicode
 import server/backend { User }
@@ -17,6 +18,8 @@ pub data PressTally {
   warped: Int = 0,
   reported: Int = 0,
 }
+
+pub PressTally is fields.Fields
 
 pub data LongestOpening { author: Text, length: time.Milliseconds }
 

@@ -11,6 +11,7 @@ import ./people_screen
 import ./press_screen
 import ./reset_screens
 import ./sign_in { SignInForm }
+import ./warping_screen
 
 // The page's settings, which an ordinary app leaves as they are.
 const config = site.Config {}

@@ -90,6 +90,7 @@ view InspectDialog(book: ShownBook, on.close) {
   var begun_on = book.pressing
 
   <dialog.Dialog aria-label="Report on {book.details.title}" on.close={on.close()}>
+    // allow(unchecked-edit): The fields start blank, and go in a new entry.
     <form
       key="{book.id} {@begun_on}"
       on.submit={

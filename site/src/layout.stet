@@ -45,6 +45,9 @@ pub view Shell(children: view()) in Layout {
         <a href="/history" aria-current={if @section == "history" { "page" }}>
           <Icon name={icons.scroll_text}/>"History"
         </a>
+        <a href="/warping" aria-current={if @section == "warping" { "page" }}>
+          <Icon name={icons.triangle_alert}/>"Warping"
+        </a>
         if @me.is_head {
           <a href="/people" aria-current={if @section == "people" { "page" }}>
             <Icon name={icons.users}/>"People"
