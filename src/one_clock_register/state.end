@@ -1,0 +1,2 @@
+
+18425949 18070 11 4 13654
