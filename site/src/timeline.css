@@ -24,6 +24,7 @@ li:last-child .entry, li:has(+ li h3) .entry { background: none }
 .body > p { max-width: none; margin: 0 }
 .note { font-family: var(--font-heading); font-size: 1.05em; font-style: italic; white-space: pre-line }
 .reach, .reach a { color: var(--muted-foreground); font-size: .8rem }
+.reach button { font-size: inherit }
 .reach a:not(:hover) { text-decoration-color: var(--border) }
 .body > .correction { display: grid; justify-self: start; margin-block-start: .25rem; padding: .4rem .7rem; border-radius: var(--radius); background: var(--selected); white-space: pre-line }
 

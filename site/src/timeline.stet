@@ -2,7 +2,7 @@
 import icons { Icon }
 import locale
 import ../../share/events { Event, Start }
-import ../../src/history { Correction, HistoryPage, ShownEntry }
+import ../../src/history { Correction, HistoryPage, Mention, ShownEntry }
 import ../../src/notes
 import ./note_dialog { NoteDialog }
 import ./wording
@@ -82,10 +82,7 @@ view EntryRow(entry: ShownEntry, book_id: Str, on.correct) {
       if not @listed.is_empty() {
         <p class="reach">
           if book_id.is_empty() { "In the history of " } else { "Also in the history of " }
-          for i, book in @listed {
-            if i > 0 { " · " }
-            <a href="/books/{book.id}">{book.name}</a>
-          }
+          <BookLinks books={@listed}/>
         </p>
       }
       if entry.corrections_from is some(first) {
@@ -105,6 +102,24 @@ view EntryRow(entry: ShownEntry, book_id: Str, on.correct) {
       }
     </div>
   </div>
+}
+
+const books_named = 3
+
+// The button stays once it's been pressed, so that the focus isn't lost.
+view BookLinks(books: List<Mention>) {
+  var is_open = false
+
+  for i, book in books if i < books_named or @is_open {
+    if i > 0 { " · " }
+    <a href="/books/{book.id}">{book.name}</a>
+  }
+  if books.size > books_named {
+    " "
+    <button class="link" aria-expanded={@is_open} on.click={@is_open = not @is_open}>
+      if @is_open { "Show fewer" } else { "and {books.size - books_named} more" }
+    </button>
+  }
 }
 
 view CorrectionNote(correction: Correction) {

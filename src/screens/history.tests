@@ -120,3 +120,31 @@ test "the head renames a press, adds a note, retires it and brings it back" {
     expect tab.texts(css(".press-state")) == ["Open and empty"]
   })
 }
+
+test "an entry names three books at most, and opens to show the rest as links" {
+  set_time_limit(2m)
+  (count, is_in_a_book, rest) = each(
+    (3, false, ""),
+    (4, false, " and 1 more"),
+    (12, false, " and 9 more"),
+    (4, true, ""),
+    (12, true, " and 8 more"),
+  )
+  play(() => {
+    (head, oak) = (signed_in("admin"), add_press("Oak", 12))
+    ids = List.filled_by(count, n => put_in(head, oak, "Diary {n}"))
+    close_press(head, oak)
+    tab = head.open_tab(if is_in_a_book { "/books/{ids[0]}" } else { "/history" })
+    others =
+      List.filled_by(count, n => "Diary {n}").filter(it => not is_in_a_book or it != "Diary 0")
+    (reach, links) = (css("li:first-child .reach"), css("li:first-child .reach a"))
+    expect tab.texts(links) == others[..3]
+    expect tab.texts(reach)[0].ends_with("the history of {others[..3].join(" · ")}{rest}")
+    if rest.is_empty() { return }
+
+    tab.click(css("li:first-child .reach button"))
+    expect tab.texts(links) == others
+    tab.click(css("li:first-child .reach a:last-of-type"))
+    expect tab.address() == "/books/{ids[count - 1]}"
+  })
+}
