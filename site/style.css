@@ -78,10 +78,9 @@ dialog h2 { font-size: 1.3rem; overflow-wrap: anywhere }
 
 /* ## The panel */
 
-.presses { display: grid; grid-template-columns: repeat(auto-fill, minmax(min(16rem, 100%), 1fr)); gap: 1rem }
+.presses { display: grid; grid-template-columns: repeat(auto-fill, minmax(min(16rem, 100%), 1fr)); align-items: start; gap: 1rem }
 
-/* The cards in a row share their tracks, so that the presses stand on one line. */
-.press-card { display: grid; grid-row: span 3; grid-template: subgrid / minmax(0, 1fr); gap: .75rem; padding: .85rem }
+.press-card { display: grid; grid-template-columns: minmax(0, 1fr); gap: .75rem; padding: .85rem }
 .press-card > :not(dialog) { margin: 0 }
 .press-card.loose { border-color: var(--warning-mark) }
 .press-card > header { display: grid; align-content: start; gap: .15rem }

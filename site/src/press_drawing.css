@@ -32,6 +32,7 @@
   background: #0c0a09;
   box-shadow: 0 -1px 0 var(--iron-light);
 }
+.single .frame { min-height: 7rem }
 
 /* The room above the stack goes to the screw when it's closed, and to daylight when it's open. */
 .screw {

@@ -1,5 +1,5 @@
-// A dialog's text can be right while it's scrolled out of sight, so these tests ask Chromium where
-// things are.
+// A screen's text can be right while it's misshapen or out of sight, so these tests ask Chromium
+// where things are.
 import test_tabs { BrowserTab, css }
 import server/scenarios { TestClient, becomes_true }
 import ../account { joined }
@@ -79,5 +79,18 @@ test "the other dialogs for a full press start at the top too" {
       expect is_in_view(tab, css("dialog hgroup"))
       tab.click("Cancel")
     }
+  })
+}
+
+test "an empty press for one book is drawn much shorter than the full one beside it" {
+  set_time_limit(2m)
+  play(() => {
+    ann = joined("ann")
+    _ = (add_press("Nipper", 1), press_of_diaries(ann, 12))
+    tab = ann.open_tab("/")
+    [small, full] = tab.bounding_boxes(css(".press")) else panic("there are two presses")
+    expect small.x < full.x and small.height * 4.0 < full.height
+    [small_card, full_card] = tab.bounding_boxes(css(".press-card")) else panic("each has a card")
+    expect small_card.y == full_card.y and small_card.height * 2.0 < full_card.height
   })
 }
