@@ -76,6 +76,31 @@ dialog h2 { font-size: 1.3rem; overflow-wrap: anywhere }
 .cloths input { appearance: none; width: 1.7rem; height: 1.7rem; border: 0; border-radius: .35rem; background: var(--cloth); cursor: pointer }
 .cloths input:checked { box-shadow: 0 0 0 2px var(--popover), 0 0 0 4px var(--foreground) }
 
+/* "More below" sticks to the foot of a dialog until its buttons scroll into view and cover it.
+   In a grid it couldn't leave its own row. */
+dialog:has(.more-below) { scroll-padding-block-end: 3rem }
+dialog form:has(> .more-below) { --form-gap: 1.25rem; display: flex; flex-direction: column; gap: var(--form-gap) }
+.more-below {
+  position: sticky;
+  z-index: 1;
+  bottom: -1.5rem;
+  display: flex;
+  align-items: center;
+  justify-content: center;
+  gap: .35rem;
+  max-width: none;
+  height: 2.5rem;
+  margin: 0 0 calc(-2.5rem - var(--form-gap));
+  border-block-start: 1px solid var(--primary);
+  background: var(--popover);
+  color: var(--primary-text);
+  font-weight: 600;
+}
+.more-below + footer { position: relative; z-index: 2; margin-block-start: 0; background: var(--popover) }
+@media print {
+  .more-below { visibility: hidden }
+}
+
 /* ## The panel */
 
 .presses { display: grid; grid-template-columns: repeat(auto-fill, minmax(min(16rem, 100%), 1fr)); align-items: start; gap: 1rem }

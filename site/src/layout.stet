@@ -79,6 +79,7 @@ pub view NoteField() {
 
 // The end of a form in a dialog.
 pub view DialogButtons(accept: Str, on.cancel, is_allowed: Bool = true) {
+  <p class="more-below" aria-hidden="true">"More below"<Icon name={icons.chevrons_down}/></p>
   <footer>
     <button type="button" on.click={on.cancel()}>"Cancel"</button>
     <button class="primary" disabled={not is_allowed}>{accept}</button>

@@ -94,3 +94,30 @@ test "an empty press for one book is drawn much shorter than the full one beside
     expect small_card.y == full_card.y and small_card.height * 2.0 < full_card.height
   })
 }
+
+// "More below" is always drawn, but the buttons' footer hides whatever part of it they share.
+fn says_more_below(tab: BrowserTab) -> Bool {
+  cue = css("dialog .more-below")
+  (box, footer) = (tab.bounding_box(cue), tab.bounding_box(css("dialog footer")))
+  is_covered = footer.y <= box.y and box.y + box.height <= footer.y + footer.height
+  expect is_in_view(tab, cue) and (is_covered or not box.overlaps(footer))
+  not is_covered
+}
+
+test "a dialog says that there's more below just while its buttons are out of view" {
+  set_time_limit(2m)
+  (diary_count, height, is_cut_off) =
+    each((8, 664, true), (8, 844, true), (12, 664, true), (1, 844, false))
+  play(() => {
+    ann = joined("ann")
+    close_press(ann, press_of_diaries(joined("bo"), diary_count))
+    tab = on_phone(ann, height: height)
+    tab.click("Open Oak")
+    expect is_in_view(tab, "Record the opening") != is_cut_off
+    expect says_more_below(tab) == is_cut_off
+
+    tab.scroll_by(css("dialog"), 0.0, 2_000.0)
+    expect becomes_true(2s, () => is_in_view(tab, "Record the opening"))
+    expect not says_more_below(tab)
+  })
+}
