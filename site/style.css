@@ -16,6 +16,11 @@ main section h2 { font-size: 1.2rem }
 .alert { max-width: none }
 .me { display: flex; align-items: center; gap: .5rem; color: inherit; text-decoration: none }
 
+/* The bar on top has too little room for these on a tablet. */
+@media (48rem < width < 62rem) {
+  .shell > header nav svg, .me .wide-only { display: none }
+}
+
 main.doorway { padding-block-start: 10vh }
 .sign-in button { width: 100% }
 .sign-in a { justify-self: center }
@@ -63,6 +68,7 @@ main.doorway { padding-block-start: 10vh }
 dialog:not(.confirm, .sign-in-again) { width: 32rem }
 dialog h2 { font-size: 1.3rem; overflow-wrap: anywhere }
 #work-inside { outline: none; scroll-margin-block: 2rem }
+.overtaken ~ .form-error { display: none } /* The server's refusal would say the same. */
 .choices { display: grid; grid-template-columns: repeat(auto-fit, minmax(min(11rem, 100%), 1fr)); gap: .5rem }
 .choices > label { margin: 0; padding: .55rem .7rem; border: 1px solid var(--border); border-radius: var(--radius); cursor: pointer }
 .choices > label:has(:checked) { border-color: var(--primary); background: var(--selected) }
@@ -142,3 +148,7 @@ dialog form:has(> .more-below) { --form-gap: 1.25rem; display: flex; flex-direct
 .your-books { flex-basis: 22rem }
 a.book-title { color: inherit; text-decoration: none }
 a.book-title:hover { text-decoration: underline }
+
+/* ## Warping */
+
+.tallies > * { max-width: 34rem }

@@ -73,7 +73,7 @@ view EditDialog(book: ShownBook, on.close) {
       <hgroup>
         <h2>"Edit the book"</h2>
         <p>
-          "The stage and time are those of pressing {@begun_on}. The history will show what you changed."
+          "The stage and time are the latest pressing's. The history will show what you changed."
         </p>
       </hgroup>
       <DetailsFields details={edit @draft}/>
@@ -113,6 +113,6 @@ view InspectDialog(book: ShownBook, on.close) {
 }
 
 view PressingButtons(accept: Str, is_overtaken: Bool, on.cancel) {
-  if is_overtaken { <p class="alert danger" role="alert">{overtaken}</p> }
+  if is_overtaken { <p class="alert danger overtaken" role="alert">{overtaken}</p> }
   <DialogButtons accept={accept} is_allowed={not is_overtaken} on.cancel={on.cancel()}/>
 }

@@ -60,8 +60,8 @@ view BooksScreen(
 
   live columns = [
     data_table.column("title", "Book", cell_class: "wrap"),
-    data_table.column("owner", "Owner", filter: true),
-    data_table.column("place", "Where", filter: true),
+    data_table.column("owner", "Owner", filter: true, cell_class: "wrap"),
+    data_table.column("place", "Where", filter: true, cell_class: "wrap"),
     data_table.column("stage", "Stage", filter: true),
     data_table.column("state", "State", filter: true),
     data_table.column("pressed", "Pressed", numeric: true),

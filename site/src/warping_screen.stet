@@ -31,7 +31,7 @@ view WarpingScreen() at "/warping" in Shell {
 view TallyTable(tallies: List<PressTally>) {
   live columns = [
     data_table.column("name", "Press", cell_class: "wrap"),
-    data_table.column("warped", "Warped, of those reported", numeric: true),
+    data_table.column("warped", "Warped of reported", numeric: true),
   ]
   live table = data_table.table(tallies, tally => tally.id, @columns, is_paged: false)
 

@@ -2,11 +2,12 @@
 // where things are.
 import test_tabs { BrowserTab, css }
 import server/scenarios { TestClient, becomes_true }
-import ../account { joined }
+import ../account { joined, signed_in }
 import ../book_work { put_in }
 import ../main { play }
 import ../press_setup { add_press }
 import ../press_work { close_press, open_press }
+import ../sample
 
 with scenarios, test_tabs
 
@@ -119,5 +120,19 @@ test "a dialog says that there's more below just while its buttons are out of vi
     tab.scroll_by(css("dialog"), 0.0, 2_000.0)
     expect becomes_true(2s, () => is_in_view(tab, "Record the opening"))
     expect not says_more_below(tab)
+  })
+}
+
+test "the head's five links and the Warping screen fit a phone and a tablet" {
+  set_time_limit(2m)
+  play(() => {
+    head = signed_in("admin")
+    head.send(Server.sample.load())
+    tab = head.open_tab("/warping")
+    for width in [320, 390, 640, 660, 768, 800, 1_000] {
+      tab.resize(width, 800)
+      button = tab.bounding_box("Sign out")
+      expect button.x + button.width <= F64(width) and not tab.overflows_horizontally(css("html"))
+    }
   })
 }
