@@ -13,10 +13,10 @@ import ./progress
 import ./time_strip { TimeStrip }
 import ./timeline { PagedTimeline }
 
-view BookScreen(id: Text, pressing: Int? = none, before: Int? = none) at "/books/{id}" in Shell {
+view BookScreen(id: Text, edit pressing: Int? = none, before: Int? = none) at "/books/{id}" in Shell {
   live book = await Server.books.one(id)
   live pressings = await Server.books.pressings(id)
-  live told = await Server.story.of_book(id, pressing)
+  live told = await Server.story.of_book(id, @pressing)
   live page = await Server.history.of_book(id, before)
   live total = Duration.from_ms(@pressings.sum(it => it.stopwatch.reading(clock.now).ms()))
 
@@ -37,7 +37,7 @@ view BookScreen(id: Text, pressing: Int? = none, before: Int? = none) at "/books
         </hgroup>
         <strong>"Total: {progress.length(@total)}"</strong>
       </header>
-      <PressingsTable book_id={id} pressings={@pressings} chosen={@told.pressing.number}/>
+      <PressingsTable pressings={@pressings} chosen={@told.pressing.number} on.choose={@pressing = value}/>
     </section>
     <section class="chosen">
       <h2>"Pressing {@told.pressing.number}: {@told.pressing.plan.stage.label}"</h2>
@@ -52,7 +52,7 @@ view BookScreen(id: Text, pressing: Int? = none, before: Int? = none) at "/books
         address="/books/{id}"
         is_first_page={before is none}
         book_id={id}
-        pressing={pressing}
+        pressing={@pressing}
       />
     </section>
   </main>

@@ -20,7 +20,7 @@ fn row_of(pressing: ShownPressing, now: Moment) -> PressingRow {
   }
 }
 
-pub view PressingsTable(book_id: Str, pressings: List<ShownPressing>, chosen: Int) {
+pub view PressingsTable(pressings: List<ShownPressing>, chosen: Int, on.choose: Int) {
   live columns = [
     data_table.column("name", "Pressing", sortable: false),
     data_table.column("stage", "Stage", sortable: false),
@@ -34,13 +34,13 @@ pub view PressingsTable(book_id: Str, pressings: List<ShownPressing>, chosen: In
     view cell(row, field) {
       pressing = pressings.get(row.number - 1) else return
       match field {
-        "name" => <a
-          class="row-link"
-          href="/books/{book_id}?pressing={row.number}"
+        "name" => <button
+          class="link row-link"
           aria-current={if row.number == chosen { "true" }}
+          on.click={on.choose(row.number)}
         >
           {row.name}
-        </a>
+        </button>
         "had" => "{progress.length(row.had)} of {progress.time_asked(pressing.plan)}"
         "report" => if pressing.finding is some(finding) {
           <FindingBadge finding={finding}/>

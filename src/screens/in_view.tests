@@ -3,7 +3,7 @@
 import test_tabs { BrowserTab, css }
 import server/scenarios { TestClient, becomes_true }
 import ../account { joined, signed_in }
-import ../book_work { put_in }
+import ../book_work { fetch, press_again, put_in }
 import ../main { play }
 import ../press_setup { add_press }
 import ../press_work { close_press, open_press }
@@ -134,5 +134,23 @@ test "the head's five links and the Warping screen fit a phone and a tablet" {
       button = tab.bounding_box("Sign out")
       expect button.x + button.width <= F64(width) and not tab.overflows_horizontally(css("html"))
     }
+  })
+}
+
+test "choosing a pressing far down a phone's screen leaves the screen where it is" {
+  set_time_limit(2m)
+  play(() => {
+    (ann, oak) = (joined("ann"), add_press("Oak"))
+    atlas = put_in(ann, oak, "Atlas")
+    for _ in 0..7 {
+      fetch(ann, atlas)
+      press_again(ann, oak, atlas)
+    }
+
+    tab = on_phone(ann)
+    tab.visit("/books/{atlas}")
+    tab.click("Pressing 7")
+    expect tab.is_visible("Pressing 7: Other") and tab.address() == "/books/{atlas}?pressing=7"
+    expect 0.0 < tab.bounding_box("Pressing 7").y < 664.0
   })
 }
