@@ -63,6 +63,19 @@ try {
   const look = async () => (await call("presses/one", { id: press })).contents
   await call("press_work/close", { seen: await look(), note: "" })
   await call("press_work/open", { seen: await look(), reason: "fetch", note: "" })
+
+  // The first of these has the whole flood in its story, and each of them warps.
+  const plan = { stage: "flattening", amount: 999, unit: "days" }
+  for (let pressings = 0; pressings < Number(count) / 20; pressings++) {
+    const { placement } = await call("books/one", { id: book })
+    await call("book_work/take_out", { seen: placement, finding: "warped", note: "" })
+    await call("book_work/start_pressing", { press_id: press, id: book, plan, is_wet: false })
+  }
+
+  await call("books/pressings", { id: book })
+  await call("story/of_book", { id: book, pressing: 1 })
+  const { pressings } = await call("warping/summary")
+  if (pressings.length !== Number(count) / 20) throw new Error(`Warping has ${pressings.length} rows`)
 } finally {
   server.kill()
   await stopped
