@@ -90,6 +90,15 @@ export mutation start_pressing(
     identical(db, old db)
   }
 
+  // The book isn't ready on time that it has already had, and loses none of that time.
+  claim if succeeds {
+    (old db).books.row(id) is some(was)
+      and db.books.row(id) is some(book)
+      and db.stopwatch_of(book).reading(tx.now) == 0s
+      and db.earlier_pressings.row((id, book.pressing - 1))?.time_had
+        == (old db).stopwatch_of(was).reading(tx.now)
+  }
+
   check_may_go_back(db, tx, id, press_id)
   changes.start_pressing(edit db, db.signature(tx), id, plan, press_id, is_wet)
 }

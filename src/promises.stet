@@ -140,6 +140,16 @@ pub spec fn is_pressing_shown_truly(db: State, book_id: Str, sent: ShownPressing
     }
 }
 
+pub spec fn stands_warped(db: State, book_id: Str, number: Int) -> Bool {
+  db.books.row(book_id) is some(book)
+    and 1 <= number <= book.pressing
+    and if number == book.pressing {
+      book.finding == :warped
+    } else {
+      db.earlier_pressings.row((book_id, number))?.finding == :warped
+    }
+}
+
 // It has every book that's inside and no other, each with its too-wet mark as that stands.
 pub spec fn lists_books_inside(db: State, contents: Contents) -> Bool {
   (every id: Text {

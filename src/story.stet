@@ -7,7 +7,7 @@ import ../share/events { Reason, Start }
 import ../share/spans { Condition, Span }
 import ./access
 import ./books { ShownPressing }
-import ./promises { credits }
+import ./promises { credits, is_pressing_shown_truly, lists_pressings }
 import ./state { State }
 
 // `span_index` is the span that it began, which lasts until the press is closed or the book is out.
@@ -38,6 +38,11 @@ export query of_book(user: User, db: State, id: Text, pressing: Int?) -> Story {
     }
   }
 
+  claim if succeeds {
+    result.pressing.number == (pressing else db.books.row(id)?.pressing)
+      and is_pressing_shown_truly(db, id, result.pressing)
+  }
+
   stories = of_each_pressing(db, user, id)
   number = pressing else stories.size
   if not (1 <= number <= stories.size) { fail calls.not_found("There's no such pressing.") }
@@ -46,6 +51,10 @@ export query of_book(user: User, db: State, id: Text, pressing: Int?) -> Story {
 
 // The entries come oldest first, and one at a time, since a long history may not fit in memory.
 pub fn of_each_pressing(db: State, user: User, book_id: Str) -> List<Story> {
+  claim if succeeds {
+    lists_pressings(db, book_id, result.map(told => told.pressing))
+  }
+
   owner_id = db.book(book_id).owner_id
   var stories = books.pressings_of(db, book_id).map(pressing => Story { pressing })
   var index = 0, is_wet = false, pressed = 0s

@@ -7,6 +7,7 @@ import ../share/book_details { Cloth }
 import ./access
 import ./books { ShownPressing }
 import ./history { Mention }
+import ./promises { is_pressing_shown_truly, lists_pressings, stands_warped }
 import ./state { State }
 import ./story { Story }
 
@@ -37,6 +38,13 @@ pub data WarpedPressing {
 pub data Warping { presses: List<PressTally>, pressings: List<WarpedPressing> }
 
 export query summary(user: User, db: State) -> Warping {
+  claim if succeeds { result.pressings.all(row => is_true_warp(db, row)) }
+
+  // No warp is left out, whatever has been done with the book since.
+  claim if succeeds {
+    every id: Text { has_every_warp(db, id, result.pressings) }
+  }
+
   var tallies = Map<Text, PressTally>(), pressings = List<WarpedPressing>()
   for id in access.press_ids(db, user) {
     press = db.press(id)
@@ -44,26 +52,67 @@ export query summary(user: User, db: State) -> Warping {
   }
 
   // One book at a time, so that the whole workshop's history is never in memory.
-  for book_id in access.book_ids(db, user) {
-    for told in story.of_each_pressing(db, user, book_id) {
-      finding = told.pressing.finding else continue
-      for press_id in told.press_ids {
-        edit tally = tallies.get(press_id) else panic("presses are never deleted")
-        tally.reported += 1
-        if finding is :warped { tally.warped += 1 }
-      }
+  book_ids = access.book_ids(db, user)
+  for done, book_id in book_ids {
+    invariant pressings.all(row => is_true_warp(db, row))
+    invariant every i in 0..done { has_every_warp(db, book_ids[i], pressings) }
 
-      if finding is :warped { pressings.push(warped(db, book_id, told)) }
-    }
+    stories = story.of_each_pressing(db, user, book_id)
+    for told in stories { count_report(edit tallies, told) }
+    pressings.append(warps_of(db, book_id, stories))
   }
 
   Warping {
     presses: tallies.values().sorted_by(tally => unicode.name_key(tally.name)),
-    pressings: pressings.sorted_by(row => row.report_number).reversed(),
+    pressings: pressings.sorted_by(row => -row.report_number),
   }
 }
 
-fn warped(db: State, book_id: Str, told: Story) -> WarpedPressing {
+spec fn is_true_warp(db: State, row: WarpedPressing) -> Bool {
+  row.pressing.finding == :warped and is_pressing_shown_truly(db, row.book.id, row.pressing)
+}
+
+spec fn has_every_warp(db: State, book_id: Str, rows: [WarpedPressing]) -> Bool {
+  every number: Int { has_if_warped(db, book_id, number, rows) }
+}
+
+spec fn has_if_warped(db: State, book_id: Str, number: Int, rows: [WarpedPressing]) -> Bool {
+  if stands_warped(db, book_id, number) {
+    rows.any(row => row.book.id == book_id and row.pressing.number == number)
+  }
+}
+
+fn count_report(edit tallies: Map<Text, PressTally>, told: Story) {
+  finding = told.pressing.finding else return
+  for press_id in told.press_ids {
+    edit tally = tallies.get(press_id) else panic("presses are never deleted")
+    tally.reported += 1
+    if finding is :warped { tally.warped += 1 }
+  }
+}
+
+fn warps_of(db: State, book_id: Str, stories: [Story]) -> List<WarpedPressing> {
+  proved require lists_pressings(db, book_id, stories.map(told => told.pressing))
+  claim if succeeds {
+    result.all(row => is_true_warp(db, row)) and has_every_warp(db, book_id, result)
+  }
+
+  var rows = List<WarpedPressing>()
+  for done, told in stories {
+    invariant rows.all(row => is_true_warp(db, row))
+    invariant every number in 1..=done { has_if_warped(db, book_id, number, rows) }
+
+    if told.pressing.finding is some(:warped) { rows.push(row_for(db, book_id, told)) }
+  }
+
+  rows
+}
+
+fn row_for(db: State, book_id: Str, told: Story) -> WarpedPressing {
+  claim if succeeds {
+    result.book.id == book_id and result.pressing == told.pressing
+  }
+
   details = db.book(book_id).details
   WarpedPressing {
     report_number: told.report_number else panic("every report is an entry"),

@@ -113,6 +113,8 @@ view InspectDialog(book: ShownBook, on.close) {
 }
 
 view PressingButtons(accept: Str, is_overtaken: Bool, on.cancel) {
-  if is_overtaken { <p class="alert danger overtaken" role="alert">{overtaken}</p> }
+  if is_overtaken {
+    <p class="alert danger overtaken" role="alert">{overtaken}</p>
+  }
   <DialogButtons accept={accept} is_allowed={not is_overtaken} on.cancel={on.cancel()}/>
 }

@@ -13,7 +13,11 @@ import ./progress
 import ./time_strip { TimeStrip }
 import ./timeline { PagedTimeline }
 
-view BookScreen(id: Text, edit pressing: Int? = none, before: Int? = none) at "/books/{id}" in Shell {
+view BookScreen(
+  id: Text,
+  edit pressing: Int? = none,
+  before: Int? = none,
+) at "/books/{id}" in Shell {
   live book = await Server.books.one(id)
   live pressings = await Server.books.pressings(id)
   live told = await Server.story.of_book(id, @pressing)
@@ -37,7 +41,11 @@ view BookScreen(id: Text, edit pressing: Int? = none, before: Int? = none) at "/
         </hgroup>
         <strong>"Total: {progress.length(@total)}"</strong>
       </header>
-      <PressingsTable pressings={@pressings} chosen={@told.pressing.number} on.choose={@pressing = value}/>
+      <PressingsTable
+        pressings={@pressings}
+        chosen={@told.pressing.number}
+        on.choose={@pressing = value}
+      />
     </section>
     <section class="chosen">
       <h2>"Pressing {@told.pressing.number}: {@told.pressing.plan.stage.label}"</h2>

@@ -7,7 +7,11 @@ import ./clock
 import ./progress
 
 pub view PressDrawing(press: ShownPress) {
-  <div class="press" class.closed={press.contents.is_closed} class.single={press.details.capacity == 1}>
+  <div
+    class="press"
+    class.closed={press.contents.is_closed}
+    class.single={press.details.capacity == 1}
+  >
     <div class="handle"></div>
     <div class="frame">
       <div class="screw"></div>
