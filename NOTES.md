@@ -60,7 +60,7 @@ Names:
 - A book's screen gives its total time and lists its pressings. Its figures, strip and openings are those of the chosen pressing, at first the latest, and its history is whole. An earlier pressing shows neither time left nor "Ready".
 - A book that an earlier release saved has one pressing, of stage Other, with its time and report as they stood.
 - Warping gives each press, retired or not, its warped pressings out of its reported ones. A pressing counts once for each press that was closed on it, however briefly, by its report as that stands.
-- Warping lists every pressing that stands reported as warped, newest report first. Reporting it as warped again moves it to the top.
+- Warping lists every pressing that stands reported as warped, newest report first, in pages. Reporting it as warped again moves it to the top.
 - An opening lasts until the press is closed or the book is taken out. The wait between going in and the first closing isn't one. Lengths are compared exactly, and not as they're rounded on the screen, and the earlier wins a tie.
 - Putting a book in or taking one out shifts the stack, so it appears in the histories of its neighbors too.
 - A note on a press appears in the history of every book inside. A note, a mark, an edit or a report on one book appears in its own history and its press's, and not in its neighbors'. Setting up a press appears in no book's.
