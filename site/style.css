@@ -16,9 +16,10 @@ main section h2 { font-size: 1.2rem }
 .alert { max-width: none }
 .me { display: flex; align-items: center; gap: .5rem; color: inherit; text-decoration: none }
 
-/* The bar on top has too little room for these on a tablet. */
+/* A tablet has little room for the bar on top, or for a table of seven columns. */
 @media (48rem < width < 62rem) {
   .shell > header nav svg, .me .wide-only { display: none }
+  td.wrap:not(:first-child) { min-width: 0 }
 }
 
 main.doorway { padding-block-start: 10vh }

@@ -123,7 +123,7 @@ test "a dialog says that there's more below just while its buttons are out of vi
   })
 }
 
-test "the head's five links and the Warping screen fit a phone and a tablet" {
+test "the head's five links and the widest tables fit a phone and a tablet" {
   set_time_limit(2m)
   play(() => {
     head = signed_in("admin")
@@ -134,6 +134,10 @@ test "the head's five links and the Warping screen fit a phone and a tablet" {
       button = tab.bounding_box("Sign out")
       expect button.x + button.width <= F64(width) and not tab.overflows_horizontally(css("html"))
     }
+
+    tab.resize(800, 800)
+    tab.visit("/books")
+    expect tab.bounding_boxes(css("tbody td")).all(cell => cell.x + cell.width <= 780.0)
   })
 }
 
