@@ -10,7 +10,7 @@ Who may do what:
 
 - A visitor sees nothing but the sign-in form. Nobody joins without an invitation from the workshop head.
 - Every member sees every press, every book and all of the history. Only the head sees email addresses.
-- Any member may open a press, change its blotters, close it, tighten it, put in a book of their own, and add a note.
+- Any member may open a press, change or swap its blotters, close it, tighten it, put in a book of their own, and add a note.
 - Only a book's owner or the head may move it, change its details, mark it as too wet, lift that mark, or say how its boards came out. A book never changes owner.
 - Only the head sets up presses, names people, and loads the sample.
 
@@ -21,6 +21,9 @@ The presses:
 - While a book is marked as too wet, nobody but its owner or the head records an opening of its press. So only the head opens a press that has two owners' wet books.
 - A refused attempt changes nothing, so it isn't recorded, and it leaves every clock alone.
 - Nobody records an opening without having been shown the books that are in the press at that moment.
+- A swap of blotters is an opening, so the rules on too-wet books and on being shown the books hold for it too.
+- A swap neither adds to nor takes from any book's time, whatever the server's clock does.
+- A swap is recorded whole or not at all, and never leaves a closed press open.
 - A book goes in or comes out only while the press is open, and is in one press at most.
 - A press never holds more books than it has room for, and a retired one holds none.
 
@@ -34,7 +37,7 @@ Pressings:
 
 The history:
 
-- Every opening, blotter change and tightening appears in the history of every book that was inside, and of no other.
+- Every opening, blotter change, swap and tightening appears in the history of every book that was inside, and of no other.
 - Every change to a press or a book is recorded, by an entry that says just what changed. No entry says that one changed when it didn't.
 - Every entry has the name of the person who made it, which is never blank, and the server's time.
 - Nobody can change or erase an entry, not even the head. Nor can anyone delete a book or a press.
@@ -50,10 +53,13 @@ Names:
 ## Other rules that a user would notice
 
 - A tightening is either the closing of an open press, which starts its clocks, or another turn on a closed one, which leaves them running.
-- Blotters can be changed only while the press is open.
-- A new press starts open and empty. Once it holds books, its card says "Not yet closed", with no time and no name, until it's first closed. A refusal to open or tighten it names nobody either.
+- Blotters are changed while the press is open, and swapped while it's closed, even if it's empty. A swap is one entry, takes only an optional note, and is refused as an opening would be, in the same words.
+- After a swap, the press's card reads as if that person had just closed it. Anyone who had begun work at that press is asked to look again, so two people who send the same swap record it once.
+- A swap counts, in the latest pressing of each book inside, as one blotter change and one opening, which lasts no time and has the reason "Change blotters". Warping goes by that too, and the strip marks it with a line.
+- A new press starts open and empty. Once it holds books, its card says "Not yet closed", with no time and no name, until it's first closed. A refusal to open it, tighten it or swap its blotters names nobody either.
 - A book enters the register when it's first put in a press, which starts its pressing 1. Pressings are numbered from 1, and each has its own stage, time needed, time had and report. The stages are Nipping, Lining, Covering, Casing in, Flattening and Other, and a form starts on Other.
 - Whoever puts a book back chooses, and neither choice is made for them. "Carry on" keeps the latest pressing and its time. "Start a new pressing" takes a stage and a time needed, and counts from zero.
+- Once a book is chosen under "Press one again", the dialog shows its latest pressing's number, stage, time had, time needed and report.
 - Starting a pressing and going in are one entry, which gives the number, stage and time needed. That goes for pressing 1 too.
 - Time left, "Ready" and the list of books go by the latest pressing. That list and the dialogs that list a press's books give its stage.
 - If a new pressing starts, an edit or a report that's under way says so and can't be sent, even if it changes only the title. A form for taking the book out starts over.
@@ -77,7 +83,7 @@ Names:
 - An entry names at most three of the books whose history it's in, and then "and 9 more", which opens to show the rest.
 - The history shows a book or a press under the name that it has today. Each renaming is an entry, which has the old name.
 - A book is reported as flat, still damp or warped when it's taken out. Its owner or the head can report again later, and carrying on clears the report.
-- Two presses can't have names that differ only in case, spacing or invisible characters. A retired press leaves the panel and keeps its history, and nobody can open, close or tighten it or change its blotters. The head can bring it back, open or closed as it was.
+- Two presses can't have names that differ only in case, spacing or invisible characters. A retired press leaves the panel and keeps its history, and nobody can open, close or tighten it, or change or swap its blotters. The head can bring it back, open or closed as it was.
 - A dialog for work at a press starts at its top, and goes back there if a book goes in or comes out meanwhile.
 - A dialog whose buttons are out of view says "More below".
 - A press is drawn only as tall as it needs to be, whatever stands beside it.
