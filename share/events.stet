@@ -20,6 +20,7 @@ pub type Event =
   | retired
   | restored
   | started(Start)  // A book went in for a new pressing.
+  | blotters_swapped  // A closed press was opened, given blotters and closed, in no time.
 
 pub data Start { number: Int, plan: Plan, is_wet: Bool }
 

@@ -22,6 +22,12 @@ pub fn change_blotters(edit db: State, signature: Signature, id: Str, note: Note
   record_at_press(edit db, signature, id, :blotters_changed, note)
 }
 
+// A swap takes no time, so the press's stopwatch is left running.
+pub fn swap_blotters(edit db: State, signature: Signature, id: Str, note: Note) {
+  db.presses.put(id, Press { ..db.press(id), last_turn: signature })
+  record_at_press(edit db, signature, id, :blotters_swapped, note)
+}
+
 pub fn close(edit db: State, signature: Signature, id: Str, note: Note) {
   press = db.press(id)
   counts_from = clocks.start_of_pressing(db, id, signature.at)

@@ -6,8 +6,9 @@ import ./book_work { fetch, mark, minutes_pressed, put_in }
 import ./history
 import ./main { play }
 import ./press_setup { add_press }
-import ./press_work { close_press, look, open_press }
+import ./press_work { close_press, look, open_press, swap_blotters_in }
 import ./story
+import ./presses
 
 with scenarios
 
@@ -30,6 +31,34 @@ test "an opening is saved once and for every book, even if the server crashes or
         == 1
     }
   })
+}
+
+test "a swap is saved whole or not at all, even if the server crashes or its disk fails" {
+  set_time_limit(3m)
+  play(() => {
+    (ann, bo, oak) = (joined("ann"), joined("bo"), add_press("Oak"))
+    book_ids = [put_in(ann, oak, "Atlas"), put_in(ann, oak, "Diary")]
+    close_press(ann, oak)
+    wait(1h)
+    clocks = ann.send(Server.presses.one(oak)).books.map(book => book.stopwatch)
+    (swap, same_call) = (
+      Server.press_work.swap_blotters(look(bo, oak), ""),
+      bo.with_header("idempotency-key", "once"),
+    )
+    _ = simulate(() => same_call.post_call(swap))
+
+    press = ann.send(Server.presses.one(oak))
+    expect press.contents.is_closed and press.books.map(book => book.stopwatch) == clocks
+    count = if press.turned_by == "bo" { 1 } else { 0 }
+    expect book_ids.map(id => count_swaps(ann, id)) == [count, count]
+    same_call.send(swap)
+    expect book_ids.map(id => count_swaps(ann, id)) == [1, 1]
+  })
+}
+
+fn count_swaps(member: TestClient, book_id: Str) -> Int {
+  member.send(Server.history.of_book(book_id, none)).entries
+    .count(it => it.event is :blotters_swapped)
 }
 
 test "a closed press goes on pressing while the server is down" {
@@ -91,6 +120,23 @@ test "a closing on a clock that's behind gives a book no extra time when the clo
     open_press(ann, oak)
     expect minutes_pressed(ann, atlas) == 40
     expect minutes_in_story(ann, atlas) == 40
+  })
+}
+
+test "a swap on a wrong clock leaves a book's time as it was, once the clock is put right" {
+  error = each(-3h, -10m, 3h)
+  play(() => {
+    ann = joined("ann")
+    (oak, atlas) = half_hour_in_oak(ann)
+    close_press(ann, oak)
+    wait(20m)
+    move_clock(error)
+    swap_blotters_in(ann, oak)
+    move_clock(-error)
+    expect minutes_pressed(ann, atlas) == 50
+    wait(10m)
+    open_press(ann, oak)
+    expect (minutes_pressed(ann, atlas), minutes_in_story(ann, atlas)) == (60, 60)
   })
 }
 

@@ -57,6 +57,35 @@ export mutation change_blotters(edit db: State, edit tx: Tx, seen: Seen<Contents
   changes.change_blotters(edit db, db.signature(tx), seen.value.press_id, note)
 }
 
+// Opens a closed press, changes its blotters and closes it again, all at once. It disturbs the
+// books as any opening does, so it's allowed just when one is.
+export mutation swap_blotters(edit db: State, edit tx: Tx, seen: Seen<Contents>, note: Note) {
+  spec shown = seen.value
+  spec member_id = old tx.user_id
+  claim succeeds
+    == (is_closed_and_in_use(old db, shown.press_id)
+      and is_ready(old db, member_id, shown)
+      and may_disturb(old db, shown.press_id, member_id, old tx.role))
+  claim if succeeds {
+    records(old db, db, :blotters_swapped, shown.press_id, note)
+      and is_closed_and_in_use(db, shown.press_id)
+      and lists_books_inside(old db, shown)
+  } else {
+    identical(db, old db)
+  }
+
+  // Every book's clock is the same as it was, so it reads the same at any time, past or future.
+  claim every id: Text {
+    db.books.row(id) == (old db).books.row(id)
+      and if db.books.row(id) is some(book) { db.stopwatch_of(book) == (old db).stopwatch_of(book) }
+  }
+
+  id = seen.value.press_id
+  access.check_may_open(db, id, tx.user_id, tx.role)
+  check_unchanged(db, seen)
+  changes.swap_blotters(edit db, db.signature(tx), id, note)
+}
+
 // Tightens an open press, which starts its clocks.
 export mutation close(edit db: State, edit tx: Tx, seen: Seen<Contents>, note: Note) {
   spec id = seen.value.press_id

@@ -1,6 +1,8 @@
 import tasks
 import server/scenarios { TestClient, anonymous, wait }
+import ../share/events { Event }
 import ./account { joined, signed_in }
+import ./book_work { put_in }
 import ./history
 import ./main { play }
 import ./press_setup { add_press }
@@ -16,6 +18,10 @@ pub fn open_press(member: TestClient, id: Str, reason: Reason = :inspect) {
 
 pub fn close_press(member: TestClient, id: Str) {
   member.send(Server.press_work.close(look(member, id), ""))
+}
+
+pub fn swap_blotters_in(member: TestClient, id: Str, note: Note = "") {
+  member.send(Server.press_work.swap_blotters(look(member, id), note))
 }
 
 test "a press is closed, tightened, opened and given blotters, each with a name and a time"
@@ -86,6 +92,73 @@ test "of four people who open a press at once, one is recorded" with scenarios {
       expect replies.count(reply => reply.status() == 403) == 3
       entries = members[0].send(Server.history.of_press(oak, none)).entries
       expect entries.count(entry => entry.event is :opened(_)) == 1
+    })
+  })
+}
+
+test "an empty press's blotters may be swapped, but not by a visitor, or once it's retired"
+    with scenarios {
+  play(() => {
+    (ann, oak, elm) = (joined("Ann"), add_press("Oak"), add_press("Elm"))
+    atlas = put_in(ann, oak, "Atlas")
+    expect swap_blotters_in(ann, elm) fails e and e.message == "Elm hasn't been closed yet."
+    close_press(ann, elm)
+    swap_blotters_in(ann, elm, "x".repeat(500))
+
+    since = look(ann, elm).value.since
+    seen = `{"press_id": "ID", "is_closed": true, "since": "SINCE", "books": []}`
+      .replace("SINCE", "{since}")
+      .replace("ID", elm)
+    too_long = `{"seen": ` + seen + `, "note": "` + "x".repeat(501) + `"}`
+    expect ann.post("/_calls/press_work/swap_blotters", too_long)
+      .contains("Keep the note to 500 characters.")
+    expect anonymous().send(Server.press_work.swap_blotters(look(ann, elm), "")) fails e
+      and e.kind is :signed_out
+    signed_in("admin").send(Server.press_setup.set_retired(elm, true))
+    expect swap_blotters_in(ann, elm) fails e and e.message == "Elm has been retired."
+
+    entries = ann.send(Server.history.of_press(elm, none)).entries
+    expect entries.map(entry => entry.event) == [:retired, :blotters_swapped, :closed, :press_added]
+    expect entries[1].books == []
+    expect ann.send(Server.history.of_workshop(none)).entries[1] == entries[1]
+    expect ann.send(Server.history.of_book(atlas, none)).entries.size == 1
+  })
+}
+
+test "of four people who send the same swap at once, one is recorded" with scenarios {
+  play(() => {
+    (members, oak) = (["ann", "bo", "cy", "di"].map(name => joined(name)), add_press("Oak"))
+    close_press(members[0], oak)
+    wait(1h)
+    swap = Server.press_work.swap_blotters(look(members[0], oak), "")
+    simulate(only: [], () => {
+      replies = tasks.map_index(members.size, i => members[i].post_call(swap))
+      expect replies.count(reply => reply.contains("changed_elsewhere")) == 3
+      entries = members[0].send(Server.history.of_press(oak, none)).entries
+      expect entries.map(entry => entry.event) == [:blotters_swapped, :closed, :press_added]
+      expect look(members[0], oak).value.is_closed
+    })
+  })
+}
+
+test "if a swap and an opening race, one is recorded, and the press is as that left it"
+    with scenarios {
+  play(() => {
+    (ann, bo, oak) = (joined("ann"), joined("bo"), add_press("Oak"))
+    close_press(ann, oak)
+    wait(1h)
+    racers = [
+      bo.new_call(Server.press_work.swap_blotters(look(bo, oak), "")),
+      ann.new_call(Server.press_work.open(look(ann, oak), :fetch, "")),
+    ]
+
+    simulate(only: [], () => {
+      statuses = tasks.map_index(2, i => racers[i].send().status())
+      is_swapped = statuses[0] != 403
+      winner: Event = if is_swapped { :blotters_swapped } else { :opened(:fetch) }
+      expect ann.send(Server.history.of_press(oak, none)).entries.map(entry => entry.event)
+        == [winner, :closed, :press_added]
+      expect look(ann, oak).value.is_closed == is_swapped
     })
   })
 }

@@ -50,7 +50,7 @@ pub fn changes_are_recorded(before: State, after: State) -> Bool {
 pub fn entry_is_filed(before: State, after: State) -> Bool {
   entry = new_entry(before, after) else return true
   match entry.event {
-    :opened(_) | :blotters_changed | :closed | :tightened => is_filed_under_press(before, entry)
+    :opened(_) | :blotters_changed | :blotters_swapped | :closed | :tightened => is_filed_under_press(before, entry)
     :put_in(_) | :started(_) => is_filed_under_stack(after, entry)
     :taken_out(_) => is_filed_under_stack(before, entry)
     :marked_wet | :mark_lifted | :book_changed(_) | :inspected(_) =>
@@ -107,7 +107,7 @@ fn can_happen(event: Event, was_closed: Bool, is_closed: Bool) -> Bool {
     :opened(_) => was_closed and not is_closed
     :blotters_changed => not was_closed and not is_closed
     :closed => not was_closed and is_closed
-    :tightened => was_closed and is_closed
+    :tightened | :blotters_swapped => was_closed and is_closed
     else => true
   }
 }
@@ -163,6 +163,8 @@ pub fn entry_describes_press(before: State, after: State) -> Bool {
       and new_press is some(press)
       and press == Press { ..was, stopwatch: press.stopwatch, last_turn: entry.signature }
       and entry.counts_from == press.stopwatch.running_since
+    :blotters_swapped => old_press is some(was)
+      and new_press == Press { ..was, last_turn: entry.signature }
     :press_added => old_press is none
       and new_press is some(press)
       and press == Press { details: press.details, last_turn: entry.signature }
@@ -246,12 +248,21 @@ pub fn only_own_books_change(before: State, after: State, member_id: Str) -> Boo
   after.books.all_changes(before.books, (_, _, book) => book?.owner_id == member_id)
 }
 
+// A swap opens the press too, though only its entry shows that.
 pub fn opens_only_own_wet_books(before: State, after: State, member_id: Str) -> Bool {
-  after.presses.all_changes(before.presses, (press_id, _, _) => {
+  may_open = after.presses.all_changes(before.presses, (press_id, _, _) => {
     is_opening = before.is_closed(press_id) and not after.is_closed(press_id)
-    not is_opening or before.books_in(press_id).all(id => {
-      before.books.get(id) is some(book) and (not book.is_wet() or book.owner_id == member_id)
-    })
+    not is_opening or owns_wet_books(before, press_id, member_id)
+  })
+
+  entry = new_entry(before, after) else return may_open
+  (:blotters_swapped, some(swapped_id)) = (entry.event, entry.press_id) else return may_open
+  may_open and owns_wet_books(before, swapped_id, member_id)
+}
+
+fn owns_wet_books(db: State, press_id: Str, member_id: Str) -> Bool {
+  db.books_in(press_id).all(id => {
+    db.books.get(id) is some(book) and (not book.is_wet() or book.owner_id == member_id)
   })
 }
 

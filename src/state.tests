@@ -135,6 +135,7 @@ test "an entry says what was done to the press" {
   expect broken_by("ann", db => changes.change_blotters(edit db, ann, "oak", "")) == rule
   expect broken_by("ann", db => changes.close(edit db, ann, "oak", "")) == rule
   expect broken_by("ann", db => changes.tighten(edit db, ann, "ash", "")) == rule
+  expect broken_by("hilde", db => changes.swap_blotters(edit db, hilde, "ash", "")) == rule
 
   opened_quietly = broken_by("ann", db => {
     changes.open(edit db, ann, "oak", :fetch, "")
@@ -215,6 +216,7 @@ test "only its owner or the head opens a press on a book that's too wet" {
   name = each("ann", "hilde", "bo")
   opened = broken_by(name, db => changes.open(edit db, signed(name), "oak", :fetch, ""))
   expect opened == if name == "bo" { rule } else { "" }
+  expect broken_by(name, db => changes.swap_blotters(edit db, signed(name), "oak", "")) == opened
 }
 
 test "claiming to be the sample doesn't let the head rewrite a register that's in use" {
@@ -340,6 +342,29 @@ test "a closing has the time that its press counts from" {
     db => changes.close(edit db, hilde, "ash", ""),
     entry => { entry.counts_from = wrong },
   ) == untrue
+}
+
+// Has the head swap the oak press's blotters, and then alter the press before the rules see it.
+fn broken_by_swapping(alter: fn(edit Press)) -> Text {
+  broken_by("hilde", db => {
+    changes.swap_blotters(edit db, hilde, "oak", "")
+    _ = db.presses.update("oak", press => alter(edit press))
+  })
+}
+
+test "a swap leaves its press closed, with its clock as it was and its author's name on it" {
+  expect broken_by_swapping(press => { press.stopwatch = press.stopwatch.stopped(noon) })
+    == "an entry says what was done to the press"
+  expect broken_by_swapping(press => { press.stopwatch.running_since = noon }) == "no clock jumps"
+  expect broken_by_swapping(press => { press.last_turn = signed("ann", morning) }) == untrue
+}
+
+test "a swap is in the history of just the books inside" {
+  wrong: List<Text> = each([], ["atlas", "diary"])
+  expect broken_by_altering(
+    db => changes.swap_blotters(edit db, hilde, "oak", ""),
+    entry => { entry.book_ids = wrong },
+  ) == misfiled
 }
 
 test "an entry can't say that a press was set up when it wasn't" {

@@ -6,7 +6,7 @@ import ./account { joined, signed_in }
 import ./book_work { fetch, minutes_pressed, placed, put_in, mark }
 import ./main { play }
 import ./press_setup { add_press }
-import ./press_work { close_press, look, open_press }
+import ./press_work { close_press, look, open_press, swap_blotters_in }
 import ./history
 
 fn saved_register() -> List<Text> {
@@ -64,6 +64,30 @@ test "with two owners' wet books inside, only the head may open it" with scenari
     close_press(head, oak)
     mark(head, atlas, false)
     open_press(bo, oak)
+  })
+}
+
+test "a swap is an opening, so a mark keeps out all but the owner and the head" with scenarios {
+  play(() => {
+    (ann, bo, head, oak) = (joined("ann"), joined("bo"), signed_in("admin"), add_press("Oak"))
+    (atlas, diary) = (put_in(ann, oak, "Atlas"), put_in(bo, oak, "Diary"))
+    close_press(bo, oak)
+    before_mark = look(head, oak)
+    mark(ann, atlas, true)
+
+    saved = saved_register()
+    expect swap_blotters_in(bo, oak) fails e
+      and e.message
+        == "ann's “Atlas” is too wet to disturb. Only ann or the workshop head may open this press."
+    expect head.send(Server.press_work.swap_blotters(before_mark, "")) fails e
+      and e.code == "changed_elsewhere"
+    expect saved_register() == saved
+    swap_blotters_in(ann, oak)
+
+    mark(bo, diary, true)
+    expect swap_blotters_in(ann, oak) fails e and e.kind is :forbidden
+    swap_blotters_in(head, oak)
+    expect look(bo, oak).value.books.all(book => book.is_wet)
   })
 }
 

@@ -12,6 +12,7 @@ pub fn deed(entry: ShownEntry) -> Text {
   match entry.event {
     :opened(reason) => "opened {press} {reason.purpose}"
     :blotters_changed => "changed the blotters in {press}"
+    :blotters_swapped => "swapped the blotters in {press}, and closed it again"
     :closed => "closed and tightened {press}"
     :tightened => "tightened {press} further"
     :put_in(is_wet) => "put {book} in {press}{wetness(is_wet)}"
