@@ -1,6 +1,7 @@
 // Crashes, failing disks and clocks that are wrong.
 import test_tabs { css }
 import server/scenarios { TestClient, kill, move_clock, start, wait }
+import ../share/spans
 import ./account { joined }
 import ./book_work { fetch, mark, minutes_pressed, put_in }
 import ./history
@@ -134,6 +135,9 @@ test "a swap on a wrong clock leaves a book's time as it was, once the clock is 
     swap_blotters_in(ann, oak)
     move_clock(-error)
     expect minutes_pressed(ann, atlas) == 50
+    (told, now) =
+      (ann.send(Server.story.of_book(atlas, none)), ann.send(Server.presses.server_time()))
+    expect spans.total(told.spans, :pressed, now) / 1m == 50
     wait(10m)
     open_press(ann, oak)
     expect (minutes_pressed(ann, atlas), minutes_in_story(ann, atlas)) == (60, 60)

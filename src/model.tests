@@ -69,6 +69,7 @@ fn perform(step: Step, member: TestClient, model: Model, ids: [Text]) -> Text {
     :open => member.send(Server.press_work.open(look(member, press.id), step.reason, words))
     :close => member.send(Server.press_work.close(look(member, press.id), words))
     :blotters => member.send(Server.press_work.change_blotters(look(member, press.id), words))
+    :swap => member.send(Server.press_work.swap_blotters(look(member, press.id), words))
     :tighten => member.send(Server.press_work.tighten(look(member, press.id), words))
     :put_in =>
       return member.send(Server.book_work.put_in_new(press.id, step.book_details, step.is_wet))

@@ -11,6 +11,7 @@ pub type Deed =
   | open
   | close
   | blotters
+  | swap
   | tighten
   | put_in
   | put_back
@@ -109,7 +110,7 @@ pub fn Model.allows(self, step: Step) -> Bool {
   namesake = @presses.find_where(it => it.details.name.lower_ascii() == name)
   match step.deed {
     :wait | :note_book | :note_press => true
-    :open => is_closed
+    :open | :swap => is_closed
       and (is_head or press.stack.all(i => not @books[i].is_wet or @books[i].owner == step.person))
     :tighten => is_closed
     :close | :blotters => is_open
@@ -145,7 +146,9 @@ pub fn Model.credit(self, line: Line) -> Text {
 
 // Who last closed or opened the press, if anyone has.
 pub fn Model.turned_by(self, press: ModelPress) -> Text? {
-  number = try press.slip.last_where(number => @lines[number - 1].event is :closed | :opened(_))
+  number = try press.slip.last_where(number => {
+    @lines[number - 1].event is :closed | :opened(_) | :blotters_swapped
+  })
   @credit(@lines[number - 1])
 }
 
@@ -190,6 +193,16 @@ pub fn Model.apply(edit self, step: Step, new_id: Str) {
     :blotters => {
       @write_at_press(step, :blotters_changed)
       for book in @presses[step.press].stack { @books[book].latest().blotter_changes += 1 }
+    }
+    :swap => {
+      @write_at_press(step, :blotters_swapped)
+      number = @lines.size
+      for book in @presses[step.press].stack {
+        edit pressing = @books[book].latest()
+        pressing.blotter_changes += 1
+        pressing.openings.push(number)
+        pressing.opening_minutes.push(0)
+      }
     }
     :tighten => @write_at_press(step, :tightened)
     :note_press => @write_at_press(step, :noted)

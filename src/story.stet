@@ -11,8 +11,11 @@ import ./promises { credits, is_pressing_shown_truly, lists_pressings }
 import ./state { State }
 
 // `span_index` is the span that it began, which lasts until the press is closed or the book is out.
+// A swap of blotters lasts no time and begins none, so it has the pressed span that it came in.
 pub data Opening {
   key number: Int,
+  at: Moment,
+  is_swap: Bool,
   author: Text,
   is_by_owner: Bool,
   reason: Reason,
@@ -86,16 +89,26 @@ pub fn of_each_pressing(db: State, user: User, book_id: Str) -> List<Story> {
         if entry.press_id is some(id) and not story.press_ids.has(id) { story.press_ids.push(id) }
       }
       :blotters_changed => story.blotter_changes += 1
-      :opened(reason) => {
-        pressed += story.spans.last()?.length(signature.at) else panic("the press was closed on it")
-        story.begin(:loose, signature.at)
+      :opened(_) | :blotters_swapped => {
+        is_swap = entry.event is :blotters_swapped
+        span = story.spans.last() else panic("the press was closed on it")
+        pressed_before = pressed + span.length(signature.at)
+        if is_swap {
+          story.blotter_changes += 1
+        } else {
+          pressed = pressed_before
+          story.begin(:loose, signature.at)
+        }
+
         story.openings.push(Opening {
           number,
+          at: signature.at,
+          is_swap,
           author: db.credit(signature),
           is_by_owner: signature.member_id == owner_id,
-          reason,
+          reason: if entry.event is :opened(reason) { reason } else { :blotters },
           was_wet: is_wet,
-          pressed_before: pressed,
+          pressed_before,
           span_index: story.spans.size - 1,
         })
       }

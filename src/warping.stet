@@ -129,7 +129,8 @@ fn longest_opening(told: Story) -> LongestOpening? {
   var longest: LongestOpening? = none
   for opening in told.openings {
     span = told.spans[opening.span_index]
-    length = span.length(span.to else panic("a book that has a report is out"))
+    end = span.to else panic("a book that has a report is out")
+    length = if opening.is_swap { 0s } else { span.length(end) }
     if longest is not some(so_far) or length > so_far.length {
       longest = LongestOpening { author: opening.author, length }
     }

@@ -6,6 +6,8 @@ import ./story { Opening }
 fn opened_by(author: Str, span_index: Int) -> Opening {
   Opening {
     number: span_index,
+    at: Moment.epoch(),
+    is_swap: false,
     author,
     is_by_owner: false,
     reason: :inspect,
@@ -40,4 +42,10 @@ test "the earlier of two equal openings is the longest, and the wait for a closi
 
   expect longest_opening(told) == LongestOpening { author, length: max(second_length, 20m) }
   expect longest_opening(Story { ..told, openings: [] }) is none
+
+  // A swap is an opening too, but lasts no time, however long the pressed span that it's in.
+  swap = Opening { ..opened_by("Di", 1), is_swap: true }
+  expect longest_opening(Story { ..told, openings: [swap] })
+    == LongestOpening { author: "Di", length: 0s }
+  expect longest_opening(Story { ..told, openings: [swap, opened_by("Bo", 2)] })?.author == "Bo"
 }

@@ -25,13 +25,13 @@ fn rows_of(told: Story, now: Moment) -> List<OpeningRow> {
     span = told.spans[opening.span_index]
     OpeningRow {
       number: opening.number,
-      at: span.from,
+      at: opening.at,
       author: opening.author,
       reason: opening.reason.label,
       was_wet: opening.was_wet,
       pressed: opening.pressed_before,
-      loose: span.length(now),
-      is_ongoing: span.to is none,
+      loose: if opening.is_swap { 0s } else { span.length(now) },
+      is_ongoing: span.to is none and not opening.is_swap,
     }
   })
 }
