@@ -66,5 +66,12 @@ test "a book that had one clock has one pressing, with its time and report as th
       "Pressing 2 | Flattening | 0m of 24 hours | No report",
     ]
     expect warping_for(ann) == warping
+
+    // Elm was closed before there were swaps.
+    tab.visit("/")
+    tab.click("Swap blotters in Elm")
+    tab.click("Record the swap")
+    tab.visit("/books/{atlas}")
+    expect tab.texts(css(".stats dd"))[..3] == ["1d 3h", "of 24 hours · Ready", "2"]
   })
 }

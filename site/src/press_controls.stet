@@ -1,11 +1,11 @@
 // The buttons under a press. Which ones it has depends on whether it's closed.
 import icons { Icon }
 import ../../src/presses { ShownPress }
-import ./press_dialogs { Chore, ChoreDialog, OpeningDialog }
+import ./press_dialogs { Chore, ChoreDialog, OpeningDialog, SwapDialog }
 import ./put_in_dialog { PutInDialog }
 import ./take_out_dialog { TakeOutDialog }
 
-type Job = open | chore(Chore) | put_in | take_out
+type Job = open | swap | chore(Chore) | put_in | take_out
 
 pub view PressControls(press: ShownPress) {
   var job: Job? = none
@@ -19,6 +19,7 @@ pub view PressControls(press: ShownPress) {
   </div>
   match @job {
     some(:open) => <OpeningDialog press={press} on.close={@job = none}/>
+    some(:swap) => <SwapDialog press={press} on.close={@job = none}/>
     some(:chore(chore)) => <ChoreDialog press={press} chore={chore} on.close={@job = none}/>
     some(:put_in) => <PutInDialog press={press} on.close={@job = none}/>
     some(:take_out) => <TakeOutDialog press={press} on.close={@job = none}/>
@@ -26,12 +27,15 @@ pub view PressControls(press: ShownPress) {
   }
 }
 
-// Someone who may not open the press can still press Open, to find out why.
+// Someone who may not open the press can still press Open or Swap, to find out why.
 view ClosedButtons(press: ShownPress, on.choose: Job) {
   live name = press.details.name
 
   <button class="main" aria-label="Open {@name}" on.click={on.choose(:open)}>
     <Icon name={if press.wet_refusal is none { icons.rotate_ccw } else { icons.lock }}/>"Open…"
+  </button>
+  <button class="ghost small" aria-label="Swap blotters in {@name}" on.click={on.choose(:swap)}>
+    "Swap blotters"
   </button>
   <button class="ghost small" aria-label="Tighten {@name}" on.click={on.choose(:chore(:tighten))}>
     "Tighten further"

@@ -23,15 +23,8 @@ pub view OpeningDialog(press: ShownPress, on.close) {
         on.close()
       }
     >
-      <WorkInside press={press} question="Open {@name}?" effect={disturbance(press)}/>
-      if press.wet_refusal is some(refusal) {
-        <p class="alert danger" role="alert"><Icon name={icons.lock}/>{refusal}</p>
-      } else if press.books.any(book => book.placement.is_wet and not book.is_mine) {
-        <p class="alert warning">
-          <Icon name={icons.droplet}/>
-          "As workshop head, you're overriding someone's too-wet mark."
-        </p>
-      }
+      <WorkInside press={press} question="Open {@name}?" effect={disturbance(press, is_swap: false)}/>
+      <WetAlert press={press}/>
 
       // These are only hidden, so that they keep what's in them if a mark comes and goes.
       <div class="stack" hidden={press.wet_refusal is not none}><ReasonField/><NoteField/></div>
@@ -44,15 +37,56 @@ pub view OpeningDialog(press: ShownPress, on.close) {
   </dialog.Dialog>
 }
 
-fn disturbance(press: ShownPress) -> Text {
+// A swap opens the press too, so it shows whose work that disturbs, and a too-wet mark stops it.
+pub view SwapDialog(press: ShownPress, on.close) {
+  live decision = calls.deciding_on(press.contents)
+  live heading = "Swap the blotters in {press.details.name}"
+
+  <dialog.Dialog aria-label={@heading} on.close={on.close()}>
+    <form
+      on.submit={
+        // If the press has been opened, the server's refusal says more than "look again" would.
+        seen = if press.contents.is_closed { @decision.seen } else { calls.Seen.of(press.contents) }
+        await Server.press_work.swap_blotters(seen, form)
+        toasts.show("It's in the register.", kind: :success)
+        on.close()
+      }
+    >
+      <WorkInside press={press} question="{@heading}?" effect={disturbance(press, is_swap: true)}/>
+      <WetAlert press={press}/>
+      <div hidden={press.wet_refusal is not none}><NoteField/></div>
+      <DialogButtons
+        accept="Record the swap"
+        is_allowed={press.wet_refusal is none}
+        on.cancel={on.close()}
+      />
+    </form>
+  </dialog.Dialog>
+}
+
+fn disturbance(press: ShownPress, is_swap: Bool) -> Text {
   if press.books.is_empty() { return "It's empty, so this disturbs nobody." }
   others = press.books.filter(book => not book.is_mine)
-  if others.is_empty() {
-    return "This disturbs only your own work, and stops its time."
-  }
-
   owners = locale.list(Set.of(others.map(book => book.owner)).into_list())
-  "This disturbs the work of {owners}. No book inside gains time until it's closed again."
+  whose = if others.is_empty() { "only your own work" } else { "the work of {owners}" }
+  if is_swap {
+    "This disturbs {whose}. It's closed again at once, so the clocks keep running."
+  } else if others.is_empty() {
+    "This disturbs {whose}, and stops its time."
+  } else {
+    "This disturbs {whose}. No book inside gains time until it's closed again."
+  }
+}
+
+view WetAlert(press: ShownPress) {
+  if press.wet_refusal is some(refusal) {
+    <p class="alert danger" role="alert"><Icon name={icons.lock}/>{refusal}</p>
+  } else if press.books.any(book => book.placement.is_wet and not book.is_mine) {
+    <p class="alert warning">
+      <Icon name={icons.droplet}/>
+      "As workshop head, you're overriding someone's too-wet mark."
+    </p>
+  }
 }
 
 view ReasonField() {

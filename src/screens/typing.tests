@@ -31,6 +31,7 @@ test "a correction can still be sent after newer entries have pushed its own off
 table Form         | address: Str     | button: Str              | field: Str        | is_closed: Bool {
   opening          | "/"              | "Open Oak"               | "Note (optional)" | true
   tightening       | "/"              | "Tighten Oak"            | "Note (optional)" | true
+  swapping         | "/"              | "Swap blotters in Oak"   | "Note (optional)" | true
   closing          | "/"              | "Close Oak"              | "Note (optional)" | false
   blotters         | "/"              | "Change blotters in Oak" | "Note (optional)" | false
   putting_in       | "/"              | "Put a book in Oak"      | "Title"           | false
