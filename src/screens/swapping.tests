@@ -41,6 +41,14 @@ test "a swap counts as a blotter change and an opening of no time, in the latest
     first = ann.open_tab("/books/{atlas}")
     expect first.texts(css(".stats dd")) == ["5h", "of 24 hours · 19h left"] + figures
     expect openings_on(first) == openings
+
+    // The strip marks them 2 and 3 hours into the 5 for which it was pressed.
+    expect first.count(css(".strip > span")) == 3 and first.count(css(".strip .swap")) == 2
+    for i, left in [" 40%", " 60%"] {
+      style = first.attribute(css(".span-pressed > .swap:nth-child({i + 1})"), "style") else ""
+      expect style.contains(left)
+    }
+
     first.close()
     warping = warping_for(bo)
     expect warping.0 == ["Elm: 0 of 0", "Oak: 1 of 1"]
