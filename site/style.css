@@ -139,6 +139,8 @@ dialog form:has(> .more-below) { --form-gap: 1.25rem; display: flex; flex-direct
 
 .book-heading { display: flex; align-items: center; gap: .7rem; overflow-wrap: anywhere }
 .book-heading .swatch { height: 1.1em }
+/* A row takes padding only as a card, on a phone, where its highlight would touch its text. */
+.pressings tbody tr { padding-inline: .75rem }
 @media print {
   .actions { display: none }
 }

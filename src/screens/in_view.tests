@@ -158,3 +158,19 @@ test "choosing a pressing far down a phone's screen leaves the screen where it i
     expect 0.0 < tab.bounding_box("Pressing 7").y < 664.0
   })
 }
+
+test "on a phone, the chosen pressing's text stands clear of the edge of its highlight" {
+  set_time_limit(2m)
+  play(() => {
+    ann = joined("ann")
+    atlas = put_in(ann, add_press("Oak"), "Atlas")
+    tab = ann.open_tab("/books/{atlas}")
+    for width in [320, 390, 600] {
+      tab.resize(width, 664)
+      row = tab.bounding_box(css(".pressings tbody tr:has([aria-current])"))
+      cells = tab.bounding_boxes(css(".pressings tbody td"))
+      expect cells.size == 4 and cells.all(cell => cell.x >= row.x + 8.0)
+      expect row.x >= 0.0 and not tab.overflows_horizontally(css("html"))
+    }
+  })
+}
