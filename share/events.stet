@@ -19,7 +19,7 @@ pub type Event =
   | press_changed(Revision<PressDetails>)
   | retired
   | restored
-  | started(Start)  // A book went in for a new pressing.
+  | started(Start)    // A book went in for a new pressing.
   | blotters_swapped  // A closed press was opened, given blotters and closed, in no time.
 
 pub data Start { number: Int, plan: Plan, is_wet: Bool }

@@ -149,6 +149,7 @@ pub fn Model.turned_by(self, press: ModelPress) -> Text? {
   number = try press.slip.last_where(number => {
     @lines[number - 1].event is :closed | :opened(_) | :blotters_swapped
   })
+
   @credit(@lines[number - 1])
 }
 

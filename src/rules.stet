@@ -50,7 +50,8 @@ pub fn changes_are_recorded(before: State, after: State) -> Bool {
 pub fn entry_is_filed(before: State, after: State) -> Bool {
   entry = new_entry(before, after) else return true
   match entry.event {
-    :opened(_) | :blotters_changed | :blotters_swapped | :closed | :tightened => is_filed_under_press(before, entry)
+    :opened(_) | :blotters_changed | :blotters_swapped | :closed | :tightened =>
+      is_filed_under_press(before, entry)
     :put_in(_) | :started(_) => is_filed_under_stack(after, entry)
     :taken_out(_) => is_filed_under_stack(before, entry)
     :marked_wet | :mark_lifted | :book_changed(_) | :inspected(_) =>

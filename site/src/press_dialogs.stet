@@ -23,7 +23,11 @@ pub view OpeningDialog(press: ShownPress, on.close) {
         on.close()
       }
     >
-      <WorkInside press={press} question="Open {@name}?" effect={disturbance(press, is_swap: false)}/>
+      <WorkInside
+        press={press}
+        question="Open {@name}?"
+        effect={disturbance(press, is_swap: false)}
+      />
       <WetAlert press={press}/>
 
       // These are only hidden, so that they keep what's in them if a mark comes and goes.
@@ -45,7 +49,7 @@ pub view SwapDialog(press: ShownPress, on.close) {
   <dialog.Dialog aria-label={@heading} on.close={on.close()}>
     <form
       on.submit={
-        // If the press has been opened, the server's refusal says more than "look again" would.
+        // allow(unchecked-edit): The server refuses a swap at an open press, and says who opened it.
         seen = if press.contents.is_closed { @decision.seen } else { calls.Seen.of(press.contents) }
         await Server.press_work.swap_blotters(seen, form)
         toasts.show("It's in the register.", kind: :success)

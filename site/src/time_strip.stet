@@ -51,8 +51,8 @@ pub view TimeStrip(told: Story, cloth: Cloth) {
   </figure>
 }
 
-// A swap lasts no time, so it's a line across its span. One that a wrong clock has dated outside the
-// span is drawn at the nearer end.
+// A swap lasts no time, so it's a line across its span. One that a wrong clock has dated outside
+// the span is drawn at the nearer end.
 view SwapMark(swap: Opening, span: Span) {
   live length = max(span.length(clock.now), 1ms)
   live share = F64((swap.at - span.from).ms().clamp(0, @length.ms())) * 100.0 / F64(@length.ms())

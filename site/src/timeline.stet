@@ -135,7 +135,9 @@ view Marker(event: Event) {
   match event {
     :opened(_) => <span class="marker opening"><Icon name={icons.rotate_ccw}/></span>
     :closed | :tightened => <span class="marker closing"><Icon name={icons.rotate_cw}/></span>
-    :blotters_changed | :blotters_swapped => <span class="marker"><Icon name={icons.layers_2}/></span>
+    :blotters_changed | :blotters_swapped => <span class="marker">
+      <Icon name={icons.layers_2}/>
+    </span>
     :taken_out(:warped) | :inspected(:warped) => <span class="marker harm">
       <Icon name={icons.triangle_alert}/>
     </span>
