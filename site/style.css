@@ -78,6 +78,8 @@ dialog h2 { font-size: 1.3rem; overflow-wrap: anywhere }
 .choices.long { grid-template-columns: minmax(0, 1fr) }
 .choices.long > label { display: flex; align-items: center; gap: .7rem }
 .choices.long > label > div { display: grid; flex: 1 }
+.latest-pressing { display: flex; align-items: center; gap: .7rem; padding: .55rem .7rem; border-radius: var(--radius); background: var(--accent) }
+.latest-pressing > div { display: grid; flex: 1; overflow-wrap: anywhere }
 .pair { display: grid; grid-template-columns: 1fr 1fr; align-items: start; gap: .75rem }
 .cloths { display: flex; flex-flow: row wrap; gap: .6rem }
 .cloths input { appearance: none; width: 1.7rem; height: 1.7rem; border: 0; border-radius: .35rem; background: var(--cloth); cursor: pointer }

@@ -10,7 +10,10 @@ import ../../src/book_work
 import ../../src/books
 import ../../src/presses { ShownPress }
 import ./book_fields { DetailsFields, PlanFields, WetField }
+import ./book_parts { FindingBadge }
+import ./clock
 import ./layout { DialogButtons }
+import ./progress
 
 table Source | label: Str {
   new        | "A new book"
@@ -75,6 +78,8 @@ view NewBookForm(press_id: Str, on.close) {
 
 type Choice = carry_on | start(Plan)
 
+data PutBack { book_id: Text?, choice: Choice }
+
 // Only the plan is suggested, since the choice is the person's to make.
 fn suggest_plan(edit choice: Draft<Choice>) {
   choice.start.stage.set(:other)
@@ -83,13 +88,15 @@ fn suggest_plan(edit choice: Draft<Choice>) {
 }
 
 view PutBackForm(press_id: Str, on.close) {
-  var draft = Draft<Choice>.blank().preset((edit choice) => suggest_plan(edit choice))
+  var draft = Draft<PutBack>.blank().preset((edit blank) => suggest_plan(edit blank.choice))
   var search = ""
   live all_books = Server.books.list()
   live options = @all_books.map(found => matching_options(found, @search))
+  live chosen = @all_books?.first_where(book => @draft.book_id.value() == book.id)
 
-  fn put_back(choice: Choice, id: Text, is_wet: Bool) {
-    match choice {
+  fn put_back(filled: PutBack, is_wet: Bool) {
+    id = filled.book_id else panic("the field is required")
+    match filled.choice {
       :carry_on => await Server.book_work.put_back(press_id, id, is_wet)
       :start(plan) => await Server.book_work.start_pressing(press_id, id, plan, is_wet)
     }
@@ -100,37 +107,52 @@ view PutBackForm(press_id: Str, on.close) {
   <form edits={edit @draft} key={press_id} on.submit={await put_back(form)}>
     <label>
       "Book"
-      <combobox.SearchableSelect
-        name="id"
+      <combobox.SelectField
+        value={edit @draft.book_id}
         options={@options}
         no_options="No book that you've taken out matches."
         required
         on.search={@search = value}
       />
     </label>
+    if @chosen is some(book) { <LatestPressing book={book}/> }
     <fieldset name="pressing" class="choices">
       <legend>"Which pressing is this?"</legend>
       <label>
-        <input type="radio" name="pressing" value="carry_on" checked={edit @draft} required/>
+        <input type="radio" name="pressing" value="carry_on" checked={edit @draft.choice} required/>
         "Carry on"
         <small>"Keeps its latest pressing and that time, and clears the report."</small>
       </label>
       <label>
-        <input type="radio" name="pressing" value="start" checked={edit @draft} required/>
+        <input type="radio" name="pressing" value="start" checked={edit @draft.choice} required/>
         "Start a new pressing"
         <small>"Counts from zero, and can't be undone."</small>
       </label>
     </fieldset>
-    if @draft.start.is_on() {
+    if @draft.choice.start.is_on() {
       <PlanFields
-        stage={edit @draft.start.stage}
-        amount={edit @draft.start.amount}
-        unit={edit @draft.start.unit}
+        stage={edit @draft.choice.start.stage}
+        amount={edit @draft.choice.start.amount}
+        unit={edit @draft.choice.start.unit}
       />
     }
     <WetField/>
     <DialogButtons accept="Put it in" on.cancel={on.close()}/>
   </form>
+}
+
+// What "Carry on" would carry on.
+view LatestPressing(book: books.ShownBook) {
+  live had = progress.length(book.stopwatch.reading(clock.now))
+
+  <div class="latest-pressing" role="status">
+    <div>
+      <small>"Latest pressing of “{book.details.title}”"</small>
+      <strong>"Pressing {book.pressing}: {book.details.stage.label}"</strong>
+      <span>"{@had} of {progress.time_asked(book.details.plan())}"</span>
+    </div>
+    if book.finding is some(finding) { <FindingBadge finding={finding}/> }
+  </div>
 }
 
 const most_options = 50

@@ -2,7 +2,7 @@ import test_tabs { BrowserTab, css }
 import server/scenarios { kill, start, wait }
 import ../../share/book_details { BookDetails }
 import ../account { joined, signed_in }
-import ../book_work { details_of, fetch, press_again, put_in }
+import ../book_work { details_of, fetch, press_again, put_in, report }
 import ../main { play }
 import ../notes
 import ../press_setup { add_press }
@@ -99,6 +99,66 @@ test "a warped book can't carry on, and the same dialog then starts a new pressi
     tab.type("Pressing time", "2")
     tab.click("Put it in")
     expect tab.texts(css(".spine .time-left")) == ["2d left"] and tab.count(css("dialog")) == 0
+  })
+}
+
+fn latest_in_dialog(tab: BrowserTab) -> List<Text> {
+  tab.texts(css(".latest-pressing :is(strong, span)"))
+}
+
+test "once a book is chosen, the dialog shows its latest pressing, and leaves the choice open" {
+  play(() => {
+    (ann, oak, _) = (joined("Ann"), add_press("Oak"), add_press("Elm"))
+    (atlas, birds) = (put_in(ann, oak, "Atlas", stage: :covering), put_in(ann, oak, "Birds"))
+    close_press(ann, oak)
+    wait(10h)
+    open_press(ann, oak)
+    fetch(ann, atlas, :damp)
+    fetch(ann, birds, :warped)
+    press_again(ann, oak, birds, stage: :flattening, hours: 3)
+    close_press(ann, oak)
+    wait(2h)
+    open_press(ann, oak)
+    fetch(ann, birds, :flat)
+
+    tab = ann.open_tab("/")
+    choose_atlas(tab, "Elm")
+    expect latest_in_dialog(tab) == ["Pressing 1: Covering", "10h of 24 hours", "Still damp"]
+    expect not tab.is_checked(css("input[value=carry_on]"))
+    expect not tab.is_checked(css("input[value=start]"))
+
+    tab.type(css("[role=combobox]"), "")
+    expect latest_in_dialog(tab) == []
+    tab.type(css("[role=combobox]"), "Bir")
+    tab.click("Birds (Ann)")
+    expect latest_in_dialog(tab) == ["Pressing 2: Flattening", "2h of 3 hours", "Flat"]
+    report(ann, birds, :damp)
+    wait(2s)
+    expect latest_in_dialog(tab)[2] == "Still damp"
+
+    tab.click(css("input[value=carry_on]"))
+    tab.click("Put it in")
+    tab.reload()
+    expect tab.texts(css(".spine .time-left")) == ["1h left"]
+    expect not tab.screen().contains("You had typed")
+  })
+}
+
+test "of two books with one title, the dialog shows the one that it then puts in" {
+  (position, stage, left) = each((1, "Lining", "5h left"), (2, "Nipping", "2h left"))
+  play(() => {
+    (ann, oak) = (joined("Ann"), add_press("Oak"))
+    fetch(ann, put_in(ann, oak, "Atlas", 2, stage: :nipping))
+    fetch(ann, put_in(ann, oak, "Atlas", 5, stage: :lining))
+    tab = ann.open_tab("/")
+    tab.click("Put a book in Oak")
+    tab.click("Press one again")
+    tab.type(css("[role=combobox]"), "Atlas")
+    tab.click(css("[role=option]:nth-child({position})"))
+    expect latest_in_dialog(tab)[0] == "Pressing 1: {stage}"
+    tab.click(css("input[value=carry_on]"))
+    tab.click("Put it in")
+    expect tab.texts(css(".spine .time-left")) == [left]
   })
 }
 
