@@ -74,10 +74,10 @@ export mutation swap_blotters(edit db: State, edit tx: Tx, seen: Seen<Contents>,
     identical(db, old db)
   }
 
-  // Every book's clock is the same as it was, so it reads the same at any time, past or future.
-  claim every id: Text {
-    db.books.row(id) == (old db).books.row(id)
-      and if db.books.row(id) is some(book) { db.stopwatch_of(book) == (old db).stopwatch_of(book) }
+  // A book's time comes from its row and its press's stopwatch, so it's the same at any moment.
+  claim every any_id: Text {
+    db.books.row(any_id) == (old db).books.row(any_id)
+      and db.presses.row(any_id)?.stopwatch == (old db).presses.row(any_id)?.stopwatch
   }
 
   id = seen.value.press_id
