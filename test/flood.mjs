@@ -62,6 +62,10 @@ try {
   await call("story/of_book", { id: book })
   const look = async () => (await call("presses/one", { id: press })).contents
   await call("press_work/close", { seen: await look(), note: "" })
+  for (let swaps = 0; swaps < Number(count) / 20; swaps++) {
+    await call("press_work/swap_blotters", { seen: await look(), note: longest(500) })
+  }
+
   await call("press_work/open", { seen: await look(), reason: "fetch", note: "" })
 
   // The first of these has the whole flood in its story, and each of them warps.
@@ -73,7 +77,8 @@ try {
   }
 
   await call("books/pressings", { id: book })
-  await call("story/of_book", { id: book, pressing: 1 })
+  const told = await call("story/of_book", { id: book, pressing: 1 })
+  if (told.blotter_changes !== Number(count) / 20) throw new Error(`${told.blotter_changes} swaps count`)
   const { pressings } = await call("warping/summary")
   if (pressings.length !== Number(count) / 20) throw new Error(`Warping has ${pressings.length} rows`)
 } finally {
