@@ -73,13 +73,20 @@ test "the other dialogs for a full press start at the top too" {
   set_time_limit(2m)
   play(() => {
     ann = joined("ann")
-    _ = press_of_diaries(ann, 12)
+    oak = press_of_diaries(ann, 12)
     tab = on_phone(ann)
     for button in ["Change blotters in Oak", "Close Oak"] {
       tab.click(button)
       expect is_in_view(tab, css("dialog hgroup"))
       tab.click("Cancel")
     }
+
+    close_press(ann, oak)
+    tab.reload()
+    tab.click("Swap blotters in Oak")
+    expect is_in_view(tab, css("dialog hgroup"))
+    (rows, button) = (tab.bounding_boxes(css("dialog li")), tab.bounding_box("Record the swap"))
+    expect rows.size == 12 and rows.all(row => row.y + row.height <= button.y)
   })
 }
 
