@@ -14,7 +14,7 @@ pub fn is_made_up(member_id: Str) -> Bool { member_id.starts_with("sample-") }
 
 pub data Press {
   details: PressDetails,
-  last_turn: Signature,  // who last opened or closed it, or who added it if nobody has
+  last_turn: Signature,  // who last opened or closed it, as a swap does, or else who added it
   stopwatch: Stopwatch = Stopwatch {},
   is_retired: Bool = false,
 }
