@@ -42,6 +42,7 @@ The history:
 - Every entry has the name of the person who made it, which is never blank, and the server's time.
 - Nobody can change or erase an entry, not even the head. Nor can anyone delete a book or a press.
 - A correction is words only, and changes no clock.
+- Nothing that one person types changes how the rest of another's entry reads. No title, name, note or correction reverses or reorders any words but its own, on any screen or in a refusal, whenever it was saved.
 
 Names:
 
@@ -80,6 +81,7 @@ Names:
 - A head who's added at start-up gets the first free name of "Workshop head", "Workshop head 2" and so on.
 - A name or title that shows as nothing is refused as a blank one is. U+2800 counts as a space. The invisible characters are Unicode's default ignorable ones, U+FFF9 to U+FFFC, and the control characters that aren't spaces.
 - A name or title is checked whenever it changes at all, and only then. So a person, press or book that an earlier release gave a shared or invisible one can keep it, be edited or invited again under it, and be given a free one.
+- A title, a name or a line of a note reads in the direction of its first letter, so Hebrew and Arabic run from right to left. The words round it, and any list that it's in, run from left to right. It's saved as it was typed.
 - An entry names at most three of the books whose history it's in, and then "and 9 more", which opens to show the rest.
 - The history shows a book or a press under the name that it has today. Each renaming is an entry, which has the old name.
 - A book is reported as flat, still damp or warped when it's taken out. Its owner or the head can report again later, and carrying on clears the report.

@@ -3,6 +3,7 @@
 import calls
 import server/backend { Tx, User }
 import server/store
+import ../share/direction { isolated, quoted }
 import ./account
 import ./promises { is_closed_and_in_use, may_disturb }
 import ./records { Book, Entry, Press }
@@ -46,7 +47,7 @@ pub type PressAction = open | change_blotters | close | tighten | move_books
 
 // Returns why this can't be done to the press now, or none if it can.
 fn press_refusal(press: Press, turned_by: Text?, action: PressAction) -> Text? {
-  name = press.details.name
+  name = isolated(press.details.name)
   if press.is_retired { return "{name} has been retired." }
   needs_closed = action is :open | :tighten
   if press.is_closed() == needs_closed { return none }
@@ -80,20 +81,22 @@ pub fn wet_refusal(db: State, press_id: Str, member_id: Str, rank: Int) -> Text?
   if roles.is_head(rank) { return none }
   wet = db.books_in(press_id).filter_map(id => db.books.get(id)).filter(book => book.is_wet())
   book = try wet.first_where(it => it.owner_id != member_id)
-  owner = account.name_of(db, book.owner_id)
+  owner = isolated(account.name_of(db, book.owner_id))
   who = if wet.all(it => it.owner_id == book.owner_id) {
     "Only {owner} or the workshop head may open this press."
   } else {
     "More than one person has a wet book here, so only the workshop head may open this press."
   }
 
-  "{owner}'s “{book.details.title}” is too wet to disturb. {who}"
+  "{owner}'s {quoted(book.details.title)} is too wet to disturb. {who}"
 }
 
 pub fn check_has_room(db: State, press_id: Str) {
   check_press(db, press_id, :move_books)
   details = db.press(press_id).details
-  if db.book_count(press_id) >= details.capacity { fail calls.invalid("{details.name} is full.") }
+  if db.book_count(press_id) >= details.capacity {
+    fail calls.invalid("{isolated(details.name)} is full.")
+  }
 }
 
 // ## A book

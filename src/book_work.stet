@@ -2,6 +2,7 @@
 import calls { Edit, Seen }
 import server/backend { Tx }
 import ../share/book_details { BookDetails, Finding, Plan, overtaken }
+import ../share/direction { isolated, quoted }
 import ../share/events { Note, Start }
 import ./access
 import ./books { Placement }
@@ -106,9 +107,8 @@ export mutation start_pressing(
 fn check_may_go_back(db: State, tx: Tx, id: Str, press_id: Str) {
   book = access.own_book(db, tx, id)
   if book.stay is some(stay) {
-    fail calls.invalid(
-      "“{book.details.title}” is already in {db.press(stay.press_id).details.name}."
-    )
+    place = isolated(db.press(stay.press_id).details.name)
+    fail calls.invalid("{quoted(book.details.title)} is already in {place}.")
   }
 
   access.check_has_room(db, press_id)
@@ -132,7 +132,8 @@ export mutation take_out(
 
   id = seen.value.book_id
   book = access.own_book(db, tx, id)
-  stay = book.stay else fail calls.invalid("“{book.details.title}” has already been taken out.")
+  stay =
+    book.stay else fail calls.invalid("{quoted(book.details.title)} has already been taken out.")
   access.check_press(db, stay.press_id, :move_books)
   seen.check_unchanged(books.placement(id, book))
   changes.take_out(edit db, db.signature(tx), id, finding, note)
@@ -147,7 +148,7 @@ export mutation set_wet(edit db: State, edit tx: Tx, seen: Seen<Placement>, is_w
   id = seen.value.book_id
   book = access.own_book(db, tx, id)
   if book.stay is none {
-    fail calls.invalid("“{book.details.title}” isn't in a press.")
+    fail calls.invalid("{quoted(book.details.title)} isn't in a press.")
   }
 
   seen.check_unchanged(books.placement(id, book))
@@ -202,6 +203,9 @@ export mutation inspect(
 
   book = access.own_book(db, tx, id)
   check_is_latest(pressing, book.pressing)
-  if book.stay is not none { fail calls.invalid("“{book.details.title}” is in a press.") }
+  if book.stay is not none {
+    fail calls.invalid("{quoted(book.details.title)} is in a press.")
+  }
+
   changes.inspect(edit db, db.signature(tx), id, finding, note)
 }

@@ -2,6 +2,7 @@
 // would hold on a server that refused everything, so those claims are the other half. These read
 // the rows for themselves, so that they don't share a mistake with access.stet.
 import server/backend { Tx, User }
+import ../share/direction { isolated }
 import ../share/events { Event }
 import ./books { Placement, ShownBook, ShownPressing }
 import ./names { as_read }
@@ -69,7 +70,8 @@ spec fn is_namesake(id: Str, theirs: Str, member_id: Str, name: Str) -> Bool {
 // It's the name that they signed with, followed by today's if that's different.
 pub spec fn credits(db: State, shown: Str, signed: Signature) -> Bool {
   today = db.names.row(signed.member_id) else signed.name
-  if today == signed.name { shown == signed.name } else { shown == "{signed.name} (now {today})" }
+  then = isolated(signed.name)
+  if today == signed.name { shown == then } else { shown == "{then} (now {isolated(today)})" }
 }
 
 // The caller can sign an entry, and is the book's owner or the head.

@@ -4,6 +4,7 @@ import calls
 import server/members
 import server/saved_state
 import server/store
+import ../share/direction { isolated }
 import ../share/stopwatch { Stopwatch }
 import ./names { as_read }
 import ./promises
@@ -267,11 +268,11 @@ pub fn State.signature(self, tx: saved_state.Tx) -> Signature {
 }
 
 // How to say who signed something. Never show a signature's name by itself, since it may be one
-// that nobody knows them by.
+// that nobody knows them by. The names in it are already isolated.
 pub fn State.credit(self, signed: Signature) -> Text {
   match @names.get(signed.member_id) {
-    some(today) if today != signed.name => "{signed.name} (now {today})"
-    else => signed.name
+    some(today) if today != signed.name => "{isolated(signed.name)} (now {isolated(today)})"
+    else => isolated(signed.name)
   }
 }
 

@@ -1,4 +1,5 @@
 // A user's own account.
+import ../../share/direction { isolated }
 import ../../src/account
 import ./layout { Field, Shell }
 
@@ -11,7 +12,9 @@ view AccountScreen() at "/account" in Shell {
     <header>
       <hgroup>
         <h1>"Your account"</h1>
-        <p>"The register knows you as {@me.name}. Only the workshop head can change that."</p>
+        <p>
+          "The register knows you as {isolated(@me.name)}. Only the workshop head can change that."
+        </p>
       </hgroup>
     </header>
     <form

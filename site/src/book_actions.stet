@@ -4,6 +4,7 @@ import editing { Draft }
 import icons { Icon }
 import widgets/dialog
 import ../../share/book_details { overtaken }
+import ../../share/direction { isolated }
 import ../../src/book_work
 import ../../src/books { ShownBook }
 import ../../src/notes
@@ -31,7 +32,7 @@ pub view BookActions(book: ShownBook) {
     some(:edit_details) => <EditDialog book={book} on.close={@job = none}/>
     some(:inspect) => <InspectDialog book={book} on.close={@job = none}/>
     some(:add_note) => <NoteDialog
-      heading="Add a note on {book.details.title}"
+      heading="Add a note on {isolated(book.details.title)}"
       detail="It goes in this book's history."
       on.add={await Server.notes.add_to_book(book.id, value)}
       on.close={@job = none}
@@ -99,7 +100,8 @@ view InspectDialog(book: ShownBook, on.close) {
       }
     >
       <hgroup>
-        <h2>"Report on {book.details.title}"</h2><p>"This is about pressing {@begun_on}."</p>
+        <h2>"Report on {isolated(book.details.title)}"</h2>
+        <p>"This is about pressing {@begun_on}."</p>
       </hgroup>
       <FindingField/>
       <NoteField/>

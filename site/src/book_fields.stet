@@ -1,10 +1,17 @@
 // The fields that the forms about a book share.
 import editing { Draft }
 import ../../share/book_details { Amount, BookDetails, Cloth, Finding, Stage, TimeUnit }
-import ./layout { Field }
+import ./layout { Field, NameField }
 
 pub view DetailsFields(edit details: Draft<BookDetails>) {
-  <Field label="Title" value={edit @details.title} required autofocus autocomplete="off"/>
+  <NameField
+    label="Title"
+    part="title"
+    value={edit @details.title}
+    required
+    autofocus
+    autocomplete="off"
+  />
   <PlanFields stage={edit @details.stage} amount={edit @details.amount} unit={edit @details.unit}/>
   <fieldset class="cloths">
     <legend>"Cloth"</legend>

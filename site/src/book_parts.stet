@@ -1,6 +1,7 @@
 // Small pieces that show a book, wherever it's listed.
 import icons { Icon }
 import ../../share/book_details { Cloth, Finding }
+import ../../share/direction { isolated }
 import ../../src/books { ShownBook }
 import ./clock
 import ./progress
@@ -26,9 +27,9 @@ pub view FindingBadge(finding: Finding) {
 pub view BookLine(book: ShownBook) {
   <Swatch cloth={book.details.cloth}/>
   <div>
-    <span class="book-title">{book.details.title}</span>
+    <span class="book-title">{isolated(book.details.title)}</span>
     <small>
-      if book.is_mine { "Yours" } else { {book.owner} }
+      if book.is_mine { "Yours" } else { {isolated(book.owner)} }
       " · {book.details.stage.label}"
     </small>
   </div>

@@ -1,4 +1,5 @@
 // One book: its pressings, what disturbed the one that's chosen, and its history.
+import ../../share/direction { isolated }
 import ../../share/spans
 import ../../src/books { ShownBook }
 import ../../src/history { HistoryPage }
@@ -28,7 +29,9 @@ view BookScreen(
   <main class="flow">
     <header>
       <hgroup>
-        <h1 class="book-heading"><Swatch cloth={@book.details.cloth}/>{@book.details.title}</h1>
+        <h1 class="book-heading">
+          <Swatch cloth={@book.details.cloth}/>{isolated(@book.details.title)}
+        </h1>
         <Whereabouts book={@book}/>
       </hgroup>
       <BookActions key={id} book={@book}/>
@@ -69,10 +72,10 @@ view BookScreen(
 view Whereabouts(book: ShownBook) {
   <p class="row whereabouts">
     <span>
-      "{book.owner}'s book, "
+      "{isolated(book.owner)}'s book, "
       if book.press is some(press) {
         "in "
-        <a href="/presses/{press.id}">{press.name}</a>
+        <a href="/presses/{press.id}">{isolated(press.name)}</a>
         if not book.stopwatch.is_running() { ", which is open" }
       } else {
         "out of the press"

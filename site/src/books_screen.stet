@@ -1,6 +1,7 @@
 // Every book that has been pressed, to search and to filter.
 import fields
 import extra/data_table { DataTable, Query }
+import ../../share/direction { isolated }
 import ../../src/books { ShownBook }
 import ./book_parts { FindingBadge, Swatch, WetBadge }
 import ./clock
@@ -93,12 +94,12 @@ view BooksScreen(
         match field {
           "title" => <a class="row-link book-link" href="/books/{row.id}">
             <Swatch cloth={book.details.cloth}/>
-            <span class="book-title">{row.title}</span>
+            <span class="book-title">{isolated(row.title)}</span>
           </a>
           "state" => <StateBadge book={book} state={row.state}/>
           "pressed" => "{progress.length(row.pressed)}"
           "needed" => "{progress.time_asked(book.details.plan())}"
-          else => "{@table.cell_text(row, field)}"
+          else => "{isolated(@table.cell_text(row, field))}"
         }
       }
     </DataTable>

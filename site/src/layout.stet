@@ -1,10 +1,12 @@
 // What the screens share.
 import avatar { Avatar }
 import icons { Icon }
+import notices { Notices }
 import router
 import widgets/dialog
 import widgets/toasts
 import widgets/tooltips
+import ../../share/direction { isolated, quoted }
 import ../../src/account
 import ./clock
 import ./sign_in { SignInAgain }
@@ -57,7 +59,7 @@ pub view Shell(children: view()) in Layout {
       <div class="row">
         <a class="me" href="/account" aria-label="Account of {@me.name}">
           <Avatar name={@me.name}/>
-          <span class="wide-only">{@me.name}</span>
+          <span class="wide-only">{isolated(@me.name)}</span>
         </a>
         <button class="ghost small" on.click={Server.sign_out("/")}>"Sign out"</button>
       </div>
@@ -72,6 +74,28 @@ pub view Shell(children: view()) in Layout {
 // An input and its label. If what's typed is refused, Stet puts the reason after the label, inside
 // the div.
 pub view Field(label: Str, ...input) {<div><label>{label} <input .../></label></div>}
+
+// The same for a name or a title, which is the `part` of a draft, or else all of it. If someone
+// else changes it meanwhile, Stet quotes theirs. Any other notice is left for Stet to draw.
+pub view NameField(label: Str, part: Str = "", ...input) {
+  <div>
+    <label>{label} <input .../></label>
+    <Notices field={part} class="field-error">
+      view show(notice) {
+        message = with_quote_isolated(notice.text) else return
+        "{message} "
+        <notices.Buttons notice={notice}/>
+      }
+    </Notices>
+  </div>
+}
+
+// This looks for the quotation marks, since such a notice's `quote` comes empty.
+fn with_quote_isolated(message: Str) -> Text? {
+  (before, some(rest)) = message.cut_text("“") else return none
+  after = copy (try rest.split_text("”").list().last())
+  "{before}{quoted(try rest.strip_suffix("”{after}"))}{after}"
+}
 
 pub view NoteField() {
   <Field label="Note (optional)" name="note" autocomplete="off"/>

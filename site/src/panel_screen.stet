@@ -2,6 +2,7 @@
 import icons { Icon }
 import locale
 import widgets/dialog
+import ../../share/direction { isolated }
 import ../../src/account
 import ../../src/history
 import ../../src/presses { ShownPress }
@@ -64,7 +65,7 @@ view LeftOpenWarning(press: ShownPress) {
   if @elapsed >= progress.long_opening {
     <p class="alert warning">
       <Icon name={icons.triangle_alert}/>
-      "{press.details.name} has stood open for {progress.length(@elapsed)} with books in it. They gain no time until someone closes it."
+      "{isolated(press.details.name)} has stood open for {progress.length(@elapsed)} with books in it. They gain no time until someone closes it."
     </p>
   }
 }
@@ -74,7 +75,7 @@ view ClockBehindWarning(press: ShownPress) {
   if press.books.first()?.stopwatch.running_since is some(start) and start > clock.now + 1m {
     <p class="alert warning">
       <Icon name={icons.triangle_alert}/>
-      "Nothing in {press.details.name} gains time until {locale.date_time(start)}, since the server's clock has gone back. If it's right now, take the books out and put them in again."
+      "Nothing in {isolated(press.details.name)} gains time until {locale.date_time(start)}, since the server's clock has gone back. If it's right now, take the books out and put them in again."
     </p>
   }
 }
@@ -84,7 +85,7 @@ view RetiredPresses(presses: List<ShownPress>) {
     <p class="row muted">
       "Retired:"
       for press in presses {
-        <a class="press-link" href="/presses/{press.id}">{press.details.name}</a>
+        <a class="press-link" href="/presses/{press.id}">{isolated(press.details.name)}</a>
       }
     </p>
   }

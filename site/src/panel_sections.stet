@@ -1,4 +1,5 @@
 // What the panel shows under the presses.
+import ../../share/direction { isolated }
 import ../../src/books { ShownBook }
 import ../../src/history { ShownEntry }
 import ./book_actions { WetButton }
@@ -20,8 +21,8 @@ pub view YourBooks(inside: List<ShownBook>) {
         <li>
           <Swatch cloth={book.details.cloth}/>
           <div>
-            <a class="book-title" href="/books/{book.id}">{book.details.title}</a>
-            <small>"{book.press?.name else ""} · "<TimeLeft book={book}/></small>
+            <a class="book-title" href="/books/{book.id}">{isolated(book.details.title)}</a>
+            <small>"{isolated(book.press?.name else "")} · "<TimeLeft book={book}/></small>
           </div>
           <WetButton book={book} class="small"/>
         </li>

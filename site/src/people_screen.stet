@@ -5,9 +5,10 @@ import icons { Icon }
 import widgets/dialog
 import widgets/menus { Menu, MenuItem }
 import widgets/toasts
+import ../../share/direction { isolated }
 import ../../src/people { Person }
 import ../../src/roles { Role }
-import ./layout { DialogButtons, Field, Shell }
+import ./layout { DialogButtons, Field, NameField, Shell }
 
 view PeopleScreen() at "/people" in Shell {
   live everyone = await Server.people.list()
@@ -57,7 +58,7 @@ view PersonRow(person: Person) {
 
   <li tabindex="-1">
     <Avatar name={person.name}/>
-    <div>{person.name} <small>{person.email}</small></div>
+    <div>{isolated(person.name)} <small>{person.email}</small></div>
     if person.role is :head { <span class="badge primary">"Head"</span> }
     if person.is_invited { <span class="badge">"Invited"</span> }
     if person.is_disabled { <span class="badge danger">"Disabled"</span> }
@@ -98,8 +99,8 @@ view RenameDialog(person: Person, on.close) {
         on.close()
       }
     >
-      <h2>"Rename {person.name}"</h2>
-      <Field label="Name" value={edit @draft} required autofocus/>
+      <h2>"Rename {isolated(person.name)}"</h2>
+      <NameField label="Name" value={edit @draft} required autofocus/>
       <p class="muted">
         "Entries that are already in the history keep the old name, and show the new one beside it."
       </p>

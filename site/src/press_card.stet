@@ -1,4 +1,5 @@
 // One press, with its state and what can be done at it.
+import ../../share/direction { isolated }
 import ../../src/presses { ShownPress }
 import ./clock
 import ./press_controls { PressControls }
@@ -8,7 +9,7 @@ import ./progress
 pub view PressCard(press: ShownPress) {
   <article class="card press-card" class.loose={is_loose(press)} aria-label={press.details.name}>
     <header>
-      <h2><a class="press-link" href="/presses/{press.id}">{press.details.name}</a></h2>
+      <h2><a class="press-link" href="/presses/{press.id}">{isolated(press.details.name)}</a></h2>
       <PressState press={press}/>
     </header>
     <PressDrawing press={press}/>

@@ -5,6 +5,7 @@ import icons { Icon }
 import locale
 import widgets/dialog
 import widgets/toasts
+import ../../share/direction { isolated }
 import ../../share/events { Note, Reason }
 import ../../src/press_work
 import ../../src/presses { ShownPress }
@@ -13,7 +14,7 @@ import ./layout { DialogButtons, NoteField }
 
 pub view OpeningDialog(press: ShownPress, on.close) {
   live decision = calls.deciding_on(press.contents)
-  live name = press.details.name
+  live name = isolated(press.details.name)
 
   <dialog.Dialog aria-label="Open {@name}" on.close={on.close()}>
     <form
@@ -44,7 +45,7 @@ pub view OpeningDialog(press: ShownPress, on.close) {
 // A swap opens the press too, so it shows whose work that disturbs, and a too-wet mark stops it.
 pub view SwapDialog(press: ShownPress, on.close) {
   live decision = calls.deciding_on(press.contents)
-  live heading = "Swap the blotters in {press.details.name}"
+  live heading = "Swap the blotters in {isolated(press.details.name)}"
 
   <dialog.Dialog aria-label={@heading} on.close={on.close()}>
     <form
@@ -71,7 +72,7 @@ pub view SwapDialog(press: ShownPress, on.close) {
 fn disturbance(press: ShownPress, is_swap: Bool) -> Text {
   if press.books.is_empty() { return "It's empty, so this disturbs nobody." }
   others = press.books.filter(book => not book.is_mine)
-  owners = locale.list(Set.of(others.map(book => book.owner)).into_list())
+  owners = locale.list(Set.of(others.map(book => isolated(book.owner))).into_list())
   whose = if others.is_empty() { "only your own work" } else { "the work of {owners}" }
   if is_swap {
     "This disturbs {whose}. It's closed again at once, so the clocks keep running."
@@ -111,7 +112,7 @@ pub table Chore | verb: Str                | effect: Str                        
 
 pub view ChoreDialog(press: ShownPress, chore: Chore, on.close) {
   live decision = calls.deciding_on(press.contents)
-  live heading = "{chore.verb} {press.details.name}"
+  live heading = "{chore.verb} {isolated(press.details.name)}"
 
   fn record(note: Note) {
     match chore {

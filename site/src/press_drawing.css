@@ -104,7 +104,8 @@ li:nth-child(3n) { padding-inline: .15rem .6rem }
 }
 .closed .lit { opacity: 1 }
 
-.title, .owner { overflow: hidden; text-overflow: ellipsis; white-space: nowrap }
+/* These take their direction from their text, so that a long one is cut off at its end. */
+.title, .owner { overflow: hidden; text-align: left; text-overflow: ellipsis; white-space: nowrap }
 .title { font-family: var(--font-heading); font-weight: 600 }
 .title:not(:has(+ .wet)) { grid-column: 1 / -1 }
 .owner, .time-left, .wet { font-size: .78rem }

@@ -1,6 +1,7 @@
 // A press, drawn with its stack of books. They glow while it's closed, and each is lit along as
 // much of its length as it has had of its time.
 import icons { Icon }
+import ../../share/direction { isolated }
 import ../../src/books { ShownBook }
 import ../../src/presses { ShownPress }
 import ./clock
@@ -35,12 +36,12 @@ view Spine(book: ShownBook) {
     title={book.details.title}
   >
     <span class="lit" style.width="{@so_far.percent()}%"></span>
-    <span class="title">{book.details.title}</span>
+    <span class="title" dir="auto">{isolated(book.details.title)}</span>
     if book.placement.is_wet {
       <span class="wet"><Icon name={icons.droplet}/>"Too wet"</span>
     }
-    <span class="owner">
-      if book.is_mine { "You" } else { {book.owner} }
+    <span class="owner" dir="auto">
+      if book.is_mine { "You" } else { {isolated(book.owner)} }
     </span>
     <span class="time-left">
       if @so_far.is_ready() { <Icon name={icons.check}/> }

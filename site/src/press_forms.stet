@@ -4,7 +4,7 @@ import widgets/dialog
 import ../../share/press_details { PressDetails }
 import ../../src/press_setup
 import ../../src/presses { ShownPress }
-import ./layout { DialogButtons, Field }
+import ./layout { DialogButtons, Field, NameField }
 
 pub view NewPressDialog(on.close) {
   var draft = Draft<PressDetails>.blank()
@@ -45,6 +45,6 @@ pub view EditPressDialog(press: ShownPress, on.close) {
 }
 
 view PressFields(edit details: Draft<PressDetails>) {
-  <Field label="Name" value={edit @details.name} required autofocus/>
+  <NameField label="Name" part="name" value={edit @details.name} required autofocus/>
   <Field label="How many books it holds" type="number" value={edit @details.capacity} required/>
 }

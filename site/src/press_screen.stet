@@ -1,4 +1,5 @@
 // One press, with its history.
+import ../../share/direction { isolated }
 import ../../src/account
 import ../../src/history
 import ../../src/notes
@@ -19,7 +20,7 @@ view PressScreen(id: Text, before: Text? = none) at "/presses/{id}" in Shell {
   <title>{@press.details.name}</title>
   <main class="flow">
     <header>
-      <h1>{@press.details.name}</h1>
+      <h1>{isolated(@press.details.name)}</h1>
       <div class="row">
         if @me.is_head { <SetupButtons press={@press}/> }
         <button on.click={@is_noting = true}>"Add a note"</button>
@@ -33,7 +34,7 @@ view PressScreen(id: Text, before: Text? = none) at "/presses/{id}" in Shell {
     </div>
     if @is_noting {
       <NoteDialog
-        heading="Add a note on {@press.details.name}"
+        heading="Add a note on {isolated(@press.details.name)}"
         detail="It goes in the history of the press, and of every book that's in it."
         on.add={await Server.notes.add_to_press(id, value)}
         on.close={@is_noting = false}

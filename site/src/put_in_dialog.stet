@@ -6,6 +6,7 @@ import widgets/combobox
 import widgets/dialog
 import widgets/tabs
 import ../../share/book_details { BookDetails, Plan }
+import ../../share/direction { isolated, quoted }
 import ../../src/book_work
 import ../../src/books
 import ../../src/presses { ShownPress }
@@ -25,7 +26,7 @@ pub view PutInDialog(press: ShownPress, on.close) {
 
   <dialog.Dialog aria-label="Put a book in {press.details.name}" on.close={on.close()}>
     <div class="stack">
-      <h2>"Put a book in {press.details.name}"</h2>
+      <h2>"Put a book in {isolated(press.details.name)}"</h2>
       if press.wet_refusal is some(refusal) {
         <p class="alert warning">
           <Icon name={icons.lock}/>"You won't be able to fetch it once this is closed. {refusal}"
@@ -147,7 +148,7 @@ view LatestPressing(book: books.ShownBook) {
 
   <div class="latest-pressing" role="status">
     <div>
-      <small>"Latest pressing of “{book.details.title}”"</small>
+      <small>"Latest pressing of {quoted(book.details.title)}"</small>
       <strong>"Pressing {book.pressing}: {book.details.stage.label}"</strong>
       <span>"{@had} of {progress.time_asked(book.details.plan())}"</span>
     </div>
@@ -160,7 +161,10 @@ const most_options = 50
 fn matching_options(all_books: [books.ShownBook], search: Str) -> List<combobox.Option> {
   var options = all_books
     .filter(book => book.may_change and book.press is none)
-    .map(book => combobox.Option { value: book.id, label: "{book.details.title} ({book.owner})" })
+    .map(book => combobox.Option {
+      value: book.id,
+      label: "{isolated(book.details.title)} ({isolated(book.owner)})",
+    })
     .filter(option => text_search.contains(option.label, search))
   options.truncate(most_options)
   options

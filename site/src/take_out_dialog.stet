@@ -3,6 +3,7 @@ import calls
 import icons { Icon }
 import widgets/dialog
 import widgets/toasts
+import ../../share/direction { isolated }
 import ../../src/book_work
 import ../../src/books { ShownBook }
 import ../../src/presses { ShownPress }
@@ -18,7 +19,7 @@ pub view TakeOutDialog(press: ShownPress, on.close) {
 
   <dialog.Dialog aria-label="Take a book out of {press.details.name}" on.close={on.close()}>
     <div class="stack">
-      <h2>"Take a book out of {press.details.name}"</h2>
+      <h2>"Take a book out of {isolated(press.details.name)}"</h2>
       <fieldset class="choices long" aria-label="Which book">
         for book in @choices {
           <label>

@@ -1,6 +1,7 @@
 // A list of entries from the history, newest first, under a heading for each day.
 import icons { Icon }
 import locale
+import ../../share/direction { isolated }
 import ../../share/events { Event, Start }
 import ../../src/history { Correction, HistoryPage, Mention, ShownEntry }
 import ../../src/notes
@@ -78,7 +79,7 @@ view EntryRow(entry: ShownEntry, book_id: Str, on.correct) {
     <Marker event={entry.event}/>
     <div class="body">
       <p class="deed"><strong>{entry.author}</strong>" {wording.deed(entry)}"</p>
-      if not entry.note.is_blank() { <p class="note">{entry.note}</p> }
+      if not entry.note.is_blank() { <p class="note">{isolated(entry.note)}</p> }
       if not @listed.is_empty() {
         <p class="reach">
           if book_id.is_empty() { "In the history of " } else { "Also in the history of " }
@@ -112,7 +113,7 @@ view BookLinks(books: List<Mention>) {
 
   for i, book in books if i < books_named or @is_open {
     if i > 0 { " · " }
-    <a href="/books/{book.id}">{book.name}</a>
+    <a href="/books/{book.id}">{isolated(book.name)}</a>
   }
   if books.size > books_named {
     " "
@@ -127,7 +128,7 @@ view CorrectionNote(correction: Correction) {
     <small>
       "Correction by {correction.author}, {locale.date_time(correction.at)} · No. {correction.number}"
     </small>
-    <span>{correction.note}</span>
+    <span>{isolated(correction.note)}</span>
   </p>
 }
 

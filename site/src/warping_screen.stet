@@ -1,6 +1,7 @@
 // Whether a press or a long opening is to blame for the boards that have warped.
 import fields
 import extra/data_table
+import ../../share/direction { isolated }
 import ../../src/warping { PressTally, WarpedPressing }
 import ./book_parts { Swatch }
 import ./layout { Shell }
@@ -39,7 +40,7 @@ view TallyTable(tallies: List<PressTally>) {
     view cell(tally, field) {
       match field {
         "name" => <span class="row">
-          <a class="row-link press-link" href="/presses/{tally.id}">{tally.name}</a>
+          <a class="row-link press-link" href="/presses/{tally.id}">{isolated(tally.name)}</a>
           if tally.is_retired { <span class="badge">"Retired"</span> }
         </span>
         else => <span class.danger={tally.warped > 0}>"{tally.warped} of {tally.reported}"</span>
@@ -61,7 +62,7 @@ data WarpedRow {
 WarpedRow is fields.Fields
 
 fn row_of(warped: WarpedPressing) -> WarpedRow {
-  names = warped.presses.map(press => press.name)
+  names = warped.presses.map(press => isolated(press.name))
   WarpedRow {
     report_number: warped.report_number,
     title: warped.book.name,
@@ -98,7 +99,7 @@ view WarpedTable(pressings: List<WarpedPressing>) {
           href="/books/{warped.book.id}?pressing={row.number}"
         >
           <Swatch cloth={warped.cloth}/>
-          <span class="book-title">{row.title}</span>
+          <span class="book-title">{isolated(row.title)}</span>
         </a>
         "pressed" => "{progress.length(row.pressed)} of {progress.time_asked(warped.pressing.plan)}"
         "longest" => if warped.longest_opening is some(longest) {

@@ -1,5 +1,6 @@
 // How an entry in the history is put into words.
 import ../../share/book_details { BookDetails }
+import ../../share/direction { isolated, quoted }
 import ../../share/events { Revision, Start }
 import ../../share/press_details { PressDetails }
 import ../../src/history { ShownEntry }
@@ -7,8 +8,8 @@ import ./progress
 
 // What its author did. It follows their name.
 pub fn deed(entry: ShownEntry) -> Text {
-  press = entry.press?.name else "a press"
-  book = "“{entry.subject?.name else "a book"}”"
+  press = isolated(entry.press?.name else "a press")
+  book = quoted(entry.subject?.name else "a book")
   match entry.event {
     :opened(reason) => "opened {press} {reason.purpose}"
     :blotters_changed => "changed the blotters in {press}"
@@ -42,7 +43,7 @@ fn pressing(start: Start) -> Text {
 fn book_changes(revision: Revision<BookDetails>) -> Text {
   Revision { was, now } = revision
   differences([
-    ("title", "“{was.title}”", "“{now.title}”"),
+    ("title", quoted(was.title), quoted(now.title)),
     ("stage", Text(was.stage.label), Text(now.stage.label)),
     ("pressing time", progress.time_asked(was.plan()), progress.time_asked(now.plan())),
     ("cloth", Text(was.cloth.name), Text(now.cloth.name)),
@@ -52,7 +53,7 @@ fn book_changes(revision: Revision<BookDetails>) -> Text {
 fn press_changes(revision: Revision<PressDetails>) -> Text {
   Revision { was, now } = revision
   differences([
-    ("name", "“{was.name}”", "“{now.name}”"),
+    ("name", quoted(was.name), quoted(now.name)),
     ("capacity", "{was.capacity}", "{now.capacity}"),
   ])
 }

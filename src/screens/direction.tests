@@ -1,7 +1,9 @@
 // What someone types may run from right to left, but it can't turn round the words beside it.
 import calls { CallError, Edit }
 import test_tabs { BrowserTab, css }
+import unicode
 import server/scenarios { wait }
+import ../../share/direction { isolated }
 import ../../share/press_details { PressDetails }
 import ../account { joined, signed_in }
 import ../book_work { details_of, fetch, mark, press_again, put_in, report }
@@ -85,6 +87,17 @@ test "an entry lists a Hebrew title and an Arabic one in the order of two Latin 
     expect first.x + first.width < second.x
     expect tab.has_text(css(".deed"), "ספר") and tab.has_text(css(".deed"), "كتاب")
   })
+}
+
+const tricks =
+  "ספ١ \n\u{85}\u{2029}\u{202b}\u{202c}\u{202d}\u{202e}\u{2066}\u{2067}\u{2068}\u{2069}"
+
+test "no mix of controls gets out of its isolate, or loses a letter" (picks: List<u8>) {
+  choices = tricks.chars.list()
+  typed = picks.map(pick => "{choices[Int(pick) % choices.size]}").join("") + "ר"
+  expect outside_isolates("took {isolated(typed)} out") == "took  out"
+  expect unicode.split_where(isolated(typed), unicode.is_default_ignorable).join("")
+    == unicode.split_where(typed, unicode.is_default_ignorable).join("")
 }
 
 // Ways to reach past the end of one's own text: letters and digits that run from right to left, an
