@@ -1,6 +1,6 @@
 // What owners rely on about a book's clock, proved for every book and every time. These say what
 // happens between changes, and `rules.no_clock_jumps` says that a change itself adds nothing.
-import ./records { Book }
+import ./records { Book, Entry }
 import ./state { State }
 
 // Durations are clamped at 36,000 years, so exact sums need a limit.
@@ -12,11 +12,18 @@ const ages = 24h * 365 * 1_000
 pub fn start_of_pressing(db: State, press_id: Str, now: Moment) -> Moment {
   spec inside = db.books_in(press_id)
 
-  // No book gains time from before anything that has happened to it in this press.
+  // No book gains time from before anything that has happened to it in this press, other than while
+  // that was closed.
   claim result >= now and every id in inside { is_past_stay(db, id, result) }
 
-  // If the clock hasn't gone back, no book loses a moment.
+  // If none of that is dated later, no book loses a moment, whatever was recorded at the closed
+  // press.
   claim if (every id in inside { is_past_stay(db, id, now) }) { result == now }
+
+  // If they do have to wait, it's no longer than that calls for.
+  claim every time: Moment {
+    if time >= now and (every id in inside { is_past_stay(db, id, time) }) { result <= time }
+  }
 
   var start = now
   ids = db.books_in(press_id)
@@ -46,13 +53,31 @@ fn past_stay(db: State, book_id: Str, time: Moment) -> Moment {
 
 spec fn is_past_stay(db: State, book_id: Str, time: Moment) -> Bool {
   every number: Int {
-    if db.books.row(book_id)?.stay is some(stay)
-        and number >= stay.entry_number
-        and db.entries.row(number) is some(entry)
-        and entry.book_ids.has(book_id) {
+    if entry_in_stay(db, book_id, number) is some(entry)
+        and not is_while_closed(db, book_id, number) {
       entry.signature.at <= time
     }
   }
+}
+
+// It comes after a closing of the book's press, and before the next opening.
+spec fn is_while_closed(db: State, book_id: Str, number: Int) -> Bool {
+  any closing: Int {
+    closing < number
+      and entry_in_stay(db, book_id, closing)?.event == :closed
+      and every later: Int {
+        if closing < later <= number {
+          entry_in_stay(db, book_id, later)?.event is not some(:opened(_))
+        }
+      }
+  }
+}
+
+// The entry, if it's in the book's history and no older than the book's going in.
+spec fn entry_in_stay(db: State, book_id: Str, number: Int) -> Entry? {
+  stay = try db.books.row(book_id)?.stay
+  entry = try db.entries.row(number)
+  if number >= stay.entry_number and entry.book_ids.has(book_id) { entry } else { none }
 }
 
 spec fn pressed(db: State, book: Book, now: Moment) -> Duration {
