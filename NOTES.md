@@ -17,7 +17,8 @@ Who may do what:
 The presses:
 
 - A book gains pressing time only while its press is closed, and then gains all of it. Nothing that anyone records adds to or takes from the time that a book has had.
-- Time goes by the server's clock, which is trusted. If that has been set back, a closing counts from the latest entry that any book inside has had since it went in.
+- Time goes by the server's clock, which is trusted. If that has been set back, a closing counts from the latest entry that any book inside has had since it went in. Nothing that's recorded between a closing and the next opening holds back a later closing.
+- No swap, note or tightening at a closed press ever costs a book time, whatever the server's clock does.
 - While a book is marked as too wet, nobody but its owner or the head records an opening of its press. So only the head opens a press that has two owners' wet books.
 - A refused attempt changes nothing, so it isn't recorded, and it leaves every clock alone.
 - Nobody records an opening without having been shown the books that are in the press at that moment.
@@ -68,11 +69,13 @@ Names:
 - A book that an earlier release saved has one pressing, of stage Other, with its time and report as they stood.
 - Warping gives each press, retired or not, its warped pressings out of its reported ones. A pressing counts once for each press that was closed on it, however briefly, by its report as that stands.
 - Warping lists every pressing that stands reported as warped, newest report first, in pages. Reporting it as warped again moves it to the top.
-- An opening lasts until the press is closed or the book is taken out. The wait between going in and the first closing isn't one. Lengths are compared exactly, and not as they're rounded on the screen, and the earlier wins a tie.
+- An opening lasts from its own entry to the one that closes the press or takes the book out, or 0m if that's dated earlier. The wait between going in and the first closing isn't one. Lengths are compared exactly, and not as they're rounded on the screen, and the earlier wins a tie.
 - Putting a book in or taking one out shifts the stack, so it appears in the histories of its neighbors too.
 - A note on a press appears in the history of every book inside. A note, a mark, an edit or a report on one book appears in its own history and its press's, and not in its neighbors'. Setting up a press appears in no book's.
 - A book that has had its time is shown as ready, and goes on gaining time until it's taken out.
 - After a closing on a clock that's behind, the panel says when the books will start to gain time. Taking them all out and putting them in again starts it at once.
+- A closing, an opening, and any entry that a book gets while its own press is open can hold back a closing. That includes a correction, whichever press its entry was about. A closing that an earlier release held back stays held back.
+- A wait for the clock is in nobody's opening. It counts as neither pressed nor loose, and the strip leaves it out.
 - Taking a book out lifts its too-wet mark. The mark never lapses by itself.
 - A correction is shown under the entry that it corrects, in every history that has that entry. If the entry has over 20, only the newest are, and the rest are listed as entries of their own. A correction can't itself be corrected, so add another to the same entry.
 - An entry keeps the name that its author had at the time. If today's differs at all, even in case, both are shown, as "Ann (now Ann Holm)". That goes for corrections, a book's openings, a press's card and a refusal at a press too.

@@ -8,7 +8,8 @@ const ages = 24h * 365 * 1_000
 
 // When a press that's being closed starts to count. That's `now`, unless the server's clock has
 // been set back behind something that has happened to a book inside. Counting from `now` would then
-// give every book the difference, as soon as the clock was put right.
+// give every book the difference, as soon as the clock was put right. What's recorded at a closed
+// press is left out, or a swap or a note on a fast clock would cost the books their time.
 pub fn start_of_pressing(db: State, press_id: Str, now: Moment) -> Moment {
   spec inside = db.books_in(press_id)
 
@@ -29,7 +30,9 @@ pub fn start_of_pressing(db: State, press_id: Str, now: Moment) -> Moment {
   ids = db.books_in(press_id)
   for done, id in ids {
     invariant start >= now and every i in 0..done { is_past_stay(db, ids[i], start) }
-    invariant if (every i in 0..done { is_past_stay(db, ids[i], now) }) { start == now }
+    invariant every time: Moment {
+      if time >= now and (every it in inside { is_past_stay(db, it, time) }) { start <= time }
+    }
 
     start = past_stay(db, id, start)
   }
@@ -37,39 +40,69 @@ pub fn start_of_pressing(db: State, press_id: Str, now: Moment) -> Moment {
   start
 }
 
-// The first time, from `time` on, that no entry of the book's present stay is later than.
+// The first time, from `time` on, that no entry of the book's present stay is later than. Those
+// that were made while its press was closed don't count.
 fn past_stay(db: State, book_id: Str, time: Moment) -> Moment {
   claim result >= time and is_past_stay(db, book_id, result)
-  claim if is_past_stay(db, book_id, time) { result == time }
+  claim every other: Moment {
+    if other >= time and is_past_stay(db, book_id, other) { result <= other }
+  }
 
   stay = db.books.get(book_id)?.stay else return time
-  var latest = time
-  for row in db.entries.all_with_key(it => it.book, book_id) {
-    if row.key() >= stay.entry_number { latest = max(latest, row.value().signature.at) }
+  numbers = db.entries.all_with_key(it => it.book, book_id).keys()
+  var latest = time, is_closed = false
+  spec var closing = 0
+  for done, number in numbers {
+    invariant latest >= time
+    invariant every other: Moment {
+      if other >= time and is_past_stay(db, book_id, other) { latest <= other }
+    }
+
+    invariant every i in 0..done { is_past_entry(db, book_id, numbers[i], latest) }
+    invariant if is_closed {
+      done > 0
+        and closing <= numbers[done - 1]
+        and is_still_closed(db, book_id, closing, numbers[done - 1])
+    }
+
+    invariant if not is_closed and done > 0 {
+      every earlier: Int {
+        not (earlier <= numbers[done - 1]
+          and is_still_closed(db, book_id, earlier, numbers[done - 1]))
+      }
+    }
+
+    if number < stay.entry_number { continue }
+    entry = db.entry(number)
+    if entry.event is :opened(_) { is_closed = false }
+    if not is_closed { latest = max(latest, entry.signature.at) }
+    if entry.event is :closed {
+      is_closed = true
+      spec closing = number
+    }
   }
 
   latest
 }
 
 spec fn is_past_stay(db: State, book_id: Str, time: Moment) -> Bool {
-  every number: Int {
-    if entry_in_stay(db, book_id, number) is some(entry)
-        and not is_while_closed(db, book_id, number) {
-      entry.signature.at <= time
-    }
+  every number: Int { is_past_entry(db, book_id, number, time) }
+}
+
+// An entry that comes between a closing and the next opening may have any date.
+spec fn is_past_entry(db: State, book_id: Str, number: Int, time: Moment) -> Bool {
+  entry = entry_in_stay(db, book_id, number) else return true
+  entry.signature.at <= time or any closing: Int {
+    closing < number and is_still_closed(db, book_id, closing, number)
   }
 }
 
-// It comes after a closing of the book's press, and before the next opening.
-spec fn is_while_closed(db: State, book_id: Str, number: Int) -> Bool {
-  any closing: Int {
-    closing < number
-      and entry_in_stay(db, book_id, closing)?.event == :closed
-      and every later: Int {
-        if closing < later <= number {
-          entry_in_stay(db, book_id, later)?.event is not some(:opened(_))
-        }
-      }
+// Entry `closing` closed the book's press, and none has opened it up to and including `number`.
+spec fn is_still_closed(db: State, book_id: Str, closing: Int, number: Int) -> Bool {
+  entry_in_stay(db, book_id, closing)?.event == :closed and every later: Int {
+    if closing < later <= number {
+      entry_in_stay(db, book_id, later)?.event is not some(:opened(_))
+    }
   }
 }
 

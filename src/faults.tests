@@ -181,6 +181,21 @@ test "while the clock stays behind, the panel says so, and putting a book in afr
   })
 }
 
+// README.md gives this as a limit.
+test "a clock that's set back can take away what a book has gained since the closing, swap or no swap" {
+  play(() => {
+    ann = joined("ann")
+    (oak, atlas) = half_hour_in_oak(ann)
+    close_press(ann, oak)
+    wait(3h)
+    swap_blotters_in(ann, oak)
+    move_clock(-2h)
+    expect minutes_pressed(ann, atlas) == 90
+    move_clock(-2h)
+    expect minutes_pressed(ann, atlas) == 30
+  })
+}
+
 // README.md gives this as the place where the rules on clocks stop.
 test "a clock that jumps forward can't be told from time passing in a closed press" {
   play(() => {

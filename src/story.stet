@@ -85,7 +85,9 @@ pub fn of_each_pressing(db: State, user: User, book_id: Str) -> List<Story> {
       :marked_wet => is_wet = true
       :mark_lifted => is_wet = false
       :closed => {
-        story.begin(:pressed, entry.counts_from else latest)
+        // If the books had to wait for the clock, that time is in no span.
+        story.end_span(signature.at)
+        story.spans.push(Span { condition: :pressed, from: entry.counts_from else latest })
         if entry.press_id is some(id) and not story.press_ids.has(id) { story.press_ids.push(id) }
       }
       :blotters_changed => story.blotter_changes += 1
@@ -120,6 +122,10 @@ pub fn of_each_pressing(db: State, user: User, book_id: Str) -> List<Story> {
 }
 
 fn Story.begin(edit self, condition: Condition, at: Moment) {
-  if not @spans.is_empty() { @spans[@spans.size - 1].to = at }
+  @end_span(at)
   @spans.push(Span { condition, from: at })
+}
+
+fn Story.end_span(edit self, at: Moment) {
+  if not @spans.is_empty() { @spans[@spans.size - 1].to = at }
 }
