@@ -130,6 +130,27 @@ test "a dialog says that there's more below just while its buttons are out of vi
   })
 }
 
+test "choosing a book from a long list says that there's more below, and a new one goes to the top" {
+  set_time_limit(2m)
+  (count, width, height) = each((9, 390, 664), (9, 1_280, 720), (5, 664, 390))
+  play(() => {
+    ann = joined("ann")
+    oak = press_of_diaries(ann, count)
+    tab = on_phone(ann, width, height)
+    tab.click("Take a book out of Oak")
+    tab.click(css("dialog label", showing: "Diary {count - 1}"))
+    expect not is_in_view(tab, "Take it out") and says_more_below(tab)
+
+    tab.scroll_by(css("dialog"), 0.0, 2_000.0)
+    expect becomes_true(2s, () => is_in_view(tab, "Take it out"))
+    expect not says_more_below(tab) and not is_in_view(tab, css("dialog h2"))
+
+    _ = put_in(ann, oak, "Ledger")
+    expect becomes_true(5s, () => tab.has_text(css("dialog"), "Ledger"))
+    expect is_in_view(tab, css("dialog h2")) and says_more_below(tab)
+  })
+}
+
 test "the head's five links and the widest tables fit a phone and a tablet" {
   set_time_limit(2m)
   play(() => {
