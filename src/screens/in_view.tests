@@ -1,10 +1,11 @@
 // A screen's text can be right while it's misshapen or out of sight, so these tests ask Chromium
 // where things are.
 import test_tabs { BrowserTab, css }
-import server/scenarios { TestClient, becomes_true }
+import server/scenarios { TestClient, becomes_true, wait }
 import ../account { joined, signed_in }
 import ../book_work { fetch, press_again, put_in }
 import ../main { play }
+import ../people { rename_to }
 import ../press_setup { add_press }
 import ../press_work { close_press, open_press }
 import ../sample
@@ -148,6 +149,55 @@ test "choosing a book from a long list says that there's more below, and a new o
     _ = put_in(ann, oak, "Ledger")
     expect becomes_true(5s, () => tab.has_text(css("dialog"), "Ledger"))
     expect is_in_view(tab, css("dialog h2")) and says_more_below(tab)
+  })
+}
+
+// Each dialog for work at a press. `then` is what to press in it, if anything.
+table Work | button: Str          | then: Str         | is_closed: Bool {
+  open     | "Open"               | ""                | true
+  swap     | "Swap blotters in"   | ""                | true
+  tighten  | "Tighten"            | ""                | true
+  close    | "Close"              | ""                | false
+  blotters | "Change blotters in" | ""                | false
+  put_in   | "Put a book in"      | ""                | false
+  put_back | "Put a book in"      | "Press one again" | false
+  choose   | "Take a book out of" | ""                | false
+  take_out | "Take a book out of" | "Diary 8"         | false
+}
+
+fn check_at_top(tab: BrowserTab) {
+  expect is_in_view(tab, css("dialog h2"))
+  expect not is_in_view(tab, "Cancel") and says_more_below(tab)
+}
+
+test "every dialog for work says that there's more below, and goes to its top when a book moves" {
+  set_time_limit(3m)
+  work = each(Work.all)
+  play(() => {
+    // The longest names make the longest warnings, which push a form down.
+    (ann, bo, name) = (joined("ann"), joined("bo"), "Oak ".repeat(9) + "Oak")
+    rename_to("bo", "Bo ".repeat(33))
+    oak = add_press(name, 12)
+    _ = put_in(bo, oak, "Wet ".repeat(20), is_wet: true)
+    for n in 0..9 { _ = put_in(ann, oak, "Diary {n}") }
+    if work.is_closed { close_press(bo, oak) }
+    tab = on_phone(ann, 568, 320)
+    tab.click("{work.button} {name}")
+    check_at_top(tab)
+    if not work.then.is_empty() { tab.click(work.then) }
+
+    var ledger: Text? = none
+    for _ in 0..2 {
+      tab.scroll_by(css("dialog"), 0.0, 2_000.0)
+      expect becomes_true(2s, () => is_in_view(tab, "Cancel"))
+      expect not says_more_below(tab) and not is_in_view(tab, css("dialog h2"))
+
+      if work.is_closed { open_press(bo, oak) }
+      if ledger is some(id) { fetch(bo, id) } else { ledger = put_in(bo, oak, "Ledger") }
+      if work.is_closed { close_press(bo, oak) }
+      wait(2s)
+      check_at_top(tab)
+    }
   })
 }
 
