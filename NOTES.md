@@ -89,7 +89,7 @@ Names:
 - The history shows a book or a press under the name that it has today. Each renaming is an entry, which has the old name.
 - A book is reported as flat, still damp or warped when it's taken out. Its owner or the head can report again later, and carrying on clears the report.
 - Two presses can't have names that differ only in case, spacing or invisible characters. A retired press leaves the panel and keeps its history, and nobody can open, close or tighten it, or change or swap its blotters. The head can bring it back, open or closed as it was.
-- A dialog for work at a press starts at its top, and goes back there if a book goes in or comes out meanwhile.
+- Every dialog for work at a press, including those for putting in and taking out, starts at its top, and goes back there if a book goes in or comes out meanwhile.
 - A dialog whose buttons are out of view says "More below".
 - A press is drawn only as tall as it needs to be, whatever stands beside it.
 - The panel warns of an open press once a book inside has been loose for 15 minutes. The time for which it stood empty doesn't count.

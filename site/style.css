@@ -68,7 +68,7 @@ main.doorway { padding-block-start: 10vh }
 
 dialog:not(.confirm, .sign-in-again) { width: 32rem }
 dialog h2 { font-size: 1.3rem; overflow-wrap: anywhere }
-#work-inside { outline: none; scroll-margin-block: 2rem }
+#work-heading { outline: none; scroll-margin-block: 2rem }
 .overtaken ~ .form-error { display: none } /* The server's refusal would say the same. */
 .choices { display: grid; grid-template-columns: repeat(auto-fit, minmax(min(11rem, 100%), 1fr)); gap: .5rem }
 .choices > label { margin: 0; padding: .55rem .7rem; border: 1px solid var(--border); border-radius: var(--radius); cursor: pointer }
@@ -86,9 +86,18 @@ dialog h2 { font-size: 1.3rem; overflow-wrap: anywhere }
 .cloths input:checked { box-shadow: 0 0 0 2px var(--popover), 0 0 0 4px var(--foreground) }
 
 /* "More below" sticks to the foot of a dialog until its buttons scroll into view and cover it.
-   In a grid it couldn't leave its own row. */
+   It can't leave its track, which takes up no room and reaches up past the top of any dialog, since
+   the whole of a form may be out of view. */
 dialog:has(.more-below) { scroll-padding-block-end: 3rem }
-dialog form:has(> .more-below) { --form-gap: 1.25rem; display: flex; flex-direction: column; gap: var(--form-gap) }
+dialog form:has(> .more-below-track) { --form-gap: 1.25rem; display: flex; flex-direction: column; gap: var(--form-gap) }
+.more-below-track {
+  --reach: 500rem;
+  display: grid;
+  align-items: end;
+  height: calc(var(--reach) + 2.5rem);
+  margin-block: calc(-1 * var(--reach)) calc(-2.5rem - var(--form-gap));
+  pointer-events: none;
+}
 .more-below {
   position: sticky;
   z-index: 1;
@@ -99,15 +108,16 @@ dialog form:has(> .more-below) { --form-gap: 1.25rem; display: flex; flex-direct
   gap: .35rem;
   max-width: none;
   height: 2.5rem;
-  margin: 0 0 calc(-2.5rem - var(--form-gap));
+  margin: 0;
   border-block-start: 1px solid var(--primary);
   background: var(--popover);
   color: var(--primary-text);
   font-weight: 600;
+  pointer-events: auto;
 }
-.more-below + footer { position: relative; z-index: 2; margin-block-start: 0; background: var(--popover) }
+.more-below-track + footer { position: relative; z-index: 2; margin-block-start: 0; background: var(--popover) }
 @media print {
-  .more-below { visibility: hidden }
+  .more-below-track { display: none }
 }
 
 /* ## The panel */

@@ -101,11 +101,13 @@ pub view NoteField() {
   <Field label="Note (optional)" name="note" autocomplete="off"/>
 }
 
-// The end of a form in a dialog.
-pub view DialogButtons(accept: Str, on.cancel, is_allowed: Bool = true) {
-  <p class="more-below" aria-hidden="true">"More below"<Icon name={icons.chevrons_down}/></p>
+// The end of a form in a dialog. With nothing to `accept`, it has only Cancel.
+pub view DialogButtons(accept: Str = "", on.cancel, is_allowed: Bool = true) {
+  <div class="more-below-track" aria-hidden="true">
+    <p class="more-below">"More below"<Icon name={icons.chevrons_down}/></p>
+  </div>
   <footer>
     <button type="button" on.click={on.cancel()}>"Cancel"</button>
-    <button class="primary" disabled={not is_allowed}>{accept}</button>
+    if not accept.is_empty() { <button class="primary" disabled={not is_allowed}>{accept}</button> }
   </footer>
 }

@@ -141,20 +141,26 @@ pub view ChoreDialog(press: ShownPress, chore: Chore, on.close) {
 }
 
 // The heading takes the focus, since a browser would otherwise scroll past the books to the first
-// field. It comes back into view whenever a book goes in or comes out.
+// field.
 view WorkInside(press: ShownPress, question: Str, effect: Str) {
-  live book_ids = press.books.map(book => book.id)
-
-  task show_heading {
-    restart on @book_ids
-
-    Window.scroll_into_view("work-inside")
-  }
-
-  <hgroup id="work-inside" tabindex="-1" autofocus><h2>{question}</h2><p>{effect}</p></hgroup>
+  <WorkHeading press={press} tabindex="-1" autofocus><h2>{question}</h2><p>{effect}</p></WorkHeading>
   if not press.books.is_empty() {
     <ul class="list book-lines" aria-label="Books inside">
       for book in press.books { <li><BookLine book={book}/></li> }
     </ul>
   }
+}
+
+// The top of any dialog for work at a press. It's in view at first, and comes back into view
+// whenever a book goes in or comes out.
+pub view WorkHeading(press: ShownPress, children: view(), ...hgroup) {
+  live book_ids = press.books.map(book => book.id)
+
+  task show_heading {
+    restart on @book_ids
+
+    Window.scroll_into_view("work-heading")
+  }
+
+  <hgroup id="work-heading" ...>children()</hgroup>
 }

@@ -14,6 +14,7 @@ import ./book_fields { DetailsFields, PlanFields, WetField }
 import ./book_parts { FindingBadge }
 import ./clock
 import ./layout { DialogButtons }
+import ./press_dialogs { WorkHeading }
 import ./progress
 
 table Source | label: Str {
@@ -26,7 +27,7 @@ pub view PutInDialog(press: ShownPress, on.close) {
 
   <dialog.Dialog aria-label="Put a book in {press.details.name}" on.close={on.close()}>
     <div class="stack">
-      <h2>"Put a book in {isolated(press.details.name)}"</h2>
+      <WorkHeading press={press}><h2>"Put a book in {isolated(press.details.name)}"</h2></WorkHeading>
       if press.wet_refusal is some(refusal) {
         <p class="alert warning">
           <Icon name={icons.lock}/>"You won't be able to fetch it once this is closed. {refusal}"

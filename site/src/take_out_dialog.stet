@@ -11,6 +11,7 @@ import ./book_fields { FindingField }
 import ./book_parts { BookLine }
 import ./clock
 import ./layout { DialogButtons, NoteField }
+import ./press_dialogs { WorkHeading }
 import ./progress
 
 pub view TakeOutDialog(press: ShownPress, on.close) {
@@ -19,7 +20,7 @@ pub view TakeOutDialog(press: ShownPress, on.close) {
 
   <dialog.Dialog aria-label="Take a book out of {press.details.name}" on.close={on.close()}>
     <div class="stack">
-      <h2>"Take a book out of {isolated(press.details.name)}"</h2>
+      <WorkHeading press={press}><h2>"Take a book out of {isolated(press.details.name)}"</h2></WorkHeading>
       <fieldset class="choices long" aria-label="Which book">
         for book in @choices {
           <label>
@@ -38,7 +39,7 @@ pub view TakeOutDialog(press: ShownPress, on.close) {
         // A report that was begun on one pressing mustn't be sent for the next.
         <TakeOutForm key="{book.id} {book.pressing}" book={book} on.close={on.close()}/>
       } else {
-        <div class="row"><button class="end" on.click={on.close()}>"Cancel"</button></div>
+        <form><DialogButtons on.cancel={on.close()}/></form>
       }
     </div>
   </dialog.Dialog>
