@@ -81,3 +81,28 @@ test "any time left that the panel shows is right, however wrong the device and 
     expect tab.count(css(".spine")) == 1
   }
 }
+
+// Its clock jumps forward by three hours at 9:01, which a device can't feel. From then on, the
+// press has a closing that's later than the page takes the time to be.
+data JumpingClock {}
+
+JumpingClock is test_server.Server {
+  fn handle(self, request: TestRequest) -> TestResponse? {
+    ahead = if Clock.now() < device_time + 1m { 0s } else { 3h }
+    OtherClock { ahead }.handle(request)
+  }
+}
+
+test "a server's clock that has gone forward isn't said to have gone back"
+    with test_tabs, test_server.Server = JumpingClock {} {
+  tab = open_tab("/")
+  wait(70s)
+  tab.hide()
+  tab.set_network(:late_reply(3s), only: "server_time")
+  tab.show()
+  for _ in 0..20 {
+    expect tab.count(css(".alert.warning")) == 0
+    expect tab.texts(css(".press-state")) == ["Closed for 1h 1m, by Bo"]
+    wait(500ms)
+  }
+}
