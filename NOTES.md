@@ -19,6 +19,7 @@ The presses:
 - A book gains pressing time only while its press is closed, and then gains all of it. Nothing that anyone records adds to or takes from the time that a book has had.
 - Time goes by the server's clock, which is trusted. If that has been set back, a closing counts from the latest entry that any book inside has had since it went in. Nothing that's recorded between a closing and the next opening holds back a later closing.
 - No swap, note or tightening at a closed press ever costs a book time, whatever the server's clock does.
+- The panel says that the server's clock has gone back only when it has.
 - While a book is marked as too wet, nobody but its owner or the head records an opening of its press. So only the head opens a press that has two owners' wet books.
 - A refused attempt changes nothing, so it isn't recorded, and it leaves every clock alone.
 - Nobody records an opening without having been shown the books that are in the press at that moment.
@@ -95,5 +96,6 @@ Names:
 - The panel warns of an open press once a book inside has been loose for 15 minutes. The time for which it stood empty doesn't count.
 - What's typed in a dialog for work or for a note stays while other people work.
 - No screen is drawn until the page has heard the server's time.
+- After a device has slept or had its clock changed, or when work arrives that's dated over a minute ahead, the page says "Catching up…" until it has heard that time again. Meanwhile, whatever has running times keeps to the work that it was showing, or stays blank if the person has only just gone to it.
 - There's no limit on how much a member records.
 - The sample can be loaded into any empty register, after a warning, and into no other. It can't be erased afterwards. Its people are made up, take no names, and can't sign in or be renamed, and its entries are dated over the days before it was loaded. That is the only exception to the rules on names, times and clocks.

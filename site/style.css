@@ -14,6 +14,7 @@ h2, .book-title { font-family: var(--font-heading) }
 main section { border-color: var(--border) }
 main section h2 { font-size: 1.2rem }
 .alert { max-width: none }
+.catching-up { position: fixed; z-index: 20; inset: 4rem 0 auto; width: fit-content; margin: 0 auto; padding: .3rem .9rem; border: 1px solid var(--primary); border-radius: 1rem; background: var(--popover); pointer-events: none }
 .me { display: flex; align-items: center; gap: .5rem; color: inherit; text-decoration: none }
 
 /* A tablet has little room for the bar on top, or for a table of seven columns. */

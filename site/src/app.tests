@@ -96,13 +96,12 @@ JumpingClock is test_server.Server {
 test "a server's clock that has gone forward isn't said to have gone back"
     with test_tabs, test_server.Server = JumpingClock {} {
   tab = open_tab("/")
-  wait(70s)
-  tab.hide()
+  wait(55s)
   tab.set_network(:late_reply(3s), only: "server_time")
-  tab.show()
-  for _ in 0..20 {
-    expect tab.count(css(".alert.warning")) == 0
-    expect tab.texts(css(".press-state")) == ["Closed for 1h 1m, by Bo"]
+  for _ in 0..30 {
+    expect tab.count(css(".alert.warning")) == 0 and tab.has_text(css(".press-state"), "for 1h")
     wait(500ms)
   }
+
+  expect tab.texts(css(".press-state")) == ["Closed for 1h 1m, by Bo"]
 }

@@ -1,7 +1,8 @@
 // One book: its pressings, what disturbed the one that's chosen, and its history.
+import ../../share/book_details { Cloth }
 import ../../share/direction { isolated }
 import ../../share/spans
-import ../../src/books { ShownBook }
+import ../../src/books { ShownBook, ShownPressing }
 import ../../src/history { HistoryPage }
 import ../../src/story { Story }
 import ./book_actions { BookActions }
@@ -23,7 +24,7 @@ view BookScreen(
   live pressings = await Server.books.pressings(id)
   live told = await Server.story.of_book(id, @pressing)
   live page = await Server.history.of_book(id, before)
-  live total = Duration.from_ms(@pressings.sum(it => it.stopwatch.reading(clock.now).ms()))
+  live dates = @pressings.filter_map(it => it.stopwatch.running_since)
 
   <title>{@book.details.title}</title>
   <main class="flow">
@@ -36,37 +37,56 @@ view BookScreen(
       </hgroup>
       <BookActions key={id} book={@book}/>
     </header>
-    <section class="pressings">
-      <header>
-        <hgroup>
-          <h2>"Pressings"</h2>
-          if @pressings.size > 1 { <p>"Choose one to see how it went."</p> }
-        </hgroup>
-        <strong>"Total: {progress.length(@total)}"</strong>
-      </header>
-      <PressingsTable
-        pressings={@pressings}
-        chosen={@told.pressing.number}
-        on.choose={@pressing = value}
-      />
-    </section>
-    <section class="chosen">
-      <h2>"Pressing {@told.pressing.number}: {@told.pressing.plan.stage.label}"</h2>
-      <Figures told={@told}/>
-      <TimeStrip told={@told} cloth={@book.details.cloth}/>
-      if not @told.openings.is_empty() { <OpeningsTable told={@told}/> }
-    </section>
-    <section>
-      <h2>"History"</h2>
-      <PagedTimeline
-        page={HistoryPage { entries: @page.entries, older: @page.older.map(number => "{number}") }}
-        address="/books/{id}"
-        is_first_page={before is none}
-        book_id={id}
-        pressing={@pressing}
-      />
-    </section>
+    <clock.InStep results={(@pressings, @told, @page)} dates={@dates}>
+      view screen(shown) {
+        (listed, story, part) = shown
+        <Pressings
+          pressings={listed}
+          told={story}
+          cloth={@book.details.cloth}
+          on.choose={@pressing = value}
+        />
+        <section>
+          <h2>"History"</h2>
+          <PagedTimeline
+            page={HistoryPage {
+              entries: part.entries,
+              older: part.older.map(number => "{number}"),
+            }}
+            address="/books/{id}"
+            is_first_page={before is none}
+            book_id={id}
+            pressing={@pressing}
+          />
+        </section>
+      }
+    </clock.InStep>
   </main>
+}
+
+view Pressings(pressings: List<ShownPressing>, told: Story, cloth: Cloth, on.choose: Int) {
+  live total = Duration.from_ms(pressings.sum(it => it.stopwatch.reading(clock.now).ms()))
+
+  <section class="pressings">
+    <header>
+      <hgroup>
+        <h2>"Pressings"</h2>
+        if pressings.size > 1 { <p>"Choose one to see how it went."</p> }
+      </hgroup>
+      <strong>"Total: {progress.length(@total)}"</strong>
+    </header>
+    <PressingsTable
+      pressings={pressings}
+      chosen={told.pressing.number}
+      on.choose={on.choose(value)}
+    />
+  </section>
+  <section class="chosen">
+    <h2>"Pressing {told.pressing.number}: {told.pressing.plan.stage.label}"</h2>
+    <Figures told={told}/>
+    <TimeStrip told={told} cloth={cloth}/>
+    if not told.openings.is_empty() { <OpeningsTable told={told}/> }
+  </section>
 }
 
 view Whereabouts(book: ShownBook) {

@@ -50,7 +50,7 @@ view BooksScreen(
   edit page_size: Int = 25,
 ) at "/books" in Shell {
   live all_books = await Server.books.list()
-  live by_id = Map.of(@all_books, book => (book.id, book))
+  live dates = @all_books.filter_map(book => book.stopwatch.running_since)
   live query = Query {
     search: @search,
     filter: @filter,
@@ -59,6 +59,20 @@ view BooksScreen(
     page_size: @page_size,
   }
 
+  <title>"Books"</title>
+  <clock.InStep results={@all_books} dates={@dates}>
+    view screen(shown) {
+      <BookList
+        all_books={shown}
+        query={@query}
+        on.query={(@search, @filter, @sort, @page, @page_size) = value.parts()}
+      />
+    }
+  </clock.InStep>
+}
+
+view BookList(all_books: List<ShownBook>, query: Query, on.query: Query) {
+  live by_id = Map.of(all_books, book => (book.id, book))
   live columns = [
     data_table.column("title", "Book", cell_class: "wrap"),
     data_table.column("owner", "Owner", filter: true, cell_class: "wrap"),
@@ -70,14 +84,13 @@ view BooksScreen(
   ]
 
   live table = data_table.table(
-    @all_books.map(book => row_of(book, clock.now)),
+    all_books.map(book => row_of(book, clock.now)),
     row => row.id,
     @columns,
-    @query,
-    on.query: (@search, @filter, @sort, @page, @page_size) = value.parts(),
+    query,
+    on.query: on.query(value),
   )
 
-  <title>"Books"</title>
   <main class="flow">
     <header>
       <hgroup>

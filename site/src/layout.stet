@@ -3,6 +3,7 @@ import avatar { Avatar }
 import icons { Icon }
 import notices { Notices }
 import router
+import tab
 import widgets/dialog
 import widgets/toasts
 import widgets/tooltips
@@ -31,7 +32,18 @@ pub view Shell(children: view()) in Layout {
   live me = await Server.account.me()
   live section = router.segments().first() else "presses"
 
-  task keep_time { await clock.follow_server() }
+  task keep_time {
+    restart on tab.visible
+
+    await clock.keep_time()
+  }
+
+  task follow_server {
+    restart on clock.doubts
+
+    await clock.follow_server()
+  }
+
   task live { await Server.follow_changes() }
 
   <div class="shell">
@@ -65,6 +77,7 @@ pub view Shell(children: view()) in Layout {
       </div>
     </header>
     if clock.is_set { children() } else { <main class="flow" aria-busy="true"></main> }
+    if clock.is_catching_up { <p class="catching-up" role="status">"Catching up…"</p> }
   </div>
   <dialog.ConfirmDialog/>
   <toasts.ToastList/>
@@ -108,6 +121,8 @@ pub view DialogButtons(accept: Str = "", on.cancel, is_allowed: Bool = true) {
   </div>
   <footer>
     <button type="button" on.click={on.cancel()}>"Cancel"</button>
-    if not accept.is_empty() { <button class="primary" disabled={not is_allowed}>{accept}</button> }
+    if not accept.is_empty() {
+      <button class="primary" disabled={not is_allowed}>{accept}</button>
+    }
   </footer>
 }

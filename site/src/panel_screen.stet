@@ -4,7 +4,7 @@ import locale
 import widgets/dialog
 import ../../share/direction { isolated }
 import ../../src/account
-import ../../src/history
+import ../../src/history { ShownEntry }
 import ../../src/presses { ShownPress }
 import ../../src/sample
 import ./clock
@@ -18,31 +18,40 @@ view PanelScreen() at "/" in Shell {
   live me = await Server.account.me()
   live all_presses = await Server.presses.list()
   live latest = await Server.history.latest()
-  live in_use = @all_presses.filter(press => not press.is_retired)
-  var is_adding = false
 
   <title>"Presses"</title>
+  <clock.InStep results={(@all_presses, @latest)} dates={@all_presses.map(it => it.contents.since)}>
+    view screen(shown) {
+      <Panel all_presses={shown.0} latest={shown.1} is_head={@me.is_head}/>
+    }
+  </clock.InStep>
+}
+
+view Panel(all_presses: List<ShownPress>, latest: List<ShownEntry>, is_head: Bool) {
+  live in_use = all_presses.filter(press => not press.is_retired)
+  var is_adding = false
+
   <main class="flow">
     <header>
       <hgroup>
         <h1>"Presses"</h1>
         if not @in_use.is_empty() { <Tally presses={@in_use}/> }
       </hgroup>
-      if @me.is_head {
+      if is_head {
         <button on.click={@is_adding = true}><Icon name={icons.plus}/>"New press"</button>
       }
     </header>
     for press in @in_use { <LeftOpenWarning press={press}/> }
-    for press in @in_use { <ClockBehindWarning press={press}/> }
-    if @all_presses.is_empty() { <NoPresses is_head={@me.is_head}/> }
+    for press in @in_use if not clock.is_catching_up { <ClockBehindWarning press={press}/> }
+    if all_presses.is_empty() { <NoPresses is_head={is_head}/> }
     <div class="presses">
       for press in @in_use { <PressCard press={press}/> }
     </div>
-    <RetiredPresses presses={@all_presses.filter(press => press.is_retired)}/>
+    <RetiredPresses presses={all_presses.filter(press => press.is_retired)}/>
     if not @in_use.is_empty() {
       <div class="columns">
         <YourBooks inside={@in_use.flat_map(press => press.books)}/>
-        <Latest entries={@latest}/>
+        <Latest entries={latest}/>
       </div>
     }
     if @is_adding { <NewPressDialog on.close={@is_adding = false}/> }
@@ -70,9 +79,11 @@ view LeftOpenWarning(press: ShownPress) {
   }
 }
 
-// The page's time is a few seconds old, so a press that has just been closed needs some slack.
+// The page's time is a few seconds old, so a press that has just been closed needs some slack. If
+// it's any further behind a closing, `InStep` has asked the server before this is drawn.
 view ClockBehindWarning(press: ShownPress) {
-  if press.books.first()?.stopwatch.running_since is some(start) and start > clock.now + 1m {
+  if press.books.first()?.stopwatch.running_since is some(start)
+      and start > clock.now + clock.slack {
     <p class="alert warning">
       <Icon name={icons.triangle_alert}/>
       "Nothing in {isolated(press.details.name)} gains time until {locale.date_time(start)}, since the server's clock has gone back. If it's right now, take the books out and put them in again."

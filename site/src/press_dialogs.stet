@@ -8,18 +8,41 @@ import widgets/toasts
 import ../../share/direction { isolated }
 import ../../share/events { Note, Reason }
 import ../../src/press_work
-import ../../src/presses { ShownPress }
+import ../../src/presses { Contents, ShownPress }
 import ./book_parts { BookLine }
+import ./clock
 import ./layout { DialogButtons, NoteField }
 
+// Stet's own check misses a change that `clock.InStep` held back. So after that, the press is sent
+// once as it stood before, and the server asks the person to look again.
+helper looking_at(contents: Contents) {
+  live decision = calls.deciding_on(contents)
+  var before_catching_up: Contents? = none
+
+  task remember {
+    run while clock.is_catching_up
+
+    if @before_catching_up is none { @before_catching_up = contents }
+  }
+
+  pub fn take_seen() -> calls.Seen<Contents> {
+    before = @before_catching_up else return @decision.seen
+    if not clock.is_catching_up { @before_catching_up = none }
+    if before == contents { return @decision.seen }
+
+    // allow(unchecked-edit): This is what they read before the change, so it's refused.
+    calls.Seen.of(before)
+  }
+}
+
 pub view OpeningDialog(press: ShownPress, on.close) {
-  live decision = calls.deciding_on(press.contents)
+  live decision = looking_at(press.contents)
   live name = isolated(press.details.name)
 
   <dialog.Dialog aria-label="Open {@name}" on.close={on.close()}>
     <form
       on.submit={
-        await Server.press_work.open(@decision.seen, form)
+        await Server.press_work.open(@decision.take_seen(), form)
         toasts.show("{@name} is open. Close it when you're done.")
         on.close()
       }
@@ -44,14 +67,18 @@ pub view OpeningDialog(press: ShownPress, on.close) {
 
 // A swap opens the press too, so it shows whose work that disturbs, and a too-wet mark stops it.
 pub view SwapDialog(press: ShownPress, on.close) {
-  live decision = calls.deciding_on(press.contents)
+  live decision = looking_at(press.contents)
   live heading = "Swap the blotters in {isolated(press.details.name)}"
 
   <dialog.Dialog aria-label={@heading} on.close={on.close()}>
     <form
       on.submit={
         // allow(unchecked-edit): The server refuses a swap at an open press, and says who opened it.
-        seen = if press.contents.is_closed { @decision.seen } else { calls.Seen.of(press.contents) }
+        seen = if press.contents.is_closed {
+          @decision.take_seen()
+        } else {
+          calls.Seen.of(press.contents)
+        }
         await Server.press_work.swap_blotters(seen, form)
         toasts.show("It's in the register.", kind: :success)
         on.close()
@@ -111,14 +138,14 @@ pub table Chore | verb: Str                | effect: Str                        
 }
 
 pub view ChoreDialog(press: ShownPress, chore: Chore, on.close) {
-  live decision = calls.deciding_on(press.contents)
+  live decision = looking_at(press.contents)
   live heading = "{chore.verb} {isolated(press.details.name)}"
 
   fn record(note: Note) {
     match chore {
-      :close => await Server.press_work.close(@decision.seen, note)
-      :tighten => await Server.press_work.tighten(@decision.seen, note)
-      :blotters => await Server.press_work.change_blotters(@decision.seen, note)
+      :close => await Server.press_work.close(@decision.take_seen(), note)
+      :tighten => await Server.press_work.tighten(@decision.take_seen(), note)
+      :blotters => await Server.press_work.change_blotters(@decision.take_seen(), note)
     }
 
     toasts.show("It's in the register.", kind: :success)
@@ -143,7 +170,9 @@ pub view ChoreDialog(press: ShownPress, chore: Chore, on.close) {
 // The heading takes the focus, since a browser would otherwise scroll past the books to the first
 // field.
 view WorkInside(press: ShownPress, question: Str, effect: Str) {
-  <WorkHeading press={press} tabindex="-1" autofocus><h2>{question}</h2><p>{effect}</p></WorkHeading>
+  <WorkHeading press={press} tabindex="-1" autofocus>
+    <h2>{question}</h2><p>{effect}</p>
+  </WorkHeading>
   if not press.books.is_empty() {
     <ul class="list book-lines" aria-label="Books inside">
       for book in press.books { <li><BookLine book={book}/></li> }

@@ -5,6 +5,7 @@ import ../../src/history
 import ../../src/notes
 import ../../src/press_setup
 import ../../src/presses { ShownPress }
+import ./clock
 import ./layout { Shell }
 import ./note_dialog { NoteDialog }
 import ./press_card { PressCard }
@@ -26,12 +27,16 @@ view PressScreen(id: Text, before: Text? = none) at "/presses/{id}" in Shell {
         <button on.click={@is_noting = true}>"Add a note"</button>
       </div>
     </header>
-    <div class="press-page">
-      <div class="presses"><PressCard key={@press.id} press={@press}/></div>
-      <div>
-        <PagedTimeline page={@page} address="/presses/{id}" is_first_page={before is none}/>
-      </div>
-    </div>
+    <clock.InStep results={(@press, @page)} dates={[@press.contents.since]}>
+      view screen(shown) {
+        <div class="press-page">
+          <div class="presses"><PressCard key={id} press={shown.0}/></div>
+          <div>
+            <PagedTimeline page={shown.1} address="/presses/{id}" is_first_page={before is none}/>
+          </div>
+        </div>
+      }
+    </clock.InStep>
     if @is_noting {
       <NoteDialog
         heading="Add a note on {isolated(@press.details.name)}"

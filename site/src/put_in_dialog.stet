@@ -27,7 +27,9 @@ pub view PutInDialog(press: ShownPress, on.close) {
 
   <dialog.Dialog aria-label="Put a book in {press.details.name}" on.close={on.close()}>
     <div class="stack">
-      <WorkHeading press={press}><h2>"Put a book in {isolated(press.details.name)}"</h2></WorkHeading>
+      <WorkHeading press={press}>
+        <h2>"Put a book in {isolated(press.details.name)}"</h2>
+      </WorkHeading>
       if press.wet_refusal is some(refusal) {
         <p class="alert warning">
           <Icon name={icons.lock}/>"You won't be able to fetch it once this is closed. {refusal}"

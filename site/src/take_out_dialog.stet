@@ -20,7 +20,9 @@ pub view TakeOutDialog(press: ShownPress, on.close) {
 
   <dialog.Dialog aria-label="Take a book out of {press.details.name}" on.close={on.close()}>
     <div class="stack">
-      <WorkHeading press={press}><h2>"Take a book out of {isolated(press.details.name)}"</h2></WorkHeading>
+      <WorkHeading press={press}>
+        <h2>"Take a book out of {isolated(press.details.name)}"</h2>
+      </WorkHeading>
       <fieldset class="choices long" aria-label="Which book">
         for book in @choices {
           <label>

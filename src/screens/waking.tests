@@ -48,7 +48,7 @@ test "a device that wakes raises no alarm, and names Bo only with the right time
 // What brings the news to the page.
 type Waking =
   | shown         // Its tab is shown again.
-  | unannounced   // It was never hidden, and its stream of changes starts to flow again.
+  | unannounced   // It's never hidden, so only the news itself shows that time has passed.
   | reconnected   // It wakes with no network, which comes back later.
   | by_link       // The person goes to the screen at once.
   | mid_question  // An answer about the time that was given before the sleep arrives after it.
@@ -79,16 +79,12 @@ test "however a device wakes, a screen shows what it did before, or what a new t
       wait(6s)
     }
 
-    match waking {
-      :unannounced | :by_link => tab.set_network(:hold_streams)
-      :reconnected => tab.set_network(:offline)
-      else => tab.hide()
-    }
-
+    if waking is :reconnected { tab.set_network(:offline) }
+    if waking is :shown | :by_link | :mid_question { tab.hide() }
     work_during_sleep(bo, oak)
     if waking is :reconnected { wait(12s) }
     tab.set_network(:late_reply(3s), only: "server_time")
-    if waking is :shown | :mid_question { tab.show() }
+    if waking is :shown | :by_link | :mid_question { tab.show() }
     if waking is :by_link { tab.click("Presses") }
     var seen = Set<Text>()
     for _ in 0..30 {
