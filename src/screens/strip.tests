@@ -1,12 +1,13 @@
 // Where a pressing's strip is drawn, on a phone.
 import calls
+import random
 import test_tabs { BrowserTab, css }
 import server/scenarios { TestClient, wait }
 import ../account { joined }
 import ../book_work { put_in }
 import ../main { play }
 import ../press_setup { add_press }
-import ../press_work { close_press, open_press }
+import ../press_work { close_press, open_press, swap_blotters_in }
 
 with scenarios, test_tabs
 
@@ -75,5 +76,44 @@ test "a lone opening of a minute shows in the middle of four days" {
     })
 
     expect drawn(tab, ".span-loose").any(it => (it.start - 0.5).abs() < 0.01 and it.pixels >= 2.0)
+  })
+}
+
+// The most minutes for which it's closed and then open, each time round, and how often it's
+// swapped.
+table Habit     | closed: Int | open: Int | swaps: Int {
+  hourly        | 120         | 2         | 0
+  half_loose    | 30          | 30        | 0
+  barely_closed | 1           | 60        | 0
+  swapping      | 120         | 2         | 3
+}
+
+test "however a press is worked, the strip fits, and what's loose takes about its share of it" {
+  set_time_limit(3m)
+  habit = each(Habit.all)
+  play(() => {
+    var rng = random.new(1), pressed = 0s, loose = 0s, long_from = 0s
+    tab = strip_after((bo, oak) => {
+      for n in 0..130 {
+        for swaps_left in reverse 0..=habit.swaps {
+          closed = 1m * (1 + rng.below(habit.closed)) / (habit.swaps + 1)
+          wait(closed)
+          pressed += closed
+          if swaps_left > 0 { swap_blotters_in(bo, oak) }
+        }
+
+        if n == 80 { long_from = pressed + loose }
+        length = if n == 80 { 20h } else { 1m * (1 + rng.below(habit.open)) }
+        open_for(bo, oak, length)
+        loose += length
+      }
+    })
+
+    whole = F64((pressed + loose).ms())
+    (share, stretches) = (F64(loose.ms()) / whole, drawn(tab, ".span-loose"))
+    expect (stretches[0].width - F64(20h.ms()) / whole).abs() < 0.005
+    expect (stretches[0].start - F64(long_from.ms()) / whole).abs() < 0.04
+    expect share - 0.01 < stretches.sum(it => it.width) < share + 0.15
+    if habit.swaps > 0 { expect drawn(tab, ".swap").sum(it => it.width) < 0.15 }
   })
 }
