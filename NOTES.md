@@ -67,6 +67,7 @@ Names:
 - Time left, "Ready" and the list of books go by the latest pressing. That list and the dialogs that list a press's books give its stage.
 - If a new pressing starts, an edit or a report that's under way says so and can't be sent, even if it changes only the title. A form for taking the book out starts over.
 - A book's screen gives its total time and lists its pressings. Its figures, strip and openings are those of the chosen pressing, at first the latest, and its history is whole. An earlier pressing shows neither time left nor "Ready".
+- A strip always fits its screen, and is to scale. A swap, or a stretch that's under a 200th of it, is a thin mark. If there are over 24 marks of one kind, those within a 24th of the strip share one, which is as wide as they are together and says how many they are.
 - A book that an earlier release saved has one pressing, of stage Other, with its time and report as they stood.
 - Warping gives each press, retired or not, its warped pressings out of its reported ones. A pressing counts once for each press that was closed on it, however briefly, by its report as that stands.
 - Warping lists every pressing that stands reported as warped, newest report first, in pages. Reporting it as warped again moves it to the top.

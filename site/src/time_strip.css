@@ -1,9 +1,12 @@
 figure { display: grid; gap: .6rem; margin-inline: 0 }
-.strip { display: flex; align-items: center; height: 3rem }
+.strip { position: relative; isolation: isolate; height: 3rem }
 
-/* Even an opening of a minute has to show, in a strip that covers a week. */
-.strip > span { position: relative; min-width: 3px; height: 1.5rem }
-.strip > .span-loose { height: 100% }
+/* Even an opening of a minute has to show, in a strip that covers a week. It's drawn over its
+   neighbors, so that it takes no room from them. */
+.strip > span { position: absolute; inset-block: .75rem; min-width: 2px }
+.strip > .span-loose { z-index: 1; inset-block: 0 }
+.strip > .mark { z-index: 2 }
+.strip > .mark.span-loose { z-index: 3 }
 
 .span-pressed { background: color-mix(in srgb, var(--cloth) 70%, black); box-shadow: 0 0 .9rem color-mix(in srgb, var(--cloth) 35%, transparent) }
 .span-loose { border-radius: 2px; background: repeating-linear-gradient(135deg, #ffe9c2 0 3px, #b8741a 3px 6px) }

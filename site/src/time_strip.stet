@@ -1,10 +1,11 @@
 // One pressing of a book, from left to right, with a gap wherever the pressure was off.
 import locale
 import ../../share/book_details { Cloth }
-import ../../share/spans { Condition, Span }
-import ../../src/story { Opening, Story }
+import ../../share/spans { Condition }
+import ../../src/story { Story }
 import ./clock
 import ./progress
+import ./strip_layout { Piece, SwapMark }
 
 table describe(condition: Condition) -> Str {
   :pressed => "Pressed"
@@ -15,24 +16,31 @@ table describe(condition: Condition) -> Str {
 pub view TimeStrip(told: Story, cloth: Cloth) {
   // The strip ends when the book last came out, or its pressing would shrink as the months pass.
   live shown = told.spans.filter(span => span.condition is not :out or span.to is not none)
-  live whole = max(@shown.sum(span => span.length(clock.now).ms()), 1)
+  live whole = Duration.from_ms(@shown.sum(span => span.length(clock.now).ms()))
   live swaps = told.openings.filter(opening => opening.is_swap)
 
   first = @shown.first() else return
 
   <figure class="cloth-{cloth.name}">
     <div class="strip">
-      for i, span in @shown key i {
-        share = F64(span.length(clock.now).ms()) * 100.0 / F64(@whole)
-        summary = summary_of(span, clock.now)
+      for i, piece in strip_layout.pieces(@shown, @swaps, @whole, clock.now) key i {
+        summary = summary_of(piece)
         <span
-          class="span-{span.condition.name}"
-          style.width="{share.round_to(1)}%"
+          class="span-{piece.condition.name}"
+          class.mark={piece.is_mark}
+          style.left="min({percent(piece.start, @whole)}%, 100% - 2px)"
+          style.width="{percent(piece.length, @whole)}%"
           role="img"
           aria-label={summary}
           data-tip={summary}
         >
-          for swap in @swaps if swap.span_index == i { <SwapMark swap={swap} span={span}/> }
+          for mark in piece.swaps key mark.first.number {
+            <span
+              class="swap"
+              style.left="{percent(mark.offset, piece.length)}%"
+              data-tip={tip_for(mark)}
+            ></span>
+          }
         </span>
       }
     </div>
@@ -51,19 +59,18 @@ pub view TimeStrip(told: Story, cloth: Cloth) {
   </figure>
 }
 
-// A swap lasts no time, so it's a line across its span. One that a wrong clock has dated outside
-// the span is drawn at the nearer end.
-view SwapMark(swap: Opening, span: Span) {
-  live length = max(span.length(clock.now), 1ms)
-  live share = F64((swap.at - span.from).ms().clamp(0, @length.ms())) * 100.0 / F64(@length.ms())
-
-  <span
-    class="swap"
-    style.left="{@share.round_to(1)}%"
-    data-tip="Blotters swapped by {swap.author}, {locale.date_time(swap.at)}"
-  ></span>
+fn percent(part: Duration, whole: Duration) -> F64 {
+  (F64(part.ms()) * 100.0 / F64(max(whole.ms(), 1))).round_to(2)
 }
 
-fn summary_of(span: Span, now: Moment) -> Text {
-  "{describe(span.condition)} for {progress.length(span.length(now))}, from {locale.date_time(span.from)}"
+fn summary_of(piece: Piece) -> Text {
+  (condition, from) = (describe(piece.condition), locale.date_time(piece.from))
+  length = progress.length(piece.length)
+  if piece.count == 1 { return "{condition} for {length}, from {from}" }
+  "{condition} {piece.count} times, for {length} in all, from {from}"
+}
+
+fn tip_for(mark: SwapMark) -> Text {
+  times = if mark.count == 1 { "" } else { " {mark.count} times, first" }
+  "Blotters swapped{times} by {mark.first.author}, {locale.date_time(mark.first.at)}"
 }

@@ -63,6 +63,7 @@ test "a long opening stands out among many short ones, in a strip that fits a ph
     expect (loose[0].start - start).abs() < 0.005 and (loose[0].width - width).abs() < 0.005
     expect loose[1].width * 10.0 < width and loose.sum(it => it.width) < 0.34
     expect tab.texts(css("figcaption > span:last-child")) == ["Now"]
+    expect tab.count(css(".strip [data-tip^='Loose 4 times, for 4m in all, from Mar ']")) > 0
   })
 }
 
