@@ -31,6 +31,7 @@ test "a device that wakes raises no alarm, and names Bo only with the right time
     work_during_sleep(bo, oak)
     if is_slow { tab.set_network(:late_reply(3s), only: "server_time") }
     tab.show()
+    if is_slow { expect tab.is_visible("Catching up…") }
     for _ in 0..50 {
       expect tab.texts(css(".alert")) == []
       if tab.has_text(css(".press-state"), "Bo") {
@@ -41,7 +42,7 @@ test "a device that wakes raises no alarm, and names Bo only with the right time
       wait(200ms)
     }
 
-    expect tab.has_text(css(".press-state"), "Bo")
+    expect tab.has_text(css(".press-state"), "Bo") and not tab.is_visible("Catching up…")
   })
 }
 
