@@ -49,6 +49,8 @@ fn past_stay(db: State, book_id: Str, time: Moment) -> Moment {
   }
 
   stay = db.books.get(book_id)?.stay else return time
+
+  // A proof knows that the keys are in order, which it doesn't of a walk.
   numbers = db.entries.all_with_key(it => it.book, book_id).keys()
   var latest = time, is_closed = false
   spec var closing = 0
