@@ -69,6 +69,7 @@ pub view InStep<T: Copy + Equal + Owned>(results: T, dates: List<Moment>, screen
     restart on results, @is_catching_up
 
     advance()
+    if @is_catching_up { return }
     for date in dates {
       if date > @now + slack and @doubted_dates.add(date) { @doubts += 1 }
     }
