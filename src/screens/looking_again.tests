@@ -7,6 +7,7 @@ import ../book_work { fetch, mark, put_in }
 import ../books
 import ../history
 import ../main { play }
+import ../notes
 import ../press_setup { add_press }
 import ../press_work { close_press, open_press }
 
@@ -38,14 +39,19 @@ fn Bindery.expect_recorded(self, tab: BrowserTab, button: Str) {
   expect messages_on(tab) == "" and @last_entry().number == before + 1
 }
 
-// The device sleeps for an hour, and has been awake for 10 seconds when this returns.
-fn sleep_through(tab: BrowserTab, is_time_slow: Bool, work: fn()) {
+// The device sleeps for an hour.
+fn wake_after(tab: BrowserTab, is_time_slow: Bool, work: fn()) {
   tab.hide()
   move_clock(30m)
   work()
   move_clock(30m)
   if is_time_slow { tab.set_network(:late_reply(3s), only: "server_time") }
   tab.show()
+}
+
+// The same, with time to catch up.
+fn sleep_through(tab: BrowserTab, is_time_slow: Bool, work: fn()) {
+  wake_after(tab, is_time_slow, work)
   wait(10s)
 }
 
@@ -130,5 +136,221 @@ test "a double click on a button that has just changed records nothing" {
     wait(5s)
     tab.double_click("Take it out")
     expect it.book().press is not none
+  })
+}
+
+// What Ann does, on the panel or on the screen of the book or the press. A job with no `opener` has
+// no dialog.
+table Job    | opener: Str              | accept: Str   | is_closed: Bool {
+  marking    | ""                       | ""            | true
+  taking_out | "Take a book out of Oak" | "Take it out" | false
+}
+
+fn Bindery.open_for(self, job: Job, is_on_panel: Bool) -> BrowserTab {
+  @prepare_for(job)
+  own_screen = if job is :marking { "/books/{@atlas}" } else { "/presses/{@oak}" }
+  @ann.open_tab(if is_on_panel { "/" } else { own_screen })
+}
+
+fn Bindery.prepare_for(self, job: Job) {
+  if @book().press is none { @head.send(Server.book_work.put_back(@oak, @atlas, false)) }
+  is_closed = @book().stopwatch.is_running()
+  if job.is_closed and not is_closed { close_press(@head, @oak) }
+  if is_closed and not job.is_closed { open_press(@head, @oak) }
+}
+
+fn begin(tab: BrowserTab, job: Job) {
+  if job is :marking { return }
+  tab.click(job.opener)
+  tab.type("Note (optional)", "Typed.")
+  if job is :taking_out { tab.click("Still damp") }
+}
+
+fn button_for(tab: BrowserTab, job: Job) -> Str {
+  if job is not :marking { return job.accept }
+  if tab.is_visible("Mark Atlas too wet") {
+    "Mark Atlas too wet"
+  } else {
+    "Lift the mark from Atlas"
+  }
+}
+
+// Ann's click is stopped just once if there's news, and otherwise not at all.
+fn Bindery.finish(self, tab: BrowserTab, job: Job, has_news: Bool) {
+  if has_news { @expect_stopped(tab, button_for(tab, job)) }
+  @expect_recorded(tab, button_for(tab, job))
+  expect job is :marking or @last_entry().note == "Typed."
+  @prepare_for(job)
+  wait(2s)
+}
+
+type Change =
+  | nothing
+  | harmless      // The head adds a note.
+  | mark          // The head sets the mark, or lifts it.
+  | undone        // The head does both.
+  | other_device  // Ann does one herself, but not on this page.
+  | moved         // The head takes Atlas out, and puts it back.
+
+fn Change.is_news(self) -> Bool { self is not :nothing | :harmless }
+
+fn Bindery.make(self, change: Change, job: Job) {
+  is_wet = @book().placement.is_wet
+  match change {
+    :nothing => {}
+    :harmless => @head.send(Server.notes.add_to_book(@atlas, "It looks well."))
+    :mark => mark(@head, @atlas, not is_wet)
+    :undone => for it in [not is_wet, is_wet] { mark(@head, @atlas, it) }
+    :other_device => mark(@ann, @atlas, not is_wet)
+    :moved => {
+      if job.is_closed { open_press(@head, @oak) }
+      fetch(@head, @atlas)
+      @prepare_for(job)
+    }
+  }
+}
+
+// When the change is made.
+type Timing =
+  | awake
+  | before_sleep
+  | asleep
+  | asleep_with_slow_time
+  | asleep_with_slow_results
+  | after_waking
+  | asleep_before_beginning  // Ann begins the job while the page is catching up.
+
+fn Bindery.begin_around(self, tab: BrowserTab, job: Job, change: Change, timing: Timing) {
+  if timing is not :asleep_before_beginning { begin(tab, job) }
+  match timing {
+    :awake | :before_sleep | :after_waking => {
+      if timing is :after_waking {
+        sleep_through(tab, true, () => {})
+      }
+
+      @make(change, job)
+      wait(2s)
+      if timing is :before_sleep {
+        sleep_through(tab, true, () => {})
+      }
+    }
+    :asleep => sleep_through(tab, false, () => @make(change, job))
+    :asleep_with_slow_time => sleep_through(tab, true, () => @make(change, job))
+    :asleep_with_slow_results => sleep_through(tab, false, () => {
+      @make(change, job)
+      query = if tab.address() == "/" { "presses/list" } else { "/one" }
+      tab.set_network(:late_reply(3s), only: query)
+    })
+    :asleep_before_beginning => {
+      wake_after(tab, true, () => @make(change, job))
+      begin(tab, job)
+      expect tab.is_visible("Catching up…")
+      wait(10s)
+    }
+  }
+}
+
+test "news stops each job just once, and nothing else stops it, whenever the device sleeps" {
+  set_time_limit(5m)
+  (job, is_on_panel) = (each(Job.all), each(true, false))
+  play(() => {
+    it = set_up()
+    tab = it.open_for(job, is_on_panel)
+    for timing in Timing.all {
+      for change in Change.all {
+        // A page that's awake takes a book's buttons away while it's out.
+        is_awake = timing is :awake | :before_sleep | :after_waking
+        if change is :moved and is_awake and job is :marking | :taking_out { continue }
+        trace((timing, change))
+        it.begin_around(tab, job, change, timing)
+        it.finish(tab, job, change.is_news())
+      }
+    }
+  })
+}
+
+test "while the page is catching up, no job is recorded over news that it hasn't shown" {
+  set_time_limit(5m)
+  job = each(Job.all)
+  play(() => {
+    it = set_up()
+    tab = it.open_for(job, true)
+    for change in Change.all {
+      trace(change)
+      begin(tab, job)
+      wake_after(tab, true, () => it.make(change, job))
+      expect tab.is_visible("Catching up…")
+      if change.is_news() {
+        for _ in 0..2 { it.expect_stopped(tab, button_for(tab, job)) }
+        wait(10s)
+      }
+
+      it.finish(tab, job, change.is_news())
+      wait(10s)
+    }
+  })
+}
+
+test "news that the server has to break stops each job just once" {
+  set_time_limit(5m)
+  job = each(Job.all)
+  play(() => {
+    it = set_up()
+    tab = it.open_for(job, true)
+    for has_slept in [false, true] {
+      begin(tab, job)
+      if has_slept {
+        sleep_through(tab, true, () => {})
+      }
+
+      tab.set_network(:late_request(1s))
+      tab.click(button_for(tab, job))
+      it.make(:mark, job)
+      wait(5s)
+      expect it.last_entry().author == "Workshop head"
+      expect messages_on(tab).contains("has changed since")
+      it.finish(tab, job, false)
+    }
+  })
+}
+
+test "a mark that Ann makes on this page doesn't stop her, however late it's drawn" {
+  set_time_limit(5m)
+  job = each(Job.all)
+  play(() => {
+    it = set_up()
+    tab = it.open_for(job, true)
+    for has_slept in [false, true] {
+      if has_slept {
+        wake_after(tab, true, () => {})
+      } else {
+        tab.set_network(:late_reply(1s))
+      }
+
+      tab.click(button_for(tab, :marking))
+      begin(tab, job)
+      wait(10s)
+      expect it.last_entry().event is :marked_wet | :mark_lifted
+      it.finish(tab, job, false)
+    }
+  })
+}
+
+test "work on one book doesn't hide news of another, then or later" {
+  has_slept = each(false, true)
+  play(() => {
+    it = set_up()
+    _ = put_in(it.ann, it.oak, "Birds")
+    tab = it.open_for(:marking, true)
+    if has_slept {
+      wake_after(tab, true, () => it.make(:mark, :marking))
+    } else {
+      it.make(:mark, :marking)
+    }
+
+    it.expect_recorded(tab, "Mark Birds too wet")
+    wait(11m)
+    it.expect_recorded(tab, "Lift the mark from Birds")
+    it.finish(tab, :marking, true)
   })
 }
