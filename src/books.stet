@@ -4,6 +4,7 @@ import ../share/book_details { BookDetails, Finding, Plan }
 import ../share/stopwatch { Stopwatch }
 import ./access
 import ./account
+import ./alterations { Alterations }
 import ./history { Mention }
 import ./promises { is_book_shown_truly, lists_pressings }
 import ./records { Book }
@@ -20,6 +21,7 @@ pub data ShownBook {
   owner: Text,
   press: Mention?,
   placement: Placement,
+  alterations: Alterations = Alterations {},
   pressing: Int,
   stopwatch: Stopwatch,
   finding: Finding?,
@@ -90,6 +92,7 @@ pub fn shown(db: State, user: User, id: Str) -> ShownBook {
     owner: account.name_of(db, book.owner_id),
     press: book.press_id().map(press_id => history.mention_press(db, press_id)),
     placement: placement(id, book),
+    alterations: alterations.of(db, user, id),
     pressing: book.pressing,
     stopwatch: db.stopwatch_of(book),
     finding: book.finding,

@@ -8,6 +8,7 @@ import ../share/events { Reason }
 import ../share/press_details { PressDetails }
 import ../share/spans
 import ./account { joined, signed_in }
+import ./alterations { Alterations }
 import ./book_work { details_of, mark, minutes_pressed, placed }
 import ./history { HistoryPage, ShownEntry, whole_history }
 import ./main { play }
@@ -287,4 +288,41 @@ test "each pressing's strip adds up to its clock, however the server's clock is 
       }
     }
   })
+}
+
+test "a page is told of each change to a press's contents or a book's placement, and whose it was"
+    with scenarios {
+  set_time_limit(5m)
+  play(() => {
+    people = [joined("ann"), joined("bo"), signed_in("admin")]
+    ids = people.map(person => person.send(Server.account.me()).id)
+    var rng = random.new(0), accepted = Set<Deed>()
+    var model = set_up(people, edit rng)
+    for count in 0..step_count / 2 {
+      step = next_step(edit rng, model, count)
+      if not model.allows(step) { continue }
+      old_presses = people[0].send(Server.presses.list())
+      old_books = people[0].send(Server.books.list())
+      model.apply(step, perform(step, people[step.person], model, ids))
+      _ = accepted.add(step.deed)
+      for press in people[0].send(Server.presses.list()) {
+        was = old_presses.first_where(it => it.id == press.id) else continue
+        expect press.alterations == after(was.alterations, step, press.contents != was.contents)
+      }
+
+      for book in people[0].send(Server.books.list()) {
+        was = old_books.first_where(it => it.id == book.id) else continue
+        expect book.alterations == after(was.alterations, step, book.placement != was.placement)
+      }
+    }
+
+    expect Deed.all.filter(deed => not accepted.has(deed)) == []
+  })
+}
+
+// As Ann is sent them.
+fn after(before: Alterations, step: Step, has_changed: Bool) -> Alterations {
+  if not has_changed { return before }
+  if step.person == 0 { return Alterations { ..before, by_me: before.by_me + 1 } }
+  Alterations { ..before, by_others: before.by_others + 1 }
 }

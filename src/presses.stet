@@ -3,6 +3,7 @@ import unicode
 import server/backend { Now, User }
 import ../share/press_details { PressDetails }
 import ./access
+import ./alterations { Alterations }
 import ./books { Placement, ShownBook }
 import ./promises { credits, is_book_shown_truly, is_current, may_disturb, was_never_closed }
 import ./records { Press }
@@ -17,6 +18,7 @@ pub data ShownPress {
   details: PressDetails,
   is_retired: Bool,
   contents: Contents,
+  alterations: Alterations = Alterations {},
   turned_by: Text?,        // who last closed or opened it, or none if it has never been closed
   loose_since: Moment?,    // since when it has stood open on a book that's inside
   books: List<ShownBook>,  // from the top of the stack down
@@ -73,6 +75,7 @@ fn shown(db: State, user: User, id: Str) -> ShownPress {
     details: press.details,
     is_retired: press.is_retired,
     contents: contents(db, id),
+    alterations: alterations.of(db, user, id),
     turned_by: db.turned_by(id),
     loose_since: loose_since(db, id, press),
     books: stack_of(db, user, id),

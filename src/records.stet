@@ -80,6 +80,8 @@ pub data EntryIndexes {
   corrects: store.Index<Int>,
   closes: store.Index<Text>,
   signed_as: store.Index<Text>,
+  alters: store.Index<Text>,             // the press and the book, if `is_alteration`
+  alters_by: store.Index<(Text, Text)>,  // the same, each with its author's id
 }
 
 pub EntryIndexes is store.Indexes<Int, Entry> {
@@ -105,5 +107,28 @@ pub EntryIndexes is store.Indexes<Int, Entry> {
     if entry.event is :corrected(number) { @corrects.add(number) }
     if entry.event is :closed and entry.press_id is some(id) { @closes.add(id) }
     @signed_as.add(as_read(entry.signature.name))
+    if is_alteration(entry.event) {
+      author_id = entry.signature.member_id
+      if entry.press_id is some(id) {
+        @alters.add(id)
+        @alters_by.add((id, author_id))
+      }
+
+      if entry.subject_id is some(id) {
+        @alters.add(id)
+        @alters_by.add((id, author_id))
+      }
+    }
+  }
+}
+
+// Whether it changes a press's `Contents`, and the `Placement` of any book that it's about.
+fn is_alteration(event: Event) -> Bool {
+  match event {
+    :opened(_) | :closed | :blotters_swapped => true
+    :put_in(_) | :started(_) | :taken_out(_) | :marked_wet | :mark_lifted => true
+    :blotters_changed | :tightened | :book_changed(_) | :inspected(_) | :noted | :corrected(_) =>
+      false
+    :press_added | :press_changed(_) | :retired | :restored => false
   }
 }

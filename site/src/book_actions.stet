@@ -1,5 +1,4 @@
 // What can be done to one book, other than moving it.
-import calls
 import editing { Draft }
 import icons { Icon }
 import widgets/dialog
@@ -10,6 +9,7 @@ import ../../src/books { ShownBook }
 import ../../src/notes
 import ./book_fields { DetailsFields, FindingField }
 import ./layout { DialogButtons, NoteField }
+import ./look_again
 import ./note_dialog { NoteDialog }
 
 type Job = edit_details | inspect | add_note
@@ -42,13 +42,13 @@ pub view BookActions(book: ShownBook) {
 }
 
 pub view WetButton(book: ShownBook, ...button) {
-  live decision = calls.deciding_on(book.placement)
+  live decision = look_again.deciding_on_book(book)
   live is_wet = book.placement.is_wet
   live title = book.details.title
 
   <button
     aria-label={if @is_wet { "Lift the mark from {@title}" } else { "Mark {@title} too wet" }}
-    on.click={await Server.book_work.set_wet(@decision.seen, not @is_wet)}
+    on.click={await @decision.send(seen => await Server.book_work.set_wet(seen, not @is_wet))}
     ...
   >
     <Icon name={if @is_wet { icons.droplet_off } else { icons.droplet }}/>

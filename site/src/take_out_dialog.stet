@@ -1,9 +1,10 @@
 // Taking a book out of a press that's open.
-import calls
 import icons { Icon }
 import widgets/dialog
 import widgets/toasts
+import ../../share/book_details { Finding }
 import ../../share/direction { isolated }
+import ../../share/events { Note }
 import ../../src/book_work
 import ../../src/books { ShownBook }
 import ../../src/presses { ShownPress }
@@ -11,6 +12,7 @@ import ./book_fields { FindingField }
 import ./book_parts { BookLine }
 import ./clock
 import ./layout { DialogButtons, NoteField }
+import ./look_again
 import ./press_dialogs { WorkHeading }
 import ./progress
 
@@ -48,16 +50,16 @@ pub view TakeOutDialog(press: ShownPress, on.close) {
 }
 
 view TakeOutForm(book: ShownBook, on.close) {
-  live decision = calls.deciding_on(book.placement)
+  live decision = look_again.deciding_on_book(book)
   live so_far = progress.of(book, clock.now)
 
-  <form
-    on.submit={
-      await Server.book_work.take_out(@decision.seen, form)
-      toasts.show("It's out. Remember to close the press on anything that's left.")
-      await on.close()
-    }
-  >
+  fn record(finding: Finding, note: Note) {
+    await @decision.send(seen => await Server.book_work.take_out(seen, finding, note))
+    toasts.show("It's out. Remember to close the press on anything that's left.")
+    await on.close()
+  }
+
+  <form on.submit={await record(form)}>
     if not @so_far.is_ready() {
       <p class="alert warning">
         <Icon name={icons.hourglass}/>

@@ -1,5 +1,6 @@
 // When someone else changes what a person is about to act on, their next click is stopped, and the
 // one after it goes through. As in waking.tests, `move_clock` stands for a sleep.
+import test_server { every_time }
 import test_tabs { BrowserTab, css }
 import server/scenarios { TestClient, move_clock, wait }
 import ../account { joined, signed_in }
@@ -269,6 +270,18 @@ test "news stops each job just once, and nothing else stops it, whenever the dev
   })
 }
 
+// A save has the page ask the time again, so a click would cut short a delay of just one answer.
+fn withhold_time(tab: BrowserTab) {
+  tab.set_network(:lost_reply(every_time), only: "server_time")
+}
+
+fn let_catch_up(tab: BrowserTab) {
+  expect tab.is_visible("Catching up…")
+  tab.set_network(:ok)
+  wait(15s)
+  expect not tab.is_visible("Catching up…")
+}
+
 test "while the page is catching up, no job is recorded over news that it hasn't shown" {
   set_time_limit(5m)
   job = each(Job.all)
@@ -278,15 +291,16 @@ test "while the page is catching up, no job is recorded over news that it hasn't
     for change in Change.all {
       trace(change)
       begin(tab, job)
-      wake_after(tab, true, () => it.make(change, job))
-      expect tab.is_visible("Catching up…")
+      withhold_time(tab)
+      wake_after(tab, false, () => it.make(change, job))
       if change.is_news() {
         for _ in 0..2 { it.expect_stopped(tab, button_for(tab, job)) }
-        wait(10s)
+        let_catch_up(tab)
+        it.finish(tab, job, true)
+      } else {
+        it.finish(tab, job, false)
+        let_catch_up(tab)
       }
-
-      it.finish(tab, job, change.is_news())
-      wait(10s)
     }
   })
 }
@@ -314,22 +328,30 @@ test "news that the server has to break stops each job just once" {
   })
 }
 
+// Why Ann's own work is drawn only after she has begun her next job.
+type Delay =
+  | slow_reply
+  | catching_up
+  | unnoticed_sleep  // The page finds that it has slept only when the reply comes.
+
 test "a mark that Ann makes on this page doesn't stop her, however late it's drawn" {
   set_time_limit(5m)
   job = each(Job.all)
   play(() => {
     it = set_up()
     tab = it.open_for(job, true)
-    for has_slept in [false, true] {
-      if has_slept {
-        wake_after(tab, true, () => {})
-      } else {
-        tab.set_network(:late_reply(1s))
+    for delay in Delay.all {
+      trace(delay)
+      if delay is :slow_reply { tab.set_network(:late_reply(1s)) } else { withhold_time(tab) }
+      if delay is :catching_up {
+        wake_after(tab, false, () => {})
       }
 
+      if delay is :unnoticed_sleep { move_clock(1h) }
       tab.click(button_for(tab, :marking))
       begin(tab, job)
-      wait(10s)
+      wait(2s)
+      if delay is not :slow_reply { let_catch_up(tab) }
       expect it.last_entry().event is :marked_wet | :mark_lifted
       it.finish(tab, job, false)
     }
@@ -343,12 +365,14 @@ test "work on one book doesn't hide news of another, then or later" {
     _ = put_in(it.ann, it.oak, "Birds")
     tab = it.open_for(:marking, true)
     if has_slept {
-      wake_after(tab, true, () => it.make(:mark, :marking))
+      withhold_time(tab)
+      wake_after(tab, false, () => it.make(:mark, :marking))
     } else {
       it.make(:mark, :marking)
     }
 
     it.expect_recorded(tab, "Mark Birds too wet")
+    if has_slept { let_catch_up(tab) }
     wait(11m)
     it.expect_recorded(tab, "Lift the mark from Birds")
     it.finish(tab, :marking, true)
