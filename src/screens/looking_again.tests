@@ -10,7 +10,7 @@ import ../history
 import ../main { play }
 import ../notes
 import ../press_setup { add_press }
-import ../press_work { close_press, open_press }
+import ../press_work { close_press, open_press, swap_blotters_in }
 
 with scenarios, test_tabs
 
@@ -119,6 +119,53 @@ test "a sleep alone stops neither a mark nor a taking out" {
     tab.click("Flat")
     sleep_through(tab, is_slow, () => {})
     it.expect_recorded(tab, "Take it out")
+  })
+}
+
+test "a change at a press during a sleep stops its dialog just once" {
+  set_time_limit(2m)
+  (opener, accept) = each(
+    ("Tighten Oak", "Record the tightening"),
+    ("Open Oak", "Record the opening"),
+    ("Swap blotters in Oak", "Record the swap"),
+    ("Close Oak", "Record the closing"),
+  )
+  is_slow = each(false, true)
+  play(() => {
+    (it, is_closing) = (set_up(), opener == "Close Oak")
+    if not is_closing { close_press(it.ann, it.oak) }
+    tab = it.bo.open_tab("/")
+    tab.click(opener)
+    if opener == "Open Oak" { tab.click("Check on the work") }
+    sleep_through(tab, is_slow, () => {
+      if is_closing {
+        _ = put_in(it.ann, it.oak, "Birds")
+      } else {
+        swap_blotters_in(it.ann, it.oak)
+      }
+    })
+
+    it.expect_stopped(tab, accept)
+    it.expect_recorded(tab, accept)
+  })
+}
+
+test "after a sleep with no news, a tightening is stopped only by a later swap, and just once" {
+  (is_swapped, is_slow) = (each(true, false), each(false, true))
+  play(() => {
+    it = set_up()
+    close_press(it.ann, it.oak)
+    tab = it.bo.open_tab("/")
+    tab.click("Tighten Oak")
+    sleep_through(tab, is_slow, () => {})
+    if is_swapped {
+      swap_blotters_in(it.ann, it.oak)
+      wait(5s)
+      it.expect_stopped(tab, "Record the tightening")
+    }
+
+    it.expect_recorded(tab, "Record the tightening")
+    expect it.last_entry().event is :tightened
   })
 }
 
