@@ -189,9 +189,14 @@ test "a double click on a button that has just changed records nothing" {
 
 // What Ann does, on the panel or on the screen of the book or the press. A job with no `opener` has
 // no dialog.
-table Job    | opener: Str              | accept: Str   | is_closed: Bool {
-  marking    | ""                       | ""            | true
-  taking_out | "Take a book out of Oak" | "Take it out" | false
+table Job    | opener: Str              | accept: Str             | is_closed: Bool {
+  marking    | ""                       | ""                      | true
+  taking_out | "Take a book out of Oak" | "Take it out"           | false
+  opening    | "Open Oak"               | "Record the opening"    | true
+  closing    | "Close Oak"              | "Record the closing"    | false
+  tightening | "Tighten Oak"            | "Record the tightening" | true
+  changing   | "Change blotters in Oak" | "Record the change"     | false
+  swapping   | "Swap blotters in Oak"   | "Record the swap"       | true
 }
 
 fn Bindery.open_for(self, job: Job, is_on_panel: Bool) -> BrowserTab {
@@ -212,6 +217,7 @@ fn begin(tab: BrowserTab, job: Job) {
   tab.click(job.opener)
   tab.type("Note (optional)", "Typed.")
   if job is :taking_out { tab.click("Still damp") }
+  if job is :opening { tab.click("Check on the work") }
 }
 
 fn button_for(tab: BrowserTab, job: Job) -> Str {
@@ -423,5 +429,74 @@ test "work on one book doesn't hide news of another, then or later" {
     wait(11m)
     it.expect_recorded(tab, "Lift the mark from Birds")
     it.finish(tab, :marking, true)
+  })
+}
+
+test "a click that never reaches the server doesn't count as a look" {
+  play(() => {
+    it = set_up()
+    tab = it.open_for(:opening, true)
+    tab.click("Open Oak")
+    tab.type("Note (optional)", "Typed.")
+    sleep_through(tab, true, () => it.make(:mark, :opening))
+
+    // She hasn't said why she's opening it.
+    tab.click("Record the opening")
+    tab.click("Check on the work")
+    tab.set_network(:offline)
+    tab.click("Record the opening")
+    wait(1m)
+    tab.set_network(:ok)
+    wait(10s)
+    it.finish(tab, :opening, true)
+  })
+}
+
+test "news that has stopped someone doesn't stop them again after another sleep" {
+  job = each(Job.marking, Job.tightening)
+  play(() => {
+    it = set_up()
+    tab = it.open_for(job, true)
+    begin(tab, job)
+    sleep_through(tab, true, () => it.make(:mark, job))
+    it.expect_stopped(tab, button_for(tab, job))
+    sleep_through(tab, true, () => {})
+    it.finish(tab, job, false)
+  })
+}
+
+test "a book that Ann puts in while the page is catching up doesn't stop her closing" {
+  is_new = each(true, false)
+  play(() => {
+    it = set_up()
+    fetch(it.ann, put_in(it.ann, it.oak, "Birds"))
+    tab = it.open_for(:closing, true)
+    tab.click("Put a book in Oak")
+    if is_new {
+      tab.type("Title", "Diary")
+    } else {
+      tab.click("Press one again")
+      tab.type(css("[role=combobox]"), "b")
+      tab.click("Birds (Ann)")
+      tab.click(css("input[value=carry_on]"))
+    }
+
+    withhold_time(tab)
+    wake_after(tab, false, () => {})
+    it.expect_recorded(tab, "Put it in")
+    begin(tab, :closing)
+    let_catch_up(tab)
+    it.finish(tab, :closing, false)
+  })
+}
+
+test "someone whose job is done for them during a sleep is told so at their first click" {
+  play(() => {
+    it = set_up()
+    tab = it.open_for(:closing, true)
+    begin(tab, :closing)
+    sleep_through(tab, true, () => close_press(it.bo, it.oak))
+    tab.click("Record the closing")
+    expect messages_on(tab) == "Bo has already closed Oak."
   })
 }
