@@ -29,6 +29,13 @@ The presses:
 - A book goes in or comes out only while the press is open, and is in one press at most.
 - A press never holds more books than it has room for, and a retired one holds none.
 
+Looking again, which goes for the button that sets or lifts a mark, "Take it out", and the dialogs that open, close or tighten a press, or change or swap its blotters, on every screen:
+
+- If someone else changes a mark, a book's place or a press while a person's button for it is on the screen, their first click records nothing, whether or not their device has slept.
+- Once the page has caught up, a sleep makes no difference to whether they're stopped, or how often. One change never stops them twice, and a sleep alone never stops them.
+- A click that's stopped records nothing, says why, and keeps what they've chosen and typed.
+- While the page says "Catching up…", a click records nothing if there's a change that it hasn't shown. They may be stopped once more when it does show it.
+
 Pressings:
 
 - Once a new pressing has started, nothing changes an earlier one's stage, time needed, time had or report.
@@ -95,6 +102,9 @@ Names:
 - A dialog whose buttons are out of view says "More below".
 - A press is drawn only as tall as it needs to be, whatever stands beside it.
 - The panel warns of an open press once a book inside has been loose for 15 minutes. The time for which it stood empty doesn't count.
+- A book's buttons are stopped by a change to its mark or its place. A press's dialogs are stopped by one to any book inside, or by an opening, a closing or a swap. A note, an edit, a tightening or a blotter change at an open press stops nobody.
+- A change stops a click however old it is, and even if it has been undone. A person's own change on another tab or device stops them too, but not one that they made on that page. A button that comes back after its book was shown as out starts afresh.
+- If a change leaves a job impossible, as when someone else has closed the press, the first click gives that reason. Any refusal counts as being asked to look again.
 - What's typed in a dialog for work or for a note stays while other people work.
 - No screen is drawn until the page has heard the server's time.
 - After a device has slept or had its clock changed, or when work arrives that's dated over a minute ahead, the page says "Catching up…" until it has heard that time again. Meanwhile, whatever has running times keeps to the work that it was showing, or stays blank if the person has only just gone to it.

@@ -2,11 +2,12 @@
 // `calls.deciding_on` can't do that here, since it misses a change that `clock.InStep` has held
 // back, or that was undone during a sleep. This goes by the `Alterations` that are drawn.
 //
-// A click is stopped by sending something that the server is sure to refuse. So a change stops it in
-// the same words whichever side notices, and Stet drops the rest of a double click.
+// A click is stopped by sending something that the server is sure to refuse. So a change stops it
+// in the same words whichever side notices, and Stet drops the rest of a double click.
 import calls { CallError, Seen }
 import ../../src/alterations { Alterations }
 import ../../src/books { Placement, ShownBook }
+import ../../src/presses { Contents, ShownPress }
 import ./clock
 
 pub helper deciding_on_book(book: ShownBook) {
@@ -15,6 +16,22 @@ pub helper deciding_on_book(book: ShownBook) {
   pub fn send(save: fn(Seen<Placement>) fails CallError) {
     has_news = await @watch.has_news(() => (await Server.books.one(book.id)).alterations)
     seen = if has_news { nowhere(book.id) } else { book.placement }
+
+    // allow(unchecked-edit): `has_news` is the check.
+    await @watch.send(() => await save(Seen.of(seen)))
+  }
+}
+
+pub helper deciding_on_press(press: ShownPress) {
+  live watch = watching(press.alterations)
+
+  pub fn send(save: fn(Seen<Contents>) fails CallError) {
+    has_news = await @watch.has_news(() => (await Server.presses.one(press.id)).alterations)
+    seen = if has_news {
+      Contents { ..press.contents, books: [nowhere("")] }
+    } else {
+      press.contents
+    }
 
     // allow(unchecked-edit): `has_news` is the check.
     await @watch.send(() => await save(Seen.of(seen)))

@@ -1,6 +1,5 @@
 // The dialogs that record work on a whole press. Each shows whose books it touches, and if those
 // change while it's open, the next press of its button is stopped so that the person looks again.
-import calls
 import icons { Icon }
 import locale
 import widgets/dialog
@@ -8,45 +7,24 @@ import widgets/toasts
 import ../../share/direction { isolated }
 import ../../share/events { Note, Reason }
 import ../../src/press_work
-import ../../src/presses { Contents, ShownPress }
+import ../../src/presses { ShownPress }
 import ./book_parts { BookLine }
-import ./clock
 import ./layout { DialogButtons, NoteField }
-
-// Stet's own check misses a change that `clock.InStep` held back. So after that, the press is sent
-// once as it stood before, and the server asks the person to look again.
-helper looking_at(contents: Contents) {
-  live decision = calls.deciding_on(contents)
-  var before_catching_up: Contents? = none
-
-  task remember {
-    run while clock.is_catching_up
-
-    if @before_catching_up is none { @before_catching_up = contents }
-  }
-
-  pub fn take_seen() -> calls.Seen<Contents> {
-    before = @before_catching_up else return @decision.seen
-    if not clock.is_catching_up { @before_catching_up = none }
-    if before == contents { return @decision.seen }
-
-    // allow(unchecked-edit): This is what they read before the change, so it's refused.
-    calls.Seen.of(before)
-  }
-}
+import ./look_again
 
 pub view OpeningDialog(press: ShownPress, on.close) {
-  live decision = looking_at(press.contents)
+  live decision = look_again.deciding_on_press(press)
   live name = isolated(press.details.name)
 
+  fn record(reason: Reason, note: Note) {
+    await @decision.send(seen => await Server.press_work.open(seen, reason, note))
+    toasts.show("{@name} is open. Close it when you're done.")
+    await on.close()
+  }
+
   <dialog.Dialog aria-label="Open {@name}" on.close={on.close()}>
-    <form
-      on.submit={
-        await Server.press_work.open(@decision.take_seen(), form)
-        toasts.show("{@name} is open. Close it when you're done.")
-        on.close()
-      }
-    >
+    // allow(unchecked-edit): The fields start blank, and go in a new entry.
+    <form on.submit={await record(form)}>
       <WorkInside
         press={press}
         question="Open {@name}?"
@@ -67,23 +45,18 @@ pub view OpeningDialog(press: ShownPress, on.close) {
 
 // A swap opens the press too, so it shows whose work that disturbs, and a too-wet mark stops it.
 pub view SwapDialog(press: ShownPress, on.close) {
-  live decision = looking_at(press.contents)
+  live decision = look_again.deciding_on_press(press)
   live heading = "Swap the blotters in {isolated(press.details.name)}"
 
+  fn record(note: Note) {
+    await @decision.send(seen => await Server.press_work.swap_blotters(seen, note))
+    toasts.show("It's in the register.", kind: :success)
+    await on.close()
+  }
+
   <dialog.Dialog aria-label={@heading} on.close={on.close()}>
-    <form
-      on.submit={
-        // allow(unchecked-edit): The server refuses a swap at an open press, and says who opened it.
-        seen = if press.contents.is_closed {
-          @decision.take_seen()
-        } else {
-          calls.Seen.of(press.contents)
-        }
-        await Server.press_work.swap_blotters(seen, form)
-        toasts.show("It's in the register.", kind: :success)
-        on.close()
-      }
-    >
+    // allow(unchecked-edit): The note starts blank, and goes in a new entry.
+    <form on.submit={await record(form)}>
       <WorkInside press={press} question="{@heading}?" effect={disturbance(press, is_swap: true)}/>
       <WetAlert press={press}/>
       <div hidden={press.wet_refusal is not none}><NoteField/></div>
@@ -138,15 +111,15 @@ pub table Chore | verb: Str                | effect: Str                        
 }
 
 pub view ChoreDialog(press: ShownPress, chore: Chore, on.close) {
-  live decision = looking_at(press.contents)
+  live decision = look_again.deciding_on_press(press)
   live heading = "{chore.verb} {isolated(press.details.name)}"
 
   fn record(note: Note) {
-    match chore {
-      :close => await Server.press_work.close(@decision.take_seen(), note)
-      :tighten => await Server.press_work.tighten(@decision.take_seen(), note)
-      :blotters => await Server.press_work.change_blotters(@decision.take_seen(), note)
-    }
+    await @decision.send(seen => match chore {
+      :close => await Server.press_work.close(seen, note)
+      :tighten => await Server.press_work.tighten(seen, note)
+      :blotters => await Server.press_work.change_blotters(seen, note)
+    })
 
     toasts.show("It's in the register.", kind: :success)
     await on.close()

@@ -14,6 +14,7 @@ import ./book_fields { DetailsFields, PlanFields, WetField }
 import ./book_parts { FindingBadge }
 import ./clock
 import ./layout { DialogButtons }
+import ./look_again
 import ./press_dialogs { WorkHeading }
 import ./progress
 
@@ -71,6 +72,7 @@ view NewBookForm(press_id: Str, on.close) {
     key={press_id}
     on.submit={
       _ = await Server.book_work.put_in_new(press_id, form)
+      look_again.expect_own_work()
       on.close()
     }
   >
@@ -105,6 +107,7 @@ view PutBackForm(press_id: Str, on.close) {
       :start(plan) => await Server.book_work.start_pressing(press_id, id, plan, is_wet)
     }
 
+    look_again.expect_own_work()
     await on.close()
   }
 

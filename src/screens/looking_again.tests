@@ -169,24 +169,6 @@ test "after a sleep with no news, a tightening is stopped only by a later swap, 
   })
 }
 
-test "a double click on a button that has just changed records nothing" {
-  play(() => {
-    it = set_up()
-    tab = it.ann.open_tab("/")
-    mark(it.head, it.atlas, true)
-    wait(5s)
-    tab.double_click("Lift the mark from Atlas")
-    expect it.book().placement.is_wet
-    wait(1s)
-    tab.click("Take a book out of Oak")
-    tab.click("Flat")
-    mark(it.head, it.atlas, false)
-    wait(5s)
-    tab.double_click("Take it out")
-    expect it.book().press is not none
-  })
-}
-
 // What Ann does, on the panel or on the screen of the book or the press. A job with no `opener` has
 // no dialog.
 table Job    | opener: Str              | accept: Str             | is_closed: Bool {
@@ -498,5 +480,18 @@ test "someone whose job is done for them during a sleep is told so at their firs
     sleep_through(tab, true, () => close_press(it.bo, it.oak))
     tab.click("Record the closing")
     expect messages_on(tab) == "Bo has already closed Oak."
+  })
+}
+
+test "a double click after news records nothing" {
+  job = each(Job.all)
+  play(() => {
+    it = set_up()
+    tab = it.open_for(job, true)
+    begin(tab, job)
+    it.make(:mark, job)
+    wait(5s)
+    tab.double_click(button_for(tab, job))
+    expect it.last_entry().author == "Workshop head"
   })
 }
