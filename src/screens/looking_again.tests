@@ -495,3 +495,15 @@ test "a double click after news records nothing" {
     expect it.last_entry().author == "Workshop head"
   })
 }
+
+test "a mark that's still unanswered when the device goes to sleep doesn't stop its maker" {
+  is_answered_asleep = each(true, false)
+  play(() => {
+    it = set_up()
+    tab = it.open_for(:marking, true)
+    tab.set_network(:late_reply(1s))
+    tab.click("Mark Atlas too wet")
+    sleep_through(tab, true, () => if is_answered_asleep { wait(5s) })
+    it.expect_recorded(tab, "Lift the mark from Atlas")
+  })
+}
