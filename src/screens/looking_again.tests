@@ -297,7 +297,7 @@ test "news stops each job just once, and nothing else stops it, whenever the dev
         // A page that's awake takes a book's buttons away while it's out.
         is_awake = timing is :awake | :before_sleep | :after_waking
         if change is :moved and is_awake and job is :marking | :taking_out { continue }
-        trace((timing, change))
+        Log.line("{change.name}, {timing.name}")
         it.begin_around(tab, job, change, timing)
         it.finish(tab, job, change.is_news())
       }
@@ -324,7 +324,7 @@ test "while the page is catching up, no job is recorded over news that it hasn't
     it = set_up()
     tab = it.open_for(job, true)
     for change in Change.all {
-      trace(change)
+      Log.line("{change.name}")
       begin(tab, job)
       withhold_time(tab)
       wake_after(tab, false, () => it.make(change, job))
@@ -376,7 +376,7 @@ test "a mark that Ann makes on this page doesn't stop her, however late it's dra
     it = set_up()
     tab = it.open_for(job, true)
     for delay in Delay.all {
-      trace(delay)
+      Log.line("{delay.name}")
       if delay is :slow_reply { tab.set_network(:late_reply(1s)) } else { withhold_time(tab) }
       if delay is :catching_up {
         wake_after(tab, false, () => {})
