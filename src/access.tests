@@ -5,7 +5,7 @@ import server/two_worlds
 import ../share/book_details { BookDetails, Cloth, Finding, Stage, TimeUnit }
 import ../share/press_details { PressDetails }
 import ./account { joined, signed_in }
-import ./book_work { details_of, fetch, mark, press_again, put_in }
+import ./book_work { carry_on, details_of, fetch, mark, press_again, put_in }
 import ./main { play }
 import ./people { id_of, invited }
 import ./press_setup { add_press }
@@ -110,7 +110,7 @@ fn handle_a_book(owner: TestClient, press_id: Str, title: Str) {
     fetch(owner, id, finding)
     owner.send(Server.book_work.inspect(id, 1, finding, ""))
     if finding is not :warped {
-      owner.send(Server.book_work.put_back(press_id, id, finding is :damp))
+      carry_on(owner, press_id, id, is_wet: finding is :damp)
     } else {
       press_again(owner, press_id, id)
     }

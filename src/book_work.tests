@@ -7,7 +7,7 @@ import ./account { joined, signed_in }
 import ./history
 import ./main { play }
 import ./press_setup { add_press }
-import ./press_work { close_press, look, open_press }
+import ./press_work { close_press, look, open_press, tighten_press }
 import ./presses
 
 pub fn details_of(title: Str, hours: Int = 24, stage: Stage = :other) -> BookDetails {
@@ -23,6 +23,10 @@ pub fn put_in(
   stage: Stage = :other,
 ) -> Text {
   owner.send(Server.book_work.put_in_new(press_id, details_of(title, hours, stage: stage), is_wet))
+}
+
+pub fn carry_on(owner: TestClient, press_id: Str, id: Str, is_wet: Bool = false) {
+  owner.send(Server.book_work.put_back(press_id, id, is_wet))
 }
 
 pub fn press_again(
@@ -54,9 +58,11 @@ pub fn mark(member: TestClient, id: Str, is_wet: Bool) {
 }
 
 // Calls take a few milliseconds, which this rounds away.
+pub fn in_minutes(time: Duration) -> Int { (time + 30s) / 1m }
+
 pub fn minutes_pressed(member: TestClient, id: Str) -> Int {
   watch = member.send(Server.books.one(id)).stopwatch
-  (watch.reading(member.send(Server.presses.server_time())) + 30s) / 1m
+  in_minutes(watch.reading(member.send(Server.presses.server_time())))
 }
 
 test "a book gains time only while it's in a closed press, and keeps it when it moves"
@@ -74,7 +80,7 @@ test "a book gains time only while it's in a closed press, and keeps it when it 
 
     close_press(bo, oak)
     wait(20m)
-    bo.send(Server.press_work.tighten(look(bo, oak), ""))
+    tighten_press(bo, oak)
     wait(10m)
     expect (minutes_pressed(bo, atlas), minutes_pressed(bo, diary)) == (90, 30)
 
@@ -82,7 +88,7 @@ test "a book gains time only while it's in a closed press, and keeps it when it 
     fetch(ann, atlas, :damp)
     close_press(ann, oak)
     wait(13m)
-    ann.send(Server.book_work.put_back(iron, atlas, false))
+    carry_on(ann, iron, atlas)
     close_press(ann, iron)
     wait(5m)
     expect (minutes_pressed(bo, atlas), minutes_pressed(bo, diary)) == (95, 48)
@@ -133,8 +139,7 @@ test "a book is moved only by its owner or the head, and only while the press is
     (atlas, not_yours) =
       (put_in(ann, oak, "Atlas"), "Only a book's owner or the workshop head can do that.")
     expect fetch(bo, atlas) fails e and e.message == not_yours
-    expect ann.send(Server.book_work.put_back(iron, atlas, false)) fails e
-      and e.message == "“Atlas” is already in Oak."
+    expect carry_on(ann, iron, atlas) fails e and e.message == "“Atlas” is already in Oak."
 
     close_press(bo, oak)
     expect fetch(ann, atlas) fails e and e.message == "bo has closed Oak. Record an opening first."
@@ -144,7 +149,7 @@ test "a book is moved only by its owner or the head, and only while the press is
     open_press(bo, oak)
     fetch(signed_in("admin"), atlas)
     expect fetch(ann, atlas) fails e and e.message == "“Atlas” has already been taken out."
-    expect bo.send(Server.book_work.put_back(iron, atlas, false)) fails e and e.message == not_yours
+    expect carry_on(bo, iron, atlas) fails e and e.message == not_yours
   })
 }
 
@@ -197,11 +202,10 @@ test "an owner reports a board that warps after the book has come out" with scen
     expect bo.send(reporting) fails e and e.kind is :forbidden
     ann.send(reporting)
     expect bo.send(Server.books.one(atlas)).finding is some(:warped)
-    carrying_on = Server.book_work.put_back(oak, atlas, false)
-    expect ann.send(carrying_on) fails e
+    expect carry_on(ann, oak, atlas) fails e
       and e.message == "It came out warped, so start a new pressing."
     ann.send(Server.book_work.inspect(atlas, 1, :damp, ""))
-    ann.send(carrying_on)
+    carry_on(ann, oak, atlas)
     expect bo.send(Server.books.one(atlas)).finding is none
   })
 }

@@ -5,12 +5,12 @@ import random
 import server/scenarios { TestClient, move_clock, wait }
 import ../share/book_details { BookDetails }
 import ./account { joined }
-import ./book_work { fetch, mark, minutes_pressed, put_in }
+import ./book_work { fetch, in_minutes, mark, minutes_pressed, put_in }
 import ./books
 import ./main { play }
 import ./notes
 import ./press_setup { add_press }
-import ./press_work { close_press, look, open_press, swap_blotters_in }
+import ./press_work { close_press, open_press, swap_blotters_in, tighten_press }
 import ./story
 import ./warping
 
@@ -21,7 +21,7 @@ fn do_chore(chore: Chore, member: TestClient, press_id: Str, book_id: Str) {
   book = member.send(Server.books.one(book_id))
   match chore {
     :swap => swap_blotters_in(member, press_id)
-    :tighten => member.send(Server.press_work.tighten(look(member, press_id), ""))
+    :tighten => tighten_press(member, press_id)
     :note_press => member.send(Server.notes.add_to_press(press_id, "Hm."))
     :note_book => member.send(Server.notes.add_to_book(book_id, "Hm."))
     :correct => {
@@ -63,9 +63,6 @@ fn PlainPress.turn(edit self) {
     @opened_at = @clock
   }
 }
-
-// Calls take a few milliseconds, which this rounds away.
-fn in_minutes(time: Duration) -> Int { (time + 30s) / 1m }
 
 test "work at a closed press costs no time, and an opening lasts from its entry to the next"
     with scenarios {

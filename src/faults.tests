@@ -3,7 +3,7 @@ import test_tabs { css }
 import server/scenarios { TestClient, kill, move_clock, start, wait }
 import ../share/spans
 import ./account { joined }
-import ./book_work { fetch, mark, minutes_pressed, put_in }
+import ./book_work { carry_on, fetch, in_minutes, mark, minutes_pressed, put_in }
 import ./history
 import ./main { play }
 import ./press_setup { add_press }
@@ -101,7 +101,7 @@ fn half_hour_in_oak(ann: TestClient) -> (Text, Text) {
 // What the book's screen says that it had by its latest opening.
 fn minutes_in_story(member: TestClient, id: Str) -> Int {
   openings = member.send(Server.story.of_book(id, none)).openings
-  (openings[openings.size - 1].pressed_before + 30s) / 1m
+  in_minutes(openings[openings.size - 1].pressed_before)
 }
 
 test "a closing on a clock that's behind gives a book no extra time when the clock is put right" {
@@ -172,7 +172,7 @@ test "while the clock stays behind, the panel says so, and putting a book in afr
 
     open_press(ann, oak)
     fetch(ann, atlas)
-    ann.send(Server.book_work.put_back(oak, atlas, false))
+    carry_on(ann, oak, atlas)
     close_press(ann, oak)
     wait(10m)
     expect minutes_pressed(ann, atlas) == 40 and tab.count(css(".alert")) == 0

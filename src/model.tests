@@ -9,7 +9,7 @@ import ../share/press_details { PressDetails }
 import ../share/spans
 import ./account { joined, signed_in }
 import ./alterations { Alterations }
-import ./book_work { details_of, mark, minutes_pressed, placed }
+import ./book_work { details_of, in_minutes, mark, minutes_pressed, placed }
 import ./history { HistoryPage, ShownEntry, whole_history }
 import ./main { play }
 import ./notes
@@ -170,9 +170,6 @@ fn check_book(member: TestClient, model: Model, book: ModelBook, began: Moment) 
     expect told.blotter_changes == pressing.blotter_changes
   }
 }
-
-// Calls take a few milliseconds, which this rounds away.
-fn in_minutes(time: Duration) -> Int { (time + 30s) / 1m }
 
 fn check_press(member: TestClient, model: Model, press: ModelPress, began: Moment) {
   listed = member.send(Server.presses.list())

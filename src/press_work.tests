@@ -20,6 +20,10 @@ pub fn close_press(member: TestClient, id: Str) {
   member.send(Server.press_work.close(look(member, id), ""))
 }
 
+pub fn tighten_press(member: TestClient, id: Str, note: Note = "") {
+  member.send(Server.press_work.tighten(look(member, id), note))
+}
+
 pub fn swap_blotters_in(member: TestClient, id: Str, note: Note = "") {
   member.send(Server.press_work.swap_blotters(look(member, id), note))
 }
@@ -30,7 +34,7 @@ test "a press is closed, tightened, opened and given blotters, each with a name 
     (ann, bo, oak) = (joined("ann"), joined("bo"), add_press("Oak"))
     close_press(ann, oak)
     wait(1h)
-    bo.send(Server.press_work.tighten(look(bo, oak), "Half a turn."))
+    tighten_press(bo, oak, "Half a turn.")
     open_press(bo, oak, :blotters)
     ann.send(Server.press_work.change_blotters(look(ann, oak), ""))
 
@@ -52,7 +56,7 @@ test "what doesn't fit the press's state is refused, with the reason" with scena
 
     open_press(ann, oak)
     expect open_press(bo, oak) fails e and e.message == "ann has already opened Oak."
-    expect bo.send(Server.press_work.tighten(look(bo, oak), "")) fails e
+    expect tighten_press(bo, oak) fails e
       and e.message == "ann has opened Oak, so it needs closing."
     expect anonymous().send(Server.press_work.close(look(bo, oak), "")) fails e
       and e.kind is :signed_out
@@ -66,8 +70,7 @@ test "a refusal at a press that has never been closed blames nobody" with scenar
   play(() => {
     (ann, oak) = (joined("ann"), add_press("Oak"))
     expect open_press(ann, oak) fails e and e.message == "Oak hasn't been closed yet."
-    expect ann.send(Server.press_work.tighten(look(ann, oak), "")) fails e
-      and e.message == "Oak hasn't been closed yet."
+    expect tighten_press(ann, oak) fails e and e.message == "Oak hasn't been closed yet."
   })
 }
 

@@ -1,7 +1,7 @@
 import test_tabs { css }
 import server/scenarios { wait }
 import ../account { joined, signed_in }
-import ../book_work { fetch, mark, put_in }
+import ../book_work { carry_on, fetch, mark, put_in }
 import ../main { play }
 import ../press_setup { add_press }
 import ../press_work { close_press, look, open_press }
@@ -66,7 +66,7 @@ test "a book that's pressed again shows the time that it spent out, and an openi
     atlas = put_in(ann, oak, "Atlas")
     fetch(ann, atlas, :damp)
     wait(50m)
-    ann.send(Server.book_work.put_back(oak, atlas, false))
+    carry_on(ann, oak, atlas)
     close_press(ann, oak)
     wait(30m)
     open_press(bo, oak)

@@ -6,14 +6,14 @@ import server/scenarios { wait }
 import ../../share/direction { isolated }
 import ../../share/press_details { PressDetails }
 import ../account { joined, signed_in }
-import ../book_work { details_of, fetch, mark, press_again, put_in, report }
+import ../book_work { carry_on, details_of, fetch, mark, press_again, put_in, report }
 import ../books
 import ../main { play }
 import ../notes
 import ../people { rename_to }
 import ../press_setup { add_press }
 import ../presses
-import ../press_work { close_press, look, open_press, swap_blotters_in }
+import ../press_work { close_press, look, open_press, swap_blotters_in, tighten_press }
 
 with scenarios, test_tabs
 
@@ -140,11 +140,11 @@ fn workshop(ending: Str) -> Workshop {
   (atlas, diary) = (put_in(ann, oak, "η{ending}"), put_in(bo, oak, "θ{ending}"))
   close_press(ann, oak)
   swap_blotters_in(bo, oak, note)
-  bo.send(Server.press_work.tighten(look(bo, oak), note))
+  tighten_press(bo, oak, note)
   open_press(bo, oak)
   bo.send(Server.press_work.change_blotters(look(bo, oak), note))
   fetch(ann, atlas, :damp)
-  ann.send(Server.book_work.put_back(elm, atlas, true))
+  carry_on(ann, elm, atlas, is_wet: true)
   mark(ann, atlas, false)
   close_press(ann, elm)
   open_press(ann, elm)
@@ -291,7 +291,7 @@ test "in every refusal, what's typed is kept apart from the words round it" {
     (ann, bo) = (signed_in("ann"), signed_in("bo"))
     for id in [oak, elm, ash, add_press("ρ{ending}")] { check_refusal(() => open_press(ann, id)) }
     check_refusal(() => close_press(ann, oak))
-    check_refusal(() => ann.send(Server.press_work.tighten(look(ann, elm), "")))
+    check_refusal(() => tighten_press(ann, elm))
     check_refusal(() => fetch(bo, diary))
     check_refusal(() => fetch(ann, atlas))
     check_refusal(() => mark(ann, atlas, true))

@@ -6,7 +6,7 @@ import ../book_work { fetch, minutes_pressed, put_in }
 import ../main { play }
 import ../notes
 import ../press_setup { add_press }
-import ../press_work { close_press, look, open_press, swap_blotters_in }
+import ../press_work { close_press, open_press, swap_blotters_in, tighten_press }
 import ./warping { warping_for }
 
 with scenarios, test_tabs
@@ -25,7 +25,7 @@ test "a swap, a note or a tightening on a fast clock costs no book its time, and
     match chore {
       :swap => swap_blotters_in(ann, oak)
       :note => ann.send(Server.notes.add_to_book(atlas, "It looks well."))
-      :tightening => ann.send(Server.press_work.tighten(look(ann, oak), ""))
+      :tightening => tighten_press(ann, oak)
     }
 
     move_clock(-10h)

@@ -4,7 +4,7 @@ import test_server { every_time }
 import test_tabs { BrowserTab, css }
 import server/scenarios { TestClient, move_clock, wait }
 import ../account { joined, signed_in }
-import ../book_work { fetch, mark, put_in }
+import ../book_work { carry_on, fetch, mark, put_in }
 import ../books
 import ../history
 import ../main { play }
@@ -99,7 +99,7 @@ test "a book that was out and back in during a sleep isn't taken out by the firs
     tab.click("Still damp")
     sleep_through(tab, is_slow, () => {
       fetch(it.head, it.atlas, :flat)
-      it.head.send(Server.book_work.put_back(it.oak, it.atlas, false))
+      carry_on(it.head, it.oak, it.atlas)
     })
 
     it.expect_stopped(tab, "Take it out")
@@ -188,7 +188,7 @@ fn Bindery.open_for(self, job: Job, is_on_panel: Bool) -> BrowserTab {
 }
 
 fn Bindery.prepare_for(self, job: Job) {
-  if @book().press is none { @head.send(Server.book_work.put_back(@oak, @atlas, false)) }
+  if @book().press is none { carry_on(@head, @oak, @atlas) }
   is_closed = @book().stopwatch.is_running()
   if job.is_closed and not is_closed { close_press(@head, @oak) }
   if is_closed and not job.is_closed { open_press(@head, @oak) }

@@ -7,7 +7,7 @@ import ../main { play }
 import ../notes
 import ../people { invite_as, invited, rename_to }
 import ../press_setup { add_press }
-import ../press_work { close_press, look, open_press }
+import ../press_work { close_press, look, open_press, tighten_press }
 
 with scenarios, test_tabs
 
@@ -20,7 +20,7 @@ test "a press's card and every history follow a member's renamings, through a re
     wait(5m)
     panel = bo.open_tab("/")
     rename_to("ann", "Ann Holm")
-    ann.send(Server.press_work.tighten(look(ann, oak), ""))
+    tighten_press(ann, oak)
     wait(3s)
     expect panel.texts(css(".press-state")) == ["Closed for 5m, by Ann (now Ann Holm)"]
     histories = ["/", "/books/{atlas}", "/presses/{oak}", "/history"]
@@ -89,8 +89,7 @@ test "no screen, dialog or refusal gives an old name by itself" {
     }
 
     expect open_press(bo, oak) fails e and gives_both_names(e.message)
-    expect bo.send(Server.press_work.tighten(look(bo, oak), "")) fails e
-      and gives_both_names(e.message)
+    expect tighten_press(bo, oak) fails e and gives_both_names(e.message)
     expect close_press(bo, iron) fails e and gives_both_names(e.message)
     expect put_in(bo, iron, "Ledger") fails e and gives_both_names(e.message)
   })

@@ -1,7 +1,7 @@
-import test_tabs { BrowserTab, css, open_tab }
+import test_tabs { css, open_tab }
 import server/scenarios { TestClient, anonymous, wait }
 import ../account { joined, signed_in }
-import ../book_work { fetch, press_again, put_in, report }
+import ../book_work { carry_on, fetch, press_again, put_in, report }
 import ../main { play }
 import ../people { rename_to }
 import ../press_setup { add_press }
@@ -41,7 +41,7 @@ test "a pressing that carries on in another press counts for both, by its report
     expect warping_for(ann) == (["Elm: 0 of 0", "Oak: 0 of 1"], [])
 
     wait(1h)
-    ann.send(Server.book_work.put_back(elm, atlas, false))
+    carry_on(ann, elm, atlas)
     close_press(ann, elm)
     tab = ann.open_tab("/books/{atlas}")
     expect pressings_on(tab) == ["Pressing 1 | Covering | 10h of 24 hours | No report"]
@@ -138,7 +138,7 @@ test "a slip can be reported away, and a press counts only if it was closed, eve
     report(ann, atlas, :flat)
     expect warping_for(ann) == (["Elm: 0 of 0", "Oak: 0 of 1"], [])
 
-    ann.send(Server.book_work.put_back(elm, atlas, false))
+    carry_on(ann, elm, atlas)
     fetch(ann, atlas, :flat)
     expect warping_for(ann) == (["Elm: 0 of 0", "Oak: 0 of 1"], [])
     signed_in("admin").send(Server.press_setup.set_retired(oak, true))
