@@ -3,6 +3,7 @@ import test_tabs { BrowserTab, open_tab }
 import server/scenarios { Checkpoint, TestClient, anonymous, as_user, becomes_true, last_as_reply }
 import ./main { play }
 import ./people { invited }
+import ./reset
 
 // `Server.FILE.NAME(…)` makes the call that the page would. A client's `send` sends it and returns
 // the result, or fails as it would on the page. `post_call` returns the whole reply.
@@ -14,6 +15,11 @@ pub fn mailed_code(name: Str, since: Checkpoint) -> Text {
   expect becomes_true(20s, () => not since.outgoing_calls(to_them).is_empty())
   line = copy last_as_reply(since.outgoing_calls(to_them)).body.lines()[0]
   Text(line.cut('#').1 else line)
+}
+
+// Follows the link in that mail, and chooses the password that `signed_in` uses.
+pub fn choose_password(name: Str, since: Checkpoint) {
+  anonymous().send(Server.reset.set_password(mailed_code(name, since), "a-password"))
 }
 
 // The settings in `play` add a head, who is `signed_in("admin")`.

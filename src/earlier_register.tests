@@ -6,18 +6,17 @@
 // - lee has closed and opened a press called "Oak" and U+2800. A third press is called U+3164.
 import calls { CallError, Edit }
 import test_tabs { css }
-import server/scenarios { TestClient, anonymous, checkpoint }
+import server/scenarios { TestClient, checkpoint }
 import ../share/press_details { PressDetails }
-import ./account { mailed_code, signed_in }
+import ./account { choose_password, signed_in }
 import ./book_work { details_of }
 import ./history
-import ./main { play_on }
 import ./notes
+import ./old_data { play_on_old_data }
 import ./people { invite_as, names_listed, rename_to }
 import ./press_setup
 import ./press_work { close_press }
 import ./presses { ShownPress }
-import ./reset
 
 with scenarios
 
@@ -25,22 +24,8 @@ const journal: [u8] = embed "earlier_register/state.1"
 const journal_end: [u8] = embed "earlier_register/state.end"
 const first_file: [u8] = embed "earlier_register/state.0"
 
-// A scene can't check a password that was hashed outside it, so each person chooses theirs again.
 fn play_earlier(scene: fn() fails CallError) {
-  files: [(Str, [u8])] = [
-    ("data/state.0", first_file),
-    ("data/state.1", journal),
-    ("data/state.end", journal_end),
-  ]
-  play_on(files, () => {
-    for address in ["admin", "ann", "lee"] {
-      since = checkpoint()
-      anonymous().send(Server.reset.send_link("{address}@example.com"))
-      anonymous().send(Server.reset.set_password(mailed_code(address, since), "a-password"))
-    }
-
-    scene()
-  })
+  play_on_old_data((first_file, journal, journal_end), ["admin", "ann", "lee"], scene)
 }
 
 fn press_named(name: Str) -> ShownPress {
@@ -78,7 +63,7 @@ test "an invitation under a shared or invisible name can be sent again" {
     for (address, name) in [("cy", "\u{3164}"), ("di", "Workshop head")] {
       since = checkpoint()
       invite_as(address, name)
-      anonymous().send(Server.reset.set_password(mailed_code(address, since), "a-password"))
+      choose_password(address, since)
       rename_to(address, address)
     }
 

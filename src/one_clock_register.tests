@@ -5,13 +5,12 @@
 // - Atlas had 25 hours in Oak, came out warped, and went back in Elm, which has been closed for
 //   2 hours when a scene starts.
 import test_tabs { css }
-import server/scenarios { anonymous, checkpoint }
-import ./account { mailed_code, signed_in }
+import server/scenarios
+import ./account { signed_in }
 import ./book_work { press_again }
 import ./books
-import ./main { play_on }
+import ./old_data { play_on_old_data }
 import ./presses
-import ./reset
 import ./screens/pressings { pressings_on }
 import ./screens/warping { warping_for }
 
@@ -23,15 +22,7 @@ const first_file: [u8] = embed "one_clock_register/state.0"
 
 test "a book that had one clock has one pressing, with its time and report as they stood" {
   set_time_limit(2m)
-  files: [(Str, [u8])] = [
-    ("data/state.0", first_file),
-    ("data/state.1", journal),
-    ("data/state.end", journal_end),
-  ]
-  play_on(files, () => {
-    since = checkpoint()
-    anonymous().send(Server.reset.send_link("ann@example.com"))
-    anonymous().send(Server.reset.set_password(mailed_code("ann", since), "a-password"))
+  play_on_old_data((first_file, journal, journal_end), ["ann"], () => {
     ann = signed_in("ann")
     [atlas, birds] =
       ann.send(Server.books.list()).map(book => copy book.id) else panic("two were saved")

@@ -1,10 +1,9 @@
 import calls { Edit }
-import test_tabs { open_tab }
-import server/scenarios { TestClient, anonymous, checkpoint }
-import ./account { mailed_code, signed_in }
+import test_tabs
+import server/scenarios { TestClient, checkpoint }
+import ./account { choose_password, signed_in }
 import ./main { play }
 import ./people
-import ./reset
 import ./roles { Role }
 
 // Returns someone whom the head has invited, and their account's id. Their `address`, which is the
@@ -12,7 +11,7 @@ import ./roles { Role }
 pub fn invited(name: Str, role: Role = :member) -> (TestClient, Text) {
   (address, since) = (name.lower_ascii(), checkpoint())
   invite_as(address, name, role)
-  anonymous().send(Server.reset.set_password(mailed_code(address, since), "a-password"))
+  choose_password(address, since)
   (signed_in(address), id_of(signed_in("admin"), address))
 }
 
@@ -45,7 +44,7 @@ test "the head invites another head, demotes them, and disables them" with scena
     office.type("Their email", "ann@example.com")
     office.type("Their role", "head")
     office.click("Invite")
-    anonymous().send(Server.reset.set_password(mailed_code("ann", since), "a-password"))
+    choose_password("ann", since)
 
     ann = signed_in("ann")
     expect ann.send(Server.people.list()).size == 2

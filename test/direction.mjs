@@ -1,10 +1,8 @@
 // direction.sh runs this, with the built server, a port and Chromium.
 import { spawn } from "node:child_process"
 import { once } from "node:events"
-import { mkdtempSync, rmSync } from "node:fs"
-import { tmpdir } from "node:os"
 import { join } from "node:path"
-import { setTimeout as sleep } from "node:timers/promises"
+import { head, startServer, waitFor } from "./server.mjs"
 
 const endings = [
   "ספר", "كتاب ١٢", "١", "\u200f", "\u202e", "\u202b", "\u2067\u2067", "\u2069\u2069\u202e",
@@ -12,16 +10,13 @@ const endings = [
 ]
 
 const [program, port, chromium] = process.argv.slice(2)
-const head = { email: "head@example.com", password: "a-long-password" }
-const [origin, folder] = [`http://127.0.0.1:${port}`, mkdtempSync(join(tmpdir(), "direction-"))]
-const env = { PORT: port, DATA: join(folder, "data"), ADMIN_EMAIL: head.email, ADMIN_PASSWORD: head.password }
 const flags = ["--headless", "--no-sandbox", "--remote-debugging-pipe", "--window-size=1280,800"]
-const server = spawn(program, { env, stdio: "ignore", timeout: 300_000 })
-const browser = spawn(chromium, [...flags, `--user-data-dir=${join(folder, "browser")}`], {
+const server = startServer(program, port, 300_000)
+const browser = spawn(chromium, [...flags, `--user-data-dir=${join(server.folder, "browser")}`], {
   stdio: ["ignore", "ignore", "ignore", "pipe", "pipe"],
   timeout: 300_000,
 })
-const stopped = Promise.all([once(server, "exit"), once(browser, "exit")])
+const browserStopped = once(browser, "exit")
 
 // Chromium's messages are JSON, and each ends in a zero byte.
 const awaited = []
@@ -44,15 +39,8 @@ async function inPage(code, ...inputs) {
   return reply?.result.value
 }
 
-async function waitFor(what, isReady) {
-  for (let tries = 0; !(await isReady()); tries++) {
-    if (tries === 1200) throw new Error(`${what} didn't come`)
-    await sleep(50)
-  }
-}
-
 async function visit(path, selector) {
-  await ask("Page.navigate", { url: origin + path })
+  await ask("Page.navigate", { url: server.origin + path })
   const isDrawn = (path, selector) => location.pathname === path && !!document.querySelector(selector)
   await waitFor(path, () => inPage(isDrawn, path, selector))
 }
@@ -125,7 +113,7 @@ async function useAPress(name, titles, note) {
 }
 
 try {
-  await waitFor("the server", async () => (await fetch(`${origin}/healthz`).catch(() => null))?.ok)
+  await server.ready()
   const { targetId } = await ask("Target.createTarget", { url: "about:blank" })
   sessionId = (await ask("Target.attachToTarget", { targetId, flatten: true })).sessionId
   await visit("/healthz", "body")
@@ -156,8 +144,7 @@ try {
   for (const path of ["/books", "/warping"]) await check(path, ".book-title")
   if (wrong.length > 0) throw new Error(`${wrong.length} lines are misdrawn, such as ${JSON.stringify(wrong[0])}`)
 } finally {
-  server.kill()
   browser.kill()
-  await stopped
-  rmSync(folder, { recursive: true, maxRetries: 20 })
+  await browserStopped
+  await server.stop()
 }

@@ -1,19 +1,11 @@
 // flood.sh runs this, with the built server, a port and a count.
-import { spawn } from "node:child_process"
-import { once } from "node:events"
-import { mkdtempSync, rmSync } from "node:fs"
-import { tmpdir } from "node:os"
-import { join } from "node:path"
-import { setTimeout as sleep } from "node:timers/promises"
+import { head, startServer } from "./server.mjs"
 
 const [program, port, count] = process.argv.slice(2)
-const head = { email: "head@example.com", password: "a-long-password" }
 const longest = (characters) => "📕".repeat(characters)
 
-const [origin, data] = [`http://127.0.0.1:${port}`, mkdtempSync(join(tmpdir(), "flood-"))]
-const env = { PORT: port, DATA: data, ADMIN_EMAIL: head.email, ADMIN_PASSWORD: head.password }
-const server = spawn(program, { env, stdio: "ignore", timeout: 900_000 })
-const stopped = once(server, "exit")
+const server = startServer(program, port, 900_000)
+const { origin } = server
 let cookie = ""
 
 async function call(name, input = {}) {
@@ -32,11 +24,7 @@ async function flood(name, input) {
 }
 
 try {
-  for (let tries = 0; !(await fetch(`${origin}/healthz`).catch(() => null))?.ok; tries++) {
-    if (tries === 600) throw new Error("the server didn't start")
-    await sleep(100)
-  }
-
+  await server.ready()
   await call("account/sign_in", head)
   const press = await call("press_setup/add", { details: { name: "Oak", capacity: 12 } })
   const details = { title: longest(80), cloth: "moss", amount: 1, unit: "days" }
@@ -82,7 +70,5 @@ try {
   const { pressings } = await call("warping/summary")
   if (pressings.length !== Number(count) / 20) throw new Error(`Warping has ${pressings.length} rows`)
 } finally {
-  server.kill()
-  await stopped
-  rmSync(data, { recursive: true })
+  await server.stop()
 }
