@@ -11,8 +11,7 @@ import ./book_work { press_again }
 import ./books
 import ./old_data { play_on_old_data }
 import ./presses
-import ./screens/pressings { pressings_on }
-import ./screens/warping { warping_for }
+import ./screens/helpers { pressings_on, warping_for }
 
 with scenarios, test_tabs
 

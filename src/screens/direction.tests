@@ -14,6 +14,7 @@ import ../people { rename_to }
 import ../press_setup { add_press }
 import ../presses
 import ../press_work { close_press, look, open_press, swap_blotters_in, tighten_press }
+import ./helpers { Work }
 
 with scenarios, test_tabs
 
@@ -217,9 +218,8 @@ test "in every dialog, what's typed is kept apart from the words round it" {
     Workshop { oak, atlas, .. } = workshop(ending)
     (closed, open) = ("δ{ending}", "ε{ending}")
     tab = signed_in("ann").open_tab("/")
-    for job in ["Open", "Swap blotters in", "Tighten"] { check_dialog(tab, "{job} {closed}") }
-    for job in ["Close", "Change blotters in", "Take a book out of"] {
-      check_dialog(tab, "{job} {open}")
+    for work in Work.all {
+      check_dialog(tab, "{work.opener} {if work.needs_closed { closed } else { open }}")
     }
 
     tab.click("Put a book in {open}")

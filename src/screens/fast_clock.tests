@@ -7,7 +7,7 @@ import ../main { play }
 import ../notes
 import ../press_setup { add_press }
 import ../press_work { close_press, open_press, swap_blotters_in, tighten_press }
-import ./warping { warping_for }
+import ./helpers { warping_for }
 
 with scenarios, test_tabs
 

@@ -9,6 +9,7 @@ import ../people { rename_to }
 import ../press_setup { add_press }
 import ../press_work { close_press, open_press }
 import ../sample
+import ./helpers { Work }
 
 with scenarios, test_tabs
 
@@ -152,18 +153,9 @@ test "choosing a book from a long list says that there's more below, and a new o
   })
 }
 
-// Each dialog for work at a press. `then` is what to press in it, if anything.
-table Work | button: Str          | then: Str         | is_closed: Bool {
-  open     | "Open"               | ""                | true
-  swap     | "Swap blotters in"   | ""                | true
-  tighten  | "Tighten"            | ""                | true
-  close    | "Close"              | ""                | false
-  blotters | "Change blotters in" | ""                | false
-  put_in   | "Put a book in"      | ""                | false
-  put_back | "Put a book in"      | "Press one again" | false
-  choose   | "Take a book out of" | ""                | false
-  take_out | "Take a book out of" | "Diary 8"         | false
-}
+// Each dialog as it opens, and the two that have more to show once something is chosen in them.
+const views: List<(Work, Text)> =
+  Work.all.map(work => (work, Text(""))) + [(:put_in, "Press one again"), (:take_out, "Diary 8")]
 
 fn check_at_top(tab: BrowserTab) {
   expect is_in_view(tab, css("dialog h2"))
@@ -172,7 +164,7 @@ fn check_at_top(tab: BrowserTab) {
 
 test "every dialog for work says that there's more below, and goes to its top when a book moves" {
   set_time_limit(3m)
-  work = each(Work.all)
+  (work, choice) = each(views)
   play(() => {
     // The longest names make the longest warnings, which push a form down.
     (ann, bo, name) = (joined("ann"), joined("bo"), "Oak ".repeat(9) + "Oak")
@@ -180,11 +172,11 @@ test "every dialog for work says that there's more below, and goes to its top wh
     oak = add_press(name, 12)
     _ = put_in(bo, oak, "Wet ".repeat(20), is_wet: true)
     for n in 0..9 { _ = put_in(ann, oak, "Diary {n}") }
-    if work.is_closed { close_press(bo, oak) }
+    if work.needs_closed { close_press(bo, oak) }
     tab = on_phone(ann, 568, 320)
-    tab.click("{work.button} {name}")
+    tab.click("{work.opener} {name}")
     check_at_top(tab)
-    if not work.then.is_empty() { tab.click(work.then) }
+    if not choice.is_empty() { tab.click(choice) }
 
     var ledger: Text? = none
     for _ in 0..2 {
@@ -192,9 +184,9 @@ test "every dialog for work says that there's more below, and goes to its top wh
       expect becomes_true(2s, () => is_in_view(tab, "Cancel"))
       expect not says_more_below(tab) and not is_in_view(tab, css("dialog h2"))
 
-      if work.is_closed { open_press(bo, oak) }
+      if work.needs_closed { open_press(bo, oak) }
       if ledger is some(id) { fetch(bo, id) } else { ledger = put_in(bo, oak, "Ledger") }
-      if work.is_closed { close_press(bo, oak) }
+      if work.needs_closed { close_press(bo, oak) }
       wait(2s)
       check_at_top(tab)
     }

@@ -11,6 +11,7 @@ import ../main { play }
 import ../notes
 import ../press_setup { add_press }
 import ../press_work { close_press, open_press, swap_blotters_in }
+import ./helpers { Work }
 
 with scenarios, test_tabs
 
@@ -124,19 +125,13 @@ test "a sleep alone stops neither a mark nor a taking out" {
 
 test "a change at a press during a sleep stops its dialog just once" {
   set_time_limit(2m)
-  (opener, accept) = each(
-    ("Tighten Oak", "Record the tightening"),
-    ("Open Oak", "Record the opening"),
-    ("Swap blotters in Oak", "Record the swap"),
-    ("Close Oak", "Record the closing"),
-  )
-  is_slow = each(false, true)
+  (work, is_slow) = (each(Work.tighten, Work.open, Work.swap, Work.close), each(false, true))
   play(() => {
-    (it, is_closing) = (set_up(), opener == "Close Oak")
+    (it, is_closing) = (set_up(), work is :close)
     if not is_closing { close_press(it.ann, it.oak) }
     tab = it.bo.open_tab("/")
-    tab.click(opener)
-    if opener == "Open Oak" { tab.click("Check on the work") }
+    tab.click("{work.opener} Oak")
+    if work is :open { tab.click("Check on the work") }
     sleep_through(tab, is_slow, () => {
       if is_closing {
         _ = put_in(it.ann, it.oak, "Birds")
@@ -145,8 +140,8 @@ test "a change at a press during a sleep stops its dialog just once" {
       }
     })
 
-    it.expect_stopped(tab, accept)
-    it.expect_recorded(tab, accept)
+    it.expect_stopped(tab, work.accept)
+    it.expect_recorded(tab, work.accept)
   })
 }
 
@@ -169,17 +164,14 @@ test "after a sleep with no news, a tightening is stopped only by a later swap, 
   })
 }
 
-// What Ann does, on the panel or on the screen of the book or the press. A job with no `opener` has
-// no dialog.
-table Job    | opener: Str              | accept: Str             | is_closed: Bool {
-  marking    | ""                       | ""                      | true
-  taking_out | "Take a book out of Oak" | "Take it out"           | false
-  opening    | "Open Oak"               | "Record the opening"    | true
-  closing    | "Close Oak"              | "Record the closing"    | false
-  tightening | "Tighten Oak"            | "Record the tightening" | true
-  changing   | "Change blotters in Oak" | "Record the change"     | false
-  swapping   | "Swap blotters in Oak"   | "Record the swap"       | true
-}
+// What Ann does, on the panel or on the screen of the book or the press.
+type Job = marking | dialog(Work)
+
+// Putting a book in is left out, since nothing stops it to be looked at again.
+const jobs: List<Job> =
+  [Job.marking] + Work.all.filter(work => work is not :put_in).map(work => Job.dialog(work))
+
+fn Job.needs_closed(self) -> Bool { self is not :dialog(work) or work.needs_closed }
 
 fn Bindery.open_for(self, job: Job, is_on_panel: Bool) -> BrowserTab {
   @prepare_for(job)
@@ -190,20 +182,20 @@ fn Bindery.open_for(self, job: Job, is_on_panel: Bool) -> BrowserTab {
 fn Bindery.prepare_for(self, job: Job) {
   if @book().press is none { carry_on(@head, @oak, @atlas) }
   is_closed = @book().stopwatch.is_running()
-  if job.is_closed and not is_closed { close_press(@head, @oak) }
-  if is_closed and not job.is_closed { open_press(@head, @oak) }
+  if job.needs_closed() and not is_closed { close_press(@head, @oak) }
+  if is_closed and not job.needs_closed() { open_press(@head, @oak) }
 }
 
 fn begin(tab: BrowserTab, job: Job) {
-  if job is :marking { return }
-  tab.click(job.opener)
-  tab.type("Note (optional)", "Typed.")
-  if job is :taking_out { tab.click("Still damp") }
-  if job is :opening { tab.click("Check on the work") }
+  :dialog(work) = job else return
+  tab.click("{work.opener} Oak")
+  tab.type(work.field, "Typed.")
+  if work is :take_out { tab.click("Still damp") }
+  if work is :open { tab.click("Check on the work") }
 }
 
 fn button_for(tab: BrowserTab, job: Job) -> Str {
-  if job is not :marking { return job.accept }
+  if job is :dialog(work) { return work.accept }
   if tab.is_visible("Mark Atlas too wet") {
     "Mark Atlas too wet"
   } else {
@@ -239,7 +231,7 @@ fn Bindery.make(self, change: Change, job: Job) {
     :undone => for it in [not is_wet, is_wet] { mark(@head, @atlas, it) }
     :other_device => mark(@ann, @atlas, not is_wet)
     :moved => {
-      if job.is_closed { open_press(@head, @oak) }
+      if job.needs_closed() { open_press(@head, @oak) }
       fetch(@head, @atlas)
       @prepare_for(job)
     }
@@ -288,7 +280,7 @@ fn Bindery.begin_around(self, tab: BrowserTab, job: Job, change: Change, timing:
 
 test "news stops each job just once, and nothing else stops it, whenever the device sleeps" {
   set_time_limit(5m)
-  (job, is_on_panel) = (each(Job.all), each(true, false))
+  (job, is_on_panel) = (each(jobs), each(true, false))
   play(() => {
     it = set_up()
     tab = it.open_for(job, is_on_panel)
@@ -296,7 +288,7 @@ test "news stops each job just once, and nothing else stops it, whenever the dev
       for change in Change.all {
         // A page that's awake takes a book's buttons away while it's out.
         is_awake = timing is :awake | :before_sleep | :after_waking
-        if change is :moved and is_awake and job is :marking | :taking_out { continue }
+        if change is :moved and is_awake and job is :marking | :dialog(:take_out) { continue }
         Log.line("{change.name}, {timing.name}")
         it.begin_around(tab, job, change, timing)
         it.finish(tab, job, change.is_news())
@@ -319,7 +311,7 @@ fn let_catch_up(tab: BrowserTab) {
 
 test "while the page is catching up, no job is recorded over news that it hasn't shown" {
   set_time_limit(5m)
-  job = each(Job.all)
+  job = each(jobs)
   play(() => {
     it = set_up()
     tab = it.open_for(job, true)
@@ -342,7 +334,7 @@ test "while the page is catching up, no job is recorded over news that it hasn't
 
 test "news that the server has to break stops each job just once" {
   set_time_limit(5m)
-  job = each(Job.all)
+  job = each(jobs)
   play(() => {
     it = set_up()
     tab = it.open_for(job, true)
@@ -371,7 +363,7 @@ type Delay =
 
 test "a mark that Ann makes on this page doesn't stop her, however late it's drawn" {
   set_time_limit(5m)
-  job = each(Job.all)
+  job = each(jobs)
   play(() => {
     it = set_up()
     tab = it.open_for(job, true)
@@ -417,10 +409,10 @@ test "work on one book doesn't hide news of another, then or later" {
 test "a click that never reaches the server doesn't count as a look" {
   play(() => {
     it = set_up()
-    tab = it.open_for(:opening, true)
+    tab = it.open_for(:dialog(:open), true)
     tab.click("Open Oak")
     tab.type("Note (optional)", "Typed.")
-    sleep_through(tab, true, () => it.make(:mark, :opening))
+    sleep_through(tab, true, () => it.make(:mark, :dialog(:open)))
 
     // She hasn't said why she's opening it.
     tab.click("Record the opening")
@@ -430,12 +422,12 @@ test "a click that never reaches the server doesn't count as a look" {
     wait(1m)
     tab.set_network(:ok)
     wait(10s)
-    it.finish(tab, :opening, true)
+    it.finish(tab, :dialog(:open), true)
   })
 }
 
 test "news that has stopped someone doesn't stop them again after another sleep" {
-  job = each(Job.marking, Job.tightening)
+  job = each(Job.marking, Job.dialog(:tighten))
   play(() => {
     it = set_up()
     tab = it.open_for(job, true)
@@ -452,7 +444,7 @@ test "a book that Ann puts in while the page is catching up doesn't stop her clo
   play(() => {
     it = set_up()
     fetch(it.ann, put_in(it.ann, it.oak, "Birds"))
-    tab = it.open_for(:closing, true)
+    tab = it.open_for(:dialog(:close), true)
     tab.click("Put a book in Oak")
     if is_new {
       tab.type("Title", "Diary")
@@ -466,17 +458,17 @@ test "a book that Ann puts in while the page is catching up doesn't stop her clo
     withhold_time(tab)
     wake_after(tab, false, () => {})
     it.expect_recorded(tab, "Put it in")
-    begin(tab, :closing)
+    begin(tab, :dialog(:close))
     let_catch_up(tab)
-    it.finish(tab, :closing, false)
+    it.finish(tab, :dialog(:close), false)
   })
 }
 
 test "someone whose job is done for them during a sleep is told so at their first click" {
   play(() => {
     it = set_up()
-    tab = it.open_for(:closing, true)
-    begin(tab, :closing)
+    tab = it.open_for(:dialog(:close), true)
+    begin(tab, :dialog(:close))
     sleep_through(tab, true, () => close_press(it.bo, it.oak))
     tab.click("Record the closing")
     expect messages_on(tab) == "Bo has already closed Oak."
@@ -484,7 +476,7 @@ test "someone whose job is done for them during a sleep is told so at their firs
 }
 
 test "a double click after news records nothing" {
-  job = each(Job.all)
+  job = each(jobs)
   play(() => {
     it = set_up()
     tab = it.open_for(job, true)

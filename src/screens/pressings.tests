@@ -7,27 +7,9 @@ import ../main { play }
 import ../notes
 import ../press_setup { add_press }
 import ../press_work { close_press, look, open_press }
+import ./helpers { choose_atlas, plan_new_pressing, pressings_on }
 
 with scenarios, test_tabs
-
-pub fn pressings_on(tab: BrowserTab) -> List<Text> {
-  tab.texts(css(".pressings tbody td")).chunks(4).map(cells => cells.join(" | "))
-}
-
-// Opens the dialog, and chooses Ann's atlas.
-pub fn choose_atlas(tab: BrowserTab, press: Str) {
-  tab.click("Put a book in {press}")
-  tab.click("Press one again")
-  tab.type(css("[role=combobox]"), "Atlas")
-  tab.click("Atlas (Ann)")
-}
-
-pub fn plan_new_pressing(tab: BrowserTab, stage: Str, amount: Str, unit: Str) {
-  tab.click(css("input[value=start]"))
-  tab.type("Stage", stage)
-  tab.type("Pressing time", amount)
-  tab.type("Unit", unit)
-}
 
 test "a book that's cased in after its nipping starts from zero, and stays so through a restart" {
   set_time_limit(2m)

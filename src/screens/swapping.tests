@@ -1,4 +1,4 @@
-import test_tabs { BrowserTab, css }
+import test_tabs { css }
 import server/scenarios { TestClient, becomes_true, kill, start, wait }
 import ../account { joined, signed_in }
 import ../book_work { fetch, mark, press_again, put_in }
@@ -7,15 +7,9 @@ import ../main { play }
 import ../people { rename_to }
 import ../press_setup { add_press }
 import ../press_work { close_press, open_press, swap_blotters_in }
-import ./pressings { pressings_on }
-import ./warping { warping_for }
+import ./helpers { openings_on, pressings_on, warping_for }
 
 with scenarios, test_tabs
-
-// A line for each opening on a book's screen.
-fn openings_on(tab: BrowserTab) -> List<Text> {
-  tab.texts(css(".chosen tbody td")).chunks(5).map(cells => cells.join(" | "))
-}
 
 test "a swap counts as a blotter change and an opening of no time, in the latest pressing alone" {
   set_time_limit(2m)

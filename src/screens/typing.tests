@@ -8,6 +8,7 @@ import ../main { play }
 import ../notes
 import ../press_setup { add_press }
 import ../press_work { close_press, open_press }
+import ./helpers { Work }
 
 with scenarios, test_tabs
 
@@ -27,22 +28,15 @@ test "a correction can still be sent after newer entries have pushed its own off
   })
 }
 
-// In an address, PRESS and BOOK stand for ids.
-table Form         | address: Str     | button: Str              | field: Str        | is_closed: Bool {
-  opening          | "/"              | "Open Oak"               | "Note (optional)" | true
-  tightening       | "/"              | "Tighten Oak"            | "Note (optional)" | true
-  swapping         | "/"              | "Swap blotters in Oak"   | "Note (optional)" | true
-  closing          | "/"              | "Close Oak"              | "Note (optional)" | false
-  blotters         | "/"              | "Change blotters in Oak" | "Note (optional)" | false
-  putting_in       | "/"              | "Put a book in Oak"      | "Title"           | false
-  taking_out       | "/"              | "Take a book out of Oak" | "Note (optional)" | false
-  panel_correction | "/"              | "Correct entry 2"        | "Your note"       | false
-  press_correction | "/presses/PRESS" | "Correct entry 2"        | "Your note"       | false
-  book_correction  | "/books/BOOK"    | "Correct entry 2"        | "Your note"       | false
-  any_correction   | "/history"       | "Correct entry 2"        | "Your note"       | false
-  press_note       | "/presses/PRESS" | "Add a note"             | "Your note"       | false
-  book_note        | "/books/BOOK"    | "Add a note"             | "Your note"       | false
-  book_details     | "/books/BOOK"    | "Edit"                   | "Title"           | false
+// The dialogs other than those for work at a press. In an address, PRESS and BOOK stand for ids.
+table Form         | address: Str     | button: Str       | field: Str {
+  panel_correction | "/"              | "Correct entry 2" | "Your note"
+  press_correction | "/presses/PRESS" | "Correct entry 2" | "Your note"
+  book_correction  | "/books/BOOK"    | "Correct entry 2" | "Your note"
+  any_correction   | "/history"       | "Correct entry 2" | "Your note"
+  press_note       | "/presses/PRESS" | "Add a note"      | "Your note"
+  book_note        | "/books/BOOK"    | "Add a note"      | "Your note"
+  book_details     | "/books/BOOK"    | "Edit"            | "Title"
 }
 
 // She fills the press, marks a book, opens and closes it, and writes more than a page of history.
@@ -61,19 +55,27 @@ fn work_busily(ann: TestClient, oak: Str, is_closed: Bool) {
   wait(2s)
 }
 
-test "each dialog keeps what's typed in it, whatever someone else does at the press" {
+fn check_typing_stays(address: Str, button: Str, field: Str, is_closed: Bool) {
+  (ann, bo, oak) = (joined("ann"), joined("bo"), add_press("Oak", 2))
+  atlas = put_in(bo, oak, "Atlas")
+  if is_closed { close_press(bo, oak) }
+  tab = bo.open_tab(address.replace("PRESS", oak).replace("BOOK", atlas))
+  tab.click(button)
+  tab.type(field, "Half a thought")
+  work_busily(ann, oak, is_closed)
+  expect tab.count(css("dialog")) == 1 and tab.value(field) == "Half a thought"
+}
+
+test "each dialog for work keeps what's typed in it, whatever someone else does at the press" {
+  set_time_limit(3m)
+  work = each(Work.all)
+  play(() => check_typing_stays("/", "{work.opener} Oak", work.field, is_closed: work.needs_closed))
+}
+
+test "each other dialog keeps what's typed in it, whatever someone else does at the press" {
   set_time_limit(3m)
   form = each(Form.all)
-  play(() => {
-    (ann, bo, oak) = (joined("ann"), joined("bo"), add_press("Oak", 2))
-    atlas = put_in(bo, oak, "Atlas")
-    if form.is_closed { close_press(bo, oak) }
-    tab = bo.open_tab(form.address.replace("PRESS", oak).replace("BOOK", atlas))
-    tab.click(form.button)
-    tab.type(form.field, "Half a thought")
-    work_busily(ann, oak, form.is_closed)
-    expect tab.count(css("dialog")) == 1 and tab.value(form.field) == "Half a thought"
-  })
+  play(() => check_typing_stays(form.address, form.button, form.field, is_closed: false))
 }
 
 test "a new book's details are still there after a look at the books to press again" {

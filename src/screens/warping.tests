@@ -8,19 +8,9 @@ import ../press_setup { add_press }
 import ../press_work { close_press, open_press }
 import ../sample
 import ../warping
-import ./pressings { choose_atlas, plan_new_pressing, pressings_on }
+import ./helpers { choose_atlas, plan_new_pressing, pressings_on, warping_for }
 
 with scenarios, test_tabs
-
-// The two tables, with a line for each row.
-pub fn warping_for(member: TestClient) -> (List<Text>, List<Text>) {
-  tab = member.open_tab("/warping")
-  tallies = tab.texts(css(".tallies tbody td")).chunks(2).map(cells => cells.join(": "))
-  rows = tab.texts(css(".warped tbody tr:has(a) td")).chunks(6).map(cells => cells.join(" | "))
-  expect rows.is_empty() == tab.is_visible("No pressing stands reported as warped.")
-  tab.close()
-  (tallies, rows)
-}
 
 fn time_left_for(member: TestClient) -> List<Text> {
   tab = member.open_tab("/")
