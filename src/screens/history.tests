@@ -1,4 +1,4 @@
-import test_tabs { css, open_blank_tab }
+import test_tabs { BrowserTab, css, open_blank_tab }
 import server/scenarios { becomes_true, wait }
 import ../account { joined, sign_in_by_form, signed_in }
 import ../book_work { fetch, mark, put_in }
@@ -68,6 +68,46 @@ test "a long history comes in pages, and a correction of an old entry is on both
     tab.click("Older entries")
     expect tab.texts(css(".note")) == ["Note 2"]
       and tab.texts(css(".correction span")) == ["It's beech."]
+  })
+}
+
+fn page_links(tab: BrowserTab) -> List<Text> {
+  tab.texts(css("nav[aria-label='Pages of the history'] a"))
+}
+
+test "a press's history has a second page only once it has 41 entries" {
+  play(() => {
+    (ann, oak) = (joined("Ann"), add_press("Oak", 12))
+    for _ in 0..39 { ann.send(Server.notes.add_to_press(oak, "Hm.")) }
+    tab = ann.open_tab("/presses/{oak}")
+    expect tab.count(css(".entry")) == 40 and page_links(tab) == []
+
+    ann.send(Server.notes.add_to_press(oak, "Hm."))
+    wait(2s)
+    expect tab.count(css(".entry")) == 40 and page_links(tab) == ["Older entries"]
+    tab.click("Older entries")
+    expect tab.texts(css(".deed")) == ["Workshop head added Oak"]
+    expect page_links(tab) == ["Newest entries"]
+    tab.click("Newest entries")
+    expect tab.address() == "/presses/{oak}"
+  })
+}
+
+test "an address that names no page gets the newest entries, and one before a book's first, none" {
+  play(() => {
+    (ann, oak) = (joined("Ann"), add_press("Oak", 12))
+    atlas = put_in(ann, oak, "Atlas")
+    tab = ann.open_tab("/")
+    for address in ["/history", "/presses/{oak}"] {
+      tab.visit("{address}?before=nonsense")
+      expect tab.count(css(".entry")) == 2 and page_links(tab) == ["Newest entries"]
+    }
+
+    tab.visit("/books/{atlas}?before=nonsense")
+    expect tab.count(css(".entry")) == 1 and page_links(tab) == []
+    tab.visit("/books/{atlas}?before=1")
+    expect tab.is_visible("Nothing has been recorded yet.")
+      and page_links(tab) == ["Newest entries"]
   })
 }
 

@@ -6,6 +6,7 @@ import ../history
 import ../main { play }
 import ../press_setup { add_press }
 import ../press_work { close_press, open_press }
+import ./helpers { Work }
 
 with scenarios, test_tabs
 
@@ -114,5 +115,62 @@ test "a blotter change is recorded once, whatever the network does" {
     wait(45s)
     expect ann.send(Server.history.of_book(atlas, none)).entries.size == 2
       and tab.count(css("dialog")) == 0
+  })
+}
+
+test "a mark at an open press stops no blotter change or closing, and warns whom it will keep out" {
+  set_time_limit(2m)
+  play(() => {
+    (ann, bo, oak) = (joined("Ann"), joined("Bo"), add_press("Oak", 12))
+    atlas = put_in(ann, oak, "Atlas")
+    mark(ann, atlas, true)
+    tab = bo.open_tab("/")
+    tab.click("Change blotters in Oak")
+    tab.click("Record the change")
+    figures = ann.open_tab("/books/{atlas}").texts(css(".stats dd"))
+    expect (figures[2], figures[6]) == ("0", "1")
+
+    for member in [ann, signed_in("admin")] {
+      other = member.open_tab("/")
+      other.click("Close Oak")
+      expect other.is_visible("Record the closing") and other.count(css("dialog .alert")) == 0
+    }
+
+    tab.click("Close Oak")
+    expect tab.texts(css("dialog .alert")) == [
+      "You won't be able to open it again. Ann's “Atlas” is too wet to disturb. Only Ann or the workshop head may open this press.",
+    ]
+    tab.click("Record the closing")
+    expect tab.texts(css(".deed"))[0] == "Bo closed and tightened Oak"
+  })
+}
+
+test "an opening and a swap each say what they do to your own work, or to an empty press" {
+  (work, has_atlas, effect) = each(
+    (Work.open, true, "This disturbs only your own work, and stops its time."),
+    (
+      Work.swap,
+      true,
+      "This disturbs only your own work. It's closed again at once, so the clocks keep running.",
+    ),
+    (Work.open, false, "It's empty, so this disturbs nobody."),
+    (Work.swap, false, "It's empty, so this disturbs nobody."),
+  )
+  play(() => {
+    (ann, oak) = (joined("Ann"), add_press("Oak", 12))
+    if has_atlas { _ = put_in(ann, oak, "Atlas") }
+    close_press(ann, oak)
+    tab = ann.open_tab("/")
+    tab.click("{work.opener} Oak")
+    expect tab.texts(css("dialog hgroup p")) == [effect]
+    if work is :open { tab.click("Check on the work") }
+    tab.click(work.accept)
+    expect tab.is_visible(
+      if work is :open {
+        "Oak is open. Close it when you're done."
+      } else {
+        "It's in the register."
+      }
+    )
   })
 }

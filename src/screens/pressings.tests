@@ -126,6 +126,22 @@ test "once a book is chosen, the dialog shows its latest pressing, and leaves th
   })
 }
 
+// README.md gives this as a limit.
+test "the choice to carry on stays when another book is chosen" {
+  play(() => {
+    (ann, oak) = (joined("Ann"), add_press("Oak", 12))
+    for id in [put_in(ann, oak, "Atlas"), put_in(ann, oak, "Birds")] { fetch(ann, id, :flat) }
+    tab = ann.open_tab("/")
+    choose_atlas(tab, "Oak")
+    tab.click(css("input[value=carry_on]"))
+    tab.type(css("[role=combobox]"), "Birds")
+    tab.click("Birds (Ann)")
+    expect tab.is_checked(css("input[value=carry_on]"))
+    tab.click("Put it in")
+    expect tab.texts(css(".deed"))[0] == "Ann put “Birds” in Oak"
+  })
+}
+
 test "of two books with one title, the dialog shows the one that it then puts in" {
   (position, stage, left) = each((1, "Lining", "5h left"), (2, "Nipping", "2h left"))
   play(() => {

@@ -5,10 +5,10 @@ import ../book_work { carry_on, fetch, press_again, put_in, report }
 import ../main { play }
 import ../people { rename_to }
 import ../press_setup { add_press }
-import ../press_work { close_press, open_press }
+import ../press_work { close_press, open_press, swap_blotters_in }
 import ../sample
 import ../warping
-import ./helpers { choose_atlas, plan_new_pressing, pressings_on, warping_for }
+import ./helpers { choose_atlas, openings_on, plan_new_pressing, pressings_on, warping_for }
 
 with scenarios, test_tabs
 
@@ -166,5 +166,60 @@ test "the sample's warped book is put down to its long opening" {
           "Flora of the Fens | 1 | Casing in | Big Standing Press | 3d 4h 50m of 3 days | 4h 40m by Dev Patel",
         ],
       )
+  })
+}
+
+// README.md gives this as a limit.
+test "the wait for the first closing is loose time on the book's screen, but isn't an opening" {
+  set_time_limit(2m)
+  play(() => {
+    (ann, bo, oak) = (joined("Ann"), joined("Bo"), add_press("Oak", 12))
+    atlas = put_in(ann, oak, "Atlas")
+    wait(14h)
+    close_press(ann, oak)
+    wait(1h)
+    open_press(bo, oak)
+    wait(2m)
+    close_press(bo, oak)
+    wait(1h)
+    swap_blotters_in(ann, oak)
+    wait(1h)
+    open_press(ann, oak)
+    wait(1m)
+    fetch(ann, atlas, :warped)
+
+    expect warping_for(ann).1 == ["Atlas | 1 | Other | Oak | 3h of 24 hours | 2m by Bo"]
+    tab = ann.open_tab("/books/{atlas}")
+    expect tab.texts(css(".stats dd"))[2..]
+      == ["3", "1 by someone else", "14h 3m", "14h at the longest", "1"]
+    expect openings_on(tab) == [
+      "Mar 2, 2027, 12:00 AM | Bo | Check on the work | 1h | 2m",
+      "Mar 2, 2027, 1:02 AM | Ann | Change blotters | 2h | 0m",
+      "Mar 2, 2027, 2:02 AM | Ann | Check on the work | 3h | 1m",
+    ]
+  })
+}
+
+// README.md gives this as a limit.
+test "an owner can replace the head's report, and a new pressing makes that final" {
+  set_time_limit(2m)
+  play(() => {
+    (ann, head, oak) = (joined("Ann"), signed_in("admin"), add_press("Oak", 12))
+    atlas = put_in(ann, oak, "Atlas")
+    close_press(ann, oak)
+    wait(1h)
+    open_press(head, oak)
+    fetch(head, atlas, :warped)
+    expect warping_for(ann).0 == ["Oak: 1 of 1"]
+
+    report(ann, atlas, :flat)
+    press_again(ann, oak, atlas)
+    expect warping_for(ann) == (["Oak: 0 of 1"], [])
+    tab = ann.open_tab("/books/{atlas}")
+    expect pressings_on(tab)[0] == "Pressing 1 | Other | 1h of 24 hours | Flat"
+    expect tab.texts(css(".deed"))[1..3] == [
+      "Ann looked at “Atlas”, and found it flat",
+      "Workshop head took “Atlas” out of Oak, and found it warped",
+    ]
   })
 }
