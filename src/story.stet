@@ -1,28 +1,16 @@
 // Sums up each of a book's pressings from its history, for someone who wants to know why a board
 // has warped.
 import calls
-import time
 import server/backend { User }
-import ../share/events { Reason, Start }
-import ../share/spans { Condition, Span }
+import ../share/events { Event, Reason }
+import ../share/openings { Opening }
+import ../share/spans { Span }
+import ../share/stopwatch { Stopwatch }
 import ./access
 import ./books { ShownPressing }
 import ./promises { credits, is_pressing_shown_truly, lists_pressings }
+import ./records { Entry }
 import ./state { State }
-
-// `span_index` is the span that it began, which lasts until the press is closed or the book is out.
-// A swap of blotters lasts no time and begins none, so it has the pressed span that it came in.
-pub data Opening {
-  key number: Int,
-  at: Moment,
-  is_swap: Bool,
-  author: Text,
-  is_by_owner: Bool,
-  reason: Reason,
-  was_wet: Bool,
-  pressed_before: time.Milliseconds,
-  span_index: Int,
-}
 
 pub data Story {
   pressing: ShownPressing,
@@ -60,72 +48,95 @@ pub fn of_each_pressing(db: State, user: User, book_id: Str) -> List<Story> {
 
   owner_id = db.book(book_id).owner_id
   var stories = books.pressings_of(db, book_id).map(pressing => Story { pressing })
-  var index = 0, is_wet = false, pressed = 0s
-
-  // A closing that an earlier release saved has no `counts_from`. The nearest that this book's
-  // history has is the latest time in its stay.
-  var latest = Moment.epoch()
+  var standing = Standing {}
   for row in access.entries_of_book(db, user, book_id) {
     (number, entry) = (row.key(), row.value())
-    (signature, is_subject) = (entry.signature, entry.subject_id == book_id)
-    latest = max(latest, signature.at)
-    if is_subject and entry.event is :started(start) { (index, pressed) = (start.number - 1, 0s) }
-    edit story = stories[index]
-    match entry.event {
-      :put_in(was_marked) | :started(Start { is_wet: was_marked, .. }) if is_subject => {
-        latest = signature.at
-        is_wet = was_marked
-        story.begin(:loose, signature.at)
-      }
-      :taken_out(_) if is_subject => {
-        story.begin(:out, signature.at)
-        story.report_number = number
-      }
-      :inspected(_) => story.report_number = number
-      :marked_wet => is_wet = true
-      :mark_lifted => is_wet = false
-      :closed => {
-        // If the books had to wait for the clock, that time is in no span.
-        story.end_span(signature.at)
-        story.spans.push(Span { condition: :pressed, from: entry.counts_from else latest })
-        if entry.press_id is some(id) and not story.press_ids.has(id) { story.press_ids.push(id) }
-      }
-      :blotters_changed => story.blotter_changes += 1
-      :opened(_) | :blotters_swapped => {
-        is_swap = entry.event is :blotters_swapped
-        span = story.spans.last() else panic("the press was closed on it")
-        pressed_before = pressed + span.length(signature.at)
-        if is_swap {
-          story.blotter_changes += 1
-        } else {
-          pressed = pressed_before
-          story.begin(:loose, signature.at)
-        }
+    standing.latest_date = max(standing.latest_date, entry.signature.at)
 
-        story.openings.push(Opening {
-          number,
-          at: signature.at,
-          is_swap,
-          author: db.credit(signature),
-          is_by_owner: signature.member_id == owner_id,
-          reason: if entry.event is :opened(reason) { reason } else { :blotters },
-          was_wet: is_wet,
-          pressed_before,
-          span_index: story.spans.size - 1,
-        })
-      }
-      else => {}
+    // A neighbor's going in or coming out is in the book's history, but is no part of its story.
+    if entry.subject_id is some(id) and id != book_id { continue }
+    standing.follow(entry)
+    edit story = stories[standing.pressing - 1]
+    story.add_span(entry, standing)
+    story.tally(number, entry)
+    if opening_reason(entry.event) is some(reason) {
+      story.openings.push(Opening {
+        number,
+        at: entry.signature.at,
+        is_swap: entry.event is :blotters_swapped,
+        author: db.credit(entry.signature),
+        is_by_owner: entry.signature.member_id == owner_id,
+        reason,
+        was_wet: standing.is_wet,
+        pressed_before: standing.stopwatch.reading(entry.signature.at),
+        span_index: story.spans.size - 1,
+      })
     }
   }
 
   stories
 }
 
-fn Story.begin(edit self, condition: Condition, at: Moment) {
-  @end_span(at)
-  @spans.push(Span { condition, from: at })
+// How a book stood just after an entry in its history.
+data Standing {
+  pressing: Int = 1,
+  stopwatch: Stopwatch = Stopwatch {},
+  is_wet: Bool = false,
+  latest_date: Moment = Moment.epoch(),  // of any entry since it last went in
 }
 
-fn Story.end_span(edit self, at: Moment) {
-  if not @spans.is_empty() { @spans[@spans.size - 1].to = at }
+fn Standing.follow(edit self, entry: Entry) {
+  at = entry.signature.at
+  match entry.event {
+    :started(start) => self = Standing {
+      pressing: start.number,
+      is_wet: start.is_wet,
+      latest_date: at,
+    }
+    :put_in(is_wet) => self = Standing { ..self, is_wet, latest_date: at }
+    :marked_wet => @is_wet = true
+    :mark_lifted => @is_wet = false
+    :closed => @stopwatch = @stopwatch.started(@counts_from(entry))
+    :opened(_) => @stopwatch = @stopwatch.stopped(at)
+    else => {}
+  }
+}
+
+// A closing that an earlier release saved has no `counts_from`. The nearest that this book's
+// history has is the latest date in its stay.
+fn Standing.counts_from(self, closing: Entry) -> Moment { closing.counts_from else @latest_date }
+
+// Returns none if the event isn't an opening.
+fn opening_reason(event: Event) -> Reason? {
+  match event {
+    :opened(reason) => reason
+    :blotters_swapped => Reason.blotters
+    else => none
+  }
+}
+
+fn Story.add_span(edit self, entry: Entry, standing: Standing) {
+  at = entry.signature.at
+  match entry.event {
+    :started(_) | :put_in(_) | :opened(_) => @go_on_to(Span { condition: :loose, from: at }, at)
+    :taken_out(_) => @go_on_to(Span { condition: :out, from: at }, at)
+
+    // If the books had to wait for the clock, that time is in no span.
+    :closed => @go_on_to(Span { condition: :pressed, from: standing.counts_from(entry) }, at)
+    else => {}
+  }
+}
+
+fn Story.go_on_to(edit self, next: Span, last_ends_at: Moment) {
+  if not @spans.is_empty() { @spans[@spans.size - 1].to = last_ends_at }
+  @spans.push(next)
+}
+
+fn Story.tally(edit self, number: Int, entry: Entry) {
+  match entry.event {
+    :blotters_changed | :blotters_swapped => @blotter_changes += 1
+    :closed => if entry.press_id is some(id) and not @press_ids.has(id) { @press_ids.push(id) }
+    :taken_out(_) | :inspected(_) => @report_number = number
+    else => {}
+  }
 }

@@ -128,9 +128,8 @@ fn row_for(db: State, book_id: Str, told: Story) -> WarpedPressing {
 fn longest_opening(told: Story) -> LongestOpening? {
   var longest: LongestOpening? = none
   for opening in told.openings {
-    span = told.spans[opening.span_index]
-    end = span.to else panic("a book that has a report is out")
-    length = if opening.is_swap { 0s } else { span.length(end) }
+    span = opening.own_span(told.spans)
+    length = span.length(span.to else panic("a book that has a report is out"))
     if longest is not some(so_far) or length > so_far.length {
       longest = LongestOpening { author: opening.author, length }
     }

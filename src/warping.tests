@@ -1,7 +1,7 @@
 import ../share/book_details { Plan }
+import ../share/openings { Opening }
 import ../share/spans { Span }
 import ../share/stopwatch { Stopwatch }
-import ./story { Opening }
 
 fn opened_by(author: Str, span_index: Int) -> Opening {
   Opening {

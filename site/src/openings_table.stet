@@ -22,7 +22,7 @@ OpeningRow is fields.Fields
 
 fn rows_of(told: Story, now: Moment) -> List<OpeningRow> {
   told.openings.map(opening => {
-    span = told.spans[opening.span_index]
+    span = opening.own_span(told.spans)
     OpeningRow {
       number: opening.number,
       at: opening.at,
@@ -30,8 +30,8 @@ fn rows_of(told: Story, now: Moment) -> List<OpeningRow> {
       reason: opening.reason.label,
       was_wet: opening.was_wet,
       pressed: opening.pressed_before,
-      loose: if opening.is_swap { 0s } else { span.length(now) },
-      is_ongoing: span.to is none and not opening.is_swap,
+      loose: span.length(now),
+      is_ongoing: span.to is none,
     }
   })
 }

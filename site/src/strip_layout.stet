@@ -1,8 +1,8 @@
 // Where things go along a pressing's strip. Every piece is placed to scale, and one that's too
 // short to see is drawn as a mark, over its neighbors. If there are many marks of one kind, those
 // that are near each other become one, or they'd cover the strip.
+import ../../share/openings { Opening }
 import ../../share/spans { Condition, Span }
-import ../../src/story { Opening }
 
 const most_marks = 24
 const shortest_part = 200  // One part in this many is about 2 pixels on a phone.
