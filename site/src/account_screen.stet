@@ -1,7 +1,8 @@
 // A user's own account.
 import ../../share/direction { isolated }
 import ../../src/account
-import ./layout { Field, Shell }
+import ./form_parts { Field }
+import ./layout { Shell }
 
 view AccountScreen() at "/account" in Shell {
   live me = await Server.account.me()

@@ -8,7 +8,7 @@ import ../../src/book_work
 import ../../src/books { ShownBook }
 import ../../src/notes
 import ./book_fields { DetailsFields, FindingField }
-import ./layout { DialogButtons, NoteField }
+import ./form_parts { DialogButtons, NoteField }
 import ./look_again
 import ./note_dialog { NoteDialog }
 

@@ -1,7 +1,7 @@
 // The fields that the forms about a book share.
 import editing { Draft }
 import ../../share/book_details { Amount, BookDetails, Cloth, Finding, Stage, TimeUnit }
-import ./layout { Field, NameField }
+import ./form_parts { Field, NameField }
 
 pub view DetailsFields(edit details: Draft<BookDetails>) {
   <NameField

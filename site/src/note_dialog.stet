@@ -1,7 +1,7 @@
 // Asks for a note to add to the history.
 import widgets/dialog
 import ../../share/events { Remark }
-import ./layout { DialogButtons }
+import ./form_parts { DialogButtons }
 
 pub view NoteDialog(heading: Str, detail: Str, on.add: Remark, on.close) {
   fn add(note: Remark) {

@@ -8,7 +8,8 @@ import widgets/toasts
 import ../../share/direction { isolated }
 import ../../src/people { Person }
 import ../../src/roles { Role }
-import ./layout { DialogButtons, Field, NameField, Shell }
+import ./form_parts { DialogButtons, Field, NameField }
+import ./layout { Shell }
 
 view PeopleScreen() at "/people" in Shell {
   live everyone = await Server.people.list()

@@ -9,7 +9,7 @@ import ../../share/events { Note, Reason }
 import ../../src/press_work
 import ../../src/presses { ShownPress }
 import ./book_parts { BookLine }
-import ./layout { DialogButtons, NoteField }
+import ./form_parts { DialogButtons, NoteField }
 import ./look_again
 
 pub view OpeningDialog(press: ShownPress, on.close) {

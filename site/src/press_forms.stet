@@ -4,7 +4,7 @@ import widgets/dialog
 import ../../share/press_details { PressDetails }
 import ../../src/press_setup
 import ../../src/presses { ShownPress }
-import ./layout { DialogButtons, Field, NameField }
+import ./form_parts { DialogButtons, Field, NameField }
 
 pub view NewPressDialog(on.close) {
   var draft = Draft<PressDetails>.blank()

@@ -13,7 +13,7 @@ import ../../src/presses { ShownPress }
 import ./book_fields { DetailsFields, PlanFields, WetField }
 import ./book_parts { FindingBadge }
 import ./clock
-import ./layout { DialogButtons }
+import ./form_parts { DialogButtons }
 import ./look_again
 import ./press_dialogs { WorkHeading }
 import ./progress

@@ -11,7 +11,7 @@ import ../../src/presses { ShownPress }
 import ./book_fields { FindingField }
 import ./book_parts { BookLine }
 import ./clock
-import ./layout { DialogButtons, NoteField }
+import ./form_parts { DialogButtons, NoteField }
 import ./look_again
 import ./press_dialogs { WorkHeading }
 import ./progress
