@@ -1,7 +1,7 @@
 // The buttons under a press. Which ones it has depends on whether it's closed.
 import icons { Icon }
 import ../../src/presses { ShownPress }
-import ./press_dialogs { Chore, ChoreDialog, OpeningDialog, SwapDialog }
+import ./press_dialogs { Chore, ChoreDialog, OpeningDialog }
 import ./put_in_dialog { PutInDialog }
 import ./take_out_dialog { TakeOutDialog }
 
@@ -18,8 +18,8 @@ pub view PressControls(press: ShownPress) {
     }
   </div>
   match @job {
-    some(:open) => <OpeningDialog press={press} on.close={@job = none}/>
-    some(:swap) => <SwapDialog press={press} on.close={@job = none}/>
+    some(:open) => <OpeningDialog press={press} is_swap={false} on.close={@job = none}/>
+    some(:swap) => <OpeningDialog press={press} is_swap={true} on.close={@job = none}/>
     some(:chore(chore)) => <ChoreDialog press={press} chore={chore} on.close={@job = none}/>
     some(:put_in) => <PutInDialog press={press} on.close={@job = none}/>
     some(:take_out) => <TakeOutDialog press={press} on.close={@job = none}/>

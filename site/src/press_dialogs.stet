@@ -12,56 +12,39 @@ import ./book_parts { BookLine }
 import ./form_parts { DialogButtons, NoteField }
 import ./look_again
 
-pub view OpeningDialog(press: ShownPress, on.close) {
+// A swap of blotters opens the press too, so it shows whose work that disturbs, and a too-wet mark
+// stops it. It needs no reason.
+pub view OpeningDialog(press: ShownPress, is_swap: Bool, on.close) {
   live decision = look_again.deciding_on_press(press)
   live name = isolated(press.details.name)
+  live heading = if is_swap { "Swap the blotters in {@name}" } else { "Open {@name}" }
 
-  fn record(reason: Reason, note: Note) {
-    await @decision.send(seen => await Server.press_work.open(seen, reason, note))
-    toasts.show("{@name} is open. Close it when you're done.")
-    await on.close()
-  }
+  fn record(reason: Reason?, note: Note) {
+    if is_swap {
+      await @decision.send(seen => await Server.press_work.swap_blotters(seen, note))
+      toasts.show("It's in the register.", kind: :success)
+    } else {
+      why = reason else panic("the field is required")
+      await @decision.send(seen => await Server.press_work.open(seen, why, note))
+      toasts.show("{@name} is open. Close it when you're done.")
+    }
 
-  <dialog.Dialog aria-label="Open {@name}" on.close={on.close()}>
-    // allow(unchecked-edit): The fields start blank, and go in a new entry.
-    <form on.submit={await record(form)}>
-      <WorkInside
-        press={press}
-        question="Open {@name}?"
-        effect={disturbance(press, is_swap: false)}
-      />
-      <WetAlert press={press}/>
-
-      // These are only hidden, so that they keep what's in them if a mark comes and goes.
-      <div class="stack" hidden={press.wet_refusal is not none}><ReasonField/><NoteField/></div>
-      <DialogButtons
-        accept="Record the opening"
-        is_allowed={press.wet_refusal is none}
-        on.cancel={on.close()}
-      />
-    </form>
-  </dialog.Dialog>
-}
-
-// A swap opens the press too, so it shows whose work that disturbs, and a too-wet mark stops it.
-pub view SwapDialog(press: ShownPress, on.close) {
-  live decision = look_again.deciding_on_press(press)
-  live heading = "Swap the blotters in {isolated(press.details.name)}"
-
-  fn record(note: Note) {
-    await @decision.send(seen => await Server.press_work.swap_blotters(seen, note))
-    toasts.show("It's in the register.", kind: :success)
     await on.close()
   }
 
   <dialog.Dialog aria-label={@heading} on.close={on.close()}>
-    // allow(unchecked-edit): The note starts blank, and goes in a new entry.
+    // allow(unchecked-edit): The fields start blank, and go in a new entry.
     <form on.submit={await record(form)}>
-      <WorkInside press={press} question="{@heading}?" effect={disturbance(press, is_swap: true)}/>
+      <WorkInside press={press} question="{@heading}?" effect={disturbance(press, is_swap)}/>
       <WetAlert press={press}/>
-      <div hidden={press.wet_refusal is not none}><NoteField/></div>
+
+      // These are only hidden, so that they keep what's in them if a mark comes and goes.
+      <div class="stack" hidden={press.wet_refusal is not none}>
+        if not is_swap { <ReasonField/> }
+        <NoteField/>
+      </div>
       <DialogButtons
-        accept="Record the swap"
+        accept={if is_swap { "Record the swap" } else { "Record the opening" }}
         is_allowed={press.wet_refusal is none}
         on.cancel={on.close()}
       />
