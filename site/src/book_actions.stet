@@ -42,7 +42,7 @@ pub view BookActions(book: ShownBook) {
 }
 
 pub view WetButton(book: ShownBook, ...button) {
-  live decision = look_again.deciding_on_book(book)
+  live decision = look_again.deciding_on(look_again.at_book(book))
   live is_wet = book.placement.is_wet
   live title = book.details.title
 

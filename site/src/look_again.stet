@@ -10,80 +10,93 @@ import ../../src/books { Placement, ShownBook }
 import ../../src/presses { Contents, ShownPress }
 import ./clock
 
-pub helper deciding_on_book(book: ShownBook) {
-  live watch = watching(book.alterations)
+// What a button acts on. It sends `drawn`, or `refused` in order to be stopped.
+pub type Subject<T> { row: Row, alterations: Alterations, drawn: T, refused: T }
 
-  pub fn send(save: fn(Seen<Placement>) fails CallError) {
-    has_news = await @watch.has_news(() => (await Server.books.one(book.id)).alterations)
-    seen = if has_news { nowhere(book.id) } else { book.placement }
+type Row = book(id: Text) | press(id: Text)
 
-    // allow(unchecked-edit): `has_news` is the check.
-    await @watch.send(() => await save(Seen.of(seen)))
+pub fn at_book(book: ShownBook) -> Subject<Placement> {
+  Subject {
+    row: :book(book.id),
+    alterations: book.alterations,
+    drawn: book.placement,
+    refused: in_no_press(book.id),
   }
 }
 
-pub helper deciding_on_press(press: ShownPress) {
-  live watch = watching(press.alterations)
-
-  pub fn send(save: fn(Seen<Contents>) fails CallError) {
-    has_news = await @watch.has_news(() => (await Server.presses.one(press.id)).alterations)
-    seen = if has_news {
-      Contents { ..press.contents, books: [nowhere("")] }
-    } else {
-      press.contents
-    }
-
-    // allow(unchecked-edit): `has_news` is the check.
-    await @watch.send(() => await save(Seen.of(seen)))
+pub fn at_press(press: ShownPress) -> Subject<Contents> {
+  Subject {
+    row: :press(press.id),
+    alterations: press.alterations,
+    drawn: press.contents,
+    refused: Contents { ..press.contents, books: [in_no_press("made-up")] },
   }
 }
 
-// No book in a press ever matches this.
-fn nowhere(book_id: Str) -> Placement { Placement { book_id, entry_number: none, is_wet: false } }
+// Every book that's in a press has an `entry_number`, so this matches none, whatever its id.
+fn in_no_press(book_id: Str) -> Placement {
+  Placement { book_id, entry_number: none, is_wet: false }
+}
 
-helper watching(drawn: Alterations) {
-  var looked_at = drawn
+pub helper deciding_on<T: Copy + Equal + Owned>(subject: Subject<T>) {
+  var looked_at = subject.alterations
   var refusals = 0
 
   // Any refusal has them look again. Unlike a handler, a task sees what came with it.
   task look_again {
     restart on @refusals
 
-    @looked_at = drawn
+    @looked_at = subject.alterations
   }
 
   // What they do on this page is no news to them, unlike what they do on another device.
   task pass_own_work {
-    restart on drawn.by_me
+    restart on subject.alterations.by_me
 
-    if @saves_under_way > 0 or expect_own_work.running { @looked_at.by_me = drawn.by_me }
+    if @own_work_to_draw > 0 { @looked_at.by_me = subject.alterations.by_me }
   }
 
   // While the page is catching up, there may be more than it has drawn.
-  pub fn has_news(ask_server: fn() -> Alterations fails CallError) -> Bool {
-    drawn != @looked_at or (clock.is_catching_up and await ask_server() != drawn)
+  fn has_news() -> Bool {
+    subject.alterations != @looked_at
+      or (clock.is_catching_up and await alterations_now(subject.row) != subject.alterations)
   }
 
-  pub fn send(save: fn() fails CallError) {
-    await as_own_work(save) catch error {
+  pub fn send(save: fn(Seen<T>) fails CallError) {
+    seen = if await has_news() { subject.refused } else { subject.drawn }
+
+    // allow(unchecked-edit): `has_news` is the check.
+    await as_own_work(() => await save(Seen.of(seen))) catch error {
       if error.kind is :invalid | :forbidden { @refusals += 1 }
       fail error
     }
   }
 }
 
-var saves_under_way = 0
-
-fn as_own_work(save: fn() fails CallError) {
-  @saves_under_way += 1
-  on_exit(() => @saves_under_way -= 1)
-  await save()
-  expect_own_work()
+fn alterations_now(row: Row) -> Alterations {
+  match row {
+    :book(id) => (await Server.books.one(id)).alterations
+    :press(id) => (await Server.presses.one(id)).alterations
+  }
 }
 
-// Call this once some work has been saved. It runs until that has been drawn.
-pub action expect_own_work() {
-  restart if running
+// How much of this page's work is being saved, or has been saved and not yet drawn.
+var own_work_to_draw = 0
+
+// Make any save that alters a book or a press through this, as `deciding_on` does.
+pub fn as_own_work(save: fn() fails CallError) {
+  @own_work_to_draw += 1
+  on_exit(() => @own_work_to_draw -= 1)
+  await save()
+  count_until_drawn()
+}
+
+// It's an action so that whoever saved needn't wait.
+action count_until_drawn() {
+  overlap if running
+
+  @own_work_to_draw += 1
+  on_exit(() => @own_work_to_draw -= 1)
 
   // Each sleep lets the page draw. The reply itself may be what starts it catching up.
   await sleep(0s)

@@ -15,7 +15,7 @@ import ./look_again
 // A swap of blotters opens the press too, so it shows whose work that disturbs, and a too-wet mark
 // stops it. It needs no reason.
 pub view OpeningDialog(press: ShownPress, is_swap: Bool, on.close) {
-  live decision = look_again.deciding_on_press(press)
+  live decision = look_again.deciding_on(look_again.at_press(press))
   live name = isolated(press.details.name)
   live heading = if is_swap { "Swap the blotters in {@name}" } else { "Open {@name}" }
 
@@ -94,7 +94,7 @@ pub table Chore | verb: Str                | effect: Str                        
 }
 
 pub view ChoreDialog(press: ShownPress, chore: Chore, on.close) {
-  live decision = look_again.deciding_on_press(press)
+  live decision = look_again.deciding_on(look_again.at_press(press))
   live heading = "{chore.verb} {isolated(press.details.name)}"
 
   fn record(note: Note) {

@@ -67,15 +67,15 @@ fn suggest(edit details: Draft<BookDetails>) {
 view NewBookForm(press_id: Str, on.close) {
   var draft = Draft<BookDetails>.blank().preset((edit details) => suggest(edit details))
 
-  <form
-    edits={edit @draft}
-    key={press_id}
-    on.submit={
-      _ = await Server.book_work.put_in_new(press_id, form)
-      look_again.expect_own_work()
-      on.close()
-    }
-  >
+  fn put_in(details: BookDetails, is_wet: Bool) {
+    await look_again.as_own_work(() => {
+      _ = await Server.book_work.put_in_new(press_id, details, is_wet)
+    })
+
+    await on.close()
+  }
+
+  <form edits={edit @draft} key={press_id} on.submit={await put_in(form)}>
     <DetailsFields details={edit @draft}/>
     <WetField/>
     <DialogButtons accept="Put it in" on.cancel={on.close()}/>
@@ -102,12 +102,11 @@ view PutBackForm(press_id: Str, on.close) {
 
   fn put_back(filled: PutBack, is_wet: Bool) {
     id = filled.book_id else panic("the field is required")
-    match filled.choice {
+    await look_again.as_own_work(() => match filled.choice {
       :carry_on => await Server.book_work.put_back(press_id, id, is_wet)
       :start(plan) => await Server.book_work.start_pressing(press_id, id, plan, is_wet)
-    }
+    })
 
-    look_again.expect_own_work()
     await on.close()
   }
 

@@ -50,7 +50,7 @@ pub view TakeOutDialog(press: ShownPress, on.close) {
 }
 
 view TakeOutForm(book: ShownBook, on.close) {
-  live decision = look_again.deciding_on_book(book)
+  live decision = look_again.deciding_on(look_again.at_book(book))
   live so_far = progress.of(book, clock.now)
 
   fn record(finding: Finding, note: Note) {
