@@ -17,24 +17,24 @@ pub fn press_ids(db: State, _member: User) -> List<Text> { db.presses.all().keys
 
 pub fn book_ids(db: State, _member: User) -> List<Text> { db.books.all().keys() }
 
-pub type Entries = store.Iter<Int, Entry, store.InMemory, store.ByKey>
-pub type EntriesOf = store.Iter<Int, Entry, store.InMemory, store.ByIndex<Int>>
+pub type Entries<Order: store.Order<Int, Entry, store.InMemory>> =
+  store.Iter<Int, Entry, store.InMemory, Order>
 
-pub fn entries(db: State, _member: User) -> Entries {
+pub fn entries(db: State, _member: User) -> Entries<store.ByKey> {
   from db
   claim not result.has_started
 
   db.entries.all()
 }
 
-pub fn entries_of_press(db: State, _member: User, id: Str) -> EntriesOf {
+pub fn entries_of_press(db: State, _member: User, id: Str) -> Entries<store.ByIndex<Int>> {
   from db
   claim not result.has_started
 
   db.entries.all_with_key(it => it.press, id)
 }
 
-pub fn entries_of_book(db: State, _member: User, id: Str) -> EntriesOf {
+pub fn entries_of_book(db: State, _member: User, id: Str) -> Entries<store.ByIndex<Int>> {
   from db
   claim not result.has_started
 

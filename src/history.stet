@@ -1,5 +1,6 @@
 // Reading the history.
 import server/backend { User }
+import server/store
 import ../share/events { Event }
 import ./access
 import ./promises { credits }
@@ -25,8 +26,11 @@ pub data ShownEntry {
 }
 
 // The newest entries come first. `older` is what to pass as `before` for the following page.
-pub data HistoryPage { entries: List<ShownEntry>, older: Text? }
-pub data BookPage { entries: List<ShownEntry>, older: Int? }
+//
+// The workshop's and a press's histories use the store's own cursor, which is text. A book's uses
+// an entry's number, since that lets `of_book` claim that its pages skip nothing. Both are in
+// addresses that people may have kept.
+pub data HistoryPage<Cursor> { entries: List<ShownEntry>, older: Cursor? }
 
 const page_size = 40
 const latest_count = 5
@@ -42,20 +46,26 @@ export query latest(user: User, db: State) -> List<ShownEntry> {
     .map(row => shown(db, row.key(), row.value()))
 }
 
-export query of_workshop(user: User, db: State, before: Text?) -> HistoryPage {
-  newest_first = access.entries(db, user).reversed()
-  page = newest_first.page(before else "", page_size, (number, entry) => shown(db, number, entry))
-  HistoryPage { entries: page.items, older: page.next }
+export query of_workshop(user: User, db: State, before: Text?) -> HistoryPage<Text> {
+  page_of(db, access.entries(db, user), before)
 }
 
-export query of_press(user: User, db: State, id: Text, before: Text?) -> HistoryPage {
-  newest_first = access.entries_of_press(db, user, id).reversed()
-  page = newest_first.page(before else "", page_size, (number, entry) => shown(db, number, entry))
+export query of_press(user: User, db: State, id: Text, before: Text?) -> HistoryPage<Text> {
+  page_of(db, access.entries_of_press(db, user, id), before)
+}
+
+fn page_of<Order: store.Order<Int, Entry, store.InMemory>>(
+  db: State,
+  take entries: access.Entries<Order>,
+  before: Text?,
+) -> HistoryPage<Text> {
+  page =
+    entries.reversed().page(before else "", page_size, (number, entry) => shown(db, number, entry))
   HistoryPage { entries: page.items, older: page.next }
 }
 
 // It has the book's entries from number `older` up to `before`, and none stands for no limit.
-export query of_book(user: User, db: State, id: Text, before: Int?) -> BookPage {
+export query of_book(user: User, db: State, id: Text, before: Int?) -> HistoryPage<Int> {
   claim succeeds and every number: Int {
     result.entries.any(sent => sent.number == number)
       == (db.entries.row(number) is some(entry)
@@ -80,7 +90,7 @@ export query of_book(user: User, db: State, id: Text, before: Int?) -> BookPage 
   wanted = all_numbers.filter(number => before is not some(end) or number < end)
   (numbers, older) = newest(wanted, book_page_size)
   entries = numbers.reversed().map(number => shown(db, number, db.entry(number)))
-  BookPage { entries, older }
+  HistoryPage { entries, older }
 }
 
 // Returns the `count` highest numbers in order, and the lowest of those if any were left out.

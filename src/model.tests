@@ -117,7 +117,7 @@ fn set_up(people: [TestClient], edit rng: random.Rng) -> Model {
   model
 }
 
-fn all_pages(fetch_page: fn(Text?) -> HistoryPage fails calls.CallError) -> List<ShownEntry> {
+fn all_pages(fetch_page: fn(Text?) -> HistoryPage<Text> fails calls.CallError) -> List<ShownEntry> {
   var entries = List<ShownEntry>(), before: Text? = none
   loop {
     page = fetch_page(before)

@@ -3,7 +3,7 @@ import ../../share/book_details { Cloth }
 import ../../share/direction { isolated }
 import ../../share/spans
 import ../../src/books { ShownBook, ShownPressing }
-import ../../src/history { HistoryPage }
+import ../../src/history
 import ../../src/story { Story }
 import ./book_actions { BookActions }
 import ./book_parts { FindingBadge, Swatch, WetBadge }
@@ -49,19 +49,25 @@ view BookScreen(
         <section>
           <h2>"History"</h2>
           <PagedTimeline
-            page={HistoryPage {
-              entries: part.entries,
-              older: part.older.map(number => "{number}"),
-            }}
-            address="/books/{id}"
-            is_first_page={before is none}
+            page={part}
+            before={before}
+            address_of={it => book_address(id, @pressing, it)}
             book_id={id}
-            pressing={@pressing}
           />
         </section>
       }
     </clock.InStep>
   </main>
+}
+
+// The chosen pressing stays chosen through the pages of the history.
+fn book_address(id: Str, pressing: Int?, before: Int?) -> Href {
+  match (pressing, before) {
+    (none, none) => "/books/{id}"
+    (none, some(end)) => "/books/{id}?before={end}"
+    (some(number), none) => "/books/{id}?pressing={number}"
+    (some(number), some(end)) => "/books/{id}?pressing={number}&before={end}"
+  }
 }
 
 view Pressings(pressings: List<ShownPressing>, told: Story, cloth: Cloth, on.choose: Int) {

@@ -14,6 +14,10 @@ view HistoryScreen(before: Text? = none) at "/history" in Shell {
         <p>"Anyone can correct an entry by adding a note. Nobody can erase one."</p>
       </hgroup>
     </header>
-    <PagedTimeline page={@page} address="/history" is_first_page={before is none}/>
+    <PagedTimeline page={@page} before={before} address_of={history_address}/>
   </main>
+}
+
+fn history_address(before: Text?) -> Href {
+  if before is some(end) { "/history?before={end}" } else { "/history" }
 }

@@ -32,7 +32,7 @@ view PressScreen(id: Text, before: Text? = none) at "/presses/{id}" in Shell {
         <div class="press-page">
           <div class="presses"><PressCard key={id} press={shown.0}/></div>
           <div>
-            <PagedTimeline page={shown.1} address="/presses/{id}" is_first_page={before is none}/>
+            <PagedTimeline page={shown.1} before={before} address_of={it => press_address(id, it)}/>
           </div>
         </div>
       }
@@ -46,6 +46,10 @@ view PressScreen(id: Text, before: Text? = none) at "/presses/{id}" in Shell {
       />
     }
   </main>
+}
+
+fn press_address(id: Str, before: Text?) -> Href {
+  if before is some(end) { "/presses/{id}?before={end}" } else { "/presses/{id}" }
 }
 
 view SetupButtons(press: ShownPress) {

@@ -43,33 +43,19 @@ fn is_shown_with_original(entry: ShownEntry, entries: [ShownEntry]) -> Bool {
     and entries.any(other => other.corrections.any(it => it.number == entry.number))
 }
 
-// One page of a long history. `address` is the screen that it's on, and `pressing` is what has been
-// chosen there, if anything.
-pub view PagedTimeline(
-  page: HistoryPage,
-  address: Href,
-  is_first_page: Bool,
+// The page of a long history that `before` asked for. `address_of` gives the address that asks for
+// another, or for the first if it's passed none.
+pub view PagedTimeline<Cursor: Copy + Equal + Owned>(
+  page: HistoryPage<Cursor>,
+  before: Cursor?,
+  address_of: fn(Cursor?) -> Href,
   book_id: Str = "",
-  pressing: Int? = none,
 ) {
   <Timeline entries={page.entries} book_id={book_id}/>
   <nav class="row" aria-label="Pages of the history">
-    if not is_first_page {
-      <a href={page_address(address, pressing, none)}>"Newest entries"</a>
-    }
-    if page.older is some(older) {
-      <a class="end" href={page_address(address, pressing, older)}>"Older entries"</a>
-    }
+    if before is not none { <a href={address_of(none)}>"Newest entries"</a> }
+    if page.older is not none { <a class="end" href={address_of(page.older)}>"Older entries"</a> }
   </nav>
-}
-
-fn page_address(address: Href, pressing: Int?, before: Text?) -> Href {
-  match (pressing, before) {
-    (none, none) => address
-    (none, some(end)) => "{address}?before={end}"
-    (some(number), none) => "{address}?pressing={number}"
-    (some(number), some(end)) => "{address}?pressing={number}&before={end}"
-  }
 }
 
 view EntryRow(entry: ShownEntry, book_id: Str, on.correct) {
