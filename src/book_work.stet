@@ -58,7 +58,7 @@ export mutation put_back(edit db: State, edit tx: Tx, press_id: Text, id: Text, 
     records_for_book(old db, db, :put_in(is_wet), id, "") and is_inside(db, id, press_id)
   }
 
-  check_may_go_back(db, tx, id, press_id)
+  check_may_press_again(db, tx, id, press_id)
   if db.book(id).finding is some(:warped) {
     fail calls.invalid("It came out warped, so start a new pressing.")
   }
@@ -100,11 +100,11 @@ export mutation start_pressing(
         == (old db).stopwatch_of(was).reading(tx.now)
   }
 
-  check_may_go_back(db, tx, id, press_id)
+  check_may_press_again(db, tx, id, press_id)
   changes.start_pressing(edit db, db.signature(tx), id, plan, press_id, is_wet)
 }
 
-fn check_may_go_back(db: State, tx: Tx, id: Str, press_id: Str) {
+fn check_may_press_again(db: State, tx: Tx, id: Str, press_id: Str) {
   book = access.own_book(db, tx, id)
   if book.stay is some(stay) {
     place = isolated(db.press(stay.press_id).details.name)
@@ -207,5 +207,5 @@ export mutation inspect(
     fail calls.invalid("{quoted(book.details.title)} is in a press.")
   }
 
-  changes.inspect(edit db, db.signature(tx), id, finding, note)
+  changes.report(edit db, db.signature(tx), id, finding, note)
 }

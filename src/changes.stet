@@ -30,7 +30,7 @@ pub fn swap_blotters(edit db: State, signature: Signature, id: Str, note: Note) 
 
 pub fn close(edit db: State, signature: Signature, id: Str, note: Note) {
   press = db.press(id)
-  counts_from = clocks.start_of_pressing(db, id, signature.at)
+  counts_from = clocks.closing_counts_from(db, id, signature.at)
   stopwatch = press.stopwatch.started(counts_from)
   db.presses.put(id, Press { ..press, stopwatch, last_turn: signature })
   book_ids = db.books_in(id)
@@ -142,7 +142,7 @@ pub fn revise_book(edit db: State, signature: Signature, id: Str, details: BookD
   )
 }
 
-pub fn inspect(edit db: State, signature: Signature, id: Str, finding: Finding, note: Note) {
+pub fn report(edit db: State, signature: Signature, id: Str, finding: Finding, note: Note) {
   db.books.put(id, Book { ..db.book(id), finding })
   record_for_book(edit db, signature, id, :inspected(finding), note)
 }

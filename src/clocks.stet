@@ -10,42 +10,42 @@ const ages = 24h * 365 * 1_000
 // been set back behind something that has happened to a book inside. Counting from `now` would then
 // give every book the difference, as soon as the clock was put right. What's recorded at a closed
 // press is left out, or a swap or a note on a fast clock would cost the books their time.
-pub fn start_of_pressing(db: State, press_id: Str, now: Moment) -> Moment {
+pub fn closing_counts_from(db: State, press_id: Str, now: Moment) -> Moment {
   spec inside = db.books_in(press_id)
 
   // No book gains time from before anything that has happened to it in this press, other than while
   // that was closed.
-  claim result >= now and every id in inside { is_past_stay(db, id, result) }
+  claim result >= now and every id in inside { may_count_from(db, id, result) }
 
   // If none of that is dated later, no book loses a moment, whatever was recorded at the closed
   // press.
-  claim if (every id in inside { is_past_stay(db, id, now) }) { result == now }
+  claim if (every id in inside { may_count_from(db, id, now) }) { result == now }
 
   // If they do have to wait, it's no longer than that calls for.
   claim every time: Moment {
-    if time >= now and (every id in inside { is_past_stay(db, id, time) }) { result <= time }
+    if time >= now and (every id in inside { may_count_from(db, id, time) }) { result <= time }
   }
 
   var start = now
   ids = db.books_in(press_id)
   for done, id in ids {
-    invariant start >= now and every i in 0..done { is_past_stay(db, ids[i], start) }
+    invariant start >= now and every i in 0..done { may_count_from(db, ids[i], start) }
     invariant every time: Moment {
-      if time >= now and (every it in inside { is_past_stay(db, it, time) }) { start <= time }
+      if time >= now and (every it in inside { may_count_from(db, it, time) }) { start <= time }
     }
 
-    start = past_stay(db, id, start)
+    start = held_back_until(db, id, start)
   }
 
   start
 }
 
-// The first time, from `time` on, that no entry of the book's present stay is later than. Those
-// that were made while its press was closed don't count.
-fn past_stay(db: State, book_id: Str, time: Moment) -> Moment {
-  claim result >= time and is_past_stay(db, book_id, result)
+// The first time, from `time` on, that this book lets a closing count from. Each entry of its
+// present stay holds that back to its own date, unless it was made while the press was closed.
+fn held_back_until(db: State, book_id: Str, time: Moment) -> Moment {
+  claim result >= time and may_count_from(db, book_id, result)
   claim every other: Moment {
-    if other >= time and is_past_stay(db, book_id, other) { result <= other }
+    if other >= time and may_count_from(db, book_id, other) { result <= other }
   }
 
   stay = db.books.get(book_id)?.stay else return time
@@ -57,10 +57,10 @@ fn past_stay(db: State, book_id: Str, time: Moment) -> Moment {
   for done, number in numbers {
     invariant latest >= time
     invariant every other: Moment {
-      if other >= time and is_past_stay(db, book_id, other) { latest <= other }
+      if other >= time and may_count_from(db, book_id, other) { latest <= other }
     }
 
-    invariant every i in 0..done { is_past_entry(db, book_id, numbers[i], latest) }
+    invariant every i in 0..done { entry_allows(db, book_id, numbers[i], latest) }
     invariant if is_closed {
       done > 0
         and closing <= numbers[done - 1]
@@ -87,12 +87,13 @@ fn past_stay(db: State, book_id: Str, time: Moment) -> Moment {
   latest
 }
 
-spec fn is_past_stay(db: State, book_id: Str, time: Moment) -> Bool {
-  every number: Int { is_past_entry(db, book_id, number, time) }
+// No entry of this book's holds a closing back past `time`.
+spec fn may_count_from(db: State, book_id: Str, time: Moment) -> Bool {
+  every number: Int { entry_allows(db, book_id, number, time) }
 }
 
 // An entry that comes between a closing and the next opening may have any date.
-spec fn is_past_entry(db: State, book_id: Str, number: Int, time: Moment) -> Bool {
+spec fn entry_allows(db: State, book_id: Str, number: Int, time: Moment) -> Bool {
   entry = entry_in_stay(db, book_id, number) else return true
   entry.signature.at <= time or any closing: Int {
     closing < number and is_still_closed(db, book_id, closing, number)

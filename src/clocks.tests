@@ -104,9 +104,9 @@ test "a swap on a wrong clock leaves a book's time as it was, once the clock is 
     swap_blotters_in(ann, oak)
     move_clock(-error)
     expect minutes_pressed(ann, atlas) == 50
-    (told, now) =
+    (story, now) =
       (ann.send(Server.story.of_book(atlas, none)), ann.send(Server.presses.server_time()))
-    expect spans.total(told.spans, :pressed, now) / 1m == 50
+    expect spans.total(story.spans, :pressed, now) / 1m == 50
     wait(10m)
     open_press(ann, oak)
     expect (minutes_pressed(ann, atlas), minutes_in_story(ann, atlas)) == (60, 60)
@@ -346,8 +346,8 @@ test "work at a closed press costs no time, and an opening lasts from its entry 
 
     fetch(ann, birds, :warped)
     plain.end_opening()
-    told = ann.send(Server.story.of_book(birds, none))
-    spans = told.openings.filter(it => not it.is_swap).map(it => told.spans[it.span_index])
+    story = ann.send(Server.story.of_book(birds, none))
+    spans = story.openings.filter(it => not it.is_swap).map(it => story.spans[it.span_index])
     expect spans.map(span => in_minutes(span.length(span.from))) == plain.opening_lengths
     longest = ann.send(Server.warping.summary()).pressings[0].longest_opening
     expect longest.map(it => in_minutes(it.length)) == plain.opening_lengths.max()

@@ -27,7 +27,7 @@ const person_names: List<Text> = ["ann", "ANN", "bo", "Cy", "Di", "Ed", "Flo", "
 const step_count = 800
 
 // Books have to come out often, or few would be pressed twice.
-const moves: List<Deed> = [:open, :take_out, :take_out, :put_back, :start_pressing, :close, :wait]
+const moves: List<Deed> = [:open, :take_out, :take_out, :carry_on, :start_pressing, :close, :wait]
 
 fn draw(edit rng: random.Rng, model: Model, count: Int) -> Step {
   deeds: [Deed] = if rng.below(3) == 0 { moves } else { Deed.all }
@@ -74,7 +74,7 @@ fn perform(step: Step, member: TestClient, model: Model, ids: [Text]) -> Text {
     :tighten => member.send(Server.press_work.tighten(look(member, press.id), words))
     :put_in =>
       return member.send(Server.book_work.put_in_new(press.id, step.book_details, step.is_wet))
-    :put_back => member.send(Server.book_work.put_back(press.id, book.id, step.is_wet))
+    :carry_on => member.send(Server.book_work.put_back(press.id, book.id, step.is_wet))
     :start_pressing => {
       plan = step.book_details.plan()
       member.send(Server.book_work.start_pressing(press.id, book.id, plan, step.is_wet))
@@ -85,7 +85,7 @@ fn perform(step: Step, member: TestClient, model: Model, ids: [Text]) -> Text {
     :revise_book => _ = member.send(
       Server.book_work.revise(book.id, begun_on, Edit.of(book.details, step.book_details))
     )
-    :inspect => member.send(Server.book_work.inspect(book.id, begun_on, step.finding, words))
+    :report => member.send(Server.book_work.inspect(book.id, begun_on, step.finding, words))
     :note_book => member.send(Server.notes.add_to_book(book.id, words))
     :note_press => member.send(Server.notes.add_to_press(press.id, words))
     :correct => member.send(Server.notes.correct(step.line + 1, words))
@@ -161,13 +161,13 @@ fn check_book(member: TestClient, model: Model, book: ModelBook, began: Moment) 
     == book.pressings.map(it => (it.plan, it.finding, it.minutes))
   expect listed.sum(it => in_minutes(it.stopwatch.reading(now))) == book.minutes
   for i, pressing in book.pressings {
-    told = member.send(Server.story.of_book(book.id, i + 1))
-    expect told.pressing == listed[i]
-    expect in_minutes(spans.total(told.spans, :pressed, now)) == pressing.minutes
-    expect in_minutes(spans.total(told.spans, :loose, now)) == pressing.loose_minutes
-    expect told.openings.map(opening => opening.number) == pressing.openings
-    expect told.openings.all(it => it.author == model.credit(model.lines[it.number - 1]))
-    expect told.blotter_changes == pressing.blotter_changes
+    story = member.send(Server.story.of_book(book.id, i + 1))
+    expect story.pressing == listed[i]
+    expect in_minutes(spans.total(story.spans, :pressed, now)) == pressing.minutes
+    expect in_minutes(spans.total(story.spans, :loose, now)) == pressing.loose_minutes
+    expect story.openings.map(opening => opening.number) == pressing.openings
+    expect story.openings.all(it => it.author == model.credit(model.lines[it.number - 1]))
+    expect story.blotter_changes == pressing.blotter_changes
   }
 }
 
@@ -277,8 +277,8 @@ test "each pressing's strip adds up to its clock, however the server's clock is 
 
     now = people[0].send(Server.presses.server_time())
     for book in people[0].send(Server.books.list()) {
-      told = people[0].send(Server.story.of_book(book.id, none))
-      expect spans.total(told.spans, :pressed, now) == book.stopwatch.reading(now)
+      story = people[0].send(Server.story.of_book(book.id, none))
+      expect spans.total(story.spans, :pressed, now) == book.stopwatch.reading(now)
       for pressing in people[0].send(Server.books.pressings(book.id)) {
         its_spans = people[0].send(Server.story.of_book(book.id, pressing.number)).spans
         expect spans.total(its_spans, :pressed, now) == pressing.stopwatch.reading(now)

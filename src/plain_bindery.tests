@@ -14,13 +14,13 @@ pub type Deed =
   | swap
   | tighten
   | put_in
-  | put_back
+  | carry_on
   | start_pressing
   | take_out
   | toggle_wet
   | wait
   | revise_book
-  | inspect
+  | report
   | note_book
   | note_press
   | correct
@@ -115,12 +115,12 @@ pub fn Model.allows(self, step: Step) -> Bool {
     :tighten => is_closed
     :close | :blotters => is_open
     :put_in => has_room
-    :put_back => may_handle and book.press is none and has_room and book.latest().finding != :warped
+    :carry_on => may_handle and book.press is none and has_room and book.latest().finding != :warped
     :start_pressing => may_handle and book.press is none and has_room
     :take_out => may_handle and book.press is some(its) and not @presses[its].is_closed
     :toggle_wet => may_handle and book.press is not none
     :revise_book => may_handle and not step.is_stale
-    :inspect => may_handle and not step.is_stale and book.press is none
+    :report => may_handle and not step.is_stale and book.press is none
     :correct => @lines[step.line].event is not :corrected(_)
     :add_press => is_head and namesake is none
     :revise_press => is_head
@@ -211,7 +211,7 @@ pub fn Model.apply(edit self, step: Step, new_id: Str) {
       @books.push(ModelBook { id: new_id, owner: step.person, details: step.book_details })
       @start_pressing(step, @books.size - 1)
     }
-    :put_back => @put_in(step, step.book, :put_in(step.is_wet))
+    :carry_on => @put_in(step, step.book, :put_in(step.is_wet))
     :start_pressing => @start_pressing(step, step.book)
     :take_out => @take_out(step)
     :toggle_wet => {
@@ -228,7 +228,7 @@ pub fn Model.apply(edit self, step: Step, new_id: Str) {
       @books[step.book].details = now
       @books[step.book].latest().plan = plan_in(now)
     }
-    :inspect => {
+    :report => {
       @report(step)
       @write_for_book(step, :inspected(step.finding), step.words)
     }

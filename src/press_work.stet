@@ -23,8 +23,8 @@ export mutation open(
 ) {
   spec shown = seen.value
   spec member_id = old tx.user_id
-  spec could_open =
-    is_closed_and_in_use(old db, shown.press_id) and is_ready(old db, member_id, shown)
+  spec could_open = is_closed_and_in_use(old db, shown.press_id)
+    and is_named_and_up_to_date(old db, member_id, shown)
   claim succeeds == (could_open and may_disturb(old db, shown.press_id, member_id, old tx.role))
   claim if succeeds { records(old db, db, :opened(reason), shown.press_id, note) }
 
@@ -46,7 +46,8 @@ export mutation open(
 export mutation change_blotters(edit db: State, edit tx: Tx, seen: Seen<Contents>, note: Note) {
   spec id = seen.value.press_id
   claim succeeds
-    == (is_open_and_in_use(old db, id) and is_ready(old db, old tx.user_id, seen.value))
+    == (is_open_and_in_use(old db, id)
+      and is_named_and_up_to_date(old db, old tx.user_id, seen.value))
   claim if succeeds {
     records(old db, db, :blotters_changed, id, note)
   } else {
@@ -64,7 +65,7 @@ export mutation swap_blotters(edit db: State, edit tx: Tx, seen: Seen<Contents>,
   spec member_id = old tx.user_id
   claim succeeds
     == (is_closed_and_in_use(old db, shown.press_id)
-      and is_ready(old db, member_id, shown)
+      and is_named_and_up_to_date(old db, member_id, shown)
       and may_disturb(old db, shown.press_id, member_id, old tx.role))
   claim if succeeds {
     records(old db, db, :blotters_swapped, shown.press_id, note)
@@ -90,7 +91,8 @@ export mutation swap_blotters(edit db: State, edit tx: Tx, seen: Seen<Contents>,
 export mutation close(edit db: State, edit tx: Tx, seen: Seen<Contents>, note: Note) {
   spec id = seen.value.press_id
   claim succeeds
-    == (is_open_and_in_use(old db, id) and is_ready(old db, old tx.user_id, seen.value))
+    == (is_open_and_in_use(old db, id)
+      and is_named_and_up_to_date(old db, old tx.user_id, seen.value))
   claim if succeeds { records(old db, db, :closed, id, note) } else { identical(db, old db) }
 
   check(db, seen, :close)
@@ -101,7 +103,8 @@ export mutation close(edit db: State, edit tx: Tx, seen: Seen<Contents>, note: N
 export mutation tighten(edit db: State, edit tx: Tx, seen: Seen<Contents>, note: Note) {
   spec id = seen.value.press_id
   claim succeeds
-    == (is_closed_and_in_use(old db, id) and is_ready(old db, old tx.user_id, seen.value))
+    == (is_closed_and_in_use(old db, id)
+      and is_named_and_up_to_date(old db, old tx.user_id, seen.value))
   claim if succeeds { records(old db, db, :tightened, id, note) } else { identical(db, old db) }
 
   check(db, seen, :tighten)
@@ -109,7 +112,7 @@ export mutation tighten(edit db: State, edit tx: Tx, seen: Seen<Contents>, note:
 }
 
 // They can sign an entry, and nothing has changed since they looked.
-spec fn is_ready(db: State, member_id: Str, shown: Contents) -> Bool {
+spec fn is_named_and_up_to_date(db: State, member_id: Str, shown: Contents) -> Bool {
   has_name(db, member_id) and is_current(db, shown)
 }
 

@@ -312,7 +312,7 @@ pub fn no_clock_jumps(before: State, after: State, now: Moment) -> Bool {
     watch == old_watch
       or watch == old_watch.stopped(now)
       or (not old_watch.is_running()
-        and watch == old_watch.started(clocks.start_of_pressing(before, id, now)))
+        and watch == old_watch.started(clocks.closing_counts_from(before, id, now)))
   })
 
   presses_are_steady and after.books.all_changes(before.books, (_, old_book, new_book) => {

@@ -511,7 +511,7 @@ test "a new pressing's entry has its number, its plan and its mark, and hides no
 
 test "a book that came out warped doesn't carry on" {
   var before = atlas_is_out()
-  changes.inspect(edit before, hilde, "atlas", :warped, "")
+  changes.report(edit before, hilde, "atlas", :warped, "")
   expect broken_from(before, "hilde", db => changes.carry_on(edit db, hilde, "atlas", "oak", false))
     == "a book that came out warped doesn't carry on"
   expect broken_from(before, "hilde", db => {

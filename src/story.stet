@@ -43,7 +43,7 @@ export query of_book(user: User, db: State, id: Text, pressing: Int?) -> Story {
 // The entries come oldest first, and one at a time, since a long history may not fit in memory.
 pub fn of_each_pressing(db: State, user: User, book_id: Str) -> List<Story> {
   claim if succeeds {
-    lists_pressings(db, book_id, result.map(told => told.pressing))
+    lists_pressings(db, book_id, result.map(story => story.pressing))
   }
 
   owner_id = db.book(book_id).owner_id

@@ -9,7 +9,7 @@ import ./books { ShownPressing }
 import ./history { Mention }
 import ./promises { is_pressing_shown_truly, lists_pressings, stands_warped }
 import ./state { State }
-import ./story { Story }
+import ./story { Story, of_each_pressing }
 
 // It counts the pressings that the press was closed on.
 pub data PressTally {
@@ -57,8 +57,8 @@ export query summary(user: User, db: State) -> Warping {
     invariant pressings.all(row => is_true_warp(db, row))
     invariant every i in 0..done { has_every_warp(db, book_ids[i], pressings) }
 
-    stories = story.of_each_pressing(db, user, book_id)
-    for told in stories { count_report(edit tallies, told) }
+    stories = of_each_pressing(db, user, book_id)
+    for story in stories { count_report(edit tallies, story) }
     pressings.append(warps_of(db, book_id, stories))
   }
 
@@ -82,9 +82,9 @@ spec fn has_if_warped(db: State, book_id: Str, number: Int, rows: [WarpedPressin
   }
 }
 
-fn count_report(edit tallies: Map<Text, PressTally>, told: Story) {
-  finding = told.pressing.finding else return
-  for press_id in told.press_ids {
+fn count_report(edit tallies: Map<Text, PressTally>, story: Story) {
+  finding = story.pressing.finding else return
+  for press_id in story.press_ids {
     edit tally = tallies.get(press_id) else panic("presses are never deleted")
     tally.reported += 1
     if finding is :warped { tally.warped += 1 }
@@ -92,43 +92,43 @@ fn count_report(edit tallies: Map<Text, PressTally>, told: Story) {
 }
 
 fn warps_of(db: State, book_id: Str, stories: [Story]) -> List<WarpedPressing> {
-  proved require lists_pressings(db, book_id, stories.map(told => told.pressing))
+  proved require lists_pressings(db, book_id, stories.map(story => story.pressing))
   claim if succeeds {
     result.all(row => is_true_warp(db, row)) and has_every_warp(db, book_id, result)
   }
 
   var rows = List<WarpedPressing>()
-  for done, told in stories {
+  for done, story in stories {
     invariant rows.all(row => is_true_warp(db, row))
     invariant every number in 1..=done { has_if_warped(db, book_id, number, rows) }
 
-    if told.pressing.finding is some(:warped) { rows.push(row_for(db, book_id, told)) }
+    if story.pressing.finding is some(:warped) { rows.push(row_for(db, book_id, story)) }
   }
 
   rows
 }
 
-fn row_for(db: State, book_id: Str, told: Story) -> WarpedPressing {
+fn row_for(db: State, book_id: Str, story: Story) -> WarpedPressing {
   claim if succeeds {
-    result.book.id == book_id and result.pressing == told.pressing
+    result.book.id == book_id and result.pressing == story.pressing
   }
 
   details = db.book(book_id).details
   WarpedPressing {
-    report_number: told.report_number else panic("every report is an entry"),
+    report_number: story.report_number else panic("every report is an entry"),
     book: Mention { id: book_id, name: details.title },
     cloth: details.cloth,
-    pressing: told.pressing,
-    presses: told.press_ids.map(id => history.mention_press(db, id)),
-    longest_opening: longest_opening(told),
+    pressing: story.pressing,
+    presses: story.press_ids.map(id => history.mention_press(db, id)),
+    longest_opening: longest_opening(story),
   }
 }
 
 // The earlier wins a tie.
-fn longest_opening(told: Story) -> LongestOpening? {
+fn longest_opening(story: Story) -> LongestOpening? {
   var longest: LongestOpening? = none
-  for opening in told.openings {
-    span = opening.own_span(told.spans)
+  for opening in story.openings {
+    span = opening.own_span(story.spans)
     length = span.length(span.to else panic("a book that has a report is out"))
     if longest is not some(so_far) or length > so_far.length {
       longest = LongestOpening { author: opening.author, length }

@@ -21,7 +21,7 @@ fn opened_by(author: Str, span_index: Int) -> Opening {
 test "the earlier of two equal openings is the longest, and the wait for a closing isn't one" {
   (second_length, author) = each((20m - 1ms, "Bo"), (20m, "Bo"), (20m + 1ms, "Cy"))
   (start, plan) = (Moment.epoch(), Plan { stage: :lining, amount: 1, unit: :days })
-  told = Story {
+  story = Story {
     pressing: ShownPressing {
       number: 1,
       plan,
@@ -40,12 +40,12 @@ test "the earlier of two equal openings is the longest, and the wait for a closi
     openings: [opened_by("Bo", 2), opened_by("Cy", 4)],
   }
 
-  expect longest_opening(told) == LongestOpening { author, length: max(second_length, 20m) }
-  expect longest_opening(Story { ..told, openings: [] }) is none
+  expect longest_opening(story) == LongestOpening { author, length: max(second_length, 20m) }
+  expect longest_opening(Story { ..story, openings: [] }) is none
 
   // A swap is an opening too, but lasts no time, however long the pressed span that it's in.
   swap = Opening { ..opened_by("Di", 1), is_swap: true }
-  expect longest_opening(Story { ..told, openings: [swap] })
+  expect longest_opening(Story { ..story, openings: [swap] })
     == LongestOpening { author: "Di", length: 0s }
-  expect longest_opening(Story { ..told, openings: [swap, opened_by("Bo", 2)] })?.author == "Bo"
+  expect longest_opening(Story { ..story, openings: [swap, opened_by("Bo", 2)] })?.author == "Bo"
 }

@@ -65,8 +65,8 @@ try {
   }
 
   await call("books/pressings", { id: book })
-  const told = await call("story/of_book", { id: book, pressing: 1 })
-  if (told.blotter_changes !== Number(count) / 20) throw new Error(`${told.blotter_changes} swaps count`)
+  const story = await call("story/of_book", { id: book, pressing: 1 })
+  if (story.blotter_changes !== Number(count) / 20) throw new Error(`${story.blotter_changes} swaps count`)
   const { pressings } = await call("warping/summary")
   if (pressings.length !== Number(count) / 20) throw new Error(`Warping has ${pressings.length} rows`)
 } finally {

@@ -12,7 +12,7 @@ import ./form_parts { DialogButtons, NoteField }
 import ./look_again
 import ./note_dialog { NoteDialog }
 
-type Job = edit_details | inspect | add_note
+type Job = edit_details | report | add_note
 
 pub view BookActions(book: ShownBook) {
   var job: Job? = none
@@ -21,7 +21,7 @@ pub view BookActions(book: ShownBook) {
     if book.may_change {
       <button class="ghost" on.click={@job = :edit_details}>"Edit"</button>
       if book.press is none {
-        <button on.click={@job = :inspect}>"Report on its boards"</button>
+        <button on.click={@job = :report}>"Report on its boards"</button>
       } else {
         <WetButton book={book}/>
       }
@@ -30,7 +30,7 @@ pub view BookActions(book: ShownBook) {
   </div>
   match @job {
     some(:edit_details) => <EditDialog book={book} on.close={@job = none}/>
-    some(:inspect) => <InspectDialog book={book} on.close={@job = none}/>
+    some(:report) => <ReportDialog book={book} on.close={@job = none}/>
     some(:add_note) => <NoteDialog
       heading="Add a note on {isolated(book.details.title)}"
       detail="It goes in this book's history."
@@ -87,7 +87,7 @@ view EditDialog(book: ShownBook, on.close) {
   </dialog.Dialog>
 }
 
-view InspectDialog(book: ShownBook, on.close) {
+view ReportDialog(book: ShownBook, on.close) {
   var begun_on = book.pressing
 
   <dialog.Dialog aria-label="Report on {book.details.title}" on.close={on.close()}>

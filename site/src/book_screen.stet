@@ -22,7 +22,7 @@ view BookScreen(
 ) at "/books/{id}" in Shell {
   live book = await Server.books.one(id)
   live pressings = await Server.books.pressings(id)
-  live told = await Server.story.of_book(id, @pressing)
+  live story = await Server.story.of_book(id, @pressing)
   live page = await Server.history.of_book(id, before)
   live dates = @pressings.filter_map(it => it.stopwatch.running_since)
 
@@ -37,12 +37,12 @@ view BookScreen(
       </hgroup>
       <BookActions key={id} book={@book}/>
     </header>
-    <clock.InStep results={(@pressings, @told, @page)} dates={@dates}>
+    <clock.InStep results={(@pressings, @story, @page)} dates={@dates}>
       view screen(shown) {
-        (listed, story, part) = shown
+        (listed, chosen, part) = shown
         <Pressings
           pressings={listed}
-          told={story}
+          story={chosen}
           cloth={@book.details.cloth}
           on.choose={@pressing = value}
         />
@@ -70,7 +70,7 @@ fn book_address(id: Str, pressing: Int?, before: Int?) -> Href {
   }
 }
 
-view Pressings(pressings: List<ShownPressing>, told: Story, cloth: Cloth, on.choose: Int) {
+view Pressings(pressings: List<ShownPressing>, story: Story, cloth: Cloth, on.choose: Int) {
   live total = Duration.from_ms(pressings.sum(it => it.stopwatch.reading(clock.now).ms()))
 
   <section class="pressings">
@@ -83,15 +83,15 @@ view Pressings(pressings: List<ShownPressing>, told: Story, cloth: Cloth, on.cho
     </header>
     <PressingsTable
       pressings={pressings}
-      chosen={told.pressing.number}
+      chosen={story.pressing.number}
       on.choose={on.choose(value)}
     />
   </section>
   <section class="chosen">
-    <h2>"Pressing {told.pressing.number}: {told.pressing.plan.stage.label}"</h2>
-    <Figures told={told}/>
-    <TimeStrip told={told} cloth={cloth}/>
-    if not told.openings.is_empty() { <OpeningsTable told={told}/> }
+    <h2>"Pressing {story.pressing.number}: {story.pressing.plan.stage.label}"</h2>
+    <Figures story={story}/>
+    <TimeStrip story={story} cloth={cloth}/>
+    if not story.openings.is_empty() { <OpeningsTable story={story}/> }
   </section>
 }
 
@@ -112,14 +112,14 @@ view Whereabouts(book: ShownBook) {
   </p>
 }
 
-view Figures(told: Story) {
+view Figures(story: Story) {
   live so_far = progress.Progress {
-    pressed: told.pressing.stopwatch.reading(clock.now),
-    needed: told.pressing.plan.time_needed(),
+    pressed: story.pressing.stopwatch.reading(clock.now),
+    needed: story.pressing.plan.time_needed(),
   }
 
-  live by_others = told.openings.count(opening => not opening.is_by_owner)
-  live longest = told.spans
+  live by_others = story.openings.count(opening => not opening.is_by_owner)
+  live longest = story.spans
       .filter(span => span.condition is :loose)
       .map(span => span.length(clock.now))
       .max()
@@ -130,25 +130,25 @@ view Figures(told: Story) {
       <dt>"Pressed"</dt>
       <dd>{progress.length(@so_far.pressed)}</dd>
       <dd>
-        "of {progress.time_asked(told.pressing.plan)}"
+        "of {progress.time_asked(story.pressing.plan)}"
 
         // A book is never called ready on an earlier pressing's time.
-        if told.pressing.is_latest { " · {@so_far.time_left()}" }
+        if story.pressing.is_latest { " · {@so_far.time_left()}" }
       </dd>
     </div>
     <div>
       <dt>"Openings"</dt>
-      <dd>"{told.openings.size}"</dd>
+      <dd>"{story.openings.size}"</dd>
       <dd>"{@by_others} by someone else"</dd>
     </div>
     <div>
       <dt>"Loose in an open press"</dt>
-      <dd>{progress.length(spans.total(told.spans, :loose, clock.now))}</dd>
+      <dd>{progress.length(spans.total(story.spans, :loose, clock.now))}</dd>
       <dd>"{progress.length(@longest)} at the longest"</dd>
     </div>
     <div>
       <dt>"Blotter changes"</dt>
-      <dd>"{told.blotter_changes}"</dd>
+      <dd>"{story.blotter_changes}"</dd>
     </div>
   </dl>
 }

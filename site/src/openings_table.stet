@@ -20,9 +20,9 @@ data OpeningRow {
 
 OpeningRow is fields.Fields
 
-fn rows_of(told: Story, now: Moment) -> List<OpeningRow> {
-  told.openings.map(opening => {
-    span = opening.own_span(told.spans)
+fn rows_of(story: Story, now: Moment) -> List<OpeningRow> {
+  story.openings.map(opening => {
+    span = opening.own_span(story.spans)
     OpeningRow {
       number: opening.number,
       at: opening.at,
@@ -36,7 +36,7 @@ fn rows_of(told: Story, now: Moment) -> List<OpeningRow> {
   })
 }
 
-pub view OpeningsTable(told: Story) {
+pub view OpeningsTable(story: Story) {
   live columns = [
     data_table.column("at", "Opened"),
     data_table.column("author", "By"),
@@ -45,7 +45,7 @@ pub view OpeningsTable(told: Story) {
     data_table.column("loose", "Loose for", numeric: true),
   ]
   live table =
-    data_table.table(rows_of(told, clock.now), row => "{row.number}", @columns, is_paged: false)
+    data_table.table(rows_of(story, clock.now), row => "{row.number}", @columns, is_paged: false)
 
   <data_table.Table table={@table} label="Openings">
     view cell(row, field) {

@@ -51,7 +51,7 @@ pub view PutInDialog(press: ShownPress, on.close) {
           <NewBookForm press_id={press.id} on.close={on.close()}/>
         </div>
         <div hidden={@source is not :again}>
-          <PutBackForm press_id={press.id} on.close={on.close()}/>
+          <PressAgainForm press_id={press.id} on.close={on.close()}/>
         </div>
       </tabs.Panel>
     </div>
@@ -84,7 +84,7 @@ view NewBookForm(press_id: Str, on.close) {
 
 type Choice = carry_on | start(Plan)
 
-data PutBack { book_id: Text?, choice: Choice }
+data PressAgain { book_id: Text?, choice: Choice }
 
 // Only the plan is suggested, since the choice is the person's to make.
 fn suggest_plan(edit choice: Draft<Choice>) {
@@ -93,14 +93,14 @@ fn suggest_plan(edit choice: Draft<Choice>) {
   choice.start.unit.set(:hours)
 }
 
-view PutBackForm(press_id: Str, on.close) {
-  var draft = Draft<PutBack>.blank().preset((edit blank) => suggest_plan(edit blank.choice))
+view PressAgainForm(press_id: Str, on.close) {
+  var draft = Draft<PressAgain>.blank().preset((edit blank) => suggest_plan(edit blank.choice))
   var search = ""
   live all_books = Server.books.list()
   live options = @all_books.map(found => matching_options(found, @search))
   live chosen = @all_books?.first_where(book => @draft.book_id.value() == book.id)
 
-  fn put_back(filled: PutBack, is_wet: Bool) {
+  fn press_again(filled: PressAgain, is_wet: Bool) {
     id = filled.book_id else panic("the field is required")
     await look_again.as_own_work(() => match filled.choice {
       :carry_on => await Server.book_work.put_back(press_id, id, is_wet)
@@ -110,7 +110,7 @@ view PutBackForm(press_id: Str, on.close) {
     await on.close()
   }
 
-  <form edits={edit @draft} key={press_id} on.submit={await put_back(form)}>
+  <form edits={edit @draft} key={press_id} on.submit={await press_again(form)}>
     <label>
       "Book"
       <combobox.SelectField

@@ -13,11 +13,11 @@ table describe(condition: Condition) -> Str {
   :out     => "Out of the press"
 }
 
-pub view TimeStrip(told: Story, cloth: Cloth) {
+pub view TimeStrip(story: Story, cloth: Cloth) {
   // The strip ends when the book last came out, or its pressing would shrink as the months pass.
-  live shown = told.spans.filter(span => span.condition is not :out or span.to is not none)
+  live shown = story.spans.filter(span => span.condition is not :out or span.to is not none)
   live whole = Duration.from_ms(@shown.sum(span => span.length(clock.now).ms()))
-  live swaps = told.openings.filter(opening => opening.is_swap)
+  live swaps = story.openings.filter(opening => opening.is_swap)
 
   first = @shown.first() else return
 

@@ -54,7 +54,9 @@ pub view PagedTimeline<Cursor: Copy + Equal + Owned>(
   <Timeline entries={page.entries} book_id={book_id}/>
   <nav class="row" aria-label="Pages of the history">
     if before is not none { <a href={address_of(none)}>"Newest entries"</a> }
-    if page.older is not none { <a class="end" href={address_of(page.older)}>"Older entries"</a> }
+    if page.older is not none {
+      <a class="end" href={address_of(page.older)}>"Older entries"</a>
+    }
   </nav>
 }
 
