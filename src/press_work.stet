@@ -11,7 +11,6 @@ import ./promises {
   has_name, is_closed_and_in_use, is_current, is_open_and_in_use, lists_books_inside, may_disturb,
   records,
 }
-import ./roles { Role }
 import ./state { State }
 
 export mutation open(
@@ -25,11 +24,10 @@ export mutation open(
   spec member_id = old tx.user_id
   spec could_open = is_closed_and_in_use(old db, shown.press_id)
     and is_named_and_up_to_date(old db, member_id, shown)
+
+  // The head may disturb any book, so no mark ever traps one in a press, whoever has left.
   claim succeeds == (could_open and may_disturb(old db, shown.press_id, member_id, old tx.role))
   claim if succeeds { records(old db, db, :opened(reason), shown.press_id, note) }
-
-  // Whatever has been marked, and whoever has left, no book is ever trapped in a press.
-  claim if could_open and old tx.role == Role.head.rank() { succeeds }
 
   // Nobody disturbs a book, or overrides a mark, that they weren't sent.
   claim if succeeds { lists_books_inside(old db, shown) }
