@@ -4,8 +4,6 @@ import server/backend { Password, Session, User }
 import ./roles
 import ./state { database, State }
 
-pub type UserName = state.UserName
-
 pub fn name_of(db: State, user_id: Str) -> Text { db.names.get(user_id) else "" }
 
 pub data Me { id: Text, name: Text, is_head: Bool }

@@ -1,13 +1,13 @@
 // What members do with their books.
 import calls { Edit, Seen }
 import server/backend { Tx }
-import ../share/book_details { BookDetails, Finding, Plan, overtaken }
+import ../share/book_details { BookDetails, Finding, Plan, Title, overtaken }
 import ../share/direction { isolated, quoted }
 import ../share/events { Note, Start }
 import ./access
 import ./books { Placement }
 import ./changes
-import ./names { is_visible }
+import ./names { blank_refusal, is_visible }
 import ./promises {
   has_name, is_inside, is_open_and_in_use, is_placed, may_handle, records, records_for_book,
   takes_a_book,
@@ -180,10 +180,10 @@ fn check_is_latest(pressing: Int, latest: Int) {
   if pressing != latest { fail calls.invalid(overtaken) }
 }
 
+const blank_title = blank_refusal<Title>()
+
 fn check_new_title(title: Str) {
-  if not is_visible(title) {
-    fail calls.invalid("Enter a title of up to 80 characters.", field: "title")
-  }
+  if not is_visible(title) { fail calls.invalid(blank_title, field: "title") }
 }
 
 // A board often warps only after the book has come out. `pressing` is the one that was the latest

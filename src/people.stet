@@ -7,14 +7,13 @@ import calls { Edit }
 import server/backend { After, Staff, Tx }
 import server/members
 import server/password_reset
-import ./account { UserName }
 import ./account_mail
-import ./names { is_visible }
+import ./names { blank_refusal, is_visible }
 import ./promises { is_someone_elses }
 import ./records { is_made_up }
 import ./roles
 import ./roles { Role }
-import ./state { database, State }
+import ./state { database, State, UserName }
 
 // If no head can sign in, a new ADMIN_EMAIL adds another, who can then disable the old ones.
 pub fn add_first_head() {
@@ -104,6 +103,8 @@ export mutation rename(_: Staff, edit db: State, id: Text, name: Edit<UserName>)
   new_name
 }
 
+const blank_name = blank_refusal<UserName>()
+
 // Anyone may keep the name that they have, since an earlier release allowed any.
 fn give_name(edit db: State, id: Str, name: UserName) {
   spec is_available = is_visible(name) and not is_someone_elses(old db, name, id)
@@ -111,9 +112,7 @@ fn give_name(edit db: State, id: Str, name: UserName) {
   claim if succeeds { db.names.row(id) == name } else { identical(db, old db) }
 
   if db.names.get(id) == name { return }
-  if not is_visible(name) {
-    fail calls.invalid("Enter a name of up to 100 characters.", field: "name")
-  }
+  if not is_visible(name) { fail calls.invalid(blank_name, field: "name") }
 
   if db.is_name_taken(name, id) {
     fail calls.invalid("That name belongs to someone else.", field: "name")

@@ -1,9 +1,9 @@
 // How the workshop head adds presses, changes them and retires them.
 import calls { Edit }
 import server/backend { Staff, Tx }
-import ../share/press_details { PressDetails }
+import ../share/press_details { PressDetails, PressName }
 import ./changes
-import ./names { as_read, is_visible }
+import ./names { as_read, blank_refusal, is_visible }
 import ./state { State }
 
 export mutation add(_: Staff, edit db: State, edit tx: Tx, details: PressDetails) -> Text {
@@ -41,12 +41,12 @@ export mutation set_retired(_: Staff, edit db: State, edit tx: Tx, id: Text, is_
   changes.set_retired(edit db, db.signature(tx), id, is_retired)
 }
 
+const blank_name = blank_refusal<PressName>()
+
 fn check_new_name(db: State, id: Str, name: Str) {
   claim if succeeds { is_visible(name) }
 
-  if not is_visible(name) {
-    fail calls.invalid("Enter a name of up to 40 characters.", field: "name")
-  }
+  if not is_visible(name) { fail calls.invalid(blank_name, field: "name") }
 
   // The history names presses, so two of the same name would make it ambiguous.
   for row in db.presses.all() {
