@@ -165,7 +165,7 @@ test "a clock that's set back can take away what a book has gained since the clo
   })
 }
 
-// README.md gives this as the place where the rules on clocks stop.
+// README.md gives this as a limit.
 test "a clock that jumps forward can't be told from time passing in a closed press" {
   play(() => {
     ann = joined("ann")

@@ -1,7 +1,7 @@
 import calls { Edit }
 import test_tabs
 import server/scenarios { TestClient, checkpoint }
-import ./account { choose_password, signed_in }
+import ./account { choose_password, mailed_code, signed_in }
 import ./main { play }
 import ./people
 import ./roles { Role }
@@ -86,6 +86,24 @@ test "a head can disable another, even the first, but not themselves" with scena
     ann.send(Server.people.set_disabled(id_of(ann, "admin"), true))
     expect first.send(Server.people.list()) fails e and e.kind is :signed_out
     expect ann.send(Server.people.set_disabled(ann_id, true)) fails e and e.kind is :forbidden
+  })
+}
+
+// README.md gives this as a limit.
+test "an invitation outlasts the head who sent it, unless it's withdrawn" with scenarios {
+  is_withdrawn = each(false, true)
+  play(() => {
+    ((ann, ann_id), head, since) = (invited("ann", :head), signed_in("admin"), checkpoint())
+    ann.send(Server.people.invite("Cy", "cy@example.com", :member))
+    _ = mailed_code("cy", since)
+    head.send(Server.people.set_disabled(ann_id, true))
+    if is_withdrawn {
+      head.send(Server.people.withdraw(id_of(head, "cy")))
+      expect choose_password("cy", since) fails _
+    } else {
+      choose_password("cy", since)
+      expect signed_in("cy").send(Server.account.me()).name == "Cy"
+    }
   })
 }
 
