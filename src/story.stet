@@ -1,6 +1,7 @@
 // Sums up each of a book's pressings from its history, for someone who wants to know why a board
 // has warped.
 import calls
+import hint
 import server/backend { User }
 import ../share/events { Event, Reason }
 import ../share/openings { Opening }
@@ -86,6 +87,10 @@ data Standing {
 }
 
 fn Standing.follow(edit self, entry: Entry) {
+  // Otherwise the caller's loop is too large for its reading of a row to be inlined, and Warping
+  // takes 6% longer.
+  hint.no_inline()
+
   at = entry.signature.at
   match entry.event {
     :started(start) => self = Standing {
@@ -117,18 +122,16 @@ fn opening_reason(event: Event) -> Reason? {
 
 fn Story.add_span(edit self, entry: Entry, standing: Standing) {
   at = entry.signature.at
-  match entry.event {
-    :started(_) | :put_in(_) | :opened(_) => @go_on_to(Span { condition: :loose, from: at }, at)
-    :taken_out(_) => @go_on_to(Span { condition: :out, from: at }, at)
+  next = match entry.event {
+    :started(_) | :put_in(_) | :opened(_) => Span { condition: :loose, from: at }
+    :taken_out(_) => Span { condition: :out, from: at }
 
     // If the books had to wait for the clock, that time is in no span.
-    :closed => @go_on_to(Span { condition: :pressed, from: standing.counts_from(entry) }, at)
-    else => {}
+    :closed => Span { condition: :pressed, from: standing.counts_from(entry) }
+    else => return
   }
-}
 
-fn Story.go_on_to(edit self, next: Span, last_ends_at: Moment) {
-  if not @spans.is_empty() { @spans[@spans.size - 1].to = last_ends_at }
+  if not @spans.is_empty() { @spans[@spans.size - 1].to = at }
   @spans.push(next)
 }
 
