@@ -1,7 +1,6 @@
 // Sums up each of a book's pressings from its history, for someone who wants to know why a board
 // has warped.
 import calls
-import hint
 import server/backend { User }
 import ../share/events { Event, Reason }
 import ../share/openings { Opening }
@@ -58,7 +57,7 @@ pub fn of_each_pressing(db: State, user: User, book_id: Str) -> List<Story> {
     if entry.subject_id is some(id) and id != book_id { continue }
     standing.follow(entry)
     edit story = stories[standing.pressing - 1]
-    story.add_span(entry, standing)
+    if standing.span_begun_by(entry) is some(next) { story.add_span(next, entry.signature.at) }
     story.tally(number, entry)
     if opening_reason(entry.event) is some(reason) {
       story.openings.push(Opening {
@@ -87,10 +86,6 @@ data Standing {
 }
 
 fn Standing.follow(edit self, entry: Entry) {
-  // Otherwise the caller's loop is too large for its reading of a row to be inlined, and Warping
-  // takes 6% longer.
-  hint.no_inline()
-
   at = entry.signature.at
   match entry.event {
     :started(start) => self = Standing {
@@ -111,6 +106,18 @@ fn Standing.follow(edit self, entry: Entry) {
 // history has is the latest date in its stay.
 fn Standing.counts_from(self, closing: Entry) -> Moment { closing.counts_from else @latest_date }
 
+fn Standing.span_begun_by(self, entry: Entry) -> Span? {
+  at = entry.signature.at
+  match entry.event {
+    :started(_) | :put_in(_) | :opened(_) => Span { condition: :loose, from: at }
+    :taken_out(_) => Span { condition: :out, from: at }
+
+    // If the books had to wait for the clock, that time is in no span.
+    :closed => Span { condition: :pressed, from: @counts_from(entry) }
+    else => none
+  }
+}
+
 // Returns none if the event isn't an opening.
 fn opening_reason(event: Event) -> Reason? {
   match event {
@@ -120,18 +127,9 @@ fn opening_reason(event: Event) -> Reason? {
   }
 }
 
-fn Story.add_span(edit self, entry: Entry, standing: Standing) {
-  at = entry.signature.at
-  next = match entry.event {
-    :started(_) | :put_in(_) | :opened(_) => Span { condition: :loose, from: at }
-    :taken_out(_) => Span { condition: :out, from: at }
-
-    // If the books had to wait for the clock, that time is in no span.
-    :closed => Span { condition: :pressed, from: standing.counts_from(entry) }
-    else => return
-  }
-
-  if not @spans.is_empty() { @spans[@spans.size - 1].to = at }
+// The span before it ends at `last_end`.
+fn Story.add_span(edit self, next: Span, last_end: Moment) {
+  if not @spans.is_empty() { @spans[@spans.size - 1].to = last_end }
   @spans.push(next)
 }
 
